@@ -1,0 +1,3 @@
+# Interoperability test relay
+
+A relay for a multi-vendor test event, as SPEC.md describes.

@@ -1,0 +1,61 @@
+// MAKERS=NAME:TOKEN,… relay --listen HOST:PORT --features NAME,…
+//
+// Pairs devices at an interoperability test event. README.md describes the protocol.
+import cli
+import net
+import system
+import tasks
+import server/config
+import server/listener
+import server/rules
+import server/saved_state
+import ./devices
+import ./features { max_features }
+import ./protocol
+import ./state { database }
+import ./talk
+
+data Options is cli.Cli {
+  listen: net.Address,  // where devices and makers connect
+  features: Text,       // the event's optional features, with commas between them
+}
+
+// The exit code is 2 for a bad setting, 3 if the data is in use, 4 if it's damaged, and 1 for any
+// other failure.
+fn main() {
+  system.private_file_modes()  // so that this machine's other users can't read the results
+  options = cli.read<Options>("relay")
+  tokens = config.tokens_from_env("MAKERS")
+  with saved_state.Store = database.open() {
+    add_features(protocol.split_list(options.features))
+    database.upkeep().run(() => serve(options, tokens))
+  }
+}
+
+fn add_features(names: [Str]) {
+  if not names.all(name => devices.is_name(name)) {
+    fail cli.invalid("relay", "--features takes names of letters, digits, '.', '_' and '-'")
+  }
+
+  saved = copy database.state().catalog
+  catalog = saved.extended(names) else fail cli.invalid(
+    "relay",
+    "--features: an event has at most {max_features}, counting those from earlier starts",
+  )
+  if catalog != saved {
+    database.change(rules.no_caller(), (state, _) => { state.catalog = catalog })
+  }
+}
+
+fn serve(options: Options, tokens: config.Tokens) {
+  address = options.listen
+  has_listened = listener.serve(
+    address.host,
+    address.port,
+    talk.options,
+    port => Console.line("listening on {address.line_with_port(port)}"),
+    connection => talk.handle_connection(edit connection, tokens),
+    talk.send_goodbye,
+  )
+  if not has_listened { tasks.quit(1) }
+}

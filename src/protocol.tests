@@ -1,0 +1,28 @@
+const catalog = Catalog { names: ["hdr", "arc"] }
+
+test "the order of roles and features doesn't matter" {
+  expect parse("DEVICE tv 1.0 sink,source arc,hdr,arc", catalog)
+    == parse("DEVICE tv 1.0 source,sink hdr,arc", catalog)
+}
+
+test "a malformed line is refused" {
+  line = each(
+    "",
+    "login x",
+    "LOGIN",
+    "DEVICE tv 1.0 sink",
+    "DEVICE tv 1.0 - hdr",
+    "DEVICE tv 1.0 hub hdr",
+    "DEVICE t:v 1.0 sink hdr",
+  )
+  expect parse(line, catalog) fails :bad_request
+}
+
+test "a feature has to be one of the event's" {
+  features = each("vrr", "hdr,", "-,hdr")
+  expect parse("DEVICE tv 1.0 sink {features}", catalog) fails :unknown_feature
+}
+
+test "no line makes the parser panic" (line: List<u8>) {
+  _ = parse(line, catalog) catch _ {}
+}

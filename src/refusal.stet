@@ -1,0 +1,9 @@
+// Why a request was refused. The client gets "ERR" and the case's name.
+pub type Refusal =
+  | bad_request       // The line isn't a command, or an argument is malformed.
+  | bad_token         // No maker has that token.
+  | out_of_order      // The command isn't allowed at this point in the conversation.
+  | unknown_feature   // The event has no such feature.
+  | same_firmware     // The roles or features have changed, but the firmware hasn't.
+  | too_many_devices  // The maker has used up its quota.
+  | try_later         // The relay can't do this just now.

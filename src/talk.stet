@@ -1,0 +1,81 @@
+// Handles one connection. A maker signs in, and may then dial in one of its devices.
+import error
+import net
+import tasks
+import server/auth_throttle
+import server/config
+import server/listener
+import server/rules
+import ./devices { Abilities, Device, Name }
+import ./protocol { Request }
+import ./refusal { Refusal }
+import ./state { database }
+
+const max_line_size = 8 << 10
+
+pub const options: listener.Options = listener.Options {
+  shutdown_timeout: 4s,
+  request_read_timeout: 30s,
+  files_per_connection: 0,
+  limits: tasks.Limits { cpu: :per_slice(10s), memory: 256 << 20 },
+}
+
+pub fn handle_connection(edit connection: listener.Connection, tokens: config.Tokens) {
+  connection.mark_idle()
+  first_line = connection.read_line(max_line_size)
+  maker = sign_in(connection.socket, first_line, tokens) catch reason {
+    return connection.send(refusal_line(reason))
+  }
+
+  connection.send("OK {maker}\n")
+  loop {
+    connection.mark_idle()
+    line = connection.read_line(max_line_size)
+    reply = answer_maker(maker, parse(line)) catch reason { refusal_line(reason) }
+    connection.send(reply)
+  }
+}
+
+fn parse(line: [u8]) -> Request { protocol.parse(line, database.state().catalog) }
+
+fn refusal_line(reason: Refusal) -> Text { "ERR {reason.name}\n" }
+
+// Returns the maker's name.
+fn sign_in(socket: net.Conn, line: [u8], tokens: config.Tokens) -> Text fails Refusal {
+  :login(token) = parse(line) else fail Refusal.out_of_order
+  match auth_throttle.verify_token_text(socket, token, tokens) {
+    :valid(maker) => maker
+    :invalid => fail Refusal.bad_token
+    :try_later => fail Refusal.try_later
+  }
+}
+
+fn answer_maker(maker: Str, request: Request) -> Text fails Refusal {
+  match request {
+    :device(name, firmware, abilities) => {
+      _ = register(maker, name, firmware, abilities)
+      "OK\n"
+    }
+    :login(_) => fail Refusal.out_of_order
+  }
+}
+
+fn register(maker: Str, name: Name, firmware: Name, abilities: Abilities) -> Device fails Refusal {
+  database.change(
+    rules.no_caller(),
+    (state, _) => state.register(maker, name, firmware, abilities),
+  ) catch error.Error(failure) {
+    Log.line("can't save a device: {failure}")
+    fail Refusal.try_later
+  }
+}
+
+pub fn send_goodbye(socket: net.Conn, reason: listener.EndReason) {
+  match reason {
+    :full => _ = Net.write(socket, "BYE full\n")
+    :draining => _ = Net.write(socket, "BYE shutdown\n")
+    :idle => _ = Net.write(socket, "BYE idle\n")
+    :too_long => _ = Net.write(socket, "BYE too_long\n")
+    :stopped(_) | :closed | :aborted => {}
+  }
+}
