@@ -15,6 +15,12 @@ pub fn FeatureSet.union(self, other: FeatureSet) -> FeatureSet {
   FeatureSet { bits: @bits | other.bits }
 }
 
+pub fn FeatureSet.intersection(self, other: FeatureSet) -> FeatureSet {
+  FeatureSet { bits: @bits & other.bits }
+}
+
+pub fn FeatureSet.is_within(self, other: FeatureSet) -> Bool { (@bits & ~other.bits) == 0 }
+
 // Saved sets refer to these names by position, so a name is never moved or removed.
 pub data Catalog { names: List<Text> = [] } where names.size <= max_features
 

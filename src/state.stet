@@ -1,18 +1,25 @@
 // The saved data, and the rules that every change to it has to follow.
 import server/saved_state
 import server/store
+import ./couples { Couple, Pairing }
 import ./devices { Abilities, Device, DeviceId, MakerId, Name }
 import ./features { Catalog }
 import ./refusal { Refusal }
+import ./results { Result, TestNumber }
 
 const max_devices_per_maker = 64
 
 data Maker { id: MakerId }
 data Registration { id: DeviceId, firmware: Name }
 
+// A pairing's results on both devices' current firmware, oldest first.
+pub data History { results: List<Result> = [] }
+
 pub type State {
   pub catalog: Catalog = Catalog {},
   pub readonly devices: store.Table<DeviceId, Device> = store.Table(),
+  pub readonly histories: store.Table<Pairing, History> = store.Table(),
+  pub readonly last_test: TestNumber = TestNumber(0),
 
   // These two hold all the names.
   makers: store.Table<Text, Maker> = store.Table(),
@@ -26,7 +33,38 @@ pub const database = saved_state.Database<State>.new()
 pub fn State.new() -> State { State {} }
 
 pub State is saved_state.Stored {
-  fn rules(_before: State, _after: State, edit _tx: saved_state.Tx) {}
+  // This runs after every change, and nothing is saved if a rule is broken.
+  fn rules(before: State, after: State, edit tx: saved_state.Tx) {
+    are_allowed = after.histories.all_changes(before.histories, (pairing, _, history) => {
+      history?.results.all(saved => after.allows(pairing, saved)) else true
+    })
+
+    tx.guard_rule("a result is across makers, in opposite roles, on shared features", are_allowed)
+
+    are_kept = after.histories.all_changes(before.histories, (pairing, earlier, later) => {
+      is_reflashed = [pairing.source, pairing.sink].any(id => {
+        after.devices.get(id)?.build != before.devices.get(id)?.build
+      })
+
+      is_reflashed or begins_with(later else History {}, earlier else History {})
+    })
+
+    tx.guard_rule("only new firmware changes or removes a device's results", are_kept)
+  }
+}
+
+fn State.allows(self, pairing: Pairing, saved: Result) -> Bool {
+  source = @devices.get(pairing.source) else return false
+  sink = @devices.get(pairing.sink) else return false
+  source.maker != sink.maker
+    and source.abilities.roles.has(:source)
+    and sink.abilities.roles.has(:sink)
+    and saved.features.is_within(source.abilities.features)
+    and saved.features.is_within(sink.abilities.features)
+}
+
+fn begins_with(later: History, earlier: History) -> Bool {
+  later.results.first_items(earlier.results.size) == earlier.results
 }
 
 // ## Devices
@@ -34,6 +72,9 @@ pub State is saved_state.Stored {
 pub fn State.device(self, id: DeviceId) -> Device {
   @devices.get(id) else panic("a device is never removed")
 }
+
+// Returns false if the device has had new firmware since this copy of it was made.
+pub fn State.is_current(self, device: Device) -> Bool { @device(device.id).build == device.build }
 
 // Records that a device has dialed in, whether it's new, unchanged or has new firmware.
 pub fn State.register(
@@ -82,5 +123,29 @@ fn State.install_firmware(edit self, id: DeviceId, abilities: Abilities) -> Devi
   earlier = @device(id)
   device = Device { ..earlier, build: earlier.build + 1, abilities }
   @devices.put(id, device)
+  @clear_results(id)
   device
+}
+
+// ## Results
+
+pub fn State.results(self, pairing: Pairing) -> List<Result> {
+  @histories.get(pairing)?.results else []
+}
+
+// Saves the result of a test. Returns false, and saves nothing, if either device has had new
+// firmware since the test began.
+pub fn State.record(edit self, couple: Couple, new_result: Result) -> Bool {
+  if not (@is_current(couple.source) and @is_current(couple.sink)) { return false }
+
+  pairing = couple.pairing()
+  @histories.put(pairing, History { results: @results(pairing) + [new_result] })
+  @last_test = max(@last_test, new_result.number)
+  true
+}
+
+fn State.clear_results(edit self, id: DeviceId) {
+  for pairing in @histories.all().keys() {
+    if pairing.source == id or pairing.sink == id { @histories.remove(pairing) }
+  }
 }

@@ -1,8 +1,4 @@
-import ./features { FeatureSet }
-
-fn either_role(bits: u64) -> Abilities {
-  Abilities { roles: [:source, :sink], features: FeatureSet { bits } }
-}
+import ./fixtures { couple_of, either_role, failing, passing }
 
 test "a device is known by its maker and its name" {
   var state = State.new()
@@ -29,4 +25,68 @@ test "a maker's quota stops only its own new devices" {
   expect state.register("acme", "extra", "1.0", either_role(0)) fails :too_many_devices
   expect state.register("acme", "tv0", "1.1", either_role(0)).build == 2
   expect state.register("bolt", "extra", "1.0", either_role(0)).build == 1
+}
+
+// Three devices from different makers, with one result in each of their six pairings.
+fn event_of_three() -> (State, List<Device>) {
+  var state = State.new()
+  all = ["acme", "bolt", "core"].map(maker => state.register(maker, "tv", "1.0", either_role(3)))
+  for source in all {
+    for sink in all {
+      if source != sink { expect state.record(couple_of(source, sink), passing(1)) }
+    }
+  }
+
+  (state, all)
+}
+
+test "new firmware clears that device's results in both roles, and no others" {
+  var (state, all) = event_of_three()
+  _ = state.register("bolt", "tv", "1.0", either_role(3))
+  expect state.histories.size() == 6
+
+  _ = state.register("bolt", "tv", "2.0", either_role(3))
+  kept = [couple_of(all[0], all[2]).pairing(), couple_of(all[2], all[0]).pairing()]
+  expect state.histories.all().keys() == kept
+  expect kept.all(pairing => state.results(pairing) == [passing(1)])
+}
+
+test "a result from earlier firmware isn't saved, even if that version is back" {
+  var (state, all) = event_of_three()
+  for firmware in ["2.0", "1.0"] {
+    _ = state.register("bolt", "tv", firmware, either_role(3))
+    expect not state.record(couple_of(all[0], all[1]), passing(2))
+    expect not state.record(couple_of(all[1], all[0]), failing(2))
+    expect state.histories.size() == 2
+  }
+}
+
+// Returns whether the store's rules allow this edit to `event_of_three`.
+fn is_allowed(make_edit: fn(edit State, Pairing)) -> Bool {
+  (before, all) = event_of_three()
+  var after = copy before, tx = saved_state.fake_tx("", Moment.epoch())
+  make_edit(edit after, couple_of(all[0], all[1]).pairing())
+  saved_state.run_rules(before, after, edit tx)
+  tx.broken_rule is none
+}
+
+fn State.set_results(edit self, pairing: Pairing, results: List<Result>) {
+  @histories.put(pairing, History { results })
+}
+
+test "the store refuses a result that no allowed test could give" {
+  expect is_allowed((state, pairing) => state.set_results(pairing, [passing(1), failing(2)]))
+  expect not is_allowed((state, pairing) => state.set_results(pairing, [passing(1), failing(4)]))
+  expect not is_allowed((state, pairing) => {
+    state.set_results(Pairing { ..pairing, sink: pairing.source }, [passing(1)])
+  })
+}
+
+test "the store refuses to lose a result without new firmware" {
+  expect is_allowed((state, pairing) => {
+    _ = state.install_firmware(pairing.sink, either_role(0))
+  })
+
+  expect not is_allowed((state, pairing) => state.clear_results(pairing.sink))
+  expect not is_allowed((state, pairing) => state.set_results(pairing, [failing(1)]))
 }

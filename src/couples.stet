@@ -1,0 +1,32 @@
+// Which devices may be tested together.
+import ./devices { Device, DeviceId }
+import ./features { FeatureSet }
+
+// Results are kept by pairing. Two devices that can both take either role have two pairings.
+pub data Pairing { source: DeviceId, sink: DeviceId }
+pub Pairing is Ordered
+
+// Two devices that may be tested together in these roles.
+pub type Couple { pub readonly source: Device, pub readonly sink: Device }
+  claim may_meet(@source, @sink)
+
+spec fn may_meet(source: Device, sink: Device) -> Bool {
+  source.maker != sink.maker
+    and source.abilities.roles.has(:source)
+    and sink.abilities.roles.has(:sink)
+}
+
+pub fn Couple.of(source: Device, sink: Device) -> Couple? {
+  claim (result is not none) == may_meet(source, sink)
+  claim if result is some(couple) { couple.source == source and couple.sink == sink }
+
+  if source.maker == sink.maker { return none }
+  if not source.abilities.roles.has(:source) or not sink.abilities.roles.has(:sink) { return none }
+  Couple { source, sink }
+}
+
+pub fn Couple.pairing(self) -> Pairing { Pairing { source: @source.id, sink: @sink.id } }
+
+pub fn Couple.shared_features(self) -> FeatureSet {
+  @source.abilities.features.intersection(@sink.abilities.features)
+}
