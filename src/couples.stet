@@ -1,10 +1,15 @@
 // Which devices may be tested together.
 import ./devices { Device, DeviceId }
 import ./features { FeatureSet }
+import ./tallies { Side }
 
 // Results are kept by pairing. Two devices that can both take either role have two pairings.
 pub data Pairing { source: DeviceId, sink: DeviceId }
 pub Pairing is Ordered
+
+pub fn Pairing.sides(self) -> [Side; 2] {
+  [Side { device: @source, role: :source }, Side { device: @sink, role: :sink }]
+}
 
 // Two devices that may be tested together in these roles.
 pub type Couple { pub readonly source: Device, pub readonly sink: Device }

@@ -21,6 +21,36 @@ pub fn FeatureSet.intersection(self, other: FeatureSet) -> FeatureSet {
 
 pub fn FeatureSet.is_within(self, other: FeatureSet) -> Bool { (@bits & ~other.bits) == 0 }
 
+pub fn FeatureSet.size(self) -> Int { @bits.count_ones() }
+
+// Returns a set of one feature for each feature in this set.
+pub fn FeatureSet.singles(self) -> List<FeatureSet> {
+  var singles = List<FeatureSet>(), rest = @bits
+  while rest != 0 {
+    higher = rest & (rest - 1)
+    singles.push(FeatureSet { bits: rest ^ higher })
+    rest = higher
+  }
+
+  singles
+}
+
+// A combo is what the relay sets out to cover, and what it can blame: a pair of features, a single
+// feature, or the empty set, which stands for a device's basic function.
+pub type Combo = FeatureSet
+
+// Returns every combo of these features, smallest first.
+pub fn FeatureSet.combos(self) -> List<Combo> {
+  singles = @singles()
+  var combos: List<Combo> = [FeatureSet {}]
+  combos.extend(singles)
+  for at, first in singles {
+    for second in singles[at + 1..] { combos.push(first.union(second)) }
+  }
+
+  combos
+}
+
 // Saved sets refer to these names by position, so a name is never moved or removed.
 pub data Catalog { names: List<Text> = [] } where names.size <= max_features
 

@@ -13,3 +13,9 @@ test "the catalog holds 64 features, and no more" {
   expect full.extended(["f5"]) == full
   expect full.extended(["f64"]) is none
 }
+
+test "the combos are the subsets of up to two features, smallest first" {
+  expect FeatureSet { bits: 0b1011 }.combos().map(combo => combo.bits)
+    == [0, 0b1, 0b10, 0b1000, 0b11, 0b1001, 0b1010]
+  expect Set.of(FeatureSet { bits: u64.max_value() }.combos()).size == 1 + 64 + 64 * 63 / 2
+}

@@ -28,6 +28,7 @@ fn main() {
   tokens = config.tokens_from_env("MAKERS")
   with saved_state.Store = database.open() {
     add_features(protocol.split_list(options.features))
+    database.change(rules.no_caller(), (state, _) => state.recount())
     database.upkeep().run(() => serve(options, tokens))
   }
 }

@@ -6,6 +6,7 @@ import ./devices { Abilities, Device, DeviceId, MakerId, Name }
 import ./features { Catalog }
 import ./refusal { Refusal }
 import ./results { Result, TestNumber }
+import ./tallies { Side, Tallies }
 
 const max_devices_per_maker = 64
 
@@ -20,6 +21,9 @@ pub type State {
   pub readonly devices: store.Table<DeviceId, Device> = store.Table(),
   pub readonly histories: store.Table<Pairing, History> = store.Table(),
   pub readonly last_test: TestNumber = TestNumber(0),
+
+  // Each side's tallies over all of its pairings. They're worked out from `histories`.
+  side_tallies: store.Table<(DeviceId, Text), Frozen<Tallies>, store.Unsaved> = store.Table(),
 
   // These two hold all the names.
   makers: store.Table<Text, Maker> = store.Table(),
@@ -140,12 +144,43 @@ pub fn State.record(edit self, couple: Couple, new_result: Result) -> Bool {
 
   pairing = couple.pairing()
   @histories.put(pairing, History { results: @results(pairing) + [new_result] })
+  @edit_tallies(pairing, tallies => tallies.add(new_result))
   @last_test = max(@last_test, new_result.number)
   true
 }
 
 fn State.clear_results(edit self, id: DeviceId) {
   for pairing in @histories.all().keys() {
-    if pairing.source == id or pairing.sink == id { @histories.remove(pairing) }
+    if pairing.source != id and pairing.sink != id { continue }
+    cleared = @results(pairing)
+    @histories.remove(pairing)
+    @edit_tallies(pairing, tallies => {
+      for each in cleared { tallies.remove(each) }
+    })
+  }
+}
+
+// ## Tallies
+
+pub fn State.tallies(self, side: Side) -> Frozen<Tallies> {
+  @side_tallies.get((side.device, side.role.name)) else Frozen.of(Tallies.of([]))
+}
+
+// The tallies aren't saved, so call this once the store is open.
+pub fn State.recount(edit self) {
+  @side_tallies.clear()
+  for pairing in @histories.all().keys() {
+    results = @results(pairing)
+    @edit_tallies(pairing, tallies => {
+      for each in results { tallies.add(each) }
+    })
+  }
+}
+
+fn State.edit_tallies(edit self, pairing: Pairing, make_edit: fn(edit Tallies)) {
+  for side in pairing.sides() {
+    key: (DeviceId, Text) = (side.device, side.role.name)
+    if not @side_tallies.has(key) { @side_tallies.insert(key, Frozen.of(Tallies.of([]))) }
+    _ = @side_tallies.update(key, row => row.edit_value(tallies => make_edit(edit tallies)))
   }
 }

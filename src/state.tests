@@ -1,3 +1,4 @@
+import ./features { FeatureSet }
 import ./fixtures { couple_of, either_role, failing, passing }
 
 test "a device is known by its maker and its name" {
@@ -89,4 +90,54 @@ test "the store refuses to lose a result without new firmware" {
 
   expect not is_allowed((state, pairing) => state.clear_results(pairing.sink))
   expect not is_allowed((state, pairing) => state.set_results(pairing, [failing(1)]))
+}
+
+type Company = acme | bolt | core
+type Bits = u64 where it < 8
+
+type Step =
+  | finish(source: Company, sink: Company, bits: Bits, has_passed: Bool)
+  | reflash(Company)
+  | restart
+
+test "the tallies always match a plain list of the current results" (steps: List<Step>) {
+  var state = State.new(), model = List<(Side, Side, Result)>()
+  var all = Company.all.map(maker => state.register(maker.name, "tv", "first", either_role(7)))
+  for version, step in steps {
+    match step {
+      :finish(source, sink, bits, has_passed) => {
+        couple = Couple.of(all[Int(source)], all[Int(sink)]) else continue
+        finished = if has_passed { passing(bits) } else { failing(bits) }
+        expect state.record(couple, finished)
+        model.push(
+          (
+            Side { device: couple.source.id, role: :source },
+            Side { device: couple.sink.id, role: :sink },
+            finished,
+          )
+        )
+      }
+      :reflash(maker) => {
+        device = state.register(maker.name, "tv", "v{version}", either_role(7))
+        all[Int(maker)] = device
+        model.retain(((source, sink, _)) => source.device != device.id and sink.device != device.id)
+      }
+      :restart => state.recount()
+    }
+  }
+
+  for side in all.flat_map(device => devices.Role.all.map(role => Side {
+    device: device.id,
+    role,
+  })) {
+    own = model.filter(((source, sink, _)) => side == source or side == sink).map(row => row.2)
+    for bits in u64(0)..7 {
+      with_combo = own.filter(each => (each.features.bits & bits) == bits)
+      expect state.tallies(side).get(FeatureSet { bits }) == tallies.Tally {
+        passed: with_combo.count(each => each.sink_verdict is :passed),
+        failed: with_combo.count(each => each.sink_verdict is :failed),
+        failed_alone: own.count(each => each == failing(bits)),
+      }
+    }
+  }
 }
