@@ -35,3 +35,11 @@ pub fn Couple.pairing(self) -> Pairing { Pairing { source: @source.id, sink: @si
 pub fn Couple.shared_features(self) -> FeatureSet {
   @source.abilities.features.intersection(@sink.abilities.features)
 }
+
+// A test that two devices may be asked to run.
+pub type Assignment { pub readonly couple: Couple, pub readonly features: FeatureSet }
+  where features.is_within(couple.shared_features())
+
+pub fn Assignment.new(couple: Couple, features: FeatureSet) -> Assignment {
+  Assignment { couple, features }
+}

@@ -1,0 +1,128 @@
+// Chooses the next test for two devices.
+//
+// A pairing is finished once each combo of its shared features has passed there, or includes one
+// that has failed there alone. Until then, untried combos are packed together into tests, and the
+// combos of a test that fails are tried again one at a time, smallest first.
+import ./couples { Assignment, Couple }
+import ./features { Combo, FeatureSet }
+import ./tallies { Tallies, Tally }
+
+// More would cover pairs faster, but each failure would then have more explanations to rule out.
+const max_features_per_test = 4
+
+// What's known of the pairing, and of its two sides in all of their pairings.
+pub data Evidence { pairing: Tallies, source: Frozen<Tallies>, sink: Frozen<Tallies> }
+
+// Why a test is worth running, from least to most urgent.
+pub type Purpose = cover | separate
+
+// `value` compares tests that have the same purpose.
+pub data Worth { purpose: Purpose, value: Int }
+
+pub fn Worth.rank(self) -> (Int, Int) { (Int(@purpose), @value) }
+
+pub data Plan { assignment: Assignment, worth: Worth }
+
+// What a pairing still needs for one combo.
+type Need =
+  | nothing          // It has passed here.
+  | together(Worth)  // It can share a test with other combos.
+  | alone(Worth)     // It needs a test of its own.
+  | left_out         // It has failed here alone, or a part of it has to pass first.
+
+// Returns none if the pairing is finished. `seed` chooses among equally good tests, so that a test
+// which makes a device crash isn't the only one that it's ever given.
+pub fn plan(couple: Couple, evidence: Evidence, seed: Size) -> Plan? {
+  shared = couple.shared_features()
+  combos = shared.combos()
+  needs = find_needs(combos, evidence)
+
+  var best: (Combo, Worth)? = none
+  for offset in 0..combos.size {
+    combo = rotated(combos, seed, offset)
+    :together(worth) | :alone(worth) = needs[combo] else continue
+    if best is some((_, best_worth)) and worth.rank() <= best_worth.rank() { continue }
+    best = (combo, worth)
+  }
+
+  (first, first_worth) = try best
+  if needs[first] is :alone(_) {
+    return Plan { assignment: Assignment(couple, first), worth: first_worth }
+  }
+
+  features = pack(first, shared, needs, seed)
+  value = value_of(features, needs) else panic("a pack has only combos that can share a test")
+  Plan { assignment: Assignment(couple, features), worth: Worth { ..first_worth, value } }
+}
+
+// `combos` has to be smallest first.
+fn find_needs(combos: [Combo], evidence: Evidence) -> Map<Combo, Need> {
+  var needs = Map<Combo, Need>(), held_back = List<Combo>()
+  for combo in combos {
+    need: Need = if held_back.any(part => part.is_within(combo)) {
+      :left_out
+    } else {
+      need_of(evidence.pairing.get(combo), evidence.source.get(combo), evidence.sink.get(combo))
+    }
+
+    if need is :alone(_) | :left_out and combo.size() < 2 { held_back.push(combo) }
+    needs[combo] = need
+  }
+
+  needs
+}
+
+// Takes one combo's tallies in the pairing, and for each of its sides.
+fn need_of(here: Tally, source: Tally, sink: Tally) -> Need {
+  if here.passed > 0 { return :nothing }
+  if here.failed_alone > 0 { return :left_out }
+
+  value = 1 + value_to(source) + value_to(sink)
+  if here.failed > 0 { return :alone(Worth { purpose: :separate, value }) }
+  :together(Worth { purpose: :cover, value })
+}
+
+// What a device has never tried with anyone comes before what's only new to this partner.
+fn value_to(side: Tally) -> Int {
+  if side.is_tried() { 0 } else { 4 }
+}
+
+// Adds to `first` whichever feature adds the most value, until the test is full or none adds any.
+fn pack(first: Combo, shared: FeatureSet, needs: Map<Combo, Need>, seed: Size) -> FeatureSet {
+  singles = shared.singles()
+  var features = first, value = value_of(first, needs) else panic("`first` can share a test")
+  while features.size() < max_features_per_test {
+    earlier = features
+    for offset in 0..singles.size {
+      larger = earlier.union(rotated(singles, seed, offset))
+      if value_of(larger, needs) is some(larger_value) and larger_value > value {
+        features = larger
+        value = larger_value
+      }
+    }
+
+    if features == earlier { break }
+  }
+
+  features
+}
+
+// Returns none if the features include a combo that mustn't share a test.
+fn value_of(features: FeatureSet, needs: Map<Combo, Need>) -> Int? {
+  var value = 0
+  for combo in features.combos() {
+    match needs[combo] {
+      :nothing => {}
+      :together(worth) => value += worth.value
+      :alone(_) | :left_out => return none
+    }
+  }
+
+  value
+}
+
+fn rotated(sets: [FeatureSet], seed: Size, offset: Size) -> FeatureSet {
+  require offset < sets.size
+
+  sets[(seed + offset) % sets.size]
+}

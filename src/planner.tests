@@ -1,0 +1,82 @@
+import ./devices { Device, DeviceId, MakerId }
+import ./fixtures { couple_of, either_role, failing, passing }
+import ./results { Result }
+
+fn couple_with(source_bits: u64, sink_bits: u64) -> Couple {
+  couple_of(
+    Device { id: DeviceId(1), maker: MakerId(1), build: 1, abilities: either_role(source_bits) },
+    Device { id: DeviceId(2), maker: MakerId(2), build: 1, abilities: either_role(sink_bits) },
+  )
+}
+
+// `source` and `sink` are those sides' results with other partners.
+fn evidence_of(here: [Result], source: [Result] = [], sink: [Result] = []) -> Evidence {
+  Evidence {
+    pairing: Tallies.of(here),
+    source: Frozen.of(Tallies.of(here + source)),
+    sink: Frozen.of(Tallies.of(here + sink)),
+  }
+}
+
+// Runs a pairing's tests until it's finished, and returns their results.
+fn run_to_end(couple: Couple, seed: Size, passes: fn(u64) -> Bool) -> List<Result> {
+  var results = List<Result>()
+  loop {
+    next = plan(couple, evidence_of(results), seed) else return results
+    bits = next.assignment.features.bits
+    expect results.all(earlier => earlier.features.bits != bits)
+    results.push(if passes(bits) { passing(bits) } else { failing(bits) })
+  }
+}
+
+fn bits_of(results: [Result]) -> List<u64> { results.map(each => each.features.bits) }
+
+test "devices with no feature in common get one basic test" {
+  expect bits_of(run_to_end(couple_with(0b01, 0b10), 0, _ => true)) == [0]
+}
+
+test "the 45 pairs of ten features take at most 12 tests" {
+  expect run_to_end(couple_with(0x3ff, 0x3ff), each(0..56), _ => true).size <= 12
+}
+
+test "a failure is narrowed down, and the features that it hid are tried again" {
+  results = run_to_end(couple_with(0b111, 0b111), 0, bits => (bits & 0b010) == 0)
+  expect bits_of(results) == [0b111, 0, 0b001, 0b010, 0b100, 0b101]
+}
+
+test "a pairing that fails even with no features gets no more tests" {
+  expect bits_of(run_to_end(couple_with(0xff, 0xff), 0, _ => false)) == [0b1111, 0]
+}
+
+test "pairs that a device has never tried come before pairs that are only new to its partner" {
+  evidence = evidence_of([], source: [passing(0x0f)], sink: [passing(0x0f)])
+  next = plan(couple_with(0xff, 0xff), evidence, each(0..37)) else panic("nothing is tried yet")
+  expect (next.assignment.features.bits & 0xf0).count_ones() >= 3
+}
+
+test "the seed varies a test that proved nothing" {
+  chosen = List.filled_by(37, seed => plan(couple_with(0xff, 0xff), evidence_of([]), seed))
+  crashing = each(0..8)
+  expect chosen.any(next => next?.assignment.features.has(crashing) == false)
+}
+
+test "whatever the verdicts, each shared pair passes or includes something that failed alone" (
+  source_gaps: u8,
+  sink_gaps: u8,
+  seed: u8,
+  verdicts: List<Bool>,
+) {
+  shared = u64(~source_gaps & ~sink_gaps)
+  var later = copy verdicts
+  couple = couple_with(~source_gaps, ~sink_gaps)
+  results = run_to_end(couple, seed, _ => later.pop() else true)
+  expect bits_of(results).all(bits => (bits & ~shared) == 0 and bits.count_ones() <= 4)
+
+  for pair in u64(0)..256 {
+    if pair.count_ones() > 2 or (pair & ~shared) != 0 { continue }
+    expect results.any(each => {
+      bits = each.features.bits
+      if each.sink_verdict is :passed { (pair & ~bits) == 0 } else { (bits & ~pair) == 0 }
+    })
+  }
+}
