@@ -11,6 +11,7 @@ import server/rules
 import server/saved_state
 import ./devices
 import ./features { max_features }
+import ./lobby
 import ./protocol
 import ./state { database }
 import ./talk
@@ -29,7 +30,9 @@ fn main() {
   with saved_state.Store = database.open() {
     add_features(protocol.split_list(options.features))
     database.change(rules.no_caller(), (state, _) => state.recount())
-    database.upkeep().run(() => serve(options, tokens))
+    with lobby.Shared = lobby.new(database.state().last_test) {
+      database.upkeep().run(() => serve(options, tokens))
+    }
   }
 }
 

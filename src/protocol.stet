@@ -1,9 +1,17 @@
-// Parses a line into a request. README.md lists the commands.
+// The lines that clients and the relay exchange. README.md describes them.
 import ./devices { Abilities, Name, Role }
-import ./features { Catalog }
+import ./features { Catalog, FeatureSet }
 import ./refusal { Refusal }
+import ./results { TestNumber }
 
-pub type Request = login(token: Text) | device(name: Name, firmware: Name, abilities: Abilities)
+pub const max_line_size = 8 << 10
+
+// ## From a client
+
+pub type Request =
+  | login(token: Text)
+  | device(name: Name, firmware: Name, abilities: Abilities)
+  | ready
 
 pub fn parse(line: [u8], catalog: Catalog) -> Request fails Refusal {
   text = line.utf8() else fail Refusal.bad_request
@@ -17,6 +25,7 @@ pub fn parse(line: [u8], catalog: Catalog) -> Request fails Refusal {
         features: catalog.set_of(split_list(features)) else fail Refusal.unknown_feature,
       },
     )
+    ["READY"] => :ready
     else => fail Refusal.bad_request
   }
 }
@@ -35,4 +44,31 @@ fn parse_roles(word: Str) -> List<Role> {
     "source,sink" | "sink,source" => [:source, :sink]
     else => fail Refusal.bad_request
   }
+}
+
+// ## From the relay
+
+pub type Outcome = void
+
+// What a device is told without having asked. A notice says nothing about who its partner is.
+pub type Notice =
+  | test(number: TestNumber, role: Role, features: FeatureSet)
+  | end(number: TestNumber, outcome: Outcome)
+  | replaced
+
+pub fn notice_lines(notices: [Notice], catalog: Catalog) -> Text {
+  lines = notices.map(notice => match notice {
+    :test(number, role, features) =>
+      "TEST {Int(number)} {role.name} {feature_list(features, catalog)}\n"
+    :end(number, outcome) => "END {Int(number)} {outcome.name}\n"
+    :replaced => "BYE replaced\n"
+  })
+
+  lines.join("")
+}
+
+pub fn refusal_line(reason: Refusal) -> Text { "ERR {reason.name}\n" }
+
+pub fn feature_list(features: FeatureSet, catalog: Catalog) -> Text {
+  if features.size() == 0 { "-" } else { catalog.names_of(features).join(",") }
 }

@@ -4,6 +4,7 @@ import server/store
 import ./couples { Couple, Pairing }
 import ./devices { Abilities, Device, DeviceId, MakerId, Name }
 import ./features { Catalog }
+import ./planner { Evidence }
 import ./refusal { Refusal }
 import ./results { Result, TestNumber }
 import ./tallies { Side, Tallies }
@@ -164,6 +165,15 @@ fn State.clear_results(edit self, id: DeviceId) {
 
 pub fn State.tallies(self, side: Side) -> Frozen<Tallies> {
   @side_tallies.get((side.device, side.role.name)) else Frozen.of(Tallies.of([]))
+}
+
+pub fn State.evidence(self, pairing: Pairing) -> Evidence {
+  [source, sink] = pairing.sides()
+  Evidence {
+    pairing: Tallies.of(@results(pairing)),
+    source: @tallies(source),
+    sink: @tallies(sink),
+  }
 }
 
 // The tallies aren't saved, so call this once the store is open.

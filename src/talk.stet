@@ -7,11 +7,10 @@ import server/config
 import server/listener
 import server/rules
 import ./devices { Abilities, Device, Name }
-import ./protocol { Request }
+import ./protocol { max_line_size, refusal_line, Request }
 import ./refusal { Refusal }
+import ./session
 import ./state { database }
-
-const max_line_size = 8 << 10
 
 pub const options: listener.Options = listener.Options {
   shutdown_timeout: 4s,
@@ -31,14 +30,15 @@ pub fn handle_connection(edit connection: listener.Connection, tokens: config.To
   loop {
     connection.mark_idle()
     line = connection.read_line(max_line_size)
-    reply = answer_maker(maker, parse(line)) catch reason { refusal_line(reason) }
-    connection.send(reply)
+    answer = answer_maker(maker, parse(line)) catch reason { Answer.reply(refusal_line(reason)) }
+    match answer {
+      :reply(text) => connection.send(text)
+      :dialed_in(device) => return session.serve(edit connection, device)
+    }
   }
 }
 
 fn parse(line: [u8]) -> Request { protocol.parse(line, database.state().catalog) }
-
-fn refusal_line(reason: Refusal) -> Text { "ERR {reason.name}\n" }
 
 // Returns the maker's name.
 fn sign_in(socket: net.Conn, line: [u8], tokens: config.Tokens) -> Text fails Refusal {
@@ -50,13 +50,12 @@ fn sign_in(socket: net.Conn, line: [u8], tokens: config.Tokens) -> Text fails Re
   }
 }
 
-fn answer_maker(maker: Str, request: Request) -> Text fails Refusal {
+type Answer = reply(Text) | dialed_in(Device)
+
+fn answer_maker(maker: Str, request: Request) -> Answer fails Refusal {
   match request {
-    :device(name, firmware, abilities) => {
-      _ = register(maker, name, firmware, abilities)
-      "OK\n"
-    }
-    :login(_) => fail Refusal.out_of_order
+    :device(name, firmware, abilities) => :dialed_in(register(maker, name, firmware, abilities))
+    :login(_) | :ready => fail Refusal.out_of_order
   }
 }
 

@@ -1,0 +1,168 @@
+// The devices that are connected now, and the tests that they're running. None of this is saved, so
+// a restart is a disconnection like any other.
+import shared_state { Queue, SharedState, Table, Tx, Visitor }
+import tasks
+import ./couples { Couple }
+import ./devices { Device, Role }
+import ./planner { Plan }
+import ./protocol { Notice, Outcome }
+import ./refusal { Refusal }
+import ./results { TestNumber }
+import ./state { State }
+
+const notice_added = tasks.Notify.new()
+
+pub shared port Shared = SharedState<Lobby>
+
+// Each connection that has dialed in a device has one seat, until it closes.
+pub type SeatId = distinct Int
+
+type Activity =
+  | idle
+  | waiting(turn: Int)
+  | testing(number: TestNumber, role: Role)
+  | replaced  // The device has dialed in again, so this connection is about to be closed.
+
+type Seat { device: Device, activity: Activity = :idle, outbox: Queue<Notice> = Queue() }
+
+// The seats that a test is run between.
+data Bench { source: SeatId, sink: SeatId }
+
+pub type Lobby {
+  seats: Table<SeatId, Seat> = Table(),
+  benches: Table<TestNumber, Bench> = Table(),
+  last_seat: Size = 0,
+  last_turn: Size = 0,
+  last_test: TestNumber,
+}
+
+// Tests are numbered from after `last_test`.
+pub fn new(last_test: TestNumber) -> SharedState<Lobby> {
+  shared_state.new(Lobby { last_test }, Lobby.visit_tables)
+}
+
+fn Lobby.visit_tables(edit self, edit visitor: Visitor) {
+  @seats.visit_with_rows(edit visitor, Seat.visit_tables)
+  @benches.visit(edit visitor)
+}
+
+fn Seat.visit_tables(edit self, edit visitor: Visitor) { @outbox.visit(edit visitor) }
+
+// ## Coming and going
+
+// A prototype that crashes may leave its old connection open, so the new one takes over.
+pub fn Lobby.join(edit self, edit tx: Tx, device: Device) -> SeatId {
+  for earlier in @seats.keys_where((_, seat) => seat.device.id == device.id) {
+    @dismiss(edit tx, earlier)
+  }
+
+  @last_seat += 1
+  id = SeatId(@last_seat)
+  @seats.put(id, Seat { device })
+  id
+}
+
+// It's safe to call this twice.
+pub fn Lobby.leave(edit self, edit tx: Tx, id: SeatId) {
+  if not @seats.has(id) { return }
+  @abandon_test(edit tx, id)
+  @seats.remove(id)
+}
+
+fn Lobby.dismiss(edit self, edit tx: Tx, id: SeatId) {
+  if @seats.at(id).activity is :replaced { return }
+  @abandon_test(edit tx, id)
+  @seats.at_to_edit(id).activity = :replaced
+  @tell(edit tx, id, :replaced)
+}
+
+fn Lobby.abandon_test(edit self, edit tx: Tx, id: SeatId) {
+  if @seats.at(id).activity is :testing(number, _) { @end_test(edit tx, number, :void) }
+}
+
+// ## Pairing
+
+// Starts the most useful test between this device and one that's waiting, or else has it wait. Two
+// waiting devices never gain a test to run together, so this is the only time to look for one.
+pub fn Lobby.mark_ready(edit self, edit tx: Tx, id: SeatId, state: State) fails Refusal {
+  if @seats.at(id).activity is not :idle { fail Refusal.out_of_order }
+
+  // Another connection may have saved new firmware for this device, and ended before it joined.
+  if not state.is_current(@seats.at(id).device) { return @dismiss(edit tx, id) }
+
+  if @best_test_for(id, state) is some((bench, plan)) { return @start_test(edit tx, bench, plan) }
+  @last_turn += 1
+  @seats.at_to_edit(id).activity = :waiting(@last_turn)
+}
+
+// Among equally useful tests, the partner who has waited longest gets its turn.
+fn Lobby.best_test_for(self, id: SeatId, state: State) -> (Bench, Plan)? {
+  var best: (Bench, Plan)? = none
+  for partner in @waiting_in_order() {
+    for bench in [Bench { source: partner, sink: id }, Bench { source: id, sink: partner }] {
+      couple = Couple.of(@seats.at(bench.source).device, @seats.at(bench.sink).device) else continue
+      evidence = state.evidence(couple.pairing())
+      plan = planner.plan(couple, evidence, seed: Int(@last_test)) else continue
+      if best is some((_, best_plan)) and plan.worth.rank() <= best_plan.worth.rank() { continue }
+      best = (bench, plan)
+    }
+  }
+
+  best
+}
+
+fn Lobby.waiting_in_order(self) -> List<SeatId> {
+  var waiting = List<(Int, SeatId)>()
+  @seats.each((id, seat) => {
+    if seat.activity is :waiting(turn) { waiting.push((turn, id)) }
+  })
+
+  waiting.sorted().map(((_, id)) => id)
+}
+
+// ## Tests
+
+fn Bench.seat(self, role: Role) -> SeatId {
+  match role {
+    :source => @source
+    :sink => @sink
+  }
+}
+
+fn Lobby.start_test(edit self, edit tx: Tx, bench: Bench, plan: Plan) {
+  number = TestNumber(Int(@last_test) + 1)
+  @last_test = number
+  @benches.put(number, bench)
+  for role in Role.all {
+    @seats.at_to_edit(bench.seat(role)).activity = :testing(number, role)
+    @tell(edit tx, bench.seat(role), :test(number, role, plan.assignment.features))
+  }
+}
+
+fn Lobby.end_test(edit self, edit tx: Tx, number: TestNumber, outcome: Outcome) {
+  bench = copy @benches.at(number)
+  @benches.remove(number)
+  for role in Role.all {
+    @seats.at_to_edit(bench.seat(role)).activity = :idle
+    @tell(edit tx, bench.seat(role), :end(number, outcome))
+  }
+}
+
+// ## Notices
+
+// This is woken whenever a notice is added for the seat.
+pub fn doorbell(id: SeatId) -> tasks.Notify { notice_added.derive(Int(id)) }
+
+fn Lobby.tell(edit self, edit tx: Tx, id: SeatId, take notice: Notice) {
+  @seats.at_to_edit(id).outbox.push_back(notice)
+  tx.wake_all(doorbell(id))
+}
+
+pub fn Lobby.has_notices(self, id: SeatId) -> Bool { not @seats.at(id).outbox.is_empty() }
+
+pub fn Lobby.take_notices(edit self, id: SeatId) -> List<Notice> {
+  edit seat = @seats.at_to_edit(id)
+  var notices = List<Notice>()
+  while seat.outbox.pop_front() is some(notice) { notices.push(notice) }
+  notices
+}

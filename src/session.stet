@@ -1,0 +1,54 @@
+// Serves a connection once it has dialed in a device.
+import shared_state
+import server/listener
+import ./devices { Device }
+import ./lobby { SeatId, Shared }
+import ./protocol { max_line_size, Request }
+import ./refusal { Refusal }
+import ./state { database }
+
+// However the connection ends, even in a panic, this is dropped, and that frees its partner.
+unique type Presence { seat: SeatId } cleanup leave(seat)
+
+fn leave(seat: SeatId) {
+  shared_state.change(Shared, (hall, tx) => hall.leave(edit tx, seat))
+}
+
+pub fn serve(edit connection: listener.Connection, device: Device) {
+  presence = Presence {
+    seat: shared_state.change(Shared, (hall, tx) => hall.join(edit tx, device)),
+  }
+
+  connection.idle_timeout = forever  // A device may wait all day. TCP keepalive drops a dead one.
+  connection.send("OK\n")
+  loop {
+    notices = shared_state.change(Shared, (hall, _) => hall.take_notices(presence.seat))
+    connection.send(protocol.notice_lines(notices, database.state().catalog))
+    if notices.has(:replaced) { return }
+
+    connection.mark_idle()
+    line = connection.read_line_or(
+      max_line_size,
+      lobby.doorbell(presence.seat),
+      () => shared_state.read(Shared, hall => hall.has_notices(presence.seat)),
+    ) else continue
+
+    reply = answer(presence.seat, protocol.parse(line, database.state().catalog)) catch reason {
+      protocol.refusal_line(reason)
+    }
+
+    connection.send(reply)
+  }
+}
+
+fn answer(seat: SeatId, request: Request) -> Text fails Refusal {
+  match request {
+    :ready => {
+      state = database.state()
+      shared_state.change(Shared, (hall, tx) => hall.mark_ready(edit tx, seat, state))
+    }
+    :login(_) | :device(_, _, _) => fail Refusal.out_of_order
+  }
+
+  "OK\n"
+}
