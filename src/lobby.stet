@@ -6,8 +6,9 @@ import ./couples { Couple }
 import ./devices { Device, Role }
 import ./planner { Plan }
 import ./protocol { Notice, Outcome }
+import ./referee { Test }
 import ./refusal { Refusal }
-import ./results { TestNumber }
+import ./results { Result, TestNumber, Verdict }
 import ./state { State }
 
 const notice_added = tasks.Notify.new()
@@ -28,9 +29,11 @@ type Seat { device: Device, activity: Activity = :idle, outbox: Queue<Notice> = 
 // The seats that a test is run between.
 data Bench { source: SeatId, sink: SeatId }
 
+data Running { bench: Bench, trial: Test }
+
 pub type Lobby {
   seats: Table<SeatId, Seat> = Table(),
-  benches: Table<TestNumber, Bench> = Table(),
+  running: Table<TestNumber, Running> = Table(),
   last_seat: Size = 0,
   last_turn: Size = 0,
   last_test: TestNumber,
@@ -43,7 +46,7 @@ pub fn new(last_test: TestNumber) -> SharedState<Lobby> {
 
 fn Lobby.visit_tables(edit self, edit visitor: Visitor) {
   @seats.visit_with_rows(edit visitor, Seat.visit_tables)
-  @benches.visit(edit visitor)
+  @running.visit(edit visitor)
 }
 
 fn Seat.visit_tables(edit self, edit visitor: Visitor) { @outbox.visit(edit visitor) }
@@ -76,8 +79,10 @@ fn Lobby.dismiss(edit self, edit tx: Tx, id: SeatId) {
   @tell(edit tx, id, :replaced)
 }
 
+// A test that has both verdicts stands, and ends once it's saved.
 fn Lobby.abandon_test(edit self, edit tx: Tx, id: SeatId) {
-  if @seats.at(id).activity is :testing(number, _) { @end_test(edit tx, number, :void) }
+  :testing(number, _) = @seats.at(id).activity else return
+  if @running.at(number).trial.to_result() is none { @end_test(edit tx, number, :void) }
 }
 
 // ## Pairing
@@ -132,19 +137,43 @@ fn Bench.seat(self, role: Role) -> SeatId {
 fn Lobby.start_test(edit self, edit tx: Tx, bench: Bench, plan: Plan) {
   number = TestNumber(Int(@last_test) + 1)
   @last_test = number
-  @benches.put(number, bench)
+  @running.put(number, Running { bench, trial: Test(number, plan.assignment) })
   for role in Role.all {
     @seats.at_to_edit(bench.seat(role)).activity = :testing(number, role)
     @tell(edit tx, bench.seat(role), :test(number, role, plan.assignment.features))
   }
 }
 
-fn Lobby.end_test(edit self, edit tx: Tx, number: TestNumber, outcome: Outcome) {
-  bench = copy @benches.at(number)
-  @benches.remove(number)
-  for role in Role.all {
-    @seats.at_to_edit(bench.seat(role)).activity = :idle
-    @tell(edit tx, bench.seat(role), :end(number, outcome))
+fn Lobby.role_in(self, id: SeatId, number: TestNumber) -> Role? {
+  if @seats.get(id)?.activity is some(:testing(current, role)) and current == number {
+    role
+  } else {
+    none
+  }
+}
+
+// Returns the result if this was the second verdict. The caller then has to save it and call
+// `end_test`. Both devices stay busy till then, so that their next tests are planned from it.
+pub fn Lobby.give_verdict(
+  edit self,
+  id: SeatId,
+  number: TestNumber,
+  verdict: Verdict,
+) -> (Couple, Result)? fails Refusal {
+  role = @role_in(id, number) else fail Refusal.not_in_test
+  edit trial = @running.at_to_edit(number).trial
+  trial.give_verdict(role, verdict)
+  (trial.assignment.couple, try trial.to_result())
+}
+
+// Does nothing if the test has already ended.
+pub fn Lobby.end_test(edit self, edit tx: Tx, number: TestNumber, outcome: Outcome) {
+  bench = @running.get(number)?.bench else return
+  @running.remove(number)
+  for id in [bench.source, bench.sink] {
+    if @role_in(id, number) is none { continue }  // It left while the result was being saved.
+    @seats.at_to_edit(id).activity = :idle
+    @tell(edit tx, id, :end(number, outcome))
   }
 }
 

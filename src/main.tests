@@ -1,6 +1,6 @@
 // These tests run the real main on a simulated network, disk and clock.
 import tasks
-import server/scenarios { close, power_loss, set_disk_fault, start, write_bytes }
+import server/scenarios { close, power_loss, set_disk_fault, start, wait, write_bytes }
 
 with scenarios
 
@@ -134,5 +134,135 @@ test "a device that dials in again takes over from its old connection" {
     expect receive("box") == "END 1 void"
     expect send("box", "READY") == "OK"
     expect send("again", "READY") == "OK\nTEST 2 sink hdr"
+  })
+}
+
+// ## Verdicts
+
+fn pass_first_test() {
+  start_first_test()
+  expect send("box", "VERDICT 1 pass") == "OK"
+  expect send("tv", "VERDICT 1 pass") == "OK\nEND 1 passed"
+  expect receive("box") == "END 1 passed"
+}
+
+// Dials in the first test's devices on new connections, and returns whether they get a test.
+fn is_first_test_repeated(tv_firmware: Str = "1.0") -> Bool {
+  (box, tv) = ("box for {tv_firmware}", "tv on {tv_firmware}")
+  sign_in(box, "acme")
+  sign_in(tv, "bolt")
+  expect send(box, "DEVICE box 1.0 source hdr,arc") == "OK"
+  expect send(tv, "DEVICE tv {tv_firmware} sink hdr,cec") == "OK"
+  expect send(box, "READY") == "OK"
+  reply = send(tv, "READY")
+  expect reply == "OK" or (reply.starts_with("OK\nTEST ") and reply.ends_with(" sink hdr"))
+  reply != "OK"
+}
+
+test "a test passes only when both sides say so" {
+  with_relay(() => {
+    (first, second) = (each("pass", "fail"), each("pass", "fail"))
+    start_first_test()
+    expect send("box", "VERDICT 1 {first}") == "OK"
+    expect send("box", "VERDICT 1 pass") == "ERR already_given"
+    expect receive("tv") == ""
+
+    outcome = if first == "pass" and second == "pass" { "passed" } else { "failed" }
+    expect send("tv", "VERDICT 1 {second}") == "OK\nEND 1 {outcome}"
+    expect receive("box") == "END 1 {outcome}"
+    expect send("tv", "VERDICT 1 pass") == "ERR not_in_test"
+  })
+}
+
+test "only a test's own devices can give a verdict on it" {
+  with_relay(() => {
+    start_first_test()
+    dial_in("spy", "core", "1.0 sink hdr")
+    expect send("box", "VERDICT 1 pass") == "OK"
+    expect send("spy", "VERDICT 1 pass") == "ERR not_in_test"
+    expect send("tv", "VERDICT 2 pass") == "ERR not_in_test"
+    expect receive("box") == ""
+  })
+}
+
+test "a disconnection proves nothing, whoever has already spoken" {
+  with_relay(() => {
+    start_first_test()
+    (speaker, verdict) = (each("box", "tv", "nobody"), each("pass", "fail"))
+    if speaker != "nobody" { expect send(speaker, "VERDICT 1 {verdict}") == "OK" }
+    close("box")
+    expect receive("tv") == "END 1 void"
+    expect send("tv", "VERDICT 1 {verdict}") == "ERR not_in_test"
+    expect is_first_test_repeated()
+  })
+}
+
+test "a test is run again after new firmware, but not after a mere reconnection" {
+  with_relay(() => {
+    pass_first_test()
+    expect not is_first_test_repeated()
+    expect is_first_test_repeated(tv_firmware: "1.1")
+  })
+}
+
+test "verdicts that arrive together end the test once" {
+  with_relay(() => {
+    start_first_test()
+    replies =
+      simulate(only: [], () => tasks.map(["box", "tv"], name => send(name, "VERDICT 1 pass")))
+    expect replies == ["OK\nEND 1 passed", "OK\nEND 1 passed"]
+  })
+}
+
+test "a device that leaves after both verdicts doesn't undo the result" {
+  with_relay(() => {
+    start_first_test()
+    expect send("box", "VERDICT 1 pass") == "OK"
+    set_disk_fault(:slow(3s))
+    expect send("tv", "VERDICT 1 pass") == ""
+    close("box")
+    wait(10s)
+    set_disk_fault(:ok)
+    expect receive("tv") == "OK\nEND 1 passed"
+    expect not is_first_test_repeated()
+  })
+}
+
+test "a verdict that races with new firmware never counts for that firmware" {
+  with_relay(() => {
+    start_first_test()
+    expect send("tv", "VERDICT 1 pass") == "OK"
+    sign_in("new-tv", "bolt")
+    simulate(only: [], () => {
+      _ = tasks.all(
+        () => send("box", "VERDICT 1 pass"),
+        () => send("new-tv", "DEVICE tv 1.1 sink hdr,cec"),
+      )
+    })
+
+    expect is_first_test_repeated(tv_firmware: "1.1")
+  })
+}
+
+test "a result that can't be saved isn't announced as a pass" {
+  with_relay(() => {
+    start_first_test()
+    expect send("box", "VERDICT 1 pass") == "OK"
+    set_disk_fault(:full)
+    expect send("tv", "VERDICT 1 pass") == "OK\nEND 1 unsaved"
+    expect receive("box") == "END 1 unsaved"
+    set_disk_fault(:ok)
+    expect is_first_test_repeated()
+  })
+}
+
+test "whatever fails, a result that was announced is kept" {
+  with_relay(() => {
+    start_first_test()
+    expect send("box", "VERDICT 1 pass") == "OK"
+    reply = simulate(() => send("tv", "VERDICT 1 pass"))
+    power_loss()
+    start([])
+    if reply.contains("END 1 passed") { expect not is_first_test_repeated() }
   })
 }

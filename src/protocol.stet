@@ -2,7 +2,7 @@
 import ./devices { Abilities, Name, Role }
 import ./features { Catalog, FeatureSet }
 import ./refusal { Refusal }
-import ./results { TestNumber }
+import ./results { TestNumber, Verdict }
 
 pub const max_line_size = 8 << 10
 
@@ -12,6 +12,7 @@ pub type Request =
   | login(token: Text)
   | device(name: Name, firmware: Name, abilities: Abilities)
   | ready
+  | verdict(number: TestNumber, verdict: Verdict)
 
 pub fn parse(line: [u8], catalog: Catalog) -> Request fails Refusal {
   text = line.utf8() else fail Refusal.bad_request
@@ -26,6 +27,8 @@ pub fn parse(line: [u8], catalog: Catalog) -> Request fails Refusal {
       },
     )
     ["READY"] => :ready
+    ["VERDICT", number, "pass"] => :verdict(parse_number(number), :passed)
+    ["VERDICT", number, "fail"] => :verdict(parse_number(number), :failed)
     else => fail Refusal.bad_request
   }
 }
@@ -36,6 +39,10 @@ pub fn split_list(word: Str) -> List<Str> {
 }
 
 fn parse_name(word: Str) -> Name { Name.of(word) else fail Refusal.bad_request }
+
+fn parse_number(word: Str) -> TestNumber {
+  TestNumber(word.parse_digits(10) else fail Refusal.bad_request)
+}
 
 fn parse_roles(word: Str) -> List<Role> {
   match word {
@@ -48,7 +55,11 @@ fn parse_roles(word: Str) -> List<Role> {
 
 // ## From the relay
 
-pub type Outcome = void
+pub type Outcome =
+  | passed
+  | failed
+  | void     // The test was cut short, and doesn't count.
+  | unsaved  // Saving the result failed, so it may not count.
 
 // What a device is told without having asked. A notice says nothing about who its partner is.
 pub type Notice =

@@ -13,6 +13,9 @@ test "a malformed line is refused" {
     "DEVICE tv 1.0 sink",
     "DEVICE tv 1.0 - hdr",
     "DEVICE tv 1.0 hub hdr",
+    "VERDICT 1 maybe",
+    "VERDICT -1 pass",
+    "VERDICT 99999999999999999999 pass",
     "DEVICE t:v 1.0 sink hdr",
   )
   expect parse(line, catalog) fails :bad_request

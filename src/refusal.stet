@@ -6,4 +6,6 @@ pub type Refusal =
   | unknown_feature   // The event has no such feature.
   | same_firmware     // The roles or features have changed, but the firmware hasn't.
   | too_many_devices  // The maker has used up its quota.
+  | not_in_test       // The device isn't in that test, which may just have ended.
+  | already_given     // The device has already given its verdict.
   | try_later         // The relay can't do this just now.

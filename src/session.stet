@@ -1,10 +1,13 @@
 // Serves a connection once it has dialed in a device.
 import shared_state
 import server/listener
+import server/rules
+import ./couples { Couple }
 import ./devices { Device }
 import ./lobby { SeatId, Shared }
-import ./protocol { max_line_size, Request }
+import ./protocol { max_line_size, Outcome, Request }
 import ./refusal { Refusal }
+import ./results { Result, TestNumber }
 import ./state { database }
 
 // However the connection ends, even in a panic, this is dropped, and that frees its partner.
@@ -47,8 +50,37 @@ fn answer(seat: SeatId, request: Request) -> Text fails Refusal {
       state = database.state()
       shared_state.change(Shared, (hall, tx) => hall.mark_ready(edit tx, seat, state))
     }
+    :verdict(number, verdict) => {
+      decided = shared_state.change(Shared, (hall, _) => hall.give_verdict(seat, number, verdict))
+      if decided is some((couple, new_result)) { conclude(couple, new_result) }
+    }
     :login(_) | :device(_, _, _) => fail Refusal.out_of_order
   }
 
   "OK\n"
+}
+
+// If saving fails or this task is stopped, dropping this still ends the test for both devices.
+unique type Saving { number: TestNumber } cleanup end_unsaved(number)
+
+fn end_unsaved(number: TestNumber) { end_test(number, :unsaved) }
+
+fn end_test(number: TestNumber, outcome: Outcome) {
+  shared_state.change(Shared, (hall, tx) => hall.end_test(edit tx, number, outcome))
+}
+
+// Neither device hears the outcome until it's on disk.
+fn conclude(couple: Couple, new_result: Result) {
+  saving = Saving { number: new_result.number }
+  is_recorded = database.change(
+    rules.no_caller(),
+    (state, _) => state.record(couple, new_result),
+  ) catch failure {
+    Log.line("can't save a result: {failure}")
+    return
+  }
+
+  outcome: Outcome = if new_result.has_passed() { :passed } else { :failed }
+  end_test(saving.number, if is_recorded { outcome } else { :void })
+  saving.cancel_cleanup()
 }

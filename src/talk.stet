@@ -55,7 +55,7 @@ type Answer = reply(Text) | dialed_in(Device)
 fn answer_maker(maker: Str, request: Request) -> Answer fails Refusal {
   match request {
     :device(name, firmware, abilities) => :dialed_in(register(maker, name, firmware, abilities))
-    :login(_) | :ready => fail Refusal.out_of_order
+    :login(_) | :ready | :verdict(_, _) => fail Refusal.out_of_order
   }
 }
 
