@@ -15,6 +15,10 @@ pub type DeviceId = distinct Int
 
 pub type Role = source | sink
 
+pub fn Role.opposite(self) -> Role {
+  if self is :source { :sink } else { :source }
+}
+
 pub data Abilities { roles: List<Role>, features: FeatureSet }
 
 // This holds no names, so the code that pairs devices and explains failures can't reveal one.

@@ -11,6 +11,11 @@ import ./refusal { Refusal }
 import ./results { Result, TestNumber, Verdict }
 import ./state { State }
 
+// How many bytes of traffic may wait for one device. A message counts for more than its payload, so
+// that empty ones can't pile up.
+const max_backlog = 256 << 10
+const message_overhead = 64
+
 const notice_added = tasks.Notify.new()
 
 pub shared port Shared = SharedState<Lobby>
@@ -24,7 +29,12 @@ type Activity =
   | testing(number: TestNumber, role: Role)
   | replaced  // The device has dialed in again, so this connection is about to be closed.
 
-type Seat { device: Device, activity: Activity = :idle, outbox: Queue<Notice> = Queue() }
+type Seat {
+  device: Device,
+  activity: Activity = :idle,
+  outbox: Queue<Notice> = Queue(),
+  backlog: Size = 0,
+}
 
 // The seats that a test is run between.
 data Bench { source: SeatId, sink: SeatId }
@@ -152,6 +162,19 @@ fn Lobby.role_in(self, id: SeatId, number: TestNumber) -> Role? {
   }
 }
 
+// A sender that gets too far ahead is refused, so nobody can flood a partner off the relay.
+pub fn Lobby.pass_on(edit self, edit tx: Tx, id: SeatId, number: TestNumber, payload: Str)
+    fails Refusal {
+  role = @role_in(id, number) else fail Refusal.not_in_test
+  partner = @running.at(number).bench.seat(role.opposite())
+  if @role_in(partner, number) is none { fail Refusal.not_in_test }  // The result is being saved.
+
+  backlog = @seats.at(partner).backlog + payload.size + message_overhead
+  if backlog > max_backlog { fail Refusal.partner_behind }
+  @seats.at_to_edit(partner).backlog = backlog
+  @tell(edit tx, partner, :traffic(number, payload))
+}
+
 // Returns the result if this was the second verdict. The caller then has to save it and call
 // `end_test`. Both devices stay busy till then, so that their next tests are planned from it.
 pub fn Lobby.give_verdict(
@@ -191,6 +214,7 @@ pub fn Lobby.has_notices(self, id: SeatId) -> Bool { not @seats.at(id).outbox.is
 
 pub fn Lobby.take_notices(edit self, id: SeatId) -> List<Notice> {
   edit seat = @seats.at_to_edit(id)
+  seat.backlog = 0
   var notices = List<Notice>()
   while seat.outbox.pop_front() is some(notice) { notices.push(notice) }
   notices

@@ -4,7 +4,7 @@ import ./features { Catalog, FeatureSet }
 import ./refusal { Refusal }
 import ./results { TestNumber, Verdict }
 
-pub const max_line_size = 8 << 10
+pub const max_line_size = 64 << 10
 
 // ## From a client
 
@@ -12,10 +12,12 @@ pub type Request =
   | login(token: Text)
   | device(name: Name, firmware: Name, abilities: Abilities)
   | ready
+  | send(number: TestNumber, payload: Text)
   | verdict(number: TestNumber, verdict: Verdict)
 
 pub fn parse(line: [u8], catalog: Catalog) -> Request fails Refusal {
   text = line.utf8() else fail Refusal.bad_request
+  if text.strip_prefix("SEND ") is some(rest) { return parse_send(rest) }
   match text.words().list() {
     ["LOGIN", token] => :login(token)
     ["DEVICE", name, firmware, roles, features] => :device(
@@ -36,6 +38,13 @@ pub fn parse(line: [u8], catalog: Catalog) -> Request fails Refusal {
 // A list has commas between its items, and is "-" if it has none.
 pub fn split_list(word: Str) -> List<Str> {
   if word == "-" { [] } else { word.split(',').list() }
+}
+
+// With a control character or a Unicode line break, a payload could pass for a line from the relay.
+fn parse_send(rest: Str) -> Request {
+  (number, some(payload)) = rest.cut(' ') else fail Refusal.bad_request
+  if not payload.bytes.all(byte => byte is ' '..='~') { fail Refusal.bad_request }
+  :send(parse_number(number), payload)
 }
 
 fn parse_name(word: Str) -> Name { Name.of(word) else fail Refusal.bad_request }
@@ -64,6 +73,7 @@ pub type Outcome =
 // What a device is told without having asked. A notice says nothing about who its partner is.
 pub type Notice =
   | test(number: TestNumber, role: Role, features: FeatureSet)
+  | traffic(number: TestNumber, payload: Text)
   | end(number: TestNumber, outcome: Outcome)
   | replaced
 
@@ -71,6 +81,7 @@ pub fn notice_lines(notices: [Notice], catalog: Catalog) -> Text {
   lines = notices.map(notice => match notice {
     :test(number, role, features) =>
       "TEST {Int(number)} {role.name} {feature_list(features, catalog)}\n"
+    :traffic(number, payload) => "DATA {Int(number)} {payload}\n"
     :end(number, outcome) => "END {Int(number)} {outcome.name}\n"
     :replaced => "BYE replaced\n"
   })

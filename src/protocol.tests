@@ -16,6 +16,10 @@ test "a malformed line is refused" {
     "VERDICT 1 maybe",
     "VERDICT -1 pass",
     "VERDICT 99999999999999999999 pass",
+    "SEND 1",
+    "SEND x hello",
+    "SEND 1 hello\rEND 1 passed",
+    "SEND 1 café",
     "DEVICE t:v 1.0 sink hdr",
   )
   expect parse(line, catalog) fails :bad_request

@@ -8,4 +8,5 @@ pub type Refusal =
   | too_many_devices  // The maker has used up its quota.
   | not_in_test       // The device isn't in that test, which may just have ended.
   | already_given     // The device has already given its verdict.
+  | partner_behind    // The partner has too much traffic left to read. Send this again later.
   | try_later         // The relay can't do this just now.

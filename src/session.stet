@@ -50,6 +50,8 @@ fn answer(seat: SeatId, request: Request) -> Text fails Refusal {
       state = database.state()
       shared_state.change(Shared, (hall, tx) => hall.mark_ready(edit tx, seat, state))
     }
+    :send(number, payload) =>
+      shared_state.change(Shared, (hall, tx) => hall.pass_on(edit tx, seat, number, payload))
     :verdict(number, verdict) => {
       decided = shared_state.change(Shared, (hall, _) => hall.give_verdict(seat, number, verdict))
       if decided is some((couple, new_result)) { conclude(couple, new_result) }

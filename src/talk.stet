@@ -16,6 +16,7 @@ pub const options: listener.Options = listener.Options {
   shutdown_timeout: 4s,
   request_read_timeout: 30s,
   files_per_connection: 0,
+  memory_per_connection: 512 << 10,
   limits: tasks.Limits { cpu: :per_slice(10s), memory: 256 << 20 },
 }
 
@@ -55,7 +56,7 @@ type Answer = reply(Text) | dialed_in(Device)
 fn answer_maker(maker: Str, request: Request) -> Answer fails Refusal {
   match request {
     :device(name, firmware, abilities) => :dialed_in(register(maker, name, firmware, abilities))
-    :login(_) | :ready | :verdict(_, _) => fail Refusal.out_of_order
+    :login(_) | :ready | :send(_, _) | :verdict(_, _) => fail Refusal.out_of_order
   }
 }
 
