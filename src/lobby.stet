@@ -39,7 +39,7 @@ type Seat {
 // The seats that a test is run between.
 data Bench { source: SeatId, sink: SeatId }
 
-data Running { bench: Bench, trial: Test }
+data Running { bench: Bench, trial: Test, started: MonotonicTime }
 
 pub type Lobby {
   seats: Table<SeatId, Seat> = Table(),
@@ -89,23 +89,25 @@ fn Lobby.dismiss(edit self, edit tx: Tx, id: SeatId) {
   @tell(edit tx, id, :replaced)
 }
 
-// A test that has both verdicts stands, and ends once it's saved.
 fn Lobby.abandon_test(edit self, edit tx: Tx, id: SeatId) {
-  :testing(number, _) = @seats.at(id).activity else return
-  if @running.at(number).trial.to_result() is none { @end_test(edit tx, number, :void) }
+  if @seats.at(id).activity is :testing(number, _) { @cut_short(edit tx, number) }
 }
 
 // ## Pairing
 
 // Starts the most useful test between this device and one that's waiting, or else has it wait. Two
 // waiting devices never gain a test to run together, so this is the only time to look for one.
-pub fn Lobby.mark_ready(edit self, edit tx: Tx, id: SeatId, state: State) fails Refusal {
+pub fn Lobby.mark_ready(edit self, edit tx: Tx, id: SeatId, state: State, now: MonotonicTime)
+    fails Refusal {
   if @seats.at(id).activity is not :idle { fail Refusal.out_of_order }
 
   // Another connection may have saved new firmware for this device, and ended before it joined.
   if not state.is_current(@seats.at(id).device) { return @dismiss(edit tx, id) }
 
-  if @best_test_for(id, state) is some((bench, plan)) { return @start_test(edit tx, bench, plan) }
+  if @best_test_for(id, state) is some((bench, plan)) {
+    return @start_test(edit tx, bench, plan, now)
+  }
+
   @last_turn += 1
   @seats.at_to_edit(id).activity = :waiting(@last_turn)
 }
@@ -144,10 +146,10 @@ fn Bench.seat(self, role: Role) -> SeatId {
   }
 }
 
-fn Lobby.start_test(edit self, edit tx: Tx, bench: Bench, plan: Plan) {
+fn Lobby.start_test(edit self, edit tx: Tx, bench: Bench, plan: Plan, now: MonotonicTime) {
   number = TestNumber(Int(@last_test) + 1)
   @last_test = number
-  @running.put(number, Running { bench, trial: Test(number, plan.assignment) })
+  @running.put(number, Running { bench, trial: Test(number, plan.assignment), started: now })
   for role in Role.all {
     @seats.at_to_edit(bench.seat(role)).activity = :testing(number, role)
     @tell(edit tx, bench.seat(role), :test(number, role, plan.assignment.features))
@@ -187,6 +189,18 @@ pub fn Lobby.give_verdict(
   edit trial = @running.at_to_edit(number).trial
   trial.give_verdict(role, verdict)
   (trial.assignment.couple, try trial.to_result())
+}
+
+// A device that hangs mustn't keep its partner for good.
+pub fn Lobby.end_overdue_tests(edit self, edit tx: Tx, now: MonotonicTime, timeout: Duration) {
+  for number in @running.keys_where((_, running) => now - running.started >= timeout) {
+    @cut_short(edit tx, number)
+  }
+}
+
+// A test that has both verdicts stands, and ends once it's saved.
+fn Lobby.cut_short(edit self, edit tx: Tx, number: TestNumber) {
+  if @running.at(number).trial.to_result() is none { @end_test(edit tx, number, :void) }
 }
 
 // Does nothing if the test has already ended.

@@ -1,4 +1,4 @@
-// MAKERS=NAME:TOKEN,… relay --listen HOST:PORT --features NAME,…
+// MAKERS=NAME:TOKEN,… relay --listen HOST:PORT --features NAME,… [--test-timeout 10m]
 //
 // Pairs devices at an interoperability test event. README.md describes the protocol.
 import cli
@@ -13,12 +13,16 @@ import ./devices
 import ./features { max_features }
 import ./lobby
 import ./protocol
+import ./session
 import ./state { database }
 import ./talk
 
+type Timeout = Duration where it >= 1s
+
 data Options is cli.Cli {
-  listen: net.Address,  // where devices and makers connect
-  features: Text,       // the event's optional features, with commas between them
+  listen: net.Address,          // where devices and makers connect
+  features: Text,               // the event's optional features, with commas between them
+  test_timeout: Timeout = 10m,  // how long a test may go on without both verdicts
 }
 
 // The exit code is 2 for a bad setting, 3 if the data is in use, 4 if it's damaged, and 1 for any
@@ -60,6 +64,7 @@ fn serve(options: Options, tokens: config.Tokens) {
     port => Console.line("listening on {address.line_with_port(port)}"),
     connection => talk.handle_connection(edit connection, tokens),
     talk.send_goodbye,
+    background: () => session.enforce_test_timeout(options.test_timeout),
   )
   if not has_listened { tasks.quit(1) }
 }

@@ -242,6 +242,20 @@ test "a disconnection proves nothing, whoever has already spoken" {
   })
 }
 
+test "a test that runs out of time proves nothing, and frees both devices" {
+  with_relay(() => {
+    start_first_test()
+    expect send("box", "VERDICT 1 fail") == "OK"
+    wait(595s)
+    expect receive("box") == ""
+    wait(5s)
+    for name in ["box", "tv"] { expect receive(name) == "END 1 void" }
+
+    expect send("box", "READY") == "OK"
+    expect send("tv", "VERDICT 1 pass\nREADY") == "ERR not_in_test\nOK\nTEST 2 sink hdr"
+  })
+}
+
 test "a test is run again after new firmware, but not after a mere reconnection" {
   with_relay(() => {
     pass_first_test()

@@ -1,5 +1,6 @@
 // Serves a connection once it has dialed in a device.
 import shared_state
+import tasks
 import server/listener
 import server/rules
 import ./couples { Couple }
@@ -48,7 +49,10 @@ fn answer(seat: SeatId, request: Request) -> Text fails Refusal {
   match request {
     :ready => {
       state = database.state()
-      shared_state.change(Shared, (hall, tx) => hall.mark_ready(edit tx, seat, state))
+      shared_state.change(
+        Shared,
+        (hall, tx) => hall.mark_ready(edit tx, seat, state, Clock.monotonic()),
+      )
     }
     :send(number, payload) =>
       shared_state.change(Shared, (hall, tx) => hall.pass_on(edit tx, seat, number, payload))
@@ -85,4 +89,11 @@ fn conclude(couple: Couple, new_result: Result) {
   outcome: Outcome = if new_result.has_passed() { :passed } else { :failed }
   end_test(saving.number, if is_recorded { outcome } else { :void })
   saving.cancel_cleanup()
+}
+
+pub fn enforce_test_timeout(timeout: Duration) {
+  while tasks.sleep(1s) is :woke {
+    now = Clock.monotonic()
+    shared_state.change(Shared, (hall, tx) => hall.end_overdue_tests(edit tx, now, timeout))
+  }
 }
