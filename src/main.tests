@@ -256,6 +256,21 @@ test "a test that runs out of time proves nothing, and frees both devices" {
   })
 }
 
+test "settling a failure comes before trying more features" {
+  with_relay(() => {
+    start_first_test()
+    expect send("box", "VERDICT 1 fail") == "OK"
+    expect send("tv", "VERDICT 1 pass") == "OK\nEND 1 failed"
+    expect receive("box") == "END 1 failed"
+
+    dial_in("fresh", "acme", "1.0 source hdr,arc,cec")
+    for name in ["fresh", "box"] { expect send(name, "READY") == "OK" }
+    dial_in("screen", "core", "1.0 sink hdr,arc,cec")
+    expect send("screen", "READY") == "OK\nTEST 2 sink hdr,arc"
+    expect receive("box") == "TEST 2 source hdr,arc"
+  })
+}
+
 test "a test is run again after new firmware, but not after a mere reconnection" {
   with_relay(() => {
     pass_first_test()

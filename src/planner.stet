@@ -3,6 +3,10 @@
 // A pairing is finished once each combo of its shared features has passed there, or includes one
 // that has failed there alone. Until then, untried combos are packed together into tests, and the
 // combos of a test that fails are tried again one at a time, smallest first.
+//
+// A combo that has only ever failed on one side is suspect in that side's other pairings too. The
+// first retry changes just the partner, which tells the two devices apart. If it fails again, the
+// combo is tried alone, which tells the features apart.
 import ./couples { Assignment, Couple }
 import ./features { Combo, FeatureSet }
 import ./tallies { Tallies, Tally }
@@ -14,7 +18,10 @@ const max_features_per_test = 4
 pub data Evidence { pairing: Tallies, source: Frozen<Tallies>, sink: Frozen<Tallies> }
 
 // Why a test is worth running, from least to most urgent.
-pub type Purpose = cover | separate
+pub type Purpose =
+  | recheck   // It's expected to fail, but this partner might do better.
+  | cover     // It tries something new.
+  | separate  // It should rule out some explanations for a failure.
 
 // `value` compares tests that have the same purpose.
 pub data Worth { purpose: Purpose, value: Int }
@@ -77,14 +84,29 @@ fn need_of(here: Tally, source: Tally, sink: Tally) -> Need {
   if here.passed > 0 { return :nothing }
   if here.failed_alone > 0 { return :left_out }
 
-  value = 1 + value_to(source) + value_to(sink)
-  if here.failed > 0 { return :alone(Worth { purpose: :separate, value }) }
-  :together(Worth { purpose: :cover, value })
+  sides = [source, sink]
+  purpose: Purpose = if sides.any(is_known_to_fail) {
+    :recheck
+  } else if here.failed > 0 or sides.any(side => side.has_only_failed()) {
+    :separate
+  } else {
+    :cover
+  }
+
+  worth = Worth { purpose, value: 1 + value_to(source, sink) + value_to(sink, source) }
+  is_second_retry = sides.any(side => side.has_only_failed() and side.failed >= 2)
+  if here.failed > 0 or is_second_retry { :alone(worth) } else { :together(worth) }
 }
 
-// What a device has never tried with anyone comes before what's only new to this partner.
-fn value_to(side: Tally) -> Int {
-  if side.is_tried() { 0 } else { 4 }
+// It has failed alone with two partners, and has never passed.
+fn is_known_to_fail(side: Tally) -> Bool { side.has_only_failed() and side.failed_alone >= 2 }
+
+// What a side has never tried with anyone comes before what's only new to this partner. A suspect
+// learns the most from a partner that's known to work, since a failure is then its own.
+fn value_to(side: Tally, partner: Tally) -> Int {
+  if side.passed > 0 { return 0 }
+  if not side.is_tried() { return 4 }
+  if partner.passed > 0 { 32 } else { 16 }
 }
 
 // Adds to `first` whichever feature adds the most value, until the test is full or none adds any.

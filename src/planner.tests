@@ -54,6 +54,36 @@ test "pairs that a device has never tried come before pairs that are only new to
   expect (next.assignment.features.bits & 0xf0).count_ones() >= 3
 }
 
+// Returns the features and the purpose of a new pairing's first test.
+fn first_test(source: [Result], sink: [Result]) -> (u64, Purpose) {
+  next = plan(couple_with(0xff, 0xff), evidence_of([], source, sink), 0) else panic("it's new")
+  (next.assignment.features.bits, next.worth.purpose)
+}
+
+test "a failure is first tried again with another partner, and then with fewer features" {
+  basics = [passing(0)]
+  expect first_test(basics + [failing(0xf0)], [passing(0xf0)]) == (0xf0, :separate)
+  expect first_test([passing(0x70), failing(0xf0), failing(0xf0)], basics) == (0x80, :separate)
+}
+
+test "a feature that's known to fail is kept out of other tests, and rechecked last" {
+  broken = [passing(0), failing(0b1), failing(0b1)]
+  expect first_test(broken, []) == (0b11110, :cover)
+
+  couple = couple_with(0b11, 0b11)
+  last = plan(couple, evidence_of([passing(0b10)], broken), 0) else panic("one test is left")
+  expect last.assignment.features.bits == 0b1 and last.worth.purpose is :recheck
+}
+
+test "a partner that's known to work is the better judge of a suspect" {
+  suspect = [passing(0), failing(0b1)]
+  worths = [[passing(0)], [passing(0b1)]].map(partner => {
+    plan(couple_with(0b1, 0b1), evidence_of([], suspect, partner), 0)?.worth else panic("it's new")
+  })
+
+  expect worths[1].rank() > worths[0].rank()
+}
+
 test "the seed varies a test that proved nothing" {
   chosen = List.filled_by(37, seed => plan(couple_with(0xff, 0xff), evidence_of([]), seed))
   crashing = each(0..8)

@@ -11,6 +11,8 @@ pub data Tally { passed: Size = 0, failed: Size = 0, failed_alone: Size = 0 }
 
 pub fn Tally.is_tried(self) -> Bool { @passed > 0 or @failed > 0 }
 
+pub fn Tally.has_only_failed(self) -> Bool { @passed == 0 and @failed > 0 }
+
 // The tallies of some results, such as a side's or a pairing's.
 pub type Tallies { by_combo: Map<Combo, Tally> = Map() }
 
