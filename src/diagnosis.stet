@@ -1,0 +1,95 @@
+// Works out which device and feature best explain a failure.
+//
+// A failed test's suspects are each of its combos, on each of its two sides. A suspect is *cleared*
+// once it has been part of a test that passed, and *isolated* if some failure has no other suspect
+// left.
+import ./couples { Pairing }
+import ./features { Combo, FeatureSet }
+import ./state { State }
+import ./tallies { Side, Tally }
+
+pub data Suspect { side: Side, combo: Combo }
+
+// A suspect, and its tally with all of its partners.
+data Candidate { suspect: Suspect, tally: Tally }
+
+// From most to least certain.
+pub type Certainty =
+  | isolated  // It's the only suspect left for this failure, or for another.
+  | likely    // It has never passed, and accounts for more failures than its rivals.
+  | tied      // These have never passed, and the tests so far can't tell them apart.
+  | weak      // Every suspect has passed elsewhere, and this follows the failures most closely.
+
+// More than one suspect means that it's one of them.
+pub data Explanation { certainty: Certainty, suspects: List<Suspect> }
+
+pub fn find_isolated(state: State) -> Set<Suspect> {
+  var isolated = Set<Suspect>()
+  for row in state.histories.all() {
+    for each in row.value().results {
+      if each.has_passed() { continue }
+      left = candidates_for(state, row.key(), each.features).filter(is_uncleared)
+      if left is [only] { isolated.add(only.suspect) }
+    }
+  }
+
+  isolated
+}
+
+// Explains a failed test of these features. There's more than one explanation only if the test had
+// several isolated suspects.
+pub fn explain(
+  state: State,
+  isolated: Set<Suspect>,
+  pairing: Pairing,
+  features: FeatureSet,
+) -> List<Explanation> {
+  candidates = candidates_for(state, pairing, features)
+  certain = candidates.filter(candidate => isolated.has(candidate.suspect))
+  if not certain.is_empty() {
+    return certain.map(each => Explanation { certainty: :isolated, suspects: [each.suspect] })
+  }
+
+  best = best_of(candidates)
+  certainty: Certainty = if not best.all(is_uncleared) {
+    :weak
+  } else if best.size == 1 {
+    :likely
+  } else {
+    :tied
+  }
+
+  [Explanation { certainty, suspects: best.map(candidate => candidate.suspect) }]
+}
+
+fn candidates_for(state: State, pairing: Pairing, features: FeatureSet) -> List<Candidate> {
+  combos = features.combos()
+  var candidates = List<Candidate>()
+  for side in pairing.sides() {
+    tallies = state.tallies(side)
+    for combo in combos {
+      candidates.push(Candidate { suspect: Suspect { side, combo }, tally: tallies.get(combo) })
+    }
+  }
+
+  candidates
+}
+
+fn is_uncleared(candidate: Candidate) -> Bool { candidate.tally.passed == 0 }
+
+// Returns the candidates that tie for first place.
+fn best_of(candidates: [Candidate]) -> List<Candidate> {
+  leader = candidates.max_by(rank) else return []
+  candidates.filter(candidate => rank(candidate) == rank(leader))
+}
+
+// Uncleared suspects come first, then those that explain more, and then the simpler ones.
+fn rank(candidate: Candidate) -> (Bool, Int, Int) {
+  Tally { passed, failed, .. } = candidate.tally
+  simplicity = -candidate.suspect.combo.size()
+  if passed == 0 { return (true, failed, simplicity) }
+
+  // Its failures, weighted by how often it fails, in thousandths. This orders suspects as the
+  // Ochiai coefficient does.
+  (false, failed * failed * 1_000 / (failed + passed), simplicity)
+}

@@ -1,0 +1,126 @@
+import random
+import ./couples { Couple }
+import ./devices { Device, Role }
+import ./fixtures { couple_of, either_role, failing, passing }
+import ./planner
+import ./results { Result }
+
+// Each device has its own maker and can take either role.
+fn event_of(count: Size, bits: u64) -> (State, List<Device>) {
+  var state = State.new()
+  all = List.filled_by(count, i => state.register("maker{i}", "tv", "1.0", either_role(bits)))
+  (state, all)
+}
+
+fn suspect(device: Device, role: Role, bits: u64) -> Suspect {
+  Suspect { side: Side { device: device.id, role }, combo: FeatureSet { bits } }
+}
+
+fn explain_failure(state: State, couple: Couple, bits: u64) -> List<Explanation> {
+  explain(state, find_isolated(state), couple.pairing(), FeatureSet { bits })
+}
+
+fn explained_as(certainty: Certainty, suspects: List<Suspect>) -> List<Explanation> {
+  [Explanation { certainty, suspects }]
+}
+
+test "an explanation firms up as rivals are cleared" {
+  var (state, all) = event_of(4, 0b11)
+  (box, tv) = (all[0], all[1])
+  couple = couple_of(box, tv)
+  expect state.record(couple, failing(0b11))
+  expect explain_failure(state, couple, 0b11)
+    == explained_as(:tied, [suspect(box, :source, 0), suspect(tv, :sink, 0)])
+
+  expect state.record(couple, passing(0b01))
+  expect explain_failure(state, couple, 0b11)
+    == explained_as(:tied, [suspect(box, :source, 0b10), suspect(tv, :sink, 0b10)])
+
+  expect state.record(couple_of(all[2], tv), failing(0b10))
+  expect explain_failure(state, couple, 0b11) == explained_as(:likely, [suspect(tv, :sink, 0b10)])
+
+  expect state.record(couple_of(all[2], all[3]), passing(0b10))
+  expect explain_failure(state, couple, 0b11) == explained_as(:isolated, [suspect(tv, :sink, 0b10)])
+
+  // The pass that cleared the rival goes with its device's firmware.
+  _ = state.register("maker3", "tv", "1.1", either_role(0b11))
+  expect explain_failure(state, couple, 0b11) == explained_as(:likely, [suspect(tv, :sink, 0b10)])
+}
+
+test "a feature that fails only now and then is a weak explanation" {
+  var (state, all) = event_of(5, 0b11)
+  for partner in all[1..] {
+    for bits in [u64(0b01), 0b11] {
+      expect state.record(couple_of(partner, all[0]), passing(bits))
+    }
+
+    expect state.record(couple_of(partner, all[0]), failing(0b10))
+  }
+
+  expect explain_failure(state, couple_of(all[1], all[0]), 0b10)
+    == explained_as(:weak, [suspect(all[0], :sink, 0b10)])
+}
+
+// Runs the planner's tests, taking the pairings in a random order, until every one is finished. A
+// test fails exactly if it includes one of `faults`.
+fn run_event(edit state: State, all: [Device], faults: [Suspect], seed: u8) {
+  var rng = random.new(seed)
+  var unfinished = all.flat_map(source => all.filter_map(sink => Couple.of(source, sink)))
+  while not unfinished.is_empty() {
+    at = rng.below(unfinished.size)
+    couple = copy unfinished[at]
+    plan = planner.plan(couple, state.evidence(couple.pairing()), rng.below(100)) else {
+      _ = unfinished.swap_remove(at)
+      continue
+    }
+
+    bits = plan.assignment.features.bits
+    has_fault = faults.any(fault => {
+      device = if fault.side.role is :source { couple.source } else { couple.sink }
+      fault.side.device == device.id and (fault.combo.bits & ~bits) == 0
+    })
+
+    expect state.record(couple, if has_fault { failing(bits) } else { passing(bits) })
+  }
+}
+
+type FaultyDevice = Int where 0 <= it < 3
+type FaultyFeature = Int where 0 <= it < 5
+data Fault { device: FaultyDevice, role: Role, first: FaultyFeature?, second: FaultyFeature? }
+
+fn Fault.bits(self) -> u64 {
+  (@first.map(n => u64(1) << n) else 0) | (@second.map(n => u64(1) << n) else 0)
+}
+
+test "with two sound devices present, just the planted faults are isolated" (
+  planted: List<Fault>,
+  seed: u8,
+) {
+  var (state, all) = event_of(5, 0b11111)
+  faults = planted.map(fault => suspect(all[fault.device], fault.role, fault.bits()))
+  run_event(edit state, all, faults, seed)
+
+  // No test can show a fault that includes a smaller one on the same side.
+  visible = faults.filter(fault => {
+    not faults.any(other => {
+      other != fault and other.side == fault.side and (other.combo.bits & ~fault.combo.bits) == 0
+    })
+  })
+
+  isolated = find_isolated(state)
+  expect isolated == Set.of(visible)
+
+  for (pairing, history) in state.histories.all().to_list() {
+    for failure in history.results.filter(each => not each.has_passed()) {
+      explanations = explain(state, isolated, pairing, failure.features)
+      expect not explanations.is_empty() and explanations.all(each => each.certainty is :isolated)
+    }
+  }
+}
+
+test "two devices on their own stay tied, whichever is at fault" {
+  var (state, all) = event_of(2, 0b111)
+  rivals = [suspect(all[0], :source, 0b010), suspect(all[1], :sink, 0b010)]
+  run_event(edit state, all, [rivals[each(0, 1)]], 0)
+  expect explain_failure(state, couple_of(all[0], all[1]), 0b010) == explained_as(:tied, rivals)
+}
