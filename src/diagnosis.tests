@@ -3,7 +3,6 @@ import ./couples { Couple }
 import ./devices { Device, Role }
 import ./fixtures { couple_of, either_role, failing, passing }
 import ./planner
-import ./results { Result }
 
 // Each device has its own maker and can take either role.
 fn event_of(count: Size, bits: u64) -> (State, List<Device>) {

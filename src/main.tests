@@ -49,6 +49,7 @@ test "nothing is done for a client that hasn't signed in" {
     (line, expected) = each(
       ("LOGIN token-of-maker-zeta", "ERR bad_token\n"),
       ("DEVICE tv 1.0 sink hdr", "ERR out_of_order\n"),
+      ("REPORT", "ERR out_of_order\n"),
       ("hello", "ERR bad_request\n"),
     )
     reply = write_bytes("stranger", "{line}\nLOGIN token-of-maker-acme\n", 1s)
@@ -338,5 +339,72 @@ test "whatever fails, a result that was announced is kept" {
     power_loss()
     start([])
     if reply.contains("END 1 passed") { expect not is_first_test_repeated() }
+  })
+}
+
+// ## Reports
+
+fn report_of(maker: Str) -> List<Text> {
+  sign_in("desk", maker)
+  lines = send("desk", "REPORT").lines().map(line => "{line}")
+  close("desk")
+  expect lines[0] == "OK {lines.size - 1}"
+  copy lines[1..]
+}
+
+// Plays a device until it has waited a while for a test, and returns all that it was sent. It
+// reports a failure whenever the feature `broken` is on.
+fn play(name: Str, broken: Str?) -> Text {
+  var heard = "", request = "READY\n"
+  loop {
+    arrived = write_bytes(name, request, 5s).bytes().utf8_lossy()
+    if arrived == "" { return heard }
+    heard.add(arrived)
+    request = ""
+    for line in arrived.lines() {
+      match line.words().list() {
+        ["TEST", number, _, enabled] => {
+          has_fault = broken is some(feature) and enabled.split(',').has(feature)
+          request.add("VERDICT {number} {if has_fault { "fail" } else { "pass" }}\n")
+        }
+        ["END", _, _] => request.add("READY\n")
+        else => expect line == "OK"
+      }
+    }
+  }
+}
+
+test "a whole event finds the broken feature, tells no names, and reads the same after a restart" {
+  with_relay(() => {
+    dial_in("tv", "acme", "tv-1.0 sink hdr,arc,cec")
+    dial_in("box", "bolt", "box-1.0 source,sink hdr,arc,cec")
+    dial_in("player", "core", "player-1.0 source,sink hdr,arc")
+    heard = simulate(only: [], () => {
+      tasks.map(
+        ["tv", "box", "player"],
+        name => play(name, if name == "tv" { "arc" } else { none }),
+      )
+    })
+
+    reports = ["acme", "bolt", "core"].map(report_of)
+    findings = reports.map(lines => lines.filter(line => line.starts_with("FINDING")))
+    expect findings[0] is [own] and own.starts_with("FINDING isolated tv/sink/arc ")
+    for others in findings[1..] {
+      expect others is [line]
+        and line.starts_with("FINDING isolated peer#")
+        and line.contains("/sink/arc ")
+    }
+
+    names = [["acme", "tv"], ["bolt", "box"], ["core", "player"]]
+    for reader, lines in reports {
+      told = heard[reader] + lines.join("\n")
+      for owner, own_names in names {
+        expect own_names.any(name => told.contains(name)) == (owner == reader)
+      }
+    }
+
+    power_loss()
+    start([])
+    expect ["acme", "bolt", "core"].map(report_of) == reports
   })
 }

@@ -11,6 +11,7 @@ pub const max_line_size = 64 << 10
 pub type Request =
   | login(token: Text)
   | device(name: Name, firmware: Name, abilities: Abilities)
+  | report
   | ready
   | send(number: TestNumber, payload: Text)
   | verdict(number: TestNumber, verdict: Verdict)
@@ -28,6 +29,7 @@ pub fn parse(line: [u8], catalog: Catalog) -> Request fails Refusal {
         features: catalog.set_of(split_list(features)) else fail Refusal.unknown_feature,
       },
     )
+    ["REPORT"] => :report
     ["READY"] => :ready
     ["VERDICT", number, "pass"] => :verdict(parse_number(number), :passed)
     ["VERDICT", number, "fail"] => :verdict(parse_number(number), :failed)

@@ -12,7 +12,8 @@ import ./tallies { Side, Tallies }
 const max_devices_per_maker = 64
 
 data Maker { id: MakerId }
-data Registration { id: DeviceId, firmware: Name }
+data Alias { number: Int }
+pub data Registration { id: DeviceId, firmware: Name }
 
 // A pairing's results on both devices' current firmware, oldest first.
 pub data History { results: List<Result> = [] }
@@ -26,7 +27,11 @@ pub type State {
   // Each side's tallies over all of its pairings. They're worked out from `histories`.
   side_tallies: store.Table<(DeviceId, Text), Frozen<Tallies>, store.Unsaved> = store.Table(),
 
-  // These two hold all the names.
+  // Each maker numbers other makers' devices in the order that it met them, so one maker's numbers
+  // mean nothing to another.
+  aliases: store.Table<(MakerId, DeviceId), Alias> = store.Table(),
+
+  // These two hold all the names. Only `registrations_of` gives any out.
   makers: store.Table<Text, Maker> = store.Table(),
   registrations: store.Table<(MakerId, Name), Registration> = store.Table(),
 }
@@ -104,7 +109,7 @@ pub fn State.register(
 }
 
 fn State.find_or_add_maker(edit self, name: Str) -> MakerId {
-  if @makers.get(name) is some(maker) { return maker.id }
+  if @find_maker(name) is some(id) { return id }
   id = MakerId(@makers.size() + 1)
   @makers.insert(name, Maker { id })
   id
@@ -132,6 +137,25 @@ fn State.install_firmware(edit self, id: DeviceId, abilities: Abilities) -> Devi
   device
 }
 
+// ## Names
+
+pub fn State.find_maker(self, name: Str) -> MakerId? { @makers.get(name)?.id }
+
+// Returns a maker's own devices, in the order of their names.
+pub fn State.registrations_of(self, maker: MakerId) -> List<(Name, Registration)> {
+  @registrations.all().under(maker).to_list().map((((_, name), known)) => (name, known))
+}
+
+// Returns the number by which a maker knows a device that it shares a result with.
+pub fn State.alias(self, maker: MakerId, partner: DeviceId) -> Int {
+  @aliases.get((maker, partner))?.number else panic("`record` gives each partner an alias")
+}
+
+fn State.introduce(edit self, maker: MakerId, partner: DeviceId) {
+  if @aliases.has((maker, partner)) { return }
+  @aliases.insert((maker, partner), Alias { number: @aliases.count_under(maker) + 1 })
+}
+
 // ## Results
 
 pub fn State.results(self, pairing: Pairing) -> List<Result> {
@@ -146,6 +170,8 @@ pub fn State.record(edit self, couple: Couple, new_result: Result) -> Bool {
   pairing = couple.pairing()
   @histories.put(pairing, History { results: @results(pairing) + [new_result] })
   @edit_tallies(pairing, tallies => tallies.add(new_result))
+  @introduce(couple.source.maker, couple.sink.id)
+  @introduce(couple.sink.maker, couple.source.id)
   @last_test = max(@last_test, new_result.number)
   true
 }

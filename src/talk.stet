@@ -1,4 +1,5 @@
-// Handles one connection. A maker signs in, and may then dial in one of its devices.
+// Handles one connection. A maker signs in, and may then ask for its report or dial in a device.
+import cores
 import error
 import net
 import tasks
@@ -9,6 +10,7 @@ import server/rules
 import ./devices { Abilities, Device, Name }
 import ./protocol { max_line_size, refusal_line, Request }
 import ./refusal { Refusal }
+import ./report
 import ./session
 import ./state { database }
 
@@ -56,8 +58,18 @@ type Answer = reply(Text) | dialed_in(Device)
 fn answer_maker(maker: Str, request: Request) -> Answer fails Refusal {
   match request {
     :device(name, firmware, abilities) => :dialed_in(register(maker, name, firmware, abilities))
+    :report => :reply(report_for(maker))
     :login(_) | :ready | :send(_, _) | :verdict(_, _) => fail Refusal.out_of_order
   }
+}
+
+// A large event's report takes a while, so other connections are served meanwhile.
+fn report_for(maker: Str) -> Text fails Refusal {
+  state = database.state()
+  cores.compute(() => {
+    lines = report.lines_for(state, maker)
+    "OK {lines.size}\n" + lines.map(line => "{line}\n").join("")
+  }) else fail Refusal.try_later
 }
 
 fn register(maker: Str, name: Name, firmware: Name, abilities: Abilities) -> Device fails Refusal {

@@ -1,0 +1,103 @@
+// A maker's private report. It draws on everyone's results to explain failures, but lists and
+// counts only the maker's own tests.
+import ./couples { Pairing }
+import ./devices { DeviceId, MakerId, Name, Role }
+import ./diagnosis { Explanation, Suspect }
+import ./features { FeatureSet }
+import ./protocol { feature_list }
+import ./results { TestNumber }
+import ./state { State }
+import ./tallies { Side }
+
+const max_tests_listed = 10
+
+// The maker that the report is for, and the only names that it may show.
+data Reader { maker: MakerId, own_names: Map<DeviceId, Name> }
+
+pub fn lines_for(state: State, maker_name: Str) -> List<Text> {
+  maker = state.find_maker(maker_name) else return []
+  own = state.registrations_of(maker)
+  reader = Reader { maker, own_names: Map.of(own, ((name, known)) => (known.id, name)) }
+
+  var lines = List<Text>()
+  for (name, known) in own {
+    abilities = state.device(known.id).abilities
+    roles = abilities.roles.map(role => role.name).join(",")
+    features = feature_list(abilities.features, state.catalog)
+    lines.push("DEVICE {name} {known.firmware} {roles} {features}")
+    for role in abilities.roles {
+      lines.push(coverage_line(state, reader, Side { device: known.id, role }, abilities.features))
+    }
+  }
+
+  pairings = own_pairings(state, reader)
+  lines.append(pairings.map(pairing => pairing_line(state, reader, pairing)))
+  lines + finding_lines(state, reader, pairings)
+}
+
+// No device's name has a '#', so an alias can't be mistaken for one.
+fn label(state: State, reader: Reader, id: DeviceId) -> Text {
+  if reader.own_names.get(id) is some(name) { name } else { "peer#{state.alias(reader.maker, id)}" }
+}
+
+fn side_label(state: State, reader: Reader, side: Side) -> Text {
+  "{label(state, reader, side.device)}/{side.role.name}"
+}
+
+// They're in the order of their first tests, since the order of their ids would show when other
+// makers' devices arrived.
+fn own_pairings(state: State, reader: Reader) -> List<Pairing> {
+  pairings = state.histories.all().keys().filter(pairing => {
+    reader.own_names.has(pairing.source) or reader.own_names.has(pairing.sink)
+  })
+
+  numbered = pairings.map(pairing => (state.results(pairing)[0].number, pairing))
+  numbered.sorted().map(((_, pairing)) => pairing)
+}
+
+fn coverage_line(state: State, reader: Reader, side: Side, features: FeatureSet) -> Text {
+  tallies = state.tallies(side)
+  var line = "COVERAGE {side_label(state, reader, side)}"
+  for (noun, size) in [("features", 1), ("pairs", 2)] {
+    counted =
+      features.combos().filter(combo => combo.size() == size).map(combo => tallies.get(combo))
+    line.add(" {noun}={counted.size}")
+    line.add(" {noun}_tried={counted.count(tally => tally.is_tried())}")
+    line.add(" {noun}_passed={counted.count(tally => tally.passed > 0)}")
+  }
+
+  line
+}
+
+fn pairing_line(state: State, reader: Reader, pairing: Pairing) -> Text {
+  results = state.results(pairing)
+  passed = results.count(each => each.has_passed())
+  sides = pairing.sides().map(side => side_label(state, reader, side)).join(" ")
+  "PAIRING {sides} passed={passed} failed={results.size - passed}"
+}
+
+// One line for each explanation of the reader's failures, the most certain and most costly first.
+fn finding_lines(state: State, reader: Reader, pairings: [Pairing]) -> List<Text> {
+  isolated = diagnosis.find_isolated(state)
+  var explained = Map<Explanation, List<TestNumber>>()
+  for pairing in pairings {
+    for each in state.results(pairing) {
+      if each.has_passed() { continue }
+      for explanation in diagnosis.explain(state, isolated, pairing, each.features) {
+        explained.get_or_insert(explanation, []).push(each.number)
+      }
+    }
+  }
+
+  findings =
+    explained.entry_list().sorted_by(entry => (Int(entry.key.certainty), -entry.value.size))
+  findings.map(entry => {
+    suspects = entry.key.suspects.map(suspect => suspect_label(state, reader, suspect)).join("|")
+    latest = entry.value.sorted().last_items(max_tests_listed).map(number => "{Int(number)}")
+    "FINDING {entry.key.certainty.name} {suspects} failures={entry.value.size} tests={latest.join(",")}"
+  })
+}
+
+fn suspect_label(state: State, reader: Reader, suspect: Suspect) -> Text {
+  "{side_label(state, reader, suspect.side)}/{feature_list(suspect.combo, state.catalog)}"
+}
