@@ -1,0 +1,118 @@
+// Runs whole events against the built relay, for what a simulation can't show: real sockets, many
+// devices at once, and the largest line and feature list.
+import exec
+import net
+import settings
+import tasks
+import server/listener { Connection }
+
+const maker_count = 4
+
+const makers: Literal =
+  "maker0:token-of-maker-0,maker1:token-of-maker-1,maker2:token-of-maker-2,maker3:token-of-maker-3"
+
+const max_line_size = 64 << 10
+
+fn main() {
+  program = Env.get("PROGRAM") else panic("PROGRAM isn't set")
+  port = settings.port("PORT") else panic("PORT isn't set")
+  arguments = ["--listen", "127.0.0.1:{port}", "--features", feature_list(64)]
+  start = exec.Start {
+    output: :pipe,
+    error: :inherit,
+    settings: [exec.EnvVar { name: "MAKERS", value: "{makers}" }],
+  }
+
+  :started(relay) =
+    exec.start(exec.any_program(program, arguments), start) else panic("the relay didn't start")
+  if Exec.stream(relay, :output)?.next() is none { panic("the relay didn't start") }
+
+  // Each event gives the same devices new firmware, which has to clear the last one's findings.
+  run_event(port, Event { firmware: "crowd", devices: 64, features: 6, broken: "f3", payload: 40 })
+  run_event(port, Event { firmware: "rich", devices: 4, features: 64, broken: "f63", payload: 40 })
+  run_event(port, Event {
+    firmware: "loud",
+    devices: 8,
+    features: 2,
+    broken: "f1",
+    payload: max_line_size - 16,
+  })
+
+  if exec.stop(relay, :term, 10s) is not :exited(0) { panic("the relay didn't stop cleanly") }
+}
+
+// Every device has the first `features` features. Only device 0 has a fault, in `broken` as a sink.
+data Event { firmware: Text, devices: Size, features: Size, broken: Text, payload: Size }
+
+fn feature_list(count: Size) -> Text { List.filled_by(count, i => "f{i}").join(",") }
+
+fn read_reply(edit connection: Connection) -> Text {
+  connection.read_line(max_line_size).utf8_lossy()
+}
+
+fn sign_in(socket: net.Conn, maker: Int) -> Connection {
+  var connection = listener.wrap_outgoing(socket.id(), 60s)
+  connection.send("LOGIN token-of-maker-{maker}\n")
+  if read_reply(edit connection) != "OK maker{maker}" { panic("a maker couldn't sign in") }
+  connection
+}
+
+fn run_event(port: net.Port, event: Event) {
+  tasks.cancel_when(
+    () => wait_for_findings(port, event),
+    () => {
+      _ = tasks.map_index(event.devices, device => {
+        play(port, event, device) catch e {
+          if not tasks.is_canceled() { panic("a device lost its connection: {e}") }
+        }
+      })
+    },
+  )
+}
+
+// In each test, a device sends one message, and gives its verdict once it has its partner's.
+fn play(port: net.Port, event: Event, device: Int) {
+  socket = net.connect("127.0.0.1", port)
+  var connection = sign_in(socket, device % maker_count), verdict = ""
+  features = feature_list(event.features)
+  connection.send("DEVICE d{device} {event.firmware} source,sink {features}\nREADY\n")
+  payload = "x".repeat(event.payload)
+  loop {
+    match read_reply(edit connection).words().list() {
+      ["TEST", number, role, enabled] => {
+        has_fault = device == 0 and role == "sink" and enabled.split(',').has(event.broken)
+        verdict = if has_fault { "fail" } else { "pass" }
+        connection.send("SEND {number} {payload}\n")
+      }
+      ["DATA", number, received] if received == payload =>
+        connection.send("VERDICT {number} {verdict}\n")
+      ["END", _, "passed" | "failed"] => connection.send("READY\n")
+      ["OK"] => {}
+      else => panic("a device got a line that it didn't expect")
+    }
+  }
+}
+
+// Waits until the faulty device has met every other maker's and tried every pair as a source, and
+// its fault is the only finding.
+fn wait_for_findings(port: net.Port, event: Event) {
+  socket = net.connect("127.0.0.1", port)
+  var connection = sign_in(socket, 0)
+  partners = event.devices - event.devices.ceil_div(maker_count)
+  pairs = event.features * (event.features - 1) / 2
+  for _ in 0..1_200 {
+    if tasks.sleep(100ms) is not :woke { break }
+    connection.send("REPORT\n")
+    count = read_reply(edit connection).trim_prefix("OK ").to_int() else panic("no report")
+    var lines = List<Text>()
+    for _ in 0..count { lines.push(read_reply(edit connection)) }
+
+    is_done = lines.filter(line => line.starts_with("FINDING")) is [finding]
+      and finding.starts_with("FINDING isolated d0/sink/{event.broken} ")
+      and lines.count(line => line.starts_with("PAIRING") and line.contains(" d0/")) == 2 * partners
+      and lines.any(line => line.starts_with("COVERAGE d0/source") and line.ends_with("={pairs}"))
+    if is_done { return }
+  }
+
+  panic("the fault wasn't found")
+}
