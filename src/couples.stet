@@ -30,16 +30,28 @@ pub fn Couple.of(source: Device, sink: Device) -> Couple? {
   Couple { source, sink }
 }
 
-pub fn Couple.pairing(self) -> Pairing { Pairing { source: @source.id, sink: @sink.id } }
+pub fn Couple.pairing(self) -> Pairing {
+  claim result.source == @source.id and result.sink == @sink.id
+
+  Pairing { source: @source.id, sink: @sink.id }
+}
 
 pub fn Couple.shared_features(self) -> FeatureSet {
+  claim every feature in 0..64 {
+    result.has(feature)
+      == (@source.abilities.features.has(feature) and @sink.abilities.features.has(feature))
+  }
+
   @source.abilities.features.intersection(@sink.abilities.features)
 }
 
 // A test that two devices may be asked to run.
 pub type Assignment { pub readonly couple: Couple, pub readonly features: FeatureSet }
-  where features.is_within(couple.shared_features())
+  claim @features.is_within(@couple.source.abilities.features)
+    and @features.is_within(@couple.sink.abilities.features)
 
 pub fn Assignment.new(couple: Couple, features: FeatureSet) -> Assignment {
+  proved require features.is_within(couple.shared_features())
+
   Assignment { couple, features }
 }

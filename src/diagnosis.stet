@@ -79,6 +79,18 @@ fn is_uncleared(candidate: Candidate) -> Bool { candidate.tally.passed == 0 }
 
 // Returns the candidates that tie for first place.
 fn best_of(candidates: [Candidate]) -> List<Candidate> {
+  claim result.is_empty() == candidates.is_empty()
+
+  // Nothing that has passed is preferred to something that never has, and nothing that has never
+  // passed has more failures than the ones that are chosen.
+  claim every chosen in result {
+    candidates.has(chosen) and every rival in candidates {
+      if rival.tally.passed == 0 {
+        chosen.tally.passed == 0 and chosen.tally.failed >= rival.tally.failed
+      }
+    }
+  }
+
   leader = candidates.max_by(rank) else return []
   candidates.filter(candidate => rank(candidate) == rank(leader))
 }

@@ -19,12 +19,20 @@ pub fn FeatureSet.intersection(self, other: FeatureSet) -> FeatureSet {
   FeatureSet { bits: @bits & other.bits }
 }
 
-pub fn FeatureSet.is_within(self, other: FeatureSet) -> Bool { (@bits & ~other.bits) == 0 }
+pub fn FeatureSet.is_within(self, other: FeatureSet) -> Bool {
+  claim if result {
+    every feature in 0..64 { not @has(feature) or other.has(feature) }
+  }
+
+  (@bits & ~other.bits) == 0
+}
 
 pub fn FeatureSet.size(self) -> Int { @bits.count_ones() }
 
 // Returns a set of one feature for each feature in this set.
 pub fn FeatureSet.singles(self) -> List<FeatureSet> {
+  claim every single in result { single.is_within(self) }
+
   var singles = List<FeatureSet>(), rest = @bits
   while rest != 0 {
     higher = rest & (rest - 1)
@@ -41,6 +49,8 @@ pub type Combo = FeatureSet
 
 // Returns every combo of these features, smallest first.
 pub fn FeatureSet.combos(self) -> List<Combo> {
+  claim every combo in result { combo.is_within(self) }
+
   singles = @singles()
   var combos: List<Combo> = [FeatureSet {}]
   combos.extend(singles)

@@ -40,6 +40,8 @@ type Need =
 // Returns none if the pairing is finished. `seed` chooses among equally good tests, so that a test
 // which makes a device crash isn't the only one that it's ever given.
 pub fn plan(couple: Couple, evidence: Evidence, seed: Size) -> Plan? {
+  claim if result is some(chosen) { chosen.assignment.couple == couple }
+
   shared = couple.shared_features()
   combos = shared.combos()
   needs = find_needs(combos, evidence)
@@ -111,6 +113,8 @@ fn value_to(side: Tally, partner: Tally) -> Int {
 
 // Adds to `first` whichever feature adds the most value, until the test is full or none adds any.
 fn pack(first: Combo, shared: FeatureSet, needs: Map<Combo, Need>, seed: Size) -> FeatureSet {
+  claim if first.is_within(shared) { result.is_within(shared) }
+
   singles = shared.singles()
   var features = first, value = value_of(first, needs) else panic("`first` can share a test")
   while features.size() < max_features_per_test {

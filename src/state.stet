@@ -94,6 +94,15 @@ pub fn State.register(
   firmware: Name,
   abilities: Abilities,
 ) -> Device fails Refusal {
+  // New firmware clears every result that the device had, in either role, and no other. Dialing in
+  // for the first time, or with the same firmware, clears nothing.
+  claim @makers.row(maker_name) is some(owner) and every pairing: Pairing {
+    is_cleared = (old @registrations).row((owner.id, name)) is some(was)
+      and was.firmware != firmware
+      and (pairing.source == was.id or pairing.sink == was.id)
+    @histories.row(pairing) == if is_cleared { none } else { (old @histories).row(pairing) }
+  }
+
   maker = @find_or_add_maker(maker_name)
   known =
     @registrations.get((maker, name)) else return @add_device(maker, name, firmware, abilities)
@@ -130,6 +139,10 @@ fn State.add_device(
 }
 
 fn State.install_firmware(edit self, id: DeviceId, abilities: Abilities) -> Device {
+  claim @devices.row(id) == result
+    and (old @devices).row(id) is some(was)
+    and result.build > was.build
+
   earlier = @device(id)
   device = Device { ..earlier, build: earlier.build + 1, abilities }
   @devices.put(id, device)
@@ -143,6 +156,9 @@ pub fn State.find_maker(self, name: Str) -> MakerId? { @makers.get(name)?.id }
 
 // Returns a maker's own devices, in the order of their names.
 pub fn State.registrations_of(self, maker: MakerId) -> List<(Name, Registration)> {
+  claim every each in result { @registrations.row((maker, each.0)) == each.1 }
+  claim result.size == @registrations.count_under(maker)
+
   @registrations.all().under(maker).to_list().map((((_, name), known)) => (name, known))
 }
 
@@ -165,6 +181,19 @@ pub fn State.results(self, pairing: Pairing) -> List<Result> {
 // Saves the result of a test. Returns false, and saves nothing, if either device has had new
 // firmware since the test began.
 pub fn State.record(edit self, couple: Couple, new_result: Result) -> Bool {
+  claim result == every device in [couple.source, couple.sink] {
+    (old @devices).row(device.id)?.build == device.build
+  }
+
+  claim every pairing: Pairing {
+    @results(pairing)
+      == if result and pairing == couple.pairing() {
+        (old self).results(pairing) + [new_result]
+      } else {
+        (old self).results(pairing)
+      }
+  }
+
   if not (@is_current(couple.source) and @is_current(couple.sink)) { return false }
 
   pairing = couple.pairing()
@@ -177,6 +206,15 @@ pub fn State.record(edit self, couple: Couple, new_result: Result) -> Bool {
 }
 
 fn State.clear_results(edit self, id: DeviceId) {
+  claim every pairing: Pairing {
+    @histories.row(pairing)
+      == if pairing.source == id or pairing.sink == id {
+        none
+      } else {
+        (old @histories).row(pairing)
+      }
+  }
+
   for pairing in @histories.all().keys() {
     if pairing.source != id and pairing.sink != id { continue }
     cleared = @results(pairing)
