@@ -164,7 +164,8 @@ fn Lobby.role_in(self, id: SeatId, number: TestNumber) -> Role? {
   }
 }
 
-// A sender that gets too far ahead is refused, so nobody can flood a partner off the relay.
+// A sender that gets too far ahead is refused, so a slow partner loses neither traffic nor its
+// seat.
 pub fn Lobby.pass_on(edit self, edit tx: Tx, id: SeatId, number: TestNumber, payload: Str)
     fails Refusal {
   role = @role_in(id, number) else fail Refusal.not_in_test

@@ -1,6 +1,8 @@
 // These tests run the real main on a simulated network, disk and clock.
 import tasks
-import server/scenarios { close, power_loss, set_disk_fault, start, wait, write_bytes }
+import server/scenarios {
+  close, power_loss, send_sigterm, set_disk_fault, start, wait, write_bytes,
+}
 
 with scenarios
 
@@ -406,5 +408,44 @@ test "a whole event finds the broken feature, tells no names, and reads the same
     power_loss()
     start([])
     expect ["acme", "bolt", "core"].map(report_of) == reports
+  })
+}
+
+// ## Starting and stopping
+
+test "a shutdown doesn't wait for a test, and the test doesn't count" {
+  with_relay(() => {
+    start_first_test()
+    expect send("box", "VERDICT 1 fail") == "OK"
+    since = scenarios.checkpoint()
+    send_sigterm()
+    expect since.exit_codes() == [0] and scenarios.checkpoint().at - since.at < 1_000
+    for name in ["box", "tv"] { expect receive(name).ends_with("BYE shutdown") }
+
+    start([])
+    expect is_first_test_repeated()
+  })
+}
+
+test "after a restart, tests are numbered from the last one that was saved" {
+  with_relay(() => {
+    pass_first_test()
+    power_loss()
+    start([])
+    dial_in("player", "core", "1.0 source -")
+    dial_in("screen", "bolt", "1.0 sink -")
+    expect send("player", "READY") == "OK"
+    expect send("screen", "READY") == "OK\nTEST 2 sink -"
+  })
+}
+
+test "reports can be read after a restart on a full disk" {
+  with_relay(() => {
+    pass_first_test()
+    expected = report_of("acme")
+    send_sigterm()
+    set_disk_fault(:full)
+    start([])
+    expect report_of("acme") == expected
   })
 }
