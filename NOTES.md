@@ -18,3 +18,21 @@
 5. The relay never tells me another maker's name, or the names or firmware of their devices.
 6. My test traffic goes only to my partner in that test, unchanged and in order.
 7. A result that I've been told of survives a crash of the relay.
+
+## Other rules that a user would notice
+- A device is known by its maker and its name, and is never removed.
+- A device can change its roles or features only along with its firmware version. Otherwise it's
+  refused, so that a slip doesn't clear its results.
+- A device that dials in again replaces its earlier connection, and any test there is void.
+- A device's two roles are covered and blamed separately.
+- Devices with no feature in common still get one test, with none on.
+- A ready device is paired at once if it can be, and doesn't wait for a better partner who's busy.
+  Among equally useful partners, it gets the one that has waited longest.
+- A void test is offered again. A test that counts isn't, until either device has new firmware.
+- A device isn't told who its partner is, or the partner's verdict.
+- Up to 256 KB of traffic may wait in the relay for a device. Beyond that, its partner's `SEND` is
+  refused, and may be sent again. A device that accepts no waiting data for a minute is disconnected.
+- A connection with no device is closed after a minute of silence. A device may be silent for good.
+- A partner keeps its `peer#` number through changes of firmware.
+- After a restart, the number of a test that wasn't saved may be used again.
+- A feature that's dropped from `--features` stays part of the event.
