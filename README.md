@@ -117,10 +117,10 @@ without a test of yours.
 Two rules are also checked on every save: a result is for an allowed pairing on shared features, and
 only new firmware changes or removes one.
 
-The rest is only tested. That includes that the right connections get a test, its traffic and its
-outcome, that a disconnection voids it, that announced results survive a crash, that coverage counts
-follow the results, that the planner covers every pair and isolates planted faults, and that reports
-and notices show no other maker's names.
+The rest is only tested. That includes that each device is filed under its own maker, that the right
+connections get a test, its traffic and its outcome, that a disconnection voids it, that announced
+results survive a crash, that coverage counts follow the results, that the planner covers every pair
+and isolates planted faults, and that reports and notices show no other maker's names.
 
 ## Size
 

@@ -103,6 +103,16 @@ pub fn State.register(
     @histories.row(pairing) == if is_cleared { none } else { (old @histories).row(pairing) }
   }
 
+  // It also moves that device, and no other, to a new build, so `record` refuses its late results.
+  claim @makers.row(maker_name) is some(owner) and every id: DeviceId {
+    is_reflashed = (old @registrations).row((owner.id, name)) is some(was)
+      and was.firmware != firmware
+      and was.id == id
+    if (old @devices).row(id) is some(before) {
+      @devices.row(id)?.build == before.build + if is_reflashed { 1 } else { 0 }
+    }
+  }
+
   maker = @find_or_add_maker(maker_name)
   known =
     @registrations.get((maker, name)) else return @add_device(maker, name, firmware, abilities)
@@ -139,10 +149,6 @@ fn State.add_device(
 }
 
 fn State.install_firmware(edit self, id: DeviceId, abilities: Abilities) -> Device {
-  claim @devices.row(id) == result
-    and (old @devices).row(id) is some(was)
-    and result.build > was.build
-
   earlier = @device(id)
   device = Device { ..earlier, build: earlier.build + 1, abilities }
   @devices.put(id, device)
