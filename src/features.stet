@@ -73,12 +73,27 @@ pub fn Catalog.extended(self, names: [Str]) -> Catalog? {
 
 // Returns none if a name isn't in the catalog.
 pub fn Catalog.set_of(self, names: [Str]) -> FeatureSet? {
-  var set = FeatureSet {}
-  for name in names {
-    set = set.union(only(try @names.find_where(known => known == name)))
+  claim (result is not none) == every name in names { @position_of(name) is not none }
+  claim if result is some(found) {
+    every feature in 0..64 {
+      found.has(feature) == any name in names { @position_of(name) == feature }
+    }
   }
 
+  var set = FeatureSet {}
+  for name in names { set = set.union(only(try @position_of(name))) }
+
   set
+}
+
+fn Catalog.position_of(self, name: Str) -> Feature? {
+  claim if result is some(feature) {
+    @names.get(feature) == name
+  } else {
+    every known in @names { known != name }
+  }
+
+  @names.find_where(known => known == name)
 }
 
 pub fn Catalog.names_of(self, set: FeatureSet) -> List<Text> {

@@ -1,5 +1,15 @@
 const catalog = Catalog { names: ["hdr", "arc"] }
 
+test "a device has just the roles and features that its line lists" {
+  (role_list, is_source, is_sink) =
+    each(("source", true, false), ("sink", false, true), ("source,sink", true, true))
+  (features, bits) = each(("-", 0b00), ("hdr", 0b01), ("arc", 0b10), ("hdr,arc", 0b11))
+  request = parse("DEVICE tv 1.0 {role_list} {features}", catalog)
+  :device(name, firmware, abilities) = request else panic("the line dials in a device")
+  expect name == "tv" and firmware == "1.0" and Int(abilities.features.bits) == bits
+  expect abilities.roles.has(:source) == is_source and abilities.roles.has(:sink) == is_sink
+}
+
 test "the order of roles and features doesn't matter" {
   expect parse("DEVICE tv 1.0 sink,source arc,hdr,arc", catalog)
     == parse("DEVICE tv 1.0 source,sink hdr,arc", catalog)

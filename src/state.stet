@@ -42,6 +42,35 @@ pub const database = saved_state.Database<State>.new()
 
 pub fn State.new() -> State { State {} }
 
+// Makers and devices are filed correctly. `rules` proves that every change keeps this true.
+pub spec fn State.is_valid(self) -> Bool { @are_makers_distinct() and @are_devices_filed() }
+
+// No two makers share an id, and the next id is free.
+spec fn State.are_makers_distinct(self) -> Bool {
+  every name: Text {
+    if @makers.row(name) is some(maker) {
+      Int(maker.id) <= @makers.count_in(:all)
+        and every other: Text { other == name or @makers.row(other)?.id != maker.id }
+    }
+  }
+}
+
+// Each of a maker's names leads to a device of that maker's, which no other name leads to.
+spec fn State.are_devices_filed(self) -> Bool {
+  every key: (MakerId, Name) {
+    if @registrations.row(key) is some(known) {
+      @devices.row(known.id) is some(device)
+        and device.id == known.id
+        and device.maker == key.0
+        and every other: (MakerId, Name) {
+          other == key or @registrations.row(other)?.id != known.id
+        }
+    }
+  }
+}
+
+pub proof fn new_state_is_valid() { claim State.new().is_valid() }
+
 pub State is saved_state.Stored {
   // This runs after every change, and nothing is saved if a rule is broken.
   fn rules(before: State, after: State, edit tx: saved_state.Tx) {
@@ -60,6 +89,15 @@ pub State is saved_state.Stored {
     })
 
     tx.guard_rule("only new firmware changes or removes a device's results", are_kept)
+
+    if not tx.skips_proof {
+      proved require if before.is_valid() { after.is_valid() }
+
+      // A maker keeps its id, so all of its devices have the same one.
+      proved require every name: Text {
+        before.makers.row(name) is none or after.makers.row(name) == before.makers.row(name)
+      }
+    }
   }
 }
 
@@ -94,6 +132,26 @@ pub fn State.register(
   firmware: Name,
   abilities: Abilities,
 ) -> Device fails Refusal {
+  // The device has the roles and features that it declared.
+  claim if succeeds { result.abilities == abilities }
+
+  // It's the named maker's, and is saved under that maker with its name and firmware.
+  claim if succeeds and (old self).is_valid() {
+    @makers.row(maker_name)?.id == result.maker
+      and @registrations.row((result.maker, name)) == Registration { id: result.id, firmware }
+      and @devices.row(result.id) == result
+  }
+
+  // It's refused only for these two reasons, and each depends on just that maker's devices.
+  claim @makers.row(maker_name) is some(owner)
+    and match (old @registrations).row((owner.id, name)) {
+      some(was)
+        if was.firmware == firmware and (old @devices).row(was.id)?.abilities != abilities =>
+          fails :same_firmware
+      none if (old @registrations).count_in(:under(owner.id)) >= 64 => fails :too_many_devices
+      else => succeeds
+    }
+
   // New firmware clears every result that the device had, in either role, and no other. Dialing in
   // for the first time, or with the same firmware, clears nothing.
   claim @makers.row(maker_name) is some(owner) and every pairing: Pairing {

@@ -12,7 +12,7 @@ import ./protocol { max_line_size, refusal_line, Request }
 import ./refusal { Refusal }
 import ./report
 import ./session
-import ./state { database }
+import ./state { database, State }
 
 pub const options: listener.Options = listener.Options {
   shutdown_timeout: 4s,
@@ -23,6 +23,14 @@ pub const options: listener.Options = listener.Options {
 }
 
 pub fn handle_connection(edit connection: listener.Connection, tokens: config.Tokens) {
+  // Requests are answered only for the maker who signed in.
+  claim before answer_maker(asker, _) { last sign_in returned signed_in and signed_in == asker }
+
+  // The device that's served is the one that was just dialed in.
+  claim before session.serve(_, served) {
+    last answer_maker returned :dialed_in(dialed) and dialed == served
+  }
+
   connection.mark_idle()
   first_line = connection.read_line(max_line_size)
   maker = sign_in(connection.socket, first_line, tokens) catch reason {
@@ -45,6 +53,10 @@ fn parse(line: [u8]) -> Request { protocol.parse(line, database.state().catalog)
 
 // Returns the maker's name.
 fn sign_in(socket: net.Conn, line: [u8], tokens: config.Tokens) -> Text fails Refusal {
+  claim if succeeds {
+    last auth_throttle.verify_token_text returned :valid(owner) and owner == result
+  }
+
   :login(token) = parse(line) else fail Refusal.out_of_order
   match auth_throttle.verify_token_text(socket, token, tokens) {
     :valid(maker) => maker
@@ -56,6 +68,16 @@ fn sign_in(socket: net.Conn, line: [u8], tokens: config.Tokens) -> Text fails Re
 type Answer = reply(Text) | dialed_in(Device)
 
 fn answer_maker(maker: Str, request: Request) -> Answer fails Refusal {
+  // A device comes from registering just what the request declared, under this maker.
+  claim if succeeds and result is :dialed_in(dialed) {
+    any State.register(_, owner, name, firmware, abilities) returned device {
+      owner == maker and request == :device(name, firmware, abilities) and device == dialed
+    }
+  }
+
+  // The only report that's made is this maker's.
+  claim before report.lines_for(_, reader) { reader == maker }
+
   match request {
     :device(name, firmware, abilities) => :dialed_in(register(maker, name, firmware, abilities))
     :report => :reply(report_for(maker))
