@@ -12,6 +12,7 @@ import server/saved_state
 import ./devices
 import ./features { max_features }
 import ./lobby
+import ./privacy
 import ./protocol
 import ./session
 import ./state { database }

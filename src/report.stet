@@ -6,7 +6,7 @@ import ./diagnosis { Explanation, Suspect }
 import ./features { FeatureSet }
 import ./protocol { feature_list }
 import ./results { TestNumber }
-import ./state { State }
+import ./state { Registration, State }
 import ./tallies { Side }
 
 const max_tests_listed = 10
@@ -16,7 +16,11 @@ data Reader { maker: MakerId, own_names: Map<DeviceId, Name> }
 
 pub fn lines_for(state: State, maker_name: Str) -> List<Text> {
   maker = state.find_maker(maker_name) else return []
-  own = state.registrations_of(maker)
+  report_lines(state, maker, state.registrations_of(maker))
+}
+
+// This reads no names from the state, which is what privacy.stet's proof rests on.
+fn report_lines(state: State, maker: MakerId, own: [(Name, Registration)]) -> List<Text> {
   reader = Reader { maker, own_names: Map.of(own, ((name, known)) => (known.id, name)) }
 
   var lines = List<Text>()

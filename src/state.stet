@@ -1,4 +1,6 @@
 // The saved data, and the rules that every change to it has to follow.
+part proofs/state
+
 import server/saved_state
 import server/store
 import ./couples { Couple, Pairing }
@@ -221,9 +223,44 @@ pub fn State.find_maker(self, name: Str) -> MakerId? { @makers.get(name)?.id }
 // Returns a maker's own devices, in the order of their names.
 pub fn State.registrations_of(self, maker: MakerId) -> List<(Name, Registration)> {
   claim every each in result { @registrations.row((maker, each.0)) == each.1 }
-  claim result.size == @registrations.count_under(maker)
+  claim result.size == @registrations.count_in(:under(maker))
+  claim every name: Name {
+    if @registrations.row((maker, name)) is some(known) { result.has((name, known)) }
+  }
 
-  @registrations.all().under(maker).to_list().map((((_, name), known)) => (name, known))
+  claim result.strictly_sorted((a, b) => a.0 < b.0)
+
+  // A proof doesn't know the order of a walk over part of a table.
+  rows = @registrations.all().under(maker).to_list()
+  spec keys = rows.map(row => row.0)
+  prove every j in 0..keys.size {
+    every i in 0..j { keys[i] != keys[j] }
+  }
+
+  prove every j in 0..rows.size {
+    every i in 0..j { rows[i].0 != rows[j].0 }
+  }
+
+  prove every row in rows { row.0.0 == maker }
+  own = rows.map((((_, name), known)) => (name, known))
+  prove every j in 0..own.size {
+    every i in 0..j { own[i].0 != own[j].0 }
+  }
+
+  by_name = own.sorted_by(each => each.0)
+  prove every j in 0..by_name.size {
+    every i in 0..j { by_name[i].0 != by_name[j].0 }
+  }
+
+  prove every j in 0..by_name.size {
+    every i in 0..j { by_name[i].0 <= by_name[j].0 }
+  }
+
+  prove every j in 0..by_name.size {
+    every i in 0..j { by_name[i].0 < by_name[j].0 }
+  }
+
+  by_name
 }
 
 // Returns the number by which a maker knows a device that it shares a result with.
