@@ -14,9 +14,14 @@ import ./features { max_features }
 import ./lobby
 import ./privacy
 import ./protocol
+import ./report
 import ./session
-import ./state { database }
+import ./state { database, State }
 import ./talk
+
+// Names are looked up only to make a report or to dial in a device, and privacy.stet covers both.
+claim never uses State.registrations_of except [report.lines_for]
+claim never uses State.find_maker except [report.lines_for, State.register]
 
 type Timeout = Duration where it >= 1s
 

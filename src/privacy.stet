@@ -1,7 +1,16 @@
-// Proves that what a maker is told doesn't depend on other makers' names. Nothing calls this code.
+// Proves that what a maker is told doesn't depend on other makers' names, device names or firmware.
+// Each proof takes one step in two events, `a` and `b`, that differ only in those. Nothing calls
+// this code. Add a proof here for each new request that's given the State.
+import shared_state { Tx }
+import ./couples { Couple }
+import ./devices { Abilities, Device, Name }
+import ./lobby { Lobby, SeatId }
+import ./refusal { Refusal }
 import ./report
+import ./results { Result }
 import ./state { agree_on_names_of, differ_only_in_names, State }
 
+// A report is the same line for line, so its order and its `peer#` numbers give nothing away.
 pub proof fn report_ignores_other_names(a: State, b: State, reader: Str) {
   require differ_only_in_names(a, b), agree_on_names_of(a, b, reader)
   claim if report.lines_for(a, reader) returns in_a {
@@ -9,4 +18,87 @@ pub proof fn report_ignores_other_names(a: State, b: State, reader: Str) {
   }
 
   if a.find_maker(reader) is some(maker) { state.own_devices_agree(a, b, maker) }
+}
+
+type Reply<T> = accepted(T) | refused(Refusal)
+
+pub data Names { maker: Text, device: Name, firmware: Name }
+
+fn dial_in(edit event: State, names: Names, abilities: Abilities) -> Reply<Device> {
+  :accepted(event.register(names.maker, names.device, names.firmware, abilities) catch reason {
+    return :refused(reason)
+  })
+}
+
+// Whatever a device is called, it gets the same id or the same refusal, and its names reach no
+// other table.
+pub fn dialing_in_ignores_names(
+  edit a: State,
+  edit b: State,
+  in_a: Names,
+  in_b: Names,
+  abilities: Abilities,
+) -> ProofOnly<Bool> fails nothing {
+  proved require differ_only_in_names(a, b)
+  proved require a.meaning_of(in_a.maker, in_a.device, in_a.firmware)
+    == b.meaning_of(in_b.maker, in_b.device, in_b.firmware)
+  claim result
+
+  reply_a = dial_in(edit a, in_a, abilities)
+  reply_b = dial_in(edit b, in_b, abilities)
+  proof_only(reply_a == reply_b and differ_only_in_names(a, b))
+}
+
+fn after_ready(
+  take hall: Lobby,
+  take tx: Tx,
+  seat: SeatId,
+  event: State,
+  now: MonotonicTime,
+) -> Reply<Lobby> {
+  hall.mark_ready(edit tx, seat, event, now) catch reason { return :refused(reason) }
+  :accepted(hall)
+}
+
+// `READY` gets the same reply, and leaves the same tests running and the same notices waiting. It's
+// the only step of the lobby that's given the State.
+pub fn pairing_ignores_names(
+  a: State,
+  b: State,
+  hall: Lobby,
+  tx: Tx,
+  seat: SeatId,
+  now: MonotonicTime,
+) -> ProofOnly<Bool> fails nothing {
+  proved require differ_only_in_names(a, b)
+  claim result
+
+  in_a = after_ready(hall, copy tx, seat, a, now)
+  in_b = after_ready(hall, copy tx, seat, b, now)
+  proof_only(identical(in_a, in_b))
+}
+
+// A result counts in both events or in neither, and gives out the same `peer#` numbers.
+pub fn recording_ignores_names(
+  edit a: State,
+  edit b: State,
+  couple: Couple,
+  new_result: Result,
+) -> ProofOnly<Bool> fails nothing {
+  proved require differ_only_in_names(a, b)
+  claim result
+
+  counts_in_a = a.record(couple, new_result)
+  counts_in_b = b.record(couple, new_result)
+  proof_only(counts_in_a == counts_in_b and differ_only_in_names(a, b))
+}
+
+// A restart works out the same tallies.
+pub fn recounting_ignores_names(edit a: State, edit b: State) -> ProofOnly<Bool> fails nothing {
+  proved require differ_only_in_names(a, b)
+  claim result
+
+  a.recount()
+  b.recount()
+  proof_only(differ_only_in_names(a, b))
 }

@@ -40,6 +40,11 @@ pub type State {
 
 pub State is store.Tables
 
+// Loops that edit these tables are given no others, so that a proof can tell that they read no
+// names.
+type Histories = store.Table<Pairing, History>
+type SideTallies = store.Table<(DeviceId, Text), Frozen<Tallies>, store.Unsaved>
+
 pub const database = saved_state.Database<State>.new()
 
 pub fn State.new() -> State { State {} }
@@ -144,6 +149,15 @@ pub fn State.register(
       and @devices.row(result.id) == result
   }
 
+  // No other maker's or device's name or firmware changes.
+  claim every other: Text {
+    other == maker_name or @makers.row(other) == (old @makers).row(other)
+  }
+
+  claim @makers.row(maker_name) is some(owner) and every key: (MakerId, Name) {
+    key == (owner.id, name) or @registrations.row(key) == (old @registrations).row(key)
+  }
+
   // It's refused only for these two reasons, and each depends on just that maker's devices.
   claim @makers.row(maker_name) is some(owner)
     and match (old @registrations).row((owner.id, name)) {
@@ -212,7 +226,7 @@ fn State.install_firmware(edit self, id: DeviceId, abilities: Abilities) -> Devi
   earlier = @device(id)
   device = Device { ..earlier, build: earlier.build + 1, abilities }
   @devices.put(id, device)
-  @clear_results(id)
+  clear_results(edit @histories, edit @side_tallies, id)
   device
 }
 
@@ -230,37 +244,22 @@ pub fn State.registrations_of(self, maker: MakerId) -> List<(Name, Registration)
 
   claim result.strictly_sorted((a, b) => a.0 < b.0)
 
-  // A proof doesn't know the order of a walk over part of a table.
   rows = @registrations.all().under(maker).to_list()
   spec keys = rows.map(row => row.0)
   prove every j in 0..keys.size {
     every i in 0..j { keys[i] != keys[j] }
   }
 
-  prove every j in 0..rows.size {
-    every i in 0..j { rows[i].0 != rows[j].0 }
-  }
-
-  prove every row in rows { row.0.0 == maker }
   own = rows.map((((_, name), known)) => (name, known))
   prove every j in 0..own.size {
     every i in 0..j { own[i].0 != own[j].0 }
   }
 
-  by_name = own.sorted_by(each => each.0)
-  prove every j in 0..by_name.size {
-    every i in 0..j { by_name[i].0 != by_name[j].0 }
+  prove every name: Name {
+    if @registrations.row((maker, name)) is some(known) { own.has((name, known)) }
   }
 
-  prove every j in 0..by_name.size {
-    every i in 0..j { by_name[i].0 <= by_name[j].0 }
-  }
-
-  prove every j in 0..by_name.size {
-    every i in 0..j { by_name[i].0 < by_name[j].0 }
-  }
-
-  by_name
+  own.sorted_by(each => each.0)  // A proof doesn't know the order of a walk over part of a table.
 }
 
 // Returns the number by which a maker knows a device that it shares a result with.
@@ -299,28 +298,28 @@ pub fn State.record(edit self, couple: Couple, new_result: Result) -> Bool {
 
   pairing = couple.pairing()
   @histories.put(pairing, History { results: @results(pairing) + [new_result] })
-  @edit_tallies(pairing, tallies => tallies.add(new_result))
+  edit_tallies(edit @side_tallies, pairing, tallies => tallies.add(new_result))
   @introduce(couple.source.maker, couple.sink.id)
   @introduce(couple.sink.maker, couple.source.id)
   @last_test = max(@last_test, new_result.number)
   true
 }
 
-fn State.clear_results(edit self, id: DeviceId) {
+fn clear_results(edit histories: Histories, edit side_tallies: SideTallies, id: DeviceId) {
   claim every pairing: Pairing {
-    @histories.row(pairing)
+    histories.row(pairing)
       == if pairing.source == id or pairing.sink == id {
         none
       } else {
-        (old @histories).row(pairing)
+        (old histories).row(pairing)
       }
   }
 
-  for pairing in @histories.all().keys() {
+  for pairing in histories.all().keys() {
     if pairing.source != id and pairing.sink != id { continue }
-    cleared = @results(pairing)
-    @histories.remove(pairing)
-    @edit_tallies(pairing, tallies => {
+    cleared = histories.get(pairing)?.results else []
+    histories.remove(pairing)
+    edit_tallies(edit side_tallies, pairing, tallies => {
       for each in cleared { tallies.remove(each) }
     })
   }
@@ -342,20 +341,21 @@ pub fn State.evidence(self, pairing: Pairing) -> Evidence {
 }
 
 // The tallies aren't saved, so call this once the store is open.
-pub fn State.recount(edit self) {
-  @side_tallies.clear()
-  for pairing in @histories.all().keys() {
-    results = @results(pairing)
-    @edit_tallies(pairing, tallies => {
-      for each in results { tallies.add(each) }
+pub fn State.recount(edit self) { count_all(@histories, edit @side_tallies) }
+
+fn count_all(histories: Histories, edit side_tallies: SideTallies) {
+  side_tallies.clear()
+  for row in histories.all() {
+    edit_tallies(edit side_tallies, row.key(), tallies => {
+      for each in row.value().results { tallies.add(each) }
     })
   }
 }
 
-fn State.edit_tallies(edit self, pairing: Pairing, make_edit: fn(edit Tallies)) {
+fn edit_tallies(edit side_tallies: SideTallies, pairing: Pairing, make_edit: fn(edit Tallies)) {
   for side in pairing.sides() {
     key: (DeviceId, Text) = (side.device, side.role.name)
-    if not @side_tallies.has(key) { @side_tallies.insert(key, Frozen.of(Tallies.of([]))) }
-    _ = @side_tallies.update(key, row => row.edit_value(tallies => make_edit(edit tallies)))
+    if not side_tallies.has(key) { side_tallies.insert(key, Frozen.of(Tallies.of([]))) }
+    _ = side_tallies.update(key, row => row.edit_value(tallies => make_edit(edit tallies)))
   }
 }

@@ -88,7 +88,9 @@ test "the store refuses to lose a result without new firmware" {
     _ = state.install_firmware(pairing.sink, either_role(0))
   })
 
-  expect not is_allowed((state, pairing) => state.clear_results(pairing.sink))
+  expect not is_allowed(
+    (state, pairing) => clear_results(edit state.histories, edit state.side_tallies, pairing.sink)
+  )
   expect not is_allowed((state, pairing) => state.set_results(pairing, [failing(1)]))
 }
 

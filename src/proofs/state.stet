@@ -24,3 +24,17 @@ pub proof fn own_devices_agree(a: State, b: State, maker: MakerId) {
 
   same_members_sorted(a.registrations_of(maker), b.registrations_of(maker), (x, y) => x.0 < y.0)
 }
+
+// All that an event may make of the names that a device dials in with: which maker and device they
+// stand for, how much of that maker's quota is used, and whether the firmware is the same as
+// before.
+pub spec fn State.meaning_of(
+  self,
+  maker_name: Str,
+  name: Name,
+  firmware: Name,
+) -> (MakerId, Int, DeviceId?, Bool) {
+  maker = @makers.row(maker_name)?.id else MakerId(@makers.size() + 1)
+  known = @registrations.row((maker, name))
+  (maker, @registrations.count_in(:under(maker)), known?.id, known?.firmware == firmware)
+}
