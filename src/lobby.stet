@@ -65,6 +65,8 @@ fn Seat.visit_tables(edit self, edit visitor: Visitor) { @outbox.visit(edit visi
 
 // A prototype that crashes may leave its old connection open, so the new one takes over.
 pub fn Lobby.join(edit self, edit tx: Tx, device: Device) -> SeatId {
+  claim before Lobby.tell(_, _, _, notice) { not announces_result(notice) }
+
   for earlier in @seats.keys_where((_, seat) => seat.device.id == device.id) {
     @dismiss(edit tx, earlier)
   }
@@ -77,6 +79,8 @@ pub fn Lobby.join(edit self, edit tx: Tx, device: Device) -> SeatId {
 
 // It's safe to call this twice.
 pub fn Lobby.leave(edit self, edit tx: Tx, id: SeatId) {
+  claim before Lobby.tell(_, _, _, notice) { not announces_result(notice) }
+
   if not @seats.has(id) { return }
   @abandon_test(edit tx, id)
   @seats.remove(id)
@@ -99,6 +103,8 @@ fn Lobby.abandon_test(edit self, edit tx: Tx, id: SeatId) {
 // waiting devices never gain a test to run together, so this is the only time to look for one.
 pub fn Lobby.mark_ready(edit self, edit tx: Tx, id: SeatId, state: State, now: MonotonicTime)
     fails Refusal {
+  claim before Lobby.tell(_, _, _, notice) { not announces_result(notice) }
+
   if @seats.at(id).activity is not :idle { fail Refusal.out_of_order }
 
   // Another connection may have saved new firmware for this device, and ended before it joined.
@@ -157,6 +163,10 @@ fn Lobby.start_test(edit self, edit tx: Tx, bench: Bench, plan: Plan, now: Monot
 }
 
 fn Lobby.role_in(self, id: SeatId, number: TestNumber) -> Role? {
+  claim every held: Role {
+    (result == held) == (@seats.get(id)?.activity == :testing(number, held))
+  }
+
   if @seats.get(id)?.activity is some(:testing(current, role)) and current == number {
     role
   } else {
@@ -168,6 +178,17 @@ fn Lobby.role_in(self, id: SeatId, number: TestNumber) -> Role? {
 // seat.
 pub fn Lobby.pass_on(edit self, edit tx: Tx, id: SeatId, number: TestNumber, payload: Str)
     fails Refusal {
+  // The payload is queued once, unchanged, for the seat in the test's other role.
+  claim Lobby.tell.calls.size == if succeeds { 1 } else { 0 }
+  claim before Lobby.tell(_, _, receiver, notice) {
+    notice is :traffic(sent_in, sent)
+      and sent_in == number
+      and sent == payload
+      and (old self).role_in(id, number) is some(own_role)
+      and (old @running).get(number)?.bench is some(bench)
+      and receiver == if own_role is :source { bench.sink } else { bench.source }
+  }
+
   role = @role_in(id, number) else fail Refusal.not_in_test
   partner = @running.at(number).bench.seat(role.opposite())
   if @role_in(partner, number) is none { fail Refusal.not_in_test }  // The result is being saved.
@@ -186,6 +207,18 @@ pub fn Lobby.give_verdict(
   number: TestNumber,
   verdict: Verdict,
 ) -> (Couple, Result)? fails Refusal {
+  // The verdict goes to the referee under the role that this seat has in that test.
+  claim before Test.give_verdict(_, speaker, said) {
+    (old self).role_in(id, number) == speaker and said == verdict
+  }
+
+  // A result comes only from the referee, who needs both verdicts.
+  claim if succeeds and result is some((couple, decided)) {
+    any Test.to_result(judged) returned found {
+      found == decided and judged.assignment.couple == couple
+    }
+  }
+
   role = @role_in(id, number) else fail Refusal.not_in_test
   edit trial = @running.at_to_edit(number).trial
   trial.give_verdict(role, verdict)
@@ -194,6 +227,8 @@ pub fn Lobby.give_verdict(
 
 // A device that hangs mustn't keep its partner for good.
 pub fn Lobby.end_overdue_tests(edit self, edit tx: Tx, now: MonotonicTime, timeout: Duration) {
+  claim before Lobby.tell(_, _, _, notice) { not announces_result(notice) }
+
   for number in @running.keys_where((_, running) => now - running.started >= timeout) {
     @cut_short(edit tx, number)
   }
@@ -216,6 +251,11 @@ pub fn Lobby.end_test(edit self, edit tx: Tx, number: TestNumber, outcome: Outco
 }
 
 // ## Notices
+
+// Coming, going and running out of time may end a test, but only as void.
+spec fn announces_result(notice: Notice) -> Bool {
+  notice is :end(_, outcome) and outcome is not :void
+}
 
 // This is woken whenever a notice is added for the seat.
 pub fn doorbell(id: SeatId) -> tasks.Notify { notice_added.derive(Int(id)) }

@@ -23,6 +23,10 @@ import ./talk
 claim never uses State.registrations_of except [report.lines_for]
 claim never uses State.find_maker except [report.lines_for, State.register]
 
+// A result is saved only in answer to a device's request, and never when a device leaves, is
+// replaced or runs out of time. `session.answer` says which request.
+claim never uses State.record except [session.answer]
+
 type Timeout = Duration where it >= 1s
 
 data Options is cli.Cli {

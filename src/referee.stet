@@ -45,6 +45,7 @@ pub fn Test.to_result(self) -> Result? {
   claim if result is some(decided) {
     decided.has_passed() == (@verdict_of(:source) == :passed and @verdict_of(:sink) == :passed)
       and decided.features == @assignment.features
+      and decided.number == @number
   }
 
   Result {

@@ -12,4 +12,8 @@ pub data Result {
   sink_verdict: Verdict,
 }
 
-pub fn Result.has_passed(self) -> Bool { @source_verdict is :passed and @sink_verdict is :passed }
+pub fn Result.has_passed(self) -> Bool {
+  claim result == not [@source_verdict, @sink_verdict].has(:failed)
+
+  @source_verdict is :passed and @sink_verdict is :passed
+}

@@ -3,13 +3,14 @@ import shared_state
 import tasks
 import server/listener
 import server/rules
+import server/saved_state
 import ./couples { Couple }
 import ./devices { Device }
-import ./lobby { SeatId, Shared }
+import ./lobby { Lobby, SeatId, Shared }
 import ./protocol { max_line_size, Outcome, Request }
 import ./refusal { Refusal }
 import ./results { Result, TestNumber }
-import ./state { database }
+import ./state { database, State }
 
 // However the connection ends, even in a panic, this is dropped, and that frees its partner.
 unique type Presence { seat: SeatId } cleanup leave(seat)
@@ -46,6 +47,16 @@ pub fn serve(edit connection: listener.Connection, device: Device) {
 }
 
 fn answer(seat: SeatId, request: Request) -> Text fails Refusal {
+  // A verdict is taken only from a `VERDICT` line, and for the device that sent it.
+  claim before Lobby.give_verdict(_, speaker, number, verdict) {
+    speaker == seat and request == :verdict(number, verdict)
+  }
+
+  // Only a result that this verdict completed is saved.
+  claim before State.record(_, couple, saved) {
+    any Lobby.give_verdict(_, _, _, _) returned decided { decided == (couple, saved) }
+  }
+
   match request {
     :ready => {
       state = database.state()
@@ -69,14 +80,24 @@ fn answer(seat: SeatId, request: Request) -> Text fails Refusal {
 // If saving fails or this task is stopped, dropping this still ends the test for both devices.
 unique type Saving { number: TestNumber } cleanup end_unsaved(number)
 
-fn end_unsaved(number: TestNumber) { end_test(number, :unsaved) }
+fn end_unsaved(number: TestNumber) {
+  shared_state.change(Shared, (hall, tx) => hall.end_test(edit tx, number, :unsaved))
+}
 
-fn end_test(number: TestNumber, outcome: Outcome) {
+fn announce(number: TestNumber, outcome: Outcome) {
   shared_state.change(Shared, (hall, tx) => hall.end_test(edit tx, number, outcome))
 }
 
 // Neither device hears the outcome until it's on disk.
 fn conclude(couple: Couple, new_result: Result) {
+  claim before announce(number, outcome) {
+    number == new_result.number
+      and any saved_state.Database<State>.change<Bool>(_, _, _) returned is_saved {
+        State.record(_, couple, new_result) returned is_saved
+          and outcome == outcome_of(new_result, is_saved)
+      }
+  }
+
   saving = Saving { number: new_result.number }
   is_recorded = database.change(
     rules.no_caller(),
@@ -86,9 +107,19 @@ fn conclude(couple: Couple, new_result: Result) {
     return
   }
 
-  outcome: Outcome = if new_result.has_passed() { :passed } else { :failed }
-  end_test(saving.number, if is_recorded { outcome } else { :void })
+  announce(saving.number, outcome_of(new_result, is_recorded))
   saving.cancel_cleanup()
+}
+
+// A result isn't recorded if new firmware overtook it.
+pub fn outcome_of(decided: Result, is_recorded: Bool) -> Outcome {
+  spec both_say_pass = decided.source_verdict is :passed and decided.sink_verdict is :passed
+  claim (result is :passed) == (is_recorded and both_say_pass)
+  claim (result is :failed) == (is_recorded and not both_say_pass)
+  claim (result is :void) == not is_recorded
+
+  if not is_recorded { return :void }
+  if decided.has_passed() { :passed } else { :failed }
 }
 
 pub fn enforce_test_timeout(timeout: Duration) {
