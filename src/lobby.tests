@@ -1,5 +1,7 @@
 // Devices come, go and speak in any order, and what they're told is checked against the spec.
 import ./fixtures { either_role }
+import ./model { PlainEvent, PlainTest }
+import ./session
 
 // The first two are from one maker.
 table Gadget | maker: Str | bits: u64 | roles: [Role] {
@@ -28,12 +30,21 @@ data Client {
   current: (TestNumber, Role)? = none,
 }
 
+// What the spec says of a test that has started. It has an `outcome` once it should have ended.
+data Expected {
+  plain: PlainTest,
+  verdicts: Map<Role, Verdict> = Map(),
+  is_overtaken: Bool = false,  // One of its devices has had new firmware since.
+  outcome: Outcome? = none,
+}
+
 type World {
   state: State = State.new(),
   hall: Lobby = Lobby { last_test: TestNumber(0) },
   tx: Tx = Tx.for_test(),
   clients: List<Client> = [],
-  verdicts: List<(TestNumber, Verdict)> = [],
+  expected: Map<TestNumber, Expected> = Map(),
+  event: PlainEvent = PlainEvent {},
   saving: List<(Couple, Result)> = [],
 }
 
@@ -48,14 +59,20 @@ fn World.ready(edit self, gadget: Gadget) {
   if client.is_waiting or client.current is not none { return }
   @clients[Int(gadget)].is_waiting = true
   @hall.mark_ready(edit @tx, client.seat, @state, Clock.monotonic())
-  @read_notices()
+  _ = @read_notices()
 }
 
 fn World.speak(edit self, gadget: Gadget, verdict: Verdict) {
   client = copy @clients[Int(gadget)]
-  (number, _) = client.current else return
-  decided = @hall.give_verdict(client.seat, number, verdict) catch :already_given { return }
-  @verdicts.push((number, verdict))
+  (number, role) = client.current else return
+  if @expected[number].verdicts.has(role) {
+    expect @hall.give_verdict(client.seat, number, verdict) fails :already_given
+    return
+  }
+
+  @expected[number].verdicts[role] = verdict
+  decided = @hall.give_verdict(client.seat, number, verdict)
+  expect (decided is not none) == (@expected[number].verdicts.size == 2)
   if decided is some(finished) { @saving.push(finished) }
 }
 
@@ -75,6 +92,11 @@ fn World.send(edit self, gadget: Gadget) {
   }
 }
 
+// A test that's cut short is void, unless it already has both verdicts.
+fn Expected.cut_short(edit self) {
+  if @verdicts.size < 2 { @outcome = :void }
+}
+
 fn World.redial(edit self, gadget: Gadget, hangs_up_first: Bool, has_new_firmware: Bool) {
   earlier = copy @clients[Int(gadget)]
   if hangs_up_first { @hall.leave(edit @tx, earlier.seat) }
@@ -82,40 +104,88 @@ fn World.redial(edit self, gadget: Gadget, hangs_up_first: Bool, has_new_firmwar
   @clients[Int(gadget)] = client
   if not hangs_up_first { expect @hall.take_notices(earlier.seat).last() == :replaced }
   @hall.leave(edit @tx, earlier.seat)
+
+  if earlier.current is some((number, _)) {
+    @expected[number].cut_short()
+    expect @hall.give_verdict(client.seat, number, :passed) fails :not_in_test
+  }
+
+  if not has_new_firmware { return }
+  @event.install_firmware(Int(gadget))
+  for _, edit expected in @expected {
+    if expected.plain.involves(Int(gadget)) { expected.is_overtaken = true }
+  }
+}
+
+fn World.time_out(edit self) {
+  @hall.end_overdue_tests(edit @tx, Clock.monotonic() + 1m, 1m)
+  for _, edit expected in @expected { expected.cut_short() }
 }
 
 fn World.finish_saving(edit self) {
   while @saving.pop() is some((couple, finished)) {
-    said = @verdicts.filter(each => each.0 == finished.number).map(each => each.1)
-    expect said.size == 2 and finished.has_passed() == (said == [:passed, :passed])
-    _ = @state.record(couple, finished)
-    @hall.end_test(edit @tx, finished.number, :passed)
+    is_recorded = @state.record(couple, finished)
+    @hall.end_test(edit @tx, finished.number, session.outcome_of(finished, is_recorded))
+
+    edit expected = @expected[finished.number]
+    if expected.is_overtaken {
+      expected.outcome = :void
+      continue
+    }
+
+    has_passed = expected.verdicts.values() == [:passed, :passed]
+    expected.outcome = if has_passed { :passed } else { :failed }
+    @event.tests.push(PlainTest { ..expected.plain, has_passed })
   }
 }
 
-fn World.read_notices(edit self) {
-  var started = List<(Gadget, Role, u64)>()
+// Returns the test that has just started, if one has.
+fn World.read_notices(edit self) -> PlainTest? {
+  var started = List<(Gadget, Role, TestNumber, u64)>()
   for edit client in @clients {
     for notice in @hall.take_notices(client.seat) {
       if notice is :test(number, role, features) {
         expect client.is_waiting and client.gadget.roles.has(role)
         expect (features.bits & ~client.gadget.bits) == 0
         client = Client { ..client, is_waiting: false, current: (number, role) }
-        started.push((client.gadget, role, features.bits))
+        started.push((client.gadget, role, number, features.bits))
       } else {
-        expect notice is :end(number, _) and client.current?.0 == number
+        (number, _) = client.current else panic("only a device that's in a test is told of its end")
+        expect notice is :end(ended, outcome)
+          and ended == number
+          and @expected[number].outcome == outcome
         client.current = none
       }
     }
   }
 
-  expect started.is_empty()
-    or (started is [a, b] and a.0.maker != b.0.maker and a.1 != b.1 and a.2 == b.2)
+  if started.is_empty() { return none }
+  [(source, :source, number, bits), (sink, :sink, sink_number, sink_bits)] =
+    started.sorted_by(each => Int(each.1)) else panic("a test has one source and one sink")
+  expect source.maker != sink.maker and (number, bits) == (sink_number, sink_bits)
+  expect not @expected.has(number)
+  plain = PlainTest {
+    number: Int(number),
+    source: Int(source),
+    sink: Int(sink),
+    bits,
+    has_passed: false,
+  }
+
+  @expected[number] = Expected { plain }
+  plain
+}
+
+fn World.check_saved_results(self) {
+  saved = @state.histories.all().values().flat_map(history => history.results)
+  expect saved.map(each => (Int(each.number), each.features.bits, each.has_passed())).sorted()
+    == @event.tests.map(each => (each.number, each.bits, each.has_passed)).sorted()
 }
 
 fn World.check_nobody_is_stuck(self) {
   for client in @clients {
     (number, _) = client.current else continue
+    expect @expected[number].outcome is none
     is_being_saved = @saving.any(each => each.1.number == number)
     expect is_being_saved or @clients.count(other => other.current?.0 == number) == 2
   }
@@ -126,7 +196,7 @@ fn World.check_nobody_is_stuck(self) {
   }
 }
 
-test "every test is allowed, and nobody waits for a partner that's gone or free" (
+test "every test is allowed, ends and counts as it should, and leaves nobody stuck" (
   steps: List<Step>,
 ) {
   var world = World {}
@@ -145,10 +215,11 @@ test "every test is allowed, and nobody waits for a partner that's gone or free"
       :redial(gadget, hangs_up_first, has_new_firmware) =>
         world.redial(gadget, hangs_up_first, has_new_firmware)
       :finish_saving => world.finish_saving()
-      :time_out => world.hall.end_overdue_tests(edit world.tx, Clock.monotonic() + 1m, 1m)
+      :time_out => world.time_out()
     }
 
-    world.read_notices()
+    expect world.read_notices() is none
+    world.check_saved_results()
     world.check_nobody_is_stuck()
   }
 }
