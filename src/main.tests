@@ -3,6 +3,7 @@ import tasks
 import server/scenarios {
   close, power_loss, send_sigterm, set_disk_fault, start, wait, write_bytes,
 }
+import ./drawn_event { Naming, Steps }
 
 with scenarios
 
@@ -408,6 +409,33 @@ test "a whole event finds the broken feature, tells no names, and reads the same
     power_loss()
     start([])
     expect ["acme", "bolt", "core"].map(report_of) == reports
+  })
+}
+
+// ## Generated events
+
+const usual_names = Naming {
+  makers: ["maple", "bolt", "core"],
+  devices: ["box", "screen", "tv", "player", "hub"],
+  firmware: [["1.0", "1.1"], ["2.0", "2.1"], ["3.0", "3.1"]],
+}
+
+// The first maker's names are the same. The rest differ in their order and length, and some now
+// match the first maker's.
+const other_names = Naming {
+  makers: ["maple", "zeta-electronics", "maple2"],
+  devices: ["box", "screen", "a", "box", "screen"],
+  firmware: [["1.0", "1.1"], ["1.1", "1.0"], ["1.0", "0"]],
+}
+
+test "in any event, just the finished tests count, and other makers' names change nothing that I'm told" (
+  steps: Steps,
+) {
+  with_relay(() => {
+    usual = drawn_event.play("usual", usual_names, steps)
+    renamed = drawn_event.play("renamed", other_names, steps)
+    expect usual[0] == renamed[0]
+    expect usual[1] != renamed[1] and usual[2] != renamed[2]
   })
 }
 
