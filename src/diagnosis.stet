@@ -3,6 +3,8 @@
 // A failed test's suspects are each of its combos, on each of its two sides. A suspect is *cleared*
 // once it has been part of a test that passed, and *isolated* if some failure has no other suspect
 // left.
+part proofs/diagnosis
+
 import ./couples { Pairing }
 import ./features { Combo, FeatureSet }
 import ./state { State }
@@ -91,17 +93,69 @@ fn best_of(candidates: [Candidate]) -> List<Candidate> {
     }
   }
 
-  leader = candidates.max_by(rank) else return []
-  candidates.filter(candidate => rank(candidate) == rank(leader))
+  // The chosen ones are exactly those that no rival explains the failure better than.
+  claim every candidate in candidates {
+    result.has(candidate) == every rival in candidates { not explains_better(rival, candidate) }
+  }
+
+  var leader = candidates.first() else return []
+  for at, candidate in candidates {
+    invariant candidates.has(leader)
+    invariant every rival in candidates[..at] { not explains_better(rival, leader) }
+
+    if outranks(candidate, leader) {
+      prove every rival in candidates[..at] { not explains_better(rival, candidate) } by {
+        is_transitive(rival, leader, candidate)
+      }
+
+      leader = candidate
+    }
+  }
+
+  prove every candidate in candidates {
+    if not explains_better(leader, candidate) {
+      every rival in candidates { not explains_better(rival, candidate) }
+    }
+  } by {
+    prove every rival in candidates { not explains_better(rival, candidate) } by {
+      is_transitive(rival, leader, candidate)
+    }
+  }
+
+  candidates.filter(candidate => not outranks(leader, candidate))
 }
 
-// Uncleared suspects come first, then those that explain more, and then the simpler ones.
-fn rank(candidate: Candidate) -> (Bool, Int, Int) {
-  Tally { passed, failed, .. } = candidate.tally
-  simplicity = -candidate.suspect.combo.size()
-  if passed == 0 { return (true, failed, simplicity) }
+// What has never passed comes first, then what follows the failures more closely, and then what has
+// fewer features on.
+spec fn explains_better(a: Candidate, b: Candidate) -> Bool {
+  is_simpler = a.suspect.combo.bits.count_ones() < b.suspect.combo.bits.count_ones()
+  match (a.tally.passed == 0, b.tally.passed == 0) {
+    (true, false) => true
+    (false, true) => false
+    (true, true) =>
+      a.tally.failed > b.tally.failed or (a.tally.failed == b.tally.failed and is_simpler)
+    (false, false) =>
+      is_closer(a.tally, b.tally) or (not is_closer(b.tally, a.tally) and is_simpler)
+  }
+}
 
-  // Its failures, weighted by how often it fails, in thousandths. This orders suspects as the
-  // Ochiai coefficient does.
-  (false, failed * failed * 1_000 / (failed + passed), simplicity)
+// Compares failures times the share of tests that failed, which orders suspects as the Ochiai
+// coefficient does.
+spec fn is_closer(a: Tally, b: Tally) -> Bool {
+  a.failed * a.failed * (b.failed + b.passed) > b.failed * b.failed * (a.failed + a.passed)
+}
+
+fn outranks(a: Candidate, b: Candidate) -> Bool {
+  claim result == explains_better(a, b)
+
+  rank_against(a, b) > rank_against(b, a)
+}
+
+// A cleared suspect's score is a fraction. It's put over the same denominator as its rival's, since
+// rounding would tie suspects that seldom fail.
+fn rank_against(candidate: Candidate, rival: Candidate) -> (Bool, i128, Int) {
+  failed = i128(candidate.tally.failed)
+  simplicity = -candidate.suspect.combo.size()
+  if is_uncleared(candidate) { return (true, failed, simplicity) }
+  (false, failed * failed * i128(rival.tally.failed + rival.tally.passed), simplicity)
 }

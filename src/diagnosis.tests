@@ -60,6 +60,17 @@ test "a feature that fails only now and then is a weak explanation" {
     == explained_as(:weak, [suspect(all[0], :sink, 0b10)])
 }
 
+test "a rare failure is put down to what has passed least often, however many passes there are" {
+  var (state, all) = event_of(3, 0b1)
+  (box, tv, screen) = (all[0], all[1], all[2])
+  for _ in 0..each(2, 100) { expect state.record(couple_of(box, tv), passing(0b1)) }
+  expect state.record(couple_of(box, tv), passing(0))
+  expect state.record(couple_of(box, screen), passing(0b1))
+  expect state.record(couple_of(box, tv), failing(0b1))
+  expect explain_failure(state, couple_of(box, tv), 0b1)
+    == explained_as(:weak, [suspect(tv, :sink, 0b1)])
+}
+
 // Runs the planner's tests, taking the pairings in a random order, until every one is finished. A
 // test fails exactly if it includes one of `faults`.
 fn run_event(edit state: State, all: [Device], faults: [Suspect], seed: u8) {
