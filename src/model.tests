@@ -1,12 +1,43 @@
 // An event as a plain list of the tests that count. It's written from README.md, and calls none of
 // the relay's code, so that tests can compare the two. A set of features is a mask of bits.
+import ./devices { Role }
 
 // A device is known by its position in a test's own list.
+pub data PlainSide { device: Int, role: Role }
 pub data PlainTest { number: Int, source: Int, sink: Int, bits: u64, has_passed: Bool }
 pub data PlainEvent { tests: List<PlainTest> = [] }
+
+pub fn includes(bits: u64, part: u64) -> Bool { (bits & part) == part }
+
+// Returns the parts of `bits` that have no feature, one, or two.
+pub fn parts_of(bits: u64) -> List<u64> {
+  var parts = List<u64>()
+  for part in u64(0)..=bits {
+    if includes(bits, part) and part.count_ones() <= 2 { parts.push(part) }
+  }
+
+  parts
+}
+
+pub fn PlainTest.sides(self) -> List<PlainSide> {
+  [PlainSide { device: @source, role: :source }, PlainSide { device: @sink, role: :sink }]
+}
 
 pub fn PlainTest.involves(self, device: Int) -> Bool { @source == device or @sink == device }
 
 pub fn PlainEvent.install_firmware(edit self, device: Int) {
   @tests.retain(each => not each.involves(device))
+}
+
+// Returns a side's tests, with any partner, that had at least these features on.
+pub fn PlainEvent.tests_of(self, side: PlainSide, part: u64) -> List<PlainTest> {
+  @tests.filter(each => each.sides().has(side) and includes(each.bits, part))
+}
+
+pub fn PlainEvent.passes(self, side: PlainSide, part: u64) -> Int {
+  @tests_of(side, part).count(each => each.has_passed)
+}
+
+pub fn PlainEvent.failures(self, side: PlainSide, part: u64) -> Int {
+  @tests_of(side, part).count(each => not each.has_passed)
 }

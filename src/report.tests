@@ -1,6 +1,8 @@
 import ./devices { Abilities, Device }
 import ./features { Catalog }
 import ./fixtures { couple_of, either_role, failing, passing }
+import ./model { PlainTest }
+import ./plain_report { feature_names, PlainDevice, PlainRelay }
 import ./results { Result }
 
 fn save(edit state: State, source: Device, sink: Device, finished: Result) {
@@ -60,4 +62,145 @@ test "a partner's new firmware takes its results out of the report, but keeps it
 
   save(edit state, box, state.device(DeviceId(3)), failing(0))
   expect lines_for(state, "acme").last() == "FINDING isolated peer#1/source/- failures=1 tests=5"
+}
+
+// ## Drawn histories
+
+// They dial in in this order, which is neither that of their makers nor of their names.
+table Gadget | maker: Str | roles: [Role] {
+  tv         | "bolt"     | [:sink]
+  screen     | "acme"     | [:source, :sink]
+  hub        | "core"     | [:source, :sink]
+  box        | "acme"     | [:source]
+}
+
+const pairings: [(Gadget, Gadget)] = [
+  (:box, :tv),
+  (:box, :hub),
+  (:screen, :tv),
+  (:screen, :hub),
+  (:hub, :tv),
+  (:hub, :screen),
+]
+
+type Bits = u64 where it < 8
+type PairingIndex = Int where 0 <= it < 6
+type Repeats = Int where 1 <= it <= 12
+
+type Step =
+  | pass(PairingIndex, Bits, Repeats)
+  | pass_everywhere(Bits)
+  | flunk(PairingIndex, Bits, Repeats, objector: Role)
+  | flunk_late(PairingIndex, Bits)  // It began before tests that have since finished.
+  | reflash(Gadget, dropped: Bits)
+  | restart
+
+type Steps = List<Step> where it.size <= 16
+
+type World { state: State, plain: PlainRelay, used_numbers: List<Int> = [0] }
+
+fn World.new() -> World {
+  all = Gadget.all.map(gadget => PlainDevice {
+    maker: gadget.maker,
+    name: gadget.name,
+    firmware: "v",
+    roles: gadget.roles,
+    bits: 0b111,
+  })
+
+  var world = World { state: State.new(), plain: PlainRelay { devices: all } }
+  world.state.catalog = Catalog { names: feature_names }
+  for gadget in Gadget.all { _ = world.dial_in(gadget) }
+  world
+}
+
+fn World.dial_in(edit self, gadget: Gadget) -> Device {
+  PlainDevice { maker, name, firmware, roles, bits } = @plain.devices[Int(gadget)]
+  @state.register(maker, name, firmware, Abilities { ..either_role(bits), roles })
+}
+
+fn World.finish(
+  edit self,
+  at: PairingIndex,
+  wanted: Bits,
+  objectors: [Role],
+  is_late: Bool = false,
+) {
+  (source, sink) = pairings[at]
+  bits = wanted & @plain.devices[Int(source)].bits & @plain.devices[Int(sink)].bits
+  number = @next_number(source, sink, is_late)
+  @used_numbers.push(number)
+  @plain.record(PlainTest {
+    number,
+    source: Int(source),
+    sink: Int(sink),
+    bits,
+    has_passed: objectors.is_empty(),
+  })
+
+  couple = couple_of(@dial_in(source), @dial_in(sink))
+  expect @state.record(couple, Result {
+    ..passing(bits),
+    number: TestNumber(number),
+    source_verdict: if objectors.has(:source) { :failed } else { :passed },
+    sink_verdict: if objectors.has(:sink) { :failed } else { :passed },
+  })
+}
+
+// Every other number is skipped, so that a late test can take one. A pairing's own are in order.
+fn World.next_number(self, source: Gadget, sink: Gadget, is_late: Bool) -> Int {
+  if not is_late { return (@used_numbers.max() else 0) + 2 }
+  previous =
+    @plain.event.tests.last_where(each => each.source == Int(source) and each.sink == Int(sink))
+  var number = previous?.number else 0
+  while @used_numbers.has(number) { number += 1 }
+  number
+}
+
+// Returns all three makers' reports, once it has compared each with the plain version.
+fn compare_reports(steps: [Step]) -> List<Text> {
+  var world = World.new()
+  for step in steps {
+    match step {
+      :pass(at, bits, repeats) => for _ in 0..repeats { world.finish(at, bits, []) }
+      :pass_everywhere(bits) => for at in 0..6 { world.finish(at, bits, []) }
+      :flunk(at, bits, repeats, objector) => for _ in 0..repeats {
+        world.finish(at, bits, [objector])
+      }
+      :flunk_late(at, bits) => world.finish(at, bits, Role.all, is_late: true)
+      :reflash(gadget, dropped) => {
+        edit device = world.plain.devices[Int(gadget)]
+        device.firmware += "1"
+        device.bits = 0b111 & ~dropped
+        world.plain.event.install_firmware(Int(gadget))
+        _ = world.dial_in(gadget)
+      }
+      :restart => world.state.recount()
+    }
+  }
+
+  ["acme", "bolt", "core"].flat_map(reader => {
+    lines = lines_for(world.state, reader)
+    expect lines == world.plain.report(reader)
+    lines
+  })
+}
+
+test "every report is the same as the plain version's" (steps: Steps) { _ = compare_reports(steps) }
+
+test "the plain version agrees on each kind of finding" {
+  failure = Step.flunk(0, 0b001, 1, :sink)
+  (kind, steps): (Str, List<Step>) = each(
+    ("tied", [failure]),
+    ("likely", [failure, :flunk(2, 0b001, 1, :source)]),
+    ("isolated", [failure, :pass_everywhere(0), :pass(1, 0b001, 1)]),
+    ("weak", [failure, :pass_everywhere(0b011)]),
+  )
+  findings = compare_reports(steps).filter(line => line.starts_with("FINDING"))
+  expect findings.size == 2 and findings.all(line => line.starts_with("FINDING {kind} "))
+}
+
+test "a finding lists its latest ten tests, whichever partners they were with" {
+  lines = compare_reports([:flunk(0, 0, 1, :sink), :flunk(2, 0, 6, :sink), :flunk(0, 0, 5, :sink)])
+  expect lines.has("FINDING likely tv/sink/- failures=12 tests=6,8,10,12,14,16,18,20,22,24")
 }

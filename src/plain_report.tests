@@ -1,0 +1,135 @@
+// A slow, plain version of a report, for report.tests to compare the real one with. It follows
+// README.md's "Reading a report", and calls none of the relay's code.
+import ./devices { Role }
+import ./model { parts_of, PlainEvent, PlainSide, PlainTest }
+
+pub const feature_names: List<Text> = ["hdr", "arc", "cec"]
+
+pub data PlainDevice { maker: Text, name: Text, firmware: Text, roles: List<Role>, bits: u64 }
+
+// `met` lists the other makers' devices that each maker has ever had a result with, oldest first.
+pub data PlainRelay {
+  devices: List<PlainDevice>,
+  event: PlainEvent = PlainEvent {},
+  met: Map<Text, List<Int>> = Map(),
+}
+
+pub fn PlainRelay.record(edit self, finished: PlainTest) {
+  @event.tests.push(finished)
+  @met.get_or_insert(@devices[finished.source].maker, []).push_unique(finished.sink)
+  @met.get_or_insert(@devices[finished.sink].maker, []).push_unique(finished.source)
+}
+
+pub fn PlainRelay.report(self, reader: Str) -> List<Text> {
+  own = List.filled_by(@devices.size, at => at).filter(at => @devices[at].maker == reader)
+  var lines = List<Text>()
+  for device in own.sorted_by(at => @devices[at].name) {
+    PlainDevice { name, firmware, roles, bits, .. } = @devices[device]
+    role_names = roles.map(role => role.name).join(",")
+    lines.push("DEVICE {name} {firmware} {role_names} {feature_list(bits)}")
+    for role in roles {
+      side = PlainSide { device, role }
+      lines.push(
+        "COVERAGE {@label(reader, side)} {@coverage(side, "features", 1)} {@coverage(side, "pairs", 2)}"
+      )
+    }
+  }
+
+  tests =
+    @event.tests.filter(each => own.any(at => each.involves(at))).sorted_by(each => each.number)
+  by_pairing = tests.group_by(each => (each.source, each.sink)).values()
+  for shared in by_pairing {
+    sides = shared[0].sides().map(side => @label(reader, side)).join(" ")
+    passed = shared.count(each => each.has_passed)
+    lines.push("PAIRING {sides} passed={passed} failed={shared.count(each => not each.has_passed)}")
+  }
+
+  lines
+    + @findings(reader, by_pairing.flat_map(shared => shared.filter(each => not each.has_passed)))
+}
+
+fn feature_list(bits: u64) -> Text {
+  on = [0, 1, 2].filter(feature => (bits >> feature) % 2 == 1)
+  if on.is_empty() { "-" } else { on.map(feature => feature_names[feature]).join(",") }
+}
+
+fn PlainRelay.label(self, reader: Str, side: PlainSide) -> Text {
+  device = @devices[side.device]
+  if device.maker == reader { return "{device.name}/{side.role.name}" }
+  position = @met[reader].find(side.device) else panic("the reader has met this device")
+  "peer#{position + 1}/{side.role.name}"
+}
+
+fn PlainRelay.coverage(self, side: PlainSide, noun: Str, size: Int) -> Text {
+  parts = parts_of(@devices[side.device].bits).filter(part => part.count_ones() == size)
+  tried = parts.count(part => not @event.tests_of(side, part).is_empty())
+  passed = parts.count(part => @event.passes(side, part) > 0)
+  "{noun}={parts.size} {noun}_tried={tried} {noun}_passed={passed}"
+}
+
+// ## Findings
+
+type Kind = isolated | likely | tied | weak
+data Suspect { side: PlainSide, part: u64, passes: Int, failures: Int }
+
+fn PlainRelay.findings(self, reader: Str, failures: [PlainTest]) -> List<Text> {
+  all_suspects = @event.tests.filter(each => not each.has_passed).map(each => @suspects_in(each))
+  var explained = Map<(Kind, Text), List<Int>>()
+  for failure in failures {
+    for (kind, suspects) in explanations(@suspects_in(failure), all_suspects) {
+      labels = suspects.map(each => "{@label(reader, each.side)}/{feature_list(each.part)}")
+      explained.get_or_insert((kind, labels.join("|")), []).push(failure.number)
+    }
+  }
+
+  explained.entry_list().sorted_by(entry => (Int(entry.key.0), -entry.value.size)).map(entry => {
+    numbers = entry.value.sorted()
+    latest = numbers.filter(number => numbers.count(other => other > number) < 10)
+    listed = latest.map(number => "{number}").join(",")
+    "FINDING {entry.key.0.name} {entry.key.1} failures={numbers.size} tests={listed}"
+  })
+}
+
+fn PlainRelay.suspects_in(self, failure: PlainTest) -> List<Suspect> {
+  parts = parts_of(failure.bits).sorted_by(part => part.count_ones())
+  failure.sides().flat_map(side => parts.map(part => Suspect {
+    side,
+    part,
+    passes: @event.passes(side, part),
+    failures: @event.failures(side, part),
+  }))
+}
+
+// `all_suspects` has the suspects of each failure in the event, whoever had it.
+fn explanations(suspects: [Suspect], all_suspects: [List<Suspect>]) -> List<(Kind, List<Suspect>)> {
+  never_passed = suspects.filter(suspect => suspect.passes == 0)
+  isolated = never_passed.filter(suspect => all_suspects.any(rivals => {
+    rivals.has(suspect) and rivals.all(rival => rival == suspect or rival.passes > 0)
+  }))
+
+  if not isolated.is_empty() {
+    return isolated.map(suspect => (Kind.isolated, List.filled(1, suspect)))
+  }
+
+  if never_passed.is_empty() { return [(:weak, simplest(closest(suspects)))] }
+
+  most =
+    never_passed.filter(suspect => never_passed.all(rival => rival.failures <= suspect.failures))
+  best = simplest(most)
+  [(if best.size == 1 { :likely } else { :tied }, best)]
+}
+
+// Returns those with the most failures times the share of their tests that failed.
+fn closest(suspects: [Suspect]) -> List<Suspect> {
+  suspects.filter(suspect => suspects.all(rival => closeness(rival) <= closeness(suspect)))
+}
+
+fn closeness(suspect: Suspect) -> F64 {
+  F64(suspect.failures.pow(2)) / F64(suspect.failures + suspect.passes)
+}
+
+fn simplest(suspects: [Suspect]) -> List<Suspect> {
+  suspects.filter(
+    suspect => suspects.all(rival => rival.part.count_ones() >= suspect.part.count_ones())
+  )
+}
