@@ -110,7 +110,7 @@ pub fn Lobby.mark_ready(edit self, edit tx: Tx, id: SeatId, state: State, now: M
   // Another connection may have saved new firmware for this device, and ended before it joined.
   if not state.is_current(@seats.at(id).device) { return @dismiss(edit tx, id) }
 
-  if @best_test_for(id, state) is some((bench, plan)) {
+  if @best_test(@benches_for(id), state) is some((bench, plan)) {
     return @start_test(edit tx, bench, plan, now)
   }
 
@@ -118,20 +118,62 @@ pub fn Lobby.mark_ready(edit self, edit tx: Tx, id: SeatId, state: State, now: M
   @seats.at_to_edit(id).activity = :waiting(@last_turn)
 }
 
-// Among equally useful tests, the partner who has waited longest gets its turn.
-fn Lobby.best_test_for(self, id: SeatId, state: State) -> (Bench, Plan)? {
-  var best: (Bench, Plan)? = none
-  for partner in @waiting_in_order() {
-    for bench in [Bench { source: partner, sink: id }, Bench { source: id, sink: partner }] {
-      couple = Couple.of(@seats.at(bench.source).device, @seats.at(bench.sink).device) else continue
-      evidence = state.evidence(couple.pairing())
-      plan = planner.plan(couple, evidence, seed: Int(@last_test)) else continue
-      if best is some((_, best_plan)) and plan.worth.rank() <= best_plan.worth.rank() { continue }
-      best = (bench, plan)
+// Returns the ways to seat this device with one that's waiting, longest wait first.
+fn Lobby.benches_for(self, id: SeatId) -> List<Bench> {
+  @waiting_in_order()
+    .flat_map(partner => [Bench { source: partner, sink: id }, Bench { source: id, sink: partner }])
+}
+
+fn Lobby.best_test(self, benches: [Bench], state: State) -> (Bench, Plan)? {
+  claim if result is none {
+    every bench in benches { @plan_for(bench, state) is none }
+  }
+
+  // No test beats the chosen one, and it beats those of all the earlier benches.
+  claim if result is some((chosen, plan)) {
+    any place in 0..benches.size {
+      benches[place] == chosen and @plan_for(chosen, state) == plan and every at, bench in benches {
+        if @plan_for(bench, state) is some(rival) {
+          if at < place { plan.worth.beats(rival.worth) } else { not rival.worth.beats(plan.worth) }
+        }
+      }
     }
   }
 
-  best
+  var best: (Size, Plan)? = none
+  for done, bench in benches {
+    invariant if best is some((place, leader)) {
+      place < done and @plan_for(benches[place], state) == leader and every at in 0..done {
+        if @plan_for(benches[at], state) is some(rival) {
+          if at < place {
+            leader.worth.beats(rival.worth)
+          } else {
+            not rival.worth.beats(leader.worth)
+          }
+        }
+      }
+    } else {
+      every at in 0..done { @plan_for(benches[at], state) is none }
+    }
+
+    plan = @plan_for(bench, state) else continue
+    if best is some((_, best_plan)) and plan.worth.rank() <= best_plan.worth.rank() { continue }
+    best = (done, plan)
+  }
+
+  (place, plan) = try best
+  (benches[place], plan)
+}
+
+fn Lobby.plan_for(self, bench: Bench, state: State) -> Plan? {
+  // The test is planned for the devices in these two seats.
+  claim if result is some(plan) {
+    @seats.get(bench.source)?.device == plan.assignment.couple.source
+      and @seats.get(bench.sink)?.device == plan.assignment.couple.sink
+  }
+
+  couple = try Couple.of(@seats.at(bench.source).device, @seats.at(bench.sink).device)
+  planner.plan(couple, state.evidence(couple.pairing()), seed: Int(@last_test))
 }
 
 fn Lobby.waiting_in_order(self) -> List<SeatId> {

@@ -28,6 +28,15 @@ pub data Worth { purpose: Purpose, value: Int }
 
 pub fn Worth.rank(self) -> (Int, Int) { (Int(@purpose), @value) }
 
+// README.md's order of tests: separate, then cover, then recheck.
+spec fn is_more_urgent(a: Purpose, b: Purpose) -> Bool {
+  (a is :separate and b is not :separate) or (a is :cover and b is :recheck)
+}
+
+pub spec fn Worth.beats(self, other: Worth) -> Bool {
+  is_more_urgent(@purpose, other.purpose) or (@purpose == other.purpose and @value > other.value)
+}
+
 pub data Plan { assignment: Assignment, worth: Worth }
 
 // What a pairing still needs for one combo.
@@ -42,19 +51,19 @@ type Need =
 pub fn plan(couple: Couple, evidence: Evidence, seed: Size) -> Plan? {
   claim if result is some(chosen) { chosen.assignment.couple == couple }
 
+  // Whatever the pairing still needs, it gets a test that's at least as urgent.
+  claim if find_needs(couple.shared_features().combos(), evidence) returns needed {
+    every combo in couple.shared_features().combos() {
+      if needed.get(combo) is some(:together(worth) | :alone(worth)) {
+        result is some(chosen) and not is_more_urgent(worth.purpose, chosen.worth.purpose)
+      }
+    }
+  }
+
   shared = couple.shared_features()
   combos = shared.combos()
   needs = find_needs(combos, evidence)
-
-  var best: (Combo, Worth)? = none
-  for offset in 0..combos.size {
-    combo = rotated(combos, seed, offset)
-    :together(worth) | :alone(worth) = needs[combo] else continue
-    if best is some((_, best_worth)) and worth.rank() <= best_worth.rank() { continue }
-    best = (combo, worth)
-  }
-
-  (first, first_worth) = try best
+  (first, first_worth) = try most_useful(combos, needs, seed)
   if needs[first] is :alone(_) {
     return Plan { assignment: Assignment(couple, first), worth: first_worth }
   }
@@ -62,6 +71,34 @@ pub fn plan(couple: Couple, evidence: Evidence, seed: Size) -> Plan? {
   features = pack(first, shared, needs, seed)
   value = value_of(features, needs) else panic("a pack has only combos that can share a test")
   Plan { assignment: Assignment(couple, features), worth: Worth { ..first_worth, value } }
+}
+
+fn most_useful(combos: [Combo], needs: Map<Combo, Need>, seed: Size) -> (Combo, Worth)? {
+  claim every combo in combos { is_as_useful(result, needs.get(combo)) }
+
+  var best: (Combo, Worth)? = none
+  for offset in 0..combos.size {
+    invariant every at, combo in combos {
+      start = seed % combos.size
+      turn = if at >= start { at - start } else { at + combos.size - start }
+      if turn < offset { is_as_useful(best, needs.get(combo)) }
+    }
+
+    combo = rotated(combos, seed, offset)
+    :together(worth) | :alone(worth) = needs[combo] else continue
+    if best is some((_, best_worth)) and worth.rank() <= best_worth.rank() { continue }
+    best = (combo, worth)
+  }
+
+  best
+}
+
+spec fn is_as_useful(chosen: (Combo, Worth)?, need: Need?) -> Bool {
+  if need is some(:together(rival) | :alone(rival)) {
+    chosen is some((_, worth)) and not rival.beats(worth)
+  } else {
+    true
+  }
 }
 
 // `combos` has to be smallest first.
@@ -149,6 +186,8 @@ fn value_of(features: FeatureSet, needs: Map<Combo, Need>) -> Int? {
 
 fn rotated(sets: [FeatureSet], seed: Size, offset: Size) -> FeatureSet {
   require offset < sets.size
+  spec at = seed % sets.size + offset
+  claim result == sets[if at < sets.size { at } else { at - sets.size }]
 
   sets[(seed + offset) % sets.size]
 }
