@@ -1,14 +1,19 @@
 // Devices come, go and speak in any order, and what they're told is checked against the spec.
-import ./fixtures { either_role }
-import ./model { PlainEvent, PlainTest }
+import random
+import ./fixtures { couple_of, either_role }
+import ./model { includes, PlainEvent, PlainTest }
+import ./plain_planner { Part }
 import ./session
 
-// The first two are from one maker.
+// The first two are from one maker, and the last two are alike.
 table Gadget | maker: Str | bits: u64 | roles: [Role] {
   box        | "acme"     | 0b011     | [:source]
   screen     | "acme"     | 0b111     | [:sink]
   tv         | "bolt"     | 0b110     | [:sink]
   hub        | "core"     | 0b101     | [:source, :sink]
+  player     | "dart"     | 0b11111   | [:source]
+  panel      | "echo"     | 0b11111   | [:sink]
+  twin       | "echo"     | 0b11111   | [:sink]
 }
 
 type Step =
@@ -43,6 +48,7 @@ type World {
   hall: Lobby = Lobby { last_test: TestNumber(0) },
   tx: Tx = Tx.for_test(),
   clients: List<Client> = [],
+  asked: List<Gadget> = [],  // in the order of their latest READY
   expected: Map<TestNumber, Expected> = Map(),
   event: PlainEvent = PlainEvent {},
   saving: List<(Couple, Result)> = [],
@@ -54,12 +60,67 @@ fn World.dial_in(edit self, gadget: Gadget, firmware: Int) -> Client {
   Client { gadget, seat: @hall.join(edit @tx, device), firmware }
 }
 
+fn World.with_every_gadget() -> World {
+  var world = World {}
+  for gadget in Gadget.all {
+    client = world.dial_in(gadget, 0)
+    world.clients.push(client)
+  }
+
+  world
+}
+
 fn World.ready(edit self, gadget: Gadget) {
   client = copy @clients[Int(gadget)]
   if client.is_waiting or client.current is not none { return }
+  options = @options_for(gadget)
+  favorite = @first_of_the_best(options)
+  @asked = @asked.filter(other => other != gadget) + [gadget]
   @clients[Int(gadget)].is_waiting = true
   @hall.mark_ready(edit @tx, client.seat, @state, Clock.monotonic())
-  _ = @read_notices()
+  started = @read_notices()
+  expect started.map(each => (Gadget.all[each.source], Gadget.all[each.sink])) == favorite
+  @check_urgency(options, started)
+}
+
+// Returns each source and sink that this device could make with one that's waiting, longest wait
+// first.
+fn World.options_for(self, gadget: Gadget) -> List<(Gadget, Gadget)> {
+  waiting = @asked.filter(other => @clients[Int(other)].is_waiting and other.maker != gadget.maker)
+  both_ways = waiting.flat_map(other => [(other, gadget), (gadget, other)])
+  both_ways.filter(((source, sink)) => source.roles.has(:source) and sink.roles.has(:sink))
+}
+
+// This takes the planner's word for which tests are equally useful.
+fn World.first_of_the_best(self, options: [(Gadget, Gadget)]) -> (Gadget, Gadget)? {
+  devices = @clients.map(client => @hall.seats.at(client.seat).device)
+  ranked = options.filter_map(((source, sink)) => {
+    couple = couple_of(devices[Int(source)], devices[Int(sink)])
+    plan = planner.plan(couple, @state.evidence(couple.pairing()), @expected.size)
+    plan.map(each => ((source, sink), each.worth.rank()))
+  })
+
+  ranked.first_where(((_, rank)) => ranked.all(((_, rival)) => rival <= rank))?.0
+}
+
+fn World.open_parts(self, source: Gadget, sink: Gadget) -> List<Part> {
+  plain_planner.open_parts(@event, Int(source), Int(sink), source.bits & sink.bits)
+}
+
+fn World.check_urgency(self, options: [(Gadget, Gadget)], started: PlainTest?) {
+  on_offer = options.flat_map(((source, sink)) => @open_parts(source, sink))
+  expect (started is none) == on_offer.is_empty()
+  chosen = started else return
+
+  open = @open_parts(Gadget.all[chosen.source], Gadget.all[chosen.sink])
+  tried = open.filter(part => includes(chosen.bits, part.bits))
+  reason = on_offer.max_by(part => Int(part.reason))?.reason
+  expect tried.any(part => part.reason == reason)
+  expect chosen.bits.count_ones() <= 4
+  expect tried.all(part => part.bits == chosen.bits or not part.needs_own_test)
+  if reason == :cover and on_offer.any(part => part.reason is :cover and part.is_new_to_a_side) {
+    expect tried.any(part => part.is_new_to_a_side)
+  }
 }
 
 fn World.speak(edit self, gadget: Gadget, verdict: Verdict) {
@@ -199,12 +260,7 @@ fn World.check_nobody_is_stuck(self) {
 test "every test is allowed, ends and counts as it should, and leaves nobody stuck" (
   steps: List<Step>,
 ) {
-  var world = World {}
-  for gadget in Gadget.all {
-    client = world.dial_in(gadget, 0)
-    world.clients.push(client)
-  }
-
+  var world = World.with_every_gadget()
   for step in [Step.all_ready] + steps {
     match step {
       :ready(gadget) => world.ready(gadget)
@@ -222,6 +278,35 @@ test "every test is allowed, ends and counts as it should, and leaves nobody stu
     world.check_saved_results()
     world.check_nobody_is_stuck()
   }
+}
+
+type Bits = u64 where it < 8
+type Faults = List<(Gadget, Bits)> where it.size <= 2
+
+// A test fails if it includes a fault of either device's.
+fn World.finish_tests(edit self, faults: Faults) {
+  for gadget in Gadget.all {
+    (number, _) = @clients[Int(gadget)].current else continue
+    bits = @expected[number].plain.bits
+    has_fault = faults.any(((faulty, part)) => faulty == gadget and includes(bits, part))
+    @speak(gadget, if has_fault { :failed } else { :passed })
+  }
+
+  @finish_saving()
+  expect @read_notices() is none
+}
+
+// `World.ready` judges each choice. Unlike generated steps, this gets as far as the rechecks.
+test "tests are chosen in order throughout an event" (faults: Faults, seed: u8) {
+  var world = World.with_every_gadget(), rng = random.new(seed), order = copy Gadget.all
+  while not world.clients.all(client => client.is_waiting) {
+    rng.shuffle(edit order)
+    for gadget in order[rng.below(order.size)..] { world.ready(gadget) }
+    world.finish_tests(faults)
+    expect world.expected.size <= 200
+  }
+
+  world.check_nobody_is_stuck()
 }
 
 test "a connection whose firmware is out of date is dismissed, and isn't paired" {

@@ -14,6 +14,10 @@ import ./tallies { Tallies, Tally }
 // More would cover pairs faster, but each failure would then have more explanations to rule out.
 const max_features_per_test = 4
 
+// A combo that's only new to a pairing is worth 1, and a full test has 11 combos. One that a side
+// has never tried is worth more than all of those.
+const untried_value = 12
+
 // What's known of the pairing, and of its two sides in all of their pairings.
 pub data Evidence { pairing: Tallies, source: Frozen<Tallies>, sink: Frozen<Tallies> }
 
@@ -144,8 +148,8 @@ fn is_known_to_fail(side: Tally) -> Bool { side.has_only_failed() and side.faile
 // learns the most from a partner that's known to work, since a failure is then its own.
 fn value_to(side: Tally, partner: Tally) -> Int {
   if side.passed > 0 { return 0 }
-  if not side.is_tried() { return 4 }
-  if partner.passed > 0 { 32 } else { 16 }
+  if not side.is_tried() { return untried_value }
+  untried_value * if partner.passed > 0 { 8 } else { 4 }
 }
 
 // Adds to `first` whichever feature adds the most value, until the test is full or none adds any.

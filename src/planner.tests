@@ -54,6 +54,14 @@ test "pairs that a device has never tried come before pairs that are only new to
   expect (next.assignment.features.bits & 0xf0).count_ones() >= 3
 }
 
+test "one feature that a device has never tried is worth more than a full test of tried ones" {
+  familiar = evidence_of([], source: [passing(0x0f)], sink: [passing(0x0f)])
+  novel = evidence_of([passing(0)], source: [passing(0x0f)], sink: [passing(0x10)])
+  full = plan(couple_with(0x1f, 0x0f), familiar, 0) else panic("the pairing is new")
+  single = plan(couple_with(0x1f, 0x10), novel, 0) else panic("one feature is left")
+  expect single.worth.rank() > full.worth.rank()
+}
+
 // Returns the features and the purpose of a new pairing's first test.
 fn first_test(source: [Result], sink: [Result]) -> (u64, Purpose) {
   next = plan(couple_with(0xff, 0xff), evidence_of([], source, sink), 0) else panic("it's new")
