@@ -3,7 +3,7 @@
 import shared_state { Queue, SharedState, Table, Tx, Visitor }
 import tasks
 import ./couples { Couple }
-import ./devices { Device, Role }
+import ./devices { Device, DeviceId, Role }
 import ./planner { Plan }
 import ./protocol { Notice, Outcome }
 import ./referee { Test }
@@ -17,6 +17,7 @@ const max_backlog = 256 << 10
 const message_overhead = 64
 
 const notice_added = tasks.Notify.new()
+pub const test_ended = tasks.Notify.new()
 
 pub shared port Shared = SharedState<Lobby>
 
@@ -75,6 +76,15 @@ pub fn Lobby.join(edit self, edit tx: Tx, device: Device) -> SeatId {
   id = SeatId(@last_seat)
   @seats.put(id, Seat { device })
   id
+}
+
+// Returns whether a result of this device's is being saved. A new seat has to wait for that before
+// it's ready, or it could be given the same test again.
+pub fn Lobby.is_saving_for(self, device: DeviceId) -> Bool {
+  @running.any((_, running) => {
+    running.trial.to_result() is not none
+      and running.trial.assignment.couple.pairing().sides().any(side => side.device == device)
+  })
 }
 
 // It's safe to call this twice.
@@ -285,6 +295,7 @@ fn Lobby.cut_short(edit self, edit tx: Tx, number: TestNumber) {
 pub fn Lobby.end_test(edit self, edit tx: Tx, number: TestNumber, outcome: Outcome) {
   bench = @running.get(number)?.bench else return
   @running.remove(number)
+  tx.wake_all(test_ended)
   for id in [bench.source, bench.sink] {
     if @role_in(id, number) is none { continue }  // It left while the result was being saved.
     @seats.at_to_edit(id).activity = :idle

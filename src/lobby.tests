@@ -73,6 +73,12 @@ fn World.with_every_gadget() -> World {
 fn World.ready(edit self, gadget: Gadget) {
   client = copy @clients[Int(gadget)]
   if client.is_waiting or client.current is not none { return }
+
+  // A session waits for this before it reads any request.
+  is_being_saved = @saving.any(each => @expected[each.1.number].plain.involves(Int(gadget)))
+  expect @hall.is_saving_for(@hall.seats.at(client.seat).device.id) == is_being_saved
+  if is_being_saved { return }
+
   options = @options_for(gadget)
   favorite = @first_of_the_best(options)
   @asked = @asked.filter(other => other != gadget) + [gadget]

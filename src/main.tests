@@ -306,6 +306,27 @@ test "a device that leaves after both verdicts doesn't undo the result" {
   })
 }
 
+test "a test isn't repeated if both devices dial in again while it's being saved" {
+  with_relay(() => {
+    start_first_test()
+    expect send("box", "VERDICT 1 pass") == "OK"
+    for (name, maker) in [("new-box", "acme"), ("new-tv", "bolt"), ("player", "core")] {
+      sign_in(name, maker)
+    }
+
+    // The player's save holds up the other two until the last verdict is in.
+    set_disk_fault(:slow(4s))
+    _ = write_bytes("player", "DEVICE player 1.0 source -\n", 100ms)
+    _ = write_bytes("new-box", "DEVICE box 1.0 source hdr,arc\nREADY\n", 100ms)
+    _ = write_bytes("new-tv", "DEVICE tv 1.0 sink hdr,cec\nREADY\n", 100ms)
+    expect send("tv", "VERDICT 1 pass") == ""
+    wait(20s)
+    expect receive("new-tv") == "OK\nOK" and receive("new-box") == "OK\nOK"
+    set_disk_fault(:ok)
+    expect report_of("acme").last() == "PAIRING box/source peer#1/sink passed=1 failed=0"
+  })
+}
+
 test "a verdict that races with new firmware never counts for that firmware" {
   with_relay(() => {
     start_first_test()

@@ -24,6 +24,12 @@ pub fn serve(edit connection: listener.Connection, device: Device) {
     seat: shared_state.change(Shared, (hall, tx) => hall.join(edit tx, device)),
   }
 
+  is_free = lobby.test_ended.wait_until(
+    forever,
+    () => not shared_state.read(Shared, hall => hall.is_saving_for(device.id)),
+  )
+  if not is_free { return }  // This task was canceled.
+
   connection.idle_timeout = forever  // A device may wait all day. TCP keepalive drops a dead one.
   connection.send("OK\n")
   loop {
