@@ -68,13 +68,16 @@ fn Seat.visit_tables(edit self, edit visitor: Visitor) { @outbox.visit(edit visi
 pub fn Lobby.join(edit self, edit tx: Tx, device: Device) -> SeatId {
   claim before Lobby.tell(_, _, _, notice) { not announces_result(notice) }
 
-  for earlier in @seats.keys_where((_, seat) => seat.device.id == device.id) {
-    @dismiss(edit tx, earlier)
-  }
-
+  others = @seats.keys_where((_, seat) => seat.device.id == device.id)
   @last_seat += 1
   id = SeatId(@last_seat)
   @seats.put(id, Seat { device })
+  for other in others {
+    // Connections that dial in together may get here in a different order than they were saved in.
+    is_outdated = device.build < @seats.at(other).device.build
+    @dismiss(edit tx, if is_outdated { id } else { other })
+  }
+
   id
 }
 

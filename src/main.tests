@@ -343,6 +343,25 @@ test "a verdict that races with new firmware never counts for that firmware" {
   })
 }
 
+test "when two versions of a device dial in together, the one that was saved last stays" {
+  with_relay(() => {
+    versions = ["1.1", "1.2"]
+    for version in versions { sign_in(version, "bolt") }
+    replies = simulate(only: [], () => {
+      tasks.map(versions, version => send(version, "DEVICE tv {version} sink hdr\nREADY"))
+    })
+
+    saved = report_of("bolt")[0]
+    for at, version in versions {
+      if saved == "DEVICE tv {version} sink hdr" {
+        expect replies[at] == "OK\nOK"
+      } else {
+        expect replies[at].ends_with("BYE replaced")
+      }
+    }
+  })
+}
+
 test "a result that can't be saved isn't announced as a pass" {
   with_relay(() => {
     start_first_test()
