@@ -23,7 +23,4 @@ proof fn fractions_are_ordered(a: Int, x: Int, b: Int, y: Int, c: Int, z: Int) {
   require x > 0, y > 0, z > 0, a * y <= b * x, b * z <= c * y
   claim a * z <= c * x
   claim if a * z == c * x { a * y == b * x and b * z == c * y }
-
-  prove a * y * z <= b * x * z
-  prove b * z * x <= c * y * x
 }
