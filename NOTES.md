@@ -8,6 +8,9 @@
   they showed about the partner, and going back to an earlier version doesn't restore them.
 - **Must a partner's identity be hidden inside test traffic too?** Here it isn't. The relay passes
   traffic on unchanged, so a device that names its maker there gives it away.
+- **Must anything be hidden besides names?** Here it isn't. Test numbers show how busy the event is,
+  and a report shows when a `peer#` has had new firmware. A maker who knows a rival's features may
+  also recognize it by its tests.
 
 ## Rules that must always hold
 1. My device is paired only with another maker's, in the opposite role, and on features that both
@@ -23,7 +26,9 @@
 - A device is known by its maker and its name, and is never removed.
 - A device can change its roles or features only along with its firmware version. Otherwise it's
   refused, so that a slip doesn't clear its results.
-- A device that dials in again replaces its earlier connection, and any test there is void.
+- A device that dials in again replaces its earlier connection, and any test there is void unless it
+  has both verdicts. Then the reply to `DEVICE` waits until that result is saved.
+- If two versions of a device's firmware dial in together, the one that's saved last stays connected.
 - A device's two roles are covered and blamed separately.
 - Devices with no feature in common still get one test, with none on.
 - A ready device is paired at once if it can be, and doesn't wait for a better partner who's busy.

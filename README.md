@@ -85,7 +85,7 @@ or includes something that failed between them with nothing else on.
 
 `COVERAGE` counts a device's own features and pairs in one role, with any partner. `PAIRING` counts
 tests with one partner. Other makers' devices are `peer#1`, `peer#2` and so on, in the order that
-you met them.
+you first had a result with them.
 
 A `FINDING` explains some of your failures, and lists the latest ten. Its suspect is
 `device/role/features`, with one feature, a pair, or `-` for the device's basic function. Suspects
@@ -99,28 +99,69 @@ without a test of yours.
 | `tied` | These have never passed, and the tests so far can't tell them apart |
 | `weak` | Every suspect has passed in another test, and this one follows the failures most closely. The fault may be intermittent, or need this partner or three features |
 
+How closely a suspect follows the failures is its failures times the share of its tests that failed.
+Pairings are listed in the order of their first tests. Findings are in the order of this table, and
+then those with the most failures come first.
+
 ## What's proved
 
-- Any test that the planner picks is between different makers' devices, one able to be the source
-  and the other the sink, on features that both support.
+The proofs take the libraries' word for how the store works and whose a token is. They don't rule out
+a panic, and those about saved data suppose that only the relay has written it.
+
+**Pairing.** These are proved:
+
+- Dialing in gives a device that belongs to the maker who signed in, with the roles and features in
+  its request. Unless saving fails, it's refused only for changing those on the same firmware, or for
+  being a maker's 65th.
+- No two makers share an id, and a maker's id never changes.
+- Any test that the planner picks for two connections is between different makers' devices, one able
+  to be the source and the other the sink, on features that both support.
+
+Reading the `DEVICE` line, and sending the chosen test to those two connections, are only tested.
+
+**Verdicts, disconnections and firmware.** These are proved:
+
 - A test has no result until each side has given a verdict, which it can do only once. The result is
   a pass exactly when both said so.
+- A result is recorded only in answer to the `VERDICT` that completes it. Leaving, dialing in again
+  and running out of time record nothing, and can end a test only as `void`.
+- The code that saves a result announces `passed` or `failed` only once the save has succeeded, and
+  as the two verdicts say.
 - Dialing in with new firmware removes all of that device's results and no others. Dialing in with
   the same firmware removes none.
 - Recording a result adds just that result, and does so exactly when neither device has had new
   firmware since it dialed in.
-- The one function that gives out device names and firmware gives only those of the maker that it's
-  asked about.
-- When suspects are ranked, one that has passed never beats one that hasn't, and of those that
-  haven't, the winners have the most failures.
 
-Two rules are also checked on every save: a result is for an allowed pairing on shared features, and
-only new firmware changes or removes one.
+That a disconnection does end its test, so that no later verdict counts, and that announced results
+survive a crash, are only tested. Generated events check both on the whole server.
 
-The rest is only tested. That includes that each device is filed under its own maker, that the right
-connections get a test, its traffic and its outcome, that a disconnection voids it, that announced
-results survive a crash, that coverage counts follow the results, that the planner covers every pair
-and isolates planted faults, and that reports and notices show no other maker's names.
+**Privacy.** Take two events that differ only in other makers' names, device names and firmware.
+src/privacy.stet proves that:
+
+- Your report is the same in both, line for line, and so in its order and its `peer#` numbers.
+- Dialing in gives the same device or refusal. `READY` gives the same test, notices or refusal.
+- Dialing in, recording a result and recounting at a restart leave them differing only in names.
+
+Each proof covers one step. That whole events agree, in every line that's sent, is only tested, on
+generated events under two sets of names. Nothing checks how long a reply takes.
+
+**Traffic.** It's proved that an accepted `SEND` hands its payload on once, unchanged, for the
+connection in the test's other role, and that a refused one hands on nothing. Its queueing and
+delivery, in order, are only tested.
+
+**The order of tests.** It's proved that a pairing's next test is as urgent as anything that the
+planner finds it needs. It's also proved that, of the waiting partners' next tests, the most urgent is
+chosen, then the most valuable, and then the first. Finding those needs, and listing partners by how
+long they've waited, are only tested, against a plain version on generated events. So are covering
+every pair and isolating planted faults. Which of two separating tests comes first has only examples.
+
+**Reports.** It's proved that ranking a failure's suspects picks exactly those that no rival beats:
+first by never having passed, then by following the failures more closely, and then by having fewer
+features. The counts, the kinds of finding and the lists of tests are only tested, by comparing whole
+reports with a plain version's on generated histories.
+
+**Checked on every save,** and not proved for the store as a whole: a result is for an allowed pairing
+on shared features, and only new firmware changes or removes one.
 
 ## Size
 
@@ -135,3 +176,6 @@ meanwhile: about 3 ms with 180 waiting and 16 features, and 50 ms with 1,000 wai
 - **planner** chooses tests from the counts in **tallies**, and **couples** says which are allowed.
 - **diagnosis** explains failures, and **report** writes them up for one maker.
 - **state** is what's saved, using the types in **devices, features** and **results**.
+- **privacy** and src/proofs/ hold only proofs.
+- **model, plain_planner** and **plain_report** are the tests' plain versions, and **drawn_event**
+  plays generated steps against the whole server.
