@@ -111,8 +111,8 @@ a panic, and those about saved data suppose that only the relay has written it.
 **Pairing.** These are proved:
 
 - Dialing in gives a device that belongs to the maker who signed in, with the roles and features in
-  its request. Unless saving fails, it's refused only for changing those on the same firmware, or for
-  being a maker's 65th.
+  its request. Unless saving fails, a valid request is refused only for changing those on the same
+  firmware, or for being a maker's 65th device.
 - No two makers share an id, and a maker's id never changes.
 - Any test that the planner picks for two connections is between different makers' devices, one able
   to be the source and the other the sink, on features that both support.
