@@ -452,6 +452,58 @@ test "a whole event finds the broken feature, tells no names, and reads the same
   })
 }
 
+// ## Devices that crash
+
+// Returns the words of the notice that starts the box's next test.
+fn next_test_of_box() -> List<Text> {
+  expect send("tv", "READY") == "OK"
+  send("box", "READY").trim_prefix("OK\n").words().map(word => "{word}")
+}
+
+fn crash_tv() {
+  close("tv")
+  expect receive("box").ends_with(" void")
+  dial_in("tv", "bolt", "1.0 sink hdr,arc,cec")
+}
+
+test "a device that crashes on one feature still has its others tested" {
+  with_relay(() => {
+    dial_in("box", "acme", "1.0 source hdr,arc,cec")
+    dial_in("tv", "bolt", "1.0 sink hdr,arc,cec")
+    for _ in 0..10 {
+      ["TEST", number, _, enabled] = next_test_of_box() else panic("arc is still untried")
+      if enabled.contains("arc") {
+        crash_tv()
+        continue
+      }
+
+      for name in ["box", "tv"] { _ = send(name, "VERDICT {number} pass") }
+      expect receive("box") == "END {number} passed"
+    }
+
+    expect report_of("bolt")[1..] == [
+      "COVERAGE tv/sink features=3 features_tried=2 features_passed=2 pairs=3 pairs_tried=1 pairs_passed=1",
+      "PAIRING peer#1/source tv/sink passed=4 failed=0",
+    ]
+  })
+}
+
+test "a device that always crashes doesn't keep its partner from one that's waiting" {
+  with_relay(() => {
+    dial_in("box", "acme", "1.0 source hdr,arc,cec")
+    dial_in("tv", "bolt", "1.0 sink hdr,arc,cec")
+    dial_in("screen", "core", "1.0 sink hdr")
+    expect send("screen", "READY") == "OK"
+    for _ in 0..2 {
+      expect next_test_of_box().last() == "hdr,arc,cec"
+      crash_tv()
+    }
+
+    _ = next_test_of_box()
+    expect receive("screen") == "TEST 3 sink hdr"
+  })
+}
+
 // ## Generated events
 
 const usual_names = Naming {
