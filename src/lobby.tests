@@ -1,7 +1,7 @@
 // Devices come, go and speak in any order, and what they're told is checked against the spec.
 import random
 import ./fixtures { couple_of, either_role }
-import ./model { includes, PlainEvent, PlainTest }
+import ./model { includes, parts_of, PlainEvent, PlainTest }
 import ./plain_planner { Part }
 import ./session
 
@@ -289,13 +289,17 @@ test "every test is allowed, ends and counts as it should, and leaves nobody stu
 type Bits = u64 where it < 8
 type Faults = List<(Gadget, Bits)> where it.size <= 2
 
-// A test fails if it includes a fault of either device's.
-fn World.finish_tests(edit self, faults: Faults) {
+fn has_fault(faults: Faults, gadget: Gadget, bits: u64) -> Bool {
+  faults.any(((faulty, part)) => faulty == gadget and includes(bits, part))
+}
+
+// A test fails if it includes a fault of either device's. A device that hangs gives no verdict.
+fn World.finish_tests(edit self, faults: Faults, hangs: Faults = []) {
   for gadget in Gadget.all {
     (number, _) = @clients[Int(gadget)].current else continue
     bits = @expected[number].plain.bits
-    has_fault = faults.any(((faulty, part)) => faulty == gadget and includes(bits, part))
-    @speak(gadget, if has_fault { :failed } else { :passed })
+    if has_fault(hangs, gadget, bits) { continue }
+    @speak(gadget, if has_fault(faults, gadget, bits) { :failed } else { :passed })
   }
 
   @finish_saving()
@@ -313,6 +317,52 @@ test "tests are chosen in order throughout an event" (faults: Faults, seed: u8) 
   }
 
   world.check_nobody_is_stuck()
+}
+
+// Each device whose test includes one of its `crashes` hangs up, and dials in again.
+fn World.crash(edit self, crashes: Faults) {
+  for gadget in Gadget.all {
+    (number, _) = @clients[Int(gadget)].current else continue
+    if not has_fault(crashes, gadget, @expected[number].plain.bits) { continue }
+    @redial(gadget, hangs_up_first: true, has_new_firmware: false)
+    expect @read_notices() is none
+  }
+}
+
+// Each part has passed, includes something that failed, or makes one of the two crash.
+fn World.has_settled(self, source: Gadget, sink: Gadget, crashes: Faults) -> Bool {
+  here = @event.tests.filter(each => each.source == Int(source) and each.sink == Int(sink))
+  parts_of(source.bits & sink.bits).all(part => {
+    [source, sink].any(gadget => has_fault(crashes, gadget, part)) or here.any(each => {
+      if each.has_passed { includes(each.bits, part) } else { includes(part, each.bits) }
+    })
+  })
+}
+
+test "whatever makes devices crash or hang, all that can be tested is" (
+  crashes: Faults,
+  only_hangs: Bool,
+  faults: Faults,
+  seed: u8,
+) {
+  sinks = Gadget.all.filter(gadget => gadget.roles.has(:sink))
+  var unsettled = Gadget.all.flat_map(source => sinks.map(sink => (source, sink)))
+  unsettled.retain(((source, sink)) => source.roles.has(:source) and source.maker != sink.maker)
+
+  var world = World.with_every_gadget(), rng = random.new(seed), order = copy Gadget.all
+  while not unsettled.is_empty() {
+    rng.shuffle(edit order)
+    for gadget in order { world.ready(gadget) }
+    expect not world.hall.running.is_empty() and world.expected.size <= 400
+
+    if not only_hangs { world.crash(crashes) }
+    world.finish_tests(faults, hangs: crashes)
+    world.time_out()
+    expect world.read_notices() is none
+    unsettled.retain(((source, sink)) => not world.has_settled(source, sink, crashes))
+  }
+
+  world.check_saved_results()
 }
 
 test "a connection whose firmware is out of date is dismissed, and isn't paired" {
