@@ -34,6 +34,7 @@
 - A ready device is paired at once if it can be, and doesn't wait for a better partner who's busy.
   Among equally useful partners, it gets the one that has waited longest.
 - A void test is offered again. A test that counts isn't, until either device has new firmware.
+- The count of two devices' void tests starts again when either has new firmware, or at a restart.
 - A device isn't told who its partner is, or the partner's verdict.
 - Up to 256 KB of traffic may wait in the relay for a device. Beyond that, its partner's `SEND` is
   refused, and may be sent again. A device that accepts no waiting data for a minute is disconnected.

@@ -77,6 +77,10 @@ with any waiting device, in this order:
 2. **One that covers untried pairs,** above all those that a device has never tried with anyone.
    Features that keep failing are left out, so that they don't hide the rest.
 3. **A recheck** of a known fault, once with each partner.
+4. **A retry** of a feature, a pair or the basic function that was part of two void tests between
+   these devices. Each is tried on its own, starting with the one that was void least often. So a
+   device that crashes on one feature still has its others tested. If a retry is void too, it's
+   repeated only once both devices have been waiting for 10 s, and twice as long each time after.
 
 Two devices are finished in their roles once each shared feature and pair has passed between them,
 or includes something that failed between them with nothing else on.
@@ -173,7 +177,8 @@ meanwhile: about 3 ms with 180 waiting and 16 features, and 50 ms with 1,000 wai
 
 - **main, talk, session** and **protocol** start the server and handle its connections.
 - **lobby** holds who's connected, waiting and testing, and **referee** one test's verdicts.
-- **planner** chooses tests from the counts in **tallies**, and **couples** says which are allowed.
+- **planner** chooses tests from the counts in **tallies** and **voids**, and **couples** says which
+  are allowed.
 - **diagnosis** explains failures, and **report** writes them up for one maker.
 - **state** is what's saved, using the types in **devices, features** and **results**.
 - **privacy** and src/proofs/ hold only proofs.

@@ -2,7 +2,7 @@
 // a restart is a disconnection like any other.
 import shared_state { Queue, SharedState, Table, Tx, Visitor }
 import tasks
-import ./couples { Couple }
+import ./couples { Assignment, Couple, Pairing }
 import ./devices { Device, DeviceId, Role }
 import ./planner { Plan }
 import ./protocol { Notice, Outcome }
@@ -10,11 +10,15 @@ import ./referee { Test }
 import ./refusal { Refusal }
 import ./results { Result, TestNumber, Verdict }
 import ./state { State }
+import ./voids { Voids }
 
 // How many bytes of traffic may wait for one device. A message counts for more than its payload, so
 // that empty ones can't pile up.
 const max_backlog = 256 << 10
 const message_overhead = 64
+
+// A waiting device's first pause ends after this long, and each later one doubles its wait.
+const first_pause = 10s
 
 const notice_added = tasks.Notify.new()
 pub const test_ended = tasks.Notify.new()
@@ -24,9 +28,11 @@ pub shared port Shared = SharedState<Lobby>
 // Each connection that has dialed in a device has one seat, until it closes.
 pub type SeatId = distinct Int
 
+data Wait { turn: Int, since: MonotonicTime, pauses: Size = 0 }
+
 type Activity =
   | idle
-  | waiting(turn: Int)
+  | waiting(Wait)
   | testing(number: TestNumber, role: Role)
   | replaced  // The device has dialed in again, so this connection is about to be closed.
 
@@ -42,9 +48,13 @@ data Bench { source: SeatId, sink: SeatId }
 
 data Running { bench: Bench, trial: Test, started: MonotonicTime }
 
+// A pairing's void tests. They're ignored once new firmware has made it a different couple.
+data Setbacks { couple: Couple, voids: Voids }
+
 pub type Lobby {
   seats: Table<SeatId, Seat> = Table(),
   running: Table<TestNumber, Running> = Table(),
+  setbacks: Table<Pairing, Setbacks> = Table(),
   last_seat: Size = 0,
   last_turn: Size = 0,
   last_test: TestNumber,
@@ -58,6 +68,7 @@ pub fn new(last_test: TestNumber) -> SharedState<Lobby> {
 fn Lobby.visit_tables(edit self, edit visitor: Visitor) {
   @seats.visit_with_rows(edit visitor, Seat.visit_tables)
   @running.visit(edit visitor)
+  @setbacks.visit(edit visitor)
 }
 
 fn Seat.visit_tables(edit self, edit visitor: Visitor) { @outbox.visit(edit visitor) }
@@ -113,7 +124,7 @@ fn Lobby.abandon_test(edit self, edit tx: Tx, id: SeatId) {
 // ## Pairing
 
 // Starts the most useful test between this device and one that's waiting, or else has it wait. Two
-// waiting devices never gain a test to run together, so this is the only time to look for one.
+// waiting devices never gain a test to run together, apart from a retry that comes due.
 pub fn Lobby.mark_ready(edit self, edit tx: Tx, id: SeatId, state: State, now: MonotonicTime)
     fails Refusal {
   claim before Lobby.tell(_, _, _, notice) { not announces_result(notice) }
@@ -128,7 +139,20 @@ pub fn Lobby.mark_ready(edit self, edit tx: Tx, id: SeatId, state: State, now: M
   }
 
   @last_turn += 1
-  @seats.at_to_edit(id).activity = :waiting(@last_turn)
+  @seats.at_to_edit(id).activity = :waiting(Wait { turn: @last_turn, since: now })
+}
+
+// A retry may be void for ever, so it's repeated only by devices that have had nothing else to do
+// for longer each time. Otherwise it could keep them from ever being free for other partners.
+pub fn Lobby.retry_if_due(edit self, edit tx: Tx, id: SeatId, state: State, now: MonotonicTime) {
+  claim before Lobby.tell(_, _, _, notice) { not announces_result(notice) }
+
+  :waiting(wait) = @seats.at(id).activity else return
+  if now - wait.since < first_pause * (1 << wait.pauses) { return }
+  @seats.at_to_edit(id).activity = :waiting(Wait { ..wait, pauses: wait.pauses + 1 })
+
+  benches = @benches_for(id).filter(bench => @has_setbacks(bench))
+  if @best_test(benches, state) is some((bench, plan)) { @start_test(edit tx, bench, plan, now) }
 }
 
 // Returns the ways to seat this device with one that's waiting, longest wait first.
@@ -186,13 +210,39 @@ fn Lobby.plan_for(self, bench: Bench, state: State) -> Plan? {
   }
 
   couple = try Couple.of(@seats.at(bench.source).device, @seats.at(bench.sink).device)
-  planner.plan(couple, state.evidence(couple.pairing()), seed: Int(@last_test))
+  evidence = state.evidence(couple.pairing())
+  plan = try planner.plan(couple, evidence, seed: Int(@last_test), voids: @voids_of(couple))
+  waited_out = min(@pauses_of(bench.source), @pauses_of(bench.sink))
+  if plan.worth.pauses() <= waited_out { plan } else { none }
 }
 
-fn Lobby.waiting_in_order(self) -> List<SeatId> {
+fn Lobby.pauses_of(self, id: SeatId) -> Size {
+  if @seats.at(id).activity is :waiting(wait) { wait.pauses } else { 0 }
+}
+
+fn Lobby.has_setbacks(self, bench: Bench) -> Bool {
+  (source, sink) = (@seats.at(bench.source).device.id, @seats.at(bench.sink).device.id)
+  @setbacks.has(Pairing { source, sink })
+}
+
+fn Lobby.voids_of(self, couple: Couple) -> Voids {
+  if @setbacks.get(couple.pairing()) is some(known) and known.couple == couple {
+    known.voids
+  } else {
+    Voids()
+  }
+}
+
+fn Lobby.note_void(edit self, assignment: Assignment) {
+  var voids = @voids_of(assignment.couple)
+  voids.add(assignment.features)
+  @setbacks.put(assignment.couple.pairing(), Setbacks { couple: assignment.couple, voids })
+}
+
+pub fn Lobby.waiting_in_order(self) -> List<SeatId> {
   var waiting = List<(Int, SeatId)>()
   @seats.each((id, seat) => {
-    if seat.activity is :waiting(turn) { waiting.push((turn, id)) }
+    if seat.activity is :waiting(wait) { waiting.push((wait.turn, id)) }
   })
 
   waiting.sorted().map(((_, id)) => id)
@@ -291,7 +341,10 @@ pub fn Lobby.end_overdue_tests(edit self, edit tx: Tx, now: MonotonicTime, timeo
 
 // A test that has both verdicts stands, and ends once it's saved.
 fn Lobby.cut_short(edit self, edit tx: Tx, number: TestNumber) {
-  if @running.at(number).trial.to_result() is none { @end_test(edit tx, number, :void) }
+  trial = @running.at(number).trial
+  if trial.to_result() is not none { return }
+  @note_void(trial.assignment)
+  @end_test(edit tx, number, :void)
 }
 
 // Does nothing if the test has already ended.

@@ -25,6 +25,7 @@ type Step =
   | redial(Gadget, hangs_up_first: Bool, has_new_firmware: Bool)
   | finish_saving
   | time_out
+  | pause
 
 // What a device knows from the notices that it has had.
 data Client {
@@ -32,6 +33,7 @@ data Client {
   seat: SeatId,
   firmware: Int,
   is_waiting: Bool = false,
+  waited: Duration = 0s,
   current: (TestNumber, Role)? = none,
 }
 
@@ -47,6 +49,7 @@ type World {
   state: State = State.new(),
   hall: Lobby = Lobby { last_test: TestNumber(0) },
   tx: Tx = Tx.for_test(),
+  now: MonotonicTime,
   clients: List<Client> = [],
   asked: List<Gadget> = [],  // in the order of their latest READY
   expected: Map<TestNumber, Expected> = Map(),
@@ -61,7 +64,7 @@ fn World.dial_in(edit self, gadget: Gadget, firmware: Int) -> Client {
 }
 
 fn World.with_every_gadget() -> World {
-  var world = World {}
+  var world = World { now: Clock.monotonic() }
   for gadget in Gadget.all {
     client = world.dial_in(gadget, 0)
     world.clients.push(client)
@@ -83,7 +86,8 @@ fn World.ready(edit self, gadget: Gadget) {
   favorite = @first_of_the_best(options)
   @asked = @asked.filter(other => other != gadget) + [gadget]
   @clients[Int(gadget)].is_waiting = true
-  @hall.mark_ready(edit @tx, client.seat, @state, Clock.monotonic())
+  @clients[Int(gadget)].waited = 0s
+  @hall.mark_ready(edit @tx, client.seat, @state, @now)
   started = @read_notices()
   expect started.map(each => (Gadget.all[each.source], Gadget.all[each.sink])) == favorite
   @check_urgency(options, started)
@@ -102,15 +106,28 @@ fn World.first_of_the_best(self, options: [(Gadget, Gadget)]) -> (Gadget, Gadget
   devices = @clients.map(client => @hall.seats.at(client.seat).device)
   ranked = options.filter_map(((source, sink)) => {
     couple = couple_of(devices[Int(source)], devices[Int(sink)])
-    plan = planner.plan(couple, @state.evidence(couple.pairing()), @expected.size)
-    plan.map(each => ((source, sink), each.worth.rank()))
+    evidence = @state.evidence(couple.pairing())
+    plan = try planner.plan(couple, evidence, @expected.size, @hall.voids_of(couple))
+    if plan.worth.pauses() == 0 { ((source, sink), plan.worth.rank()) } else { none }
   })
 
   ranked.first_where(((_, rank)) => ranked.all(((_, rival)) => rival <= rank))?.0
 }
 
 fn World.open_parts(self, source: Gadget, sink: Gadget) -> List<Part> {
-  plain_planner.open_parts(@event, Int(source), Int(sink), source.bits & sink.bits)
+  cut_short = @expected.filter_map((_, each) => {
+    if each.outcome == :void and not each.is_overtaken { each.plain } else { none }
+  })
+
+  waited = min(@clients[Int(source)].waited, @clients[Int(sink)].waited)
+  plain_planner.open_parts(
+    @event,
+    cut_short,
+    Int(source),
+    Int(sink),
+    source.bits & sink.bits,
+    waited,
+  )
 }
 
 fn World.check_urgency(self, options: [(Gadget, Gadget)], started: PlainTest?) {
@@ -185,8 +202,20 @@ fn World.redial(edit self, gadget: Gadget, hangs_up_first: Bool, has_new_firmwar
 }
 
 fn World.time_out(edit self) {
-  @hall.end_overdue_tests(edit @tx, Clock.monotonic() + 1m, 1m)
+  @hall.end_overdue_tests(edit @tx, @now + 1m, 1m)
   for _, edit expected in @expected { expected.cut_short() }
+}
+
+// Ten seconds pass. Any test that starts has to be a retry that's due.
+fn World.pause(edit self) {
+  @now = @now + 10s
+  for edit client in @clients { client.waited = client.waited + 10s }
+  for seat in @hall.waiting_in_order() {
+    @hall.retry_if_due(edit @tx, seat, @state, @now)
+    started = @read_notices() else continue
+    open = @open_parts(Gadget.all[started.source], Gadget.all[started.sink])
+    expect open.any(part => part.bits == started.bits and part.reason is :retry)
+  }
 }
 
 fn World.finish_saving(edit self) {
@@ -257,9 +286,8 @@ fn World.check_nobody_is_stuck(self) {
     expect is_being_saved or @clients.count(other => other.current?.0 == number) == 2
   }
 
-  waiting = @clients.filter(each => each.is_waiting).map(each => @hall.seats.at(each.seat).device)
-  for couple in waiting.flat_map(source => waiting.filter_map(sink => Couple.of(source, sink))) {
-    expect planner.plan(couple, @state.evidence(couple.pairing()), 0) is none
+  for client in @clients.filter(each => each.is_waiting) {
+    for (source, sink) in @options_for(client.gadget) { expect @open_parts(source, sink) == [] }
   }
 }
 
@@ -278,6 +306,7 @@ test "every test is allowed, ends and counts as it should, and leaves nobody stu
         world.redial(gadget, hangs_up_first, has_new_firmware)
       :finish_saving => world.finish_saving()
       :time_out => world.time_out()
+      :pause => world.pause()
     }
 
     expect world.read_notices() is none
@@ -339,12 +368,7 @@ fn World.has_settled(self, source: Gadget, sink: Gadget, crashes: Faults) -> Boo
   })
 }
 
-test "whatever makes devices crash or hang, all that can be tested is" (
-  crashes: Faults,
-  only_hangs: Bool,
-  faults: Faults,
-  seed: u8,
-) {
+fn settle_every_pairing(crashes: Faults, only_hangs: Bool, faults: Faults, seed: u8) {
   sinks = Gadget.all.filter(gadget => gadget.roles.has(:sink))
   var unsettled = Gadget.all.flat_map(source => sinks.map(sink => (source, sink)))
   unsettled.retain(((source, sink)) => source.roles.has(:source) and source.maker != sink.maker)
@@ -354,19 +378,43 @@ test "whatever makes devices crash or hang, all that can be tested is" (
     rng.shuffle(edit order)
     for gadget in order { world.ready(gadget) }
     expect not world.hall.running.is_empty() and world.expected.size <= 400
+    world.pause()
+    world.check_nobody_is_stuck()
 
     if not only_hangs { world.crash(crashes) }
     world.finish_tests(faults, hangs: crashes)
     world.time_out()
     expect world.read_notices() is none
     unsettled.retain(((source, sink)) => not world.has_settled(source, sink, crashes))
+
+    // At worst, each part is in two void tests, and then has one of its own.
+    for (source, sink) in unsettled {
+      spent = world.expected.count((_, each) => {
+        each.plain.source == Int(source) and each.plain.sink == Int(sink)
+      })
+
+      expect spent < 3 * parts_of(source.bits & sink.bits).size
+    }
   }
 
   world.check_saved_results()
 }
 
+test "whatever makes devices crash or hang, all that can be tested is" (
+  crashes: Faults,
+  only_hangs: Bool,
+  faults: Faults,
+  seed: u8,
+) {
+  settle_every_pairing(crashes, only_hangs, faults, seed)
+}
+
+test "two devices that always have a retry on offer still get to meet" {
+  settle_every_pairing([(:player, 0b1), (:hub, 0b1)], only_hangs: false, faults: [], seed: 0)
+}
+
 test "a connection whose firmware is out of date is dismissed, and isn't paired" {
-  var world = World {}
+  var world = World { now: Clock.monotonic() }
   client = world.dial_in(:hub, 0)
   _ = world.state.register("core", "hub", "v1", either_role(0))
   world.hall.mark_ready(edit world.tx, client.seat, world.state, Clock.monotonic())

@@ -74,7 +74,7 @@ fn serve(options: Options, tokens: config.Tokens) {
     port => Console.line("listening on {address.line_with_port(port)}"),
     connection => talk.handle_connection(edit connection, tokens),
     talk.send_goodbye,
-    background: () => session.enforce_test_timeout(options.test_timeout),
+    background: () => session.watch_the_clock(options.test_timeout),
   )
   if not has_listened { tasks.quit(1) }
 }

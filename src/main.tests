@@ -454,10 +454,10 @@ test "a whole event finds the broken feature, tells no names, and reads the same
 
 // ## Devices that crash
 
-// Returns the words of the notice that starts the box's next test.
+// Returns the words of the notice that starts the box's next test, if it gets one at once.
 fn next_test_of_box() -> List<Text> {
   expect send("tv", "READY") == "OK"
-  send("box", "READY").trim_prefix("OK\n").words().map(word => "{word}")
+  send("box", "READY").trim_prefix("OK").words().map(word => "{word}")
 }
 
 fn crash_tv() {
@@ -471,7 +471,7 @@ test "a device that crashes on one feature still has its others tested" {
     dial_in("box", "acme", "1.0 source hdr,arc,cec")
     dial_in("tv", "bolt", "1.0 sink hdr,arc,cec")
     for _ in 0..10 {
-      ["TEST", number, _, enabled] = next_test_of_box() else panic("arc is still untried")
+      ["TEST", number, _, enabled] = next_test_of_box() else break
       if enabled.contains("arc") {
         crash_tv()
         continue
@@ -501,6 +501,42 @@ test "a device that always crashes doesn't keep its partner from one that's wait
 
     _ = next_test_of_box()
     expect receive("screen") == "TEST 3 sink hdr"
+  })
+}
+
+test "a test that was cut short twice is split up, until there's new firmware" {
+  with_relay(() => {
+    dial_in("box", "acme", "1.0 source hdr,arc,cec")
+    dial_in("tv", "bolt", "1.0 sink hdr,arc,cec")
+    for _ in 0..2 {
+      _ = next_test_of_box()
+      crash_tv()
+    }
+
+    (firmware, expected) = each(("1.0", "-"), ("1.1", "hdr,arc,cec"))
+    close("tv")
+    dial_in("tv", "bolt", "{firmware} sink hdr,arc,cec")
+    expect next_test_of_box().last() == expected
+  })
+}
+
+test "a retry that's void is repeated after a wait that doubles" {
+  with_relay(() => {
+    dial_in("box", "acme", "1.0 source -")
+    dial_in("tv", "bolt", "1.0 sink hdr,arc,cec")
+    for _ in 0..3 {
+      expect next_test_of_box().last() == "-"
+      crash_tv()
+    }
+
+    for (number, pause) in [(4, 10s), (5, 20s), (6, 40s)] {
+      expect next_test_of_box() == []
+      wait(pause - 2s)
+      expect receive("box") == ""
+      wait(2s)
+      expect receive("box") == "TEST {number} source -"
+      crash_tv()
+    }
   })
 }
 

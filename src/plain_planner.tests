@@ -1,17 +1,32 @@
 // Which tests a pairing still needs, and why, for lobby.tests to judge the relay's choices by. It
 // follows README.md's "How tests are chosen", and calls none of the relay's code.
-import ./model { includes, parts_of, PlainEvent, PlainSide }
+import ./model { includes, parts_of, PlainEvent, PlainSide, PlainTest }
 
 // From least to most urgent.
-pub type Reason = recheck | cover | separate
+pub type Reason = retry | recheck | cover | separate
 
 // A feature, a pair or the basic function, in one pairing.
-pub data Part { bits: u64, reason: Reason, is_new_to_a_side: Bool, needs_own_test: Bool }
+pub data Part {
+  bits: u64,
+  reason: Reason,
+  is_new_to_a_side: Bool,
+  needs_own_test: Bool,
+  is_due: Bool,
+}
 
-// Returns the parts of `shared` that the pairing could test next.
-pub fn open_parts(event: PlainEvent, source: Int, sink: Int, shared: u64) -> List<Part> {
+// Returns the parts of `shared` that the pairing could test next. `voids` has the tests on the
+// current firmware that were cut short, and both devices have been waiting for `waited`.
+pub fn open_parts(
+  event: PlainEvent,
+  voids: [PlainTest],
+  source: Int,
+  sink: Int,
+  shared: u64,
+  waited: Duration,
+) -> List<Part> {
   sides = [PlainSide { device: source, role: :source }, PlainSide { device: sink, role: :sink }]
   here = event.tests.filter(each => each.source == source and each.sink == sink)
+  void_here = voids.filter(each => each.source == source and each.sink == sink)
   var unsettled = List<Part>()
   for bits in parts_of(shared) {
     is_settled = here.any(each => {
@@ -22,7 +37,11 @@ pub fn open_parts(event: PlainEvent, source: Int, sink: Int, shared: u64) -> Lis
     has_failed_here = here.any(each => includes(each.bits, bits))
     records = sides.map(side => event.tests_of(side, bits))
     never_passed = records.filter(tests => tests.all(each => not each.has_passed))
-    reason: Reason = if never_passed.any(tests => tests.count(each => each.bits == bits) >= 2) {
+    times_void = void_here.count(each => includes(each.bits, bits))
+    is_retry = times_void >= 2
+    reason: Reason = if is_retry {
+      :retry
+    } else if never_passed.any(tests => tests.count(each => each.bits == bits) >= 2) {
       :recheck
     } else if has_failed_here or never_passed.any(tests => tests.size >= 1) {
       :separate
@@ -34,13 +53,15 @@ pub fn open_parts(event: PlainEvent, source: Int, sink: Int, shared: u64) -> Lis
       bits,
       reason,
       is_new_to_a_side: records.any(tests => tests.is_empty()),
-      needs_own_test: has_failed_here or never_passed.any(tests => tests.size >= 2),
+      needs_own_test: is_retry or has_failed_here or never_passed.any(tests => tests.size >= 2),
+      is_due: times_void < 3 or waited >= 10s * 2.pow(times_void - 3),
     })
   }
 
   unsettled.filter(part => {
-    not unsettled.any(
-      other => other != part and other.needs_own_test and includes(part.bits, other.bits)
-    )
+    part.is_due
+      and not unsettled.any(
+        other => other != part and other.needs_own_test and includes(part.bits, other.bits)
+      )
   })
 }

@@ -7,9 +7,13 @@
 // A combo that has only ever failed on one side is suspect in that side's other pairings too. The
 // first retry changes just the partner, which tells the two devices apart. If it fails again, the
 // combo is tried alone, which tells the features apart.
+//
+// A combo whose tests keep being cut short may be making a device crash. It's tried alone and last,
+// or else it would stay untried, and so be part of every test from then on.
 import ./couples { Assignment, Couple }
 import ./features { Combo, FeatureSet }
 import ./tallies { Tallies, Tally }
+import ./voids { Voids }
 
 // More would cover pairs faster, but each failure would then have more explanations to rule out.
 const max_features_per_test = 4
@@ -18,11 +22,15 @@ const max_features_per_test = 4
 // has never tried is worth more than all of those.
 const untried_value = 12
 
+// One void test may be an accident, so it changes nothing.
+const voids_before_retry = 2
+
 // What's known of the pairing, and of its two sides in all of their pairings.
 pub data Evidence { pairing: Tallies, source: Frozen<Tallies>, sink: Frozen<Tallies> }
 
 // Why a test is worth running, from least to most urgent.
 pub type Purpose =
+  | retry     // It keeps being cut short, but might finish this time.
   | recheck   // It's expected to fail, but this partner might do better.
   | cover     // It tries something new.
   | separate  // It should rule out some explanations for a failure.
@@ -32,9 +40,19 @@ pub data Worth { purpose: Purpose, value: Int }
 
 pub fn Worth.rank(self) -> (Int, Int) { (Int(@purpose), @value) }
 
-// README.md's order of tests: separate, then cover, then recheck.
+// How many pauses both devices have to wait out first: one for each time that a retry was void.
+pub fn Worth.pauses(self) -> Int {
+  if @purpose is :retry { -@value } else { 0 }
+}
+
+// README.md's order of tests: separate, then cover, then recheck, then retry.
 spec fn is_more_urgent(a: Purpose, b: Purpose) -> Bool {
-  (a is :separate and b is not :separate) or (a is :cover and b is :recheck)
+  match a {
+    :separate => b is not :separate
+    :cover => b is :recheck | :retry
+    :recheck => b is :retry
+    :retry => false
+  }
 }
 
 pub spec fn Worth.beats(self, other: Worth) -> Bool {
@@ -50,13 +68,12 @@ type Need =
   | alone(Worth)     // It needs a test of its own.
   | left_out         // It has failed here alone, or a part of it has to pass first.
 
-// Returns none if the pairing is finished. `seed` chooses among equally good tests, so that a test
-// which makes a device crash isn't the only one that it's ever given.
-pub fn plan(couple: Couple, evidence: Evidence, seed: Size) -> Plan? {
+// Returns none if the pairing is finished. `seed` chooses among equally good tests.
+pub fn plan(couple: Couple, evidence: Evidence, seed: Size, voids: Voids = Voids()) -> Plan? {
   claim if result is some(chosen) { chosen.assignment.couple == couple }
 
   // Whatever the pairing still needs, it gets a test that's at least as urgent.
-  claim if find_needs(couple.shared_features().combos(), evidence) returns needed {
+  claim if find_needs(couple.shared_features().combos(), evidence, voids) returns needed {
     every combo in couple.shared_features().combos() {
       if needed.get(combo) is some(:together(worth) | :alone(worth)) {
         result is some(chosen) and not is_more_urgent(worth.purpose, chosen.worth.purpose)
@@ -66,7 +83,7 @@ pub fn plan(couple: Couple, evidence: Evidence, seed: Size) -> Plan? {
 
   shared = couple.shared_features()
   combos = shared.combos()
-  needs = find_needs(combos, evidence)
+  needs = find_needs(combos, evidence, voids)
   (first, first_worth) = try most_useful(combos, needs, seed)
   if needs[first] is :alone(_) {
     return Plan { assignment: Assignment(couple, first), worth: first_worth }
@@ -106,13 +123,18 @@ spec fn is_as_useful(chosen: (Combo, Worth)?, need: Need?) -> Bool {
 }
 
 // `combos` has to be smallest first.
-fn find_needs(combos: [Combo], evidence: Evidence) -> Map<Combo, Need> {
+fn find_needs(combos: [Combo], evidence: Evidence, voids: Voids) -> Map<Combo, Need> {
   var needs = Map<Combo, Need>(), held_back = List<Combo>()
   for combo in combos {
     need: Need = if held_back.any(part => part.is_within(combo)) {
       :left_out
     } else {
-      need_of(evidence.pairing.get(combo), evidence.source.get(combo), evidence.sink.get(combo))
+      need_of(
+        evidence.pairing.get(combo),
+        evidence.source.get(combo),
+        evidence.sink.get(combo),
+        voids.count(combo),
+      )
     }
 
     if need is :alone(_) | :left_out and combo.size() < 2 { held_back.push(combo) }
@@ -123,9 +145,17 @@ fn find_needs(combos: [Combo], evidence: Evidence) -> Map<Combo, Need> {
 }
 
 // Takes one combo's tallies in the pairing, and for each of its sides.
-fn need_of(here: Tally, source: Tally, sink: Tally) -> Need {
+fn need_of(here: Tally, source: Tally, sink: Tally, void_count: Int) -> Need {
+  // Only a result settles a combo, however many of its tests were void.
+  claim (result is :nothing | :left_out) == (here.passed > 0 or here.failed_alone > 0)
+
   if here.passed > 0 { return :nothing }
   if here.failed_alone > 0 { return :left_out }
+
+  // The one with the fewest voids goes first, so that each gets its turn.
+  if void_count >= voids_before_retry {
+    return :alone(Worth { purpose: :retry, value: voids_before_retry - void_count })
+  }
 
   sides = [source, sink]
   purpose: Purpose = if sides.any(is_known_to_fail) {

@@ -92,10 +92,10 @@ test "a partner that's known to work is the better judge of a suspect" {
   expect worths[1].rank() > worths[0].rank()
 }
 
-test "the seed varies a test that proved nothing" {
+test "the seed chooses among equally good tests" {
   chosen = List.filled_by(37, seed => plan(couple_with(0xff, 0xff), evidence_of([]), seed))
-  crashing = each(0..8)
-  expect chosen.any(next => next?.assignment.features.has(crashing) == false)
+  feature = each(0..8)
+  expect chosen.any(next => next?.assignment.features.has(feature) == false)
 }
 
 test "whatever the verdicts, each shared pair passes or includes something that failed alone" (

@@ -60,8 +60,7 @@ fn after_ready(
   :accepted(hall)
 }
 
-// `READY` gets the same reply, and leaves the same tests running and the same notices waiting. It's
-// the only step of the lobby that's given the State.
+// `READY` gets the same reply, and leaves the same tests running and the same notices waiting.
 pub fn pairing_ignores_names(
   a: State,
   b: State,
@@ -75,6 +74,34 @@ pub fn pairing_ignores_names(
 
   in_a = after_ready(hall, copy tx, seat, a, now)
   in_b = after_ready(hall, copy tx, seat, b, now)
+  proof_only(identical(in_a, in_b))
+}
+
+fn after_pause(
+  take hall: Lobby,
+  take tx: Tx,
+  seat: SeatId,
+  event: State,
+  now: MonotonicTime,
+) -> Lobby {
+  hall.retry_if_due(edit tx, seat, event, now)
+  hall
+}
+
+// The same goes for a retry, which is the only other step of the lobby that's given the State.
+pub fn retrying_ignores_names(
+  a: State,
+  b: State,
+  hall: Lobby,
+  tx: Tx,
+  seat: SeatId,
+  now: MonotonicTime,
+) -> ProofOnly<Bool> fails nothing {
+  proved require differ_only_in_names(a, b)
+  claim result
+
+  in_a = after_pause(hall, copy tx, seat, a, now)
+  in_b = after_pause(hall, copy tx, seat, b, now)
   proof_only(identical(in_a, in_b))
 }
 

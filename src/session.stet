@@ -128,9 +128,15 @@ pub fn outcome_of(decided: Result, is_recorded: Bool) -> Outcome {
   if decided.has_passed() { :passed } else { :failed }
 }
 
-pub fn enforce_test_timeout(timeout: Duration) {
+// Ends the tests that have run out of time, and starts the retries that have come due.
+pub fn watch_the_clock(timeout: Duration) {
   while tasks.sleep(1s) is :woke {
     now = Clock.monotonic()
     shared_state.change(Shared, (hall, tx) => hall.end_overdue_tests(edit tx, now, timeout))
+
+    state = database.state()
+    shared_state.change(Shared, (hall, tx) => {
+      for seat in hall.waiting_in_order() { hall.retry_if_due(edit tx, seat, state, now) }
+    })
   }
 }
