@@ -71,6 +71,32 @@ test "a rare failure is put down to what has passed least often, however many pa
     == explained_as(:weak, [suspect(tv, :sink, 0b1)])
 }
 
+test "a feature isn't blamed for a failure between devices that fail with no feature on" {
+  var (state, all) = event_of(3, 0b1)
+  (box, tv, hub) = (all[0], all[1], all[2])
+  expect state.record(couple_of(box, hub), passing(0b1))
+  expect state.record(couple_of(hub, tv), passing(0))
+  for bits in [u64(0b1), 0] { expect state.record(couple_of(box, tv), failing(bits)) }
+  expect explain_failure(state, couple_of(box, tv), 0b1)
+    == explained_as(:weak, [suspect(box, :source, 0), suspect(tv, :sink, 0)])
+}
+
+test "a failure is put down to the feature that it was narrowed down to, however often that passes" {
+  var (state, all) = event_of(3, 0b11)
+  (box, tv, hub) = (all[0], all[1], all[2])
+  for couple in [couple_of(box, hub), couple_of(hub, tv)] {
+    expect state.record(couple, passing(0b11))
+    for _ in 0..20 { expect state.record(couple, passing(0b01)) }
+  }
+
+  for each in [failing(0b11), passing(0), failing(0b01), passing(0b10)] {
+    expect state.record(couple_of(box, tv), each)
+  }
+
+  expect explain_failure(state, couple_of(box, tv), 0b11)
+    == explained_as(:weak, [suspect(box, :source, 0b01), suspect(tv, :sink, 0b01)])
+}
+
 // Runs the planner's tests, taking the pairings in a random order, until every one is finished. A
 // test fails exactly if it includes one of `faults`.
 fn run_event(edit state: State, all: [Device], faults: [Suspect], seed: u8) {
