@@ -97,9 +97,14 @@ test "a failure is put down to the feature that it was narrowed down to, however
     == explained_as(:weak, [suspect(box, :source, 0b01), suspect(tv, :sink, 0b01)])
 }
 
+fn is_hit(fault: Suspect, couple: Couple, bits: u64) -> Bool {
+  device = if fault.side.role is :source { couple.source } else { couple.sink }
+  fault.side.device == device.id and (fault.combo.bits & ~bits) == 0
+}
+
 // Runs the planner's tests, taking the pairings in a random order, until every one is finished. A
-// test fails exactly if it includes one of `faults`.
-fn run_event(edit state: State, all: [Device], faults: [Suspect], seed: u8) {
+// test fails exactly if it includes one of the faults that `faults_for` gives for its couple.
+fn run_event(edit state: State, all: [Device], seed: u8, faults_for: fn(Couple) -> List<Suspect>) {
   var rng = random.new(seed)
   var unfinished = all.flat_map(source => all.filter_map(sink => Couple.of(source, sink)))
   while not unfinished.is_empty() {
@@ -111,11 +116,7 @@ fn run_event(edit state: State, all: [Device], faults: [Suspect], seed: u8) {
     }
 
     bits = plan.assignment.features.bits
-    has_fault = faults.any(fault => {
-      device = if fault.side.role is :source { couple.source } else { couple.sink }
-      fault.side.device == device.id and (fault.combo.bits & ~bits) == 0
-    })
-
+    has_fault = faults_for(couple).any(fault => is_hit(fault, couple, bits))
     expect state.record(couple, if has_fault { failing(bits) } else { passing(bits) })
   }
 }
@@ -134,7 +135,7 @@ test "with two sound devices present, just the planted faults are isolated" (
 ) {
   var (state, all) = event_of(5, 0b11111)
   faults = planted.map(fault => suspect(all[fault.device], fault.role, fault.bits()))
-  run_event(edit state, all, faults, seed)
+  run_event(edit state, all, seed, _ => faults)
 
   // No test can show a fault that includes a smaller one on the same side.
   visible = faults.filter(fault => {
@@ -154,9 +155,48 @@ test "with two sound devices present, just the planted faults are isolated" (
   }
 }
 
+type Gaps = u64 where it < 32
+
+// A fault with a partner shows only in tests with that device.
+data Clash { fault: Fault, partner: FaultyDevice? }
+
+fn faults_between(couple: Couple, all: [Device], planted: [Clash]) -> List<Suspect> {
+  live = planted.filter(clash => {
+    clash.partner.map(at => all[at] == couple.source or all[at] == couple.sink) else true
+  })
+
+  live.map(clash => suspect(all[clash.fault.device], clash.fault.role, clash.fault.bits()))
+}
+
+test "at the end of an event, no feature is blamed for a failure that it had no part in" (
+  planted: List<Clash>,
+  gaps: [Gaps; 4],
+  seed: u8,
+) {
+  var state = State.new()
+  all = List.filled_by(
+    4,
+    i => state.register("maker{i}", "tv", "1.0", either_role(0b11111 & ~gaps[i])),
+  )
+  run_event(edit state, all, seed, couple => faults_between(couple, all, planted))
+
+  isolated = find_isolated(state)
+  for couple in all.flat_map(source => all.filter_map(sink => Couple.of(source, sink))) {
+    for failure in state.results(couple.pairing()).filter(each => not each.has_passed()) {
+      faults = faults_between(couple, all, planted)
+      causes = faults.filter(fault => is_hit(fault, couple, failure.features.bits))
+      explanations = explain(state, isolated, couple.pairing(), failure.features)
+      blamed = explanations.flat_map(each => each.suspects)
+      expect not blamed.is_empty()
+      expect blamed.all(each => causes.any(cause => (each.combo.bits & ~cause.combo.bits) == 0))
+    }
+  }
+}
+
 test "two devices on their own stay tied, whichever is at fault" {
   var (state, all) = event_of(2, 0b111)
   rivals = [suspect(all[0], :source, 0b010), suspect(all[1], :sink, 0b010)]
-  run_event(edit state, all, [rivals[each(0, 1)]], 0)
+  fault = rivals[each(0, 1)]
+  run_event(edit state, all, 0, _ => [fault])
   expect explain_failure(state, couple_of(all[0], all[1]), 0b010) == explained_as(:tied, rivals)
 }
