@@ -96,6 +96,9 @@ A `FINDING` explains some of your failures, and lists the latest ten. Its suspec
 with `|` between them are alternatives. Everyone's results count as evidence, so a finding can change
 without a test of yours.
 
+If a failed test includes features, pairs or the basic function that also failed between those two
+devices with nothing else on, then only the smallest of those, and their parts, are its suspects.
+
 | Finding | Meaning |
 |-|-|
 | `isolated` | It has never passed, and in some failure every other suspect has |

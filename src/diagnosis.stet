@@ -1,12 +1,13 @@
 // Works out which device and feature best explain a failure.
 //
-// A failed test's suspects are each of its combos, on each of its two sides. A suspect is *cleared*
-// once it has been part of a test that passed, and *isolated* if some failure has no other suspect
-// left.
+// A failed test's suspects are each of its combos, on each of its two sides, unless the failure has
+// been narrowed down to some of them. A suspect is *cleared* once it has been part of a test that
+// passed, and *isolated* if some failure has no other suspect left.
 part proofs/diagnosis
 
 import ./couples { Pairing }
 import ./features { Combo, FeatureSet }
+import ./results { TestNumber }
 import ./state { State }
 import ./tallies { Side, Tally }
 
@@ -25,12 +26,36 @@ pub type Certainty =
 // More than one suspect means that it's one of them.
 pub data Explanation { certainty: Certainty, suspects: List<Suspect> }
 
+// A failed test, and the combos that may have caused it.
+pub data Failure { number: TestNumber, pairing: Pairing, combos: List<Combo> }
+
+// Returns a pairing's failures, oldest first.
+pub fn failures_of(state: State, pairing: Pairing) -> List<Failure> {
+  failed = state.results(pairing).filter(each => not each.has_passed())
+  failed_sets = Set.of(failed.map(each => each.features))
+  failed.map(each => Failure {
+    number: each.number,
+    pairing,
+    combos: narrow_down(each.features, failed_sets),
+  })
+}
+
+// If the same two devices also failed with just a part of these features, the rest weren't needed.
+fn narrow_down(features: FeatureSet, failed_sets: Set<FeatureSet>) -> List<Combo> {
+  combos = features.combos()
+  failed = combos.filter(combo => failed_sets.has(combo))
+  if failed.is_empty() { return combos }
+
+  smallest =
+    failed.filter(combo => failed.all(other => other == combo or not other.is_within(combo)))
+  combos.filter(combo => smallest.any(cause => combo.is_within(cause)))
+}
+
 pub fn find_isolated(state: State) -> Set<Suspect> {
   var isolated = Set<Suspect>()
-  for row in state.histories.all() {
-    for each in row.value().results {
-      if each.has_passed() { continue }
-      left = candidates_for(state, row.key(), each.features).filter(is_uncleared)
+  for pairing in state.histories.all().keys() {
+    for failure in failures_of(state, pairing) {
+      left = candidates_for(state, failure).filter(is_uncleared)
       if left is [only] { isolated.add(only.suspect) }
     }
   }
@@ -38,15 +63,9 @@ pub fn find_isolated(state: State) -> Set<Suspect> {
   isolated
 }
 
-// Explains a failed test of these features. There's more than one explanation only if the test had
-// several isolated suspects.
-pub fn explain(
-  state: State,
-  isolated: Set<Suspect>,
-  pairing: Pairing,
-  features: FeatureSet,
-) -> List<Explanation> {
-  candidates = candidates_for(state, pairing, features)
+// There's more than one explanation only if the failure has several isolated suspects.
+pub fn explain(state: State, isolated: Set<Suspect>, failure: Failure) -> List<Explanation> {
+  candidates = candidates_for(state, failure)
   certain = candidates.filter(candidate => isolated.has(candidate.suspect))
   if not certain.is_empty() {
     return certain.map(each => Explanation { certainty: :isolated, suspects: [each.suspect] })
@@ -64,12 +83,11 @@ pub fn explain(
   [Explanation { certainty, suspects: best.map(candidate => candidate.suspect) }]
 }
 
-fn candidates_for(state: State, pairing: Pairing, features: FeatureSet) -> List<Candidate> {
-  combos = features.combos()
+fn candidates_for(state: State, failure: Failure) -> List<Candidate> {
   var candidates = List<Candidate>()
-  for side in pairing.sides() {
+  for side in failure.pairing.sides() {
     tallies = state.tallies(side)
-    for combo in combos {
+    for combo in failure.combos {
       candidates.push(Candidate { suspect: Suspect { side, combo }, tally: tallies.get(combo) })
     }
   }

@@ -16,7 +16,9 @@ fn suspect(device: Device, role: Role, bits: u64) -> Suspect {
 }
 
 fn explain_failure(state: State, couple: Couple, bits: u64) -> List<Explanation> {
-  explain(state, find_isolated(state), couple.pairing(), FeatureSet { bits })
+  failed = state.results(couple.pairing()).filter(each => not each.has_passed())
+  at = failed.find_where(each => each.features.bits == bits) else panic("that test hasn't failed")
+  explain(state, find_isolated(state), failures_of(state, couple.pairing())[at])
 }
 
 fn explained_as(certainty: Certainty, suspects: List<Suspect>) -> List<Explanation> {
@@ -147,9 +149,9 @@ test "with two sound devices present, just the planted faults are isolated" (
   isolated = find_isolated(state)
   expect isolated == Set.of(visible)
 
-  for (pairing, history) in state.histories.all().to_list() {
-    for failure in history.results.filter(each => not each.has_passed()) {
-      explanations = explain(state, isolated, pairing, failure.features)
+  for pairing in state.histories.all().keys() {
+    for failure in failures_of(state, pairing) {
+      explanations = explain(state, isolated, failure)
       expect not explanations.is_empty() and explanations.all(each => each.certainty is :isolated)
     }
   }
@@ -182,11 +184,11 @@ test "at the end of an event, no feature is blamed for a failure that it had no 
 
   isolated = find_isolated(state)
   for couple in all.flat_map(source => all.filter_map(sink => Couple.of(source, sink))) {
-    for failure in state.results(couple.pairing()).filter(each => not each.has_passed()) {
-      faults = faults_between(couple, all, planted)
-      causes = faults.filter(fault => is_hit(fault, couple, failure.features.bits))
-      explanations = explain(state, isolated, couple.pairing(), failure.features)
-      blamed = explanations.flat_map(each => each.suspects)
+    faults = faults_between(couple, all, planted)
+    failed = state.results(couple.pairing()).filter(each => not each.has_passed())
+    for at, failure in failures_of(state, couple.pairing()) {
+      causes = faults.filter(fault => is_hit(fault, couple, failed[at].features.bits))
+      blamed = explain(state, isolated, failure).flat_map(each => each.suspects)
       expect not blamed.is_empty()
       expect blamed.all(each => causes.any(cause => (each.combo.bits & ~cause.combo.bits) == 0))
     }

@@ -1,7 +1,7 @@
 // A slow, plain version of a report, for report.tests to compare the real one with. It follows
 // README.md's "Reading a report", and calls none of the relay's code.
 import ./devices { Role }
-import ./model { parts_of, PlainEvent, PlainSide, PlainTest }
+import ./model { includes, parts_of, PlainEvent, PlainSide, PlainTest }
 
 pub const feature_names: List<Text> = ["hdr", "arc", "cec"]
 
@@ -90,8 +90,19 @@ fn PlainRelay.findings(self, reader: Str, failures: [PlainTest]) -> List<Text> {
   })
 }
 
+// Returns the parts of `bits` that failed between this test's two sides with nothing else on.
+fn PlainRelay.failed_alone(self, failure: PlainTest, bits: u64) -> List<u64> {
+  parts_of(bits).filter(part => @event.tests.any(each => {
+    each.sides() == failure.sides() and each.bits == part and not each.has_passed
+  }))
+}
+
 fn PlainRelay.suspects_in(self, failure: PlainTest) -> List<Suspect> {
-  parts = parts_of(failure.bits).sorted_by(part => part.count_ones())
+  smallest =
+    @failed_alone(failure, failure.bits).filter(part => @failed_alone(failure, part) == [part])
+  parts = parts_of(failure.bits)
+    .filter(part => smallest.is_empty() or smallest.any(bits => includes(bits, part)))
+    .sorted_by(part => part.count_ones())
   failure.sides().flat_map(side => parts.map(part => Suspect {
     side,
     part,

@@ -85,10 +85,9 @@ fn finding_lines(state: State, reader: Reader, pairings: [Pairing]) -> List<Text
   isolated = diagnosis.find_isolated(state)
   var explained = Map<Explanation, List<TestNumber>>()
   for pairing in pairings {
-    for each in state.results(pairing) {
-      if each.has_passed() { continue }
-      for explanation in diagnosis.explain(state, isolated, pairing, each.features) {
-        explained.get_or_insert(explanation, []).push(each.number)
+    for failure in diagnosis.failures_of(state, pairing) {
+      for explanation in diagnosis.explain(state, isolated, failure) {
+        explained.get_or_insert(explanation, []).push(failure.number)
       }
     }
   }
