@@ -123,8 +123,9 @@ a panic, and those about saved data suppose that only the relay has written it.
 - No two makers share an id, and a maker's id never changes.
 - Any test that the planner picks for two connections is between different makers' devices, one able
   to be the source and the other the sink, on features that both support.
+- Starting a test tells only those two connections, each with its own role and those features.
 
-Reading the `DEVICE` line, and sending the chosen test to those two connections, are only tested.
+Reading the `DEVICE` line, and that the chosen test does start and reach them, are only tested.
 
 **Verdicts, disconnections and firmware.** These are proved:
 
@@ -153,8 +154,8 @@ Each proof covers one step. That whole events agree, in every line that's sent, 
 generated events under two sets of names. Nothing checks how long a reply takes.
 
 **Traffic.** It's proved that an accepted `SEND` hands its payload on once, unchanged, for the
-connection in the test's other role, and that a refused one hands on nothing. Its queueing and
-delivery, in order, are only tested.
+connection in the test's other role, and that a refused one hands on nothing. Reading the payload
+from its line, and its queueing and delivery, in order, are only tested.
 
 **The order of tests.** It's proved that a pairing's next test is as urgent as anything that the
 planner finds it needs. It's also proved that, of the waiting partners' next tests, the most urgent is

@@ -258,6 +258,13 @@ fn Bench.seat(self, role: Role) -> SeatId {
 }
 
 fn Lobby.start_test(edit self, edit tx: Tx, bench: Bench, plan: Plan, now: MonotonicTime) {
+  // Only the bench's seats are told of the test, each with its own role and the planned features.
+  claim before Lobby.tell(_, _, receiver, notice) {
+    notice is :test(_, role, features)
+      and features == plan.assignment.features
+      and receiver == if role is :source { bench.source } else { bench.sink }
+  }
+
   number = TestNumber(Int(@last_test) + 1)
   @last_test = number
   @running.put(number, Running { bench, trial: Test(number, plan.assignment), started: now })

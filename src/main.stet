@@ -27,6 +27,15 @@ claim never uses State.find_maker except [report.lines_for, State.register]
 // replaced or runs out of time. `session.answer` says which request.
 claim never uses State.record except [session.answer]
 
+// No other code ends a test, so none can announce a result that wasn't saved.
+claim never uses lobby.Lobby.end_test except [
+  session.announce,
+  session.end_unsaved,
+  lobby.Lobby.cut_short,
+]
+
+claim never uses session.announce except [session.conclude]
+
 type Timeout = Duration where it >= 1s
 
 data Options is cli.Cli {

@@ -58,6 +58,11 @@ fn answer(seat: SeatId, request: Request) -> Text fails Refusal {
     speaker == seat and request == :verdict(number, verdict)
   }
 
+  // Traffic is passed on just as it was in the `SEND` request, and for the device that sent it.
+  claim before Lobby.pass_on(_, _, sender, number, payload) {
+    sender == seat and request is :send(sent_in, sent) and sent_in == number and sent == payload
+  }
+
   // Only a result that this verdict completed is saved.
   claim before State.record(_, couple, saved) {
     any Lobby.give_verdict(_, _, _, _) returned decided { decided == (couple, saved) }
@@ -87,10 +92,14 @@ fn answer(seat: SeatId, request: Request) -> Text fails Refusal {
 unique type Saving { number: TestNumber } cleanup end_unsaved(number)
 
 fn end_unsaved(number: TestNumber) {
+  claim before Lobby.tell(_, _, _, notice) { notice == :end(number, :unsaved) }
+
   shared_state.change(Shared, (hall, tx) => hall.end_test(edit tx, number, :unsaved))
 }
 
 fn announce(number: TestNumber, outcome: Outcome) {
+  claim before Lobby.tell(_, _, _, notice) { notice == :end(number, outcome) }
+
   shared_state.change(Shared, (hall, tx) => hall.end_test(edit tx, number, outcome))
 }
 
