@@ -147,11 +147,13 @@ survive a crash, are only tested. Generated events check both on the whole serve
 src/privacy.stet proves that:
 
 - Your report is the same in both, line for line, and so in its order and its `peer#` numbers.
-- Dialing in gives the same device or refusal. `READY` gives the same test, notices or refusal.
+- Dialing in gives the same device or refusal. `READY` gives the same test, notices or refusal, and
+  so does a retry that comes due.
 - Dialing in, recording a result and recounting at a restart leave them differing only in names.
 
-Each proof covers one step. That whole events agree, in every line that's sent, is only tested, on
-generated events under two sets of names. Nothing checks how long a reply takes.
+Each proof covers one step. The compiler checks that a connection reaches the saved data only through
+the four short functions that take those steps. That whole events agree, in every line that's sent, is
+only tested, on generated events under two sets of names. Nothing checks how long a reply takes.
 
 **Traffic.** It's proved that an accepted `SEND` hands its payload on once, unchanged, for the
 connection in the test's other role, and that a refused one hands on nothing. Reading the payload

@@ -76,12 +76,13 @@ fn add_features(names: [Str]) {
 
 fn serve(options: Options, tokens: config.Tokens) {
   address = options.listen
+  catalog = copy database.state().catalog  // It changes only at a start.
   has_listened = listener.serve(
     address.host,
     address.port,
     talk.options,
     port => Console.line("listening on {address.line_with_port(port)}"),
-    connection => talk.handle_connection(edit connection, tokens),
+    connection => talk.handle_connection(edit connection, tokens, catalog),
     talk.send_goodbye,
     background: () => session.watch_the_clock(options.test_timeout),
   )

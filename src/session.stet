@@ -6,6 +6,7 @@ import server/rules
 import server/saved_state
 import ./couples { Couple }
 import ./devices { Device }
+import ./features { Catalog }
 import ./lobby { Lobby, SeatId, Shared }
 import ./protocol { max_line_size, Outcome, Request }
 import ./refusal { Refusal }
@@ -19,7 +20,7 @@ fn leave(seat: SeatId) {
   shared_state.change(Shared, (hall, tx) => hall.leave(edit tx, seat))
 }
 
-pub fn serve(edit connection: listener.Connection, device: Device) {
+pub fn serve(edit connection: listener.Connection, device: Device, catalog: Catalog) {
   presence = Presence {
     seat: shared_state.change(Shared, (hall, tx) => hall.join(edit tx, device)),
   }
@@ -34,7 +35,7 @@ pub fn serve(edit connection: listener.Connection, device: Device) {
   connection.send("OK\n")
   loop {
     notices = shared_state.change(Shared, (hall, _) => hall.take_notices(presence.seat))
-    connection.send(protocol.notice_lines(notices, database.state().catalog))
+    connection.send(protocol.notice_lines(notices, catalog))
     if notices.has(:replaced) { return }
 
     connection.mark_idle()
@@ -44,7 +45,7 @@ pub fn serve(edit connection: listener.Connection, device: Device) {
       () => shared_state.read(Shared, hall => hall.has_notices(presence.seat)),
     ) else continue
 
-    reply = answer(presence.seat, protocol.parse(line, database.state().catalog)) catch reason {
+    reply = answer(presence.seat, protocol.parse(line, catalog)) catch reason {
       protocol.refusal_line(reason)
     }
 
@@ -69,13 +70,7 @@ fn answer(seat: SeatId, request: Request) -> Text fails Refusal {
   }
 
   match request {
-    :ready => {
-      state = database.state()
-      shared_state.change(
-        Shared,
-        (hall, tx) => hall.mark_ready(edit tx, seat, state, Clock.monotonic()),
-      )
-    }
+    :ready => mark_ready(seat)
     :send(number, payload) =>
       shared_state.change(Shared, (hall, tx) => hall.pass_on(edit tx, seat, number, payload))
     :verdict(number, verdict) => {
@@ -86,6 +81,14 @@ fn answer(seat: SeatId, request: Request) -> Text fails Refusal {
   }
 
   "OK\n"
+}
+
+fn mark_ready(seat: SeatId) fails Refusal {
+  state = database.state()
+  shared_state.change(
+    Shared,
+    (hall, tx) => hall.mark_ready(edit tx, seat, state, Clock.monotonic()),
+  )
 }
 
 // If saving fails or this task is stopped, dropping this still ends the test for both devices.

@@ -7,7 +7,9 @@ import server/auth_throttle
 import server/config
 import server/listener
 import server/rules
+import server/saved_state
 import ./devices { Abilities, Device, Name }
+import ./features { Catalog }
 import ./protocol { max_line_size, refusal_line, Request }
 import ./refusal { Refusal }
 import ./report
@@ -22,18 +24,31 @@ pub const options: listener.Options = listener.Options {
   limits: tasks.Limits { cpu: :per_slice(10s), memory: 256 << 20 },
 }
 
-pub fn handle_connection(edit connection: listener.Connection, tokens: config.Tokens) {
+pub fn handle_connection(
+  edit connection: listener.Connection,
+  tokens: config.Tokens,
+  catalog: Catalog,
+) {
+  // The saved data holds the names. It's reached only in the steps that privacy.stet covers, so the
+  // code that writes replies and notices can't look one up.
+  claim never uses saved_state.Store except [
+    report_for,
+    register,
+    session.mark_ready,
+    session.conclude,
+  ]
+
   // Requests are answered only for the maker who signed in.
   claim before answer_maker(asker, _) { last sign_in returned signed_in and signed_in == asker }
 
   // The device that's served is the one that was just dialed in.
-  claim before session.serve(_, served) {
+  claim before session.serve(_, served, _) {
     last answer_maker returned :dialed_in(dialed) and dialed == served
   }
 
   connection.mark_idle()
   first_line = connection.read_line(max_line_size)
-  maker = sign_in(connection.socket, first_line, tokens) catch reason {
+  maker = sign_in(connection.socket, protocol.parse(first_line, catalog), tokens) catch reason {
     return connection.send(refusal_line(reason))
   }
 
@@ -41,23 +56,24 @@ pub fn handle_connection(edit connection: listener.Connection, tokens: config.To
   loop {
     connection.mark_idle()
     line = connection.read_line(max_line_size)
-    answer = answer_maker(maker, parse(line)) catch reason { Answer.reply(refusal_line(reason)) }
+    answer = answer_maker(maker, protocol.parse(line, catalog)) catch reason {
+      Answer.reply(refusal_line(reason))
+    }
+
     match answer {
       :reply(text) => connection.send(text)
-      :dialed_in(device) => return session.serve(edit connection, device)
+      :dialed_in(device) => return session.serve(edit connection, device, catalog)
     }
   }
 }
 
-fn parse(line: [u8]) -> Request { protocol.parse(line, database.state().catalog) }
-
 // Returns the maker's name.
-fn sign_in(socket: net.Conn, line: [u8], tokens: config.Tokens) -> Text fails Refusal {
+fn sign_in(socket: net.Conn, request: Request, tokens: config.Tokens) -> Text fails Refusal {
   claim if succeeds {
     last auth_throttle.verify_token_text returned :valid(owner) and owner == result
   }
 
-  :login(token) = parse(line) else fail Refusal.out_of_order
+  :login(token) = request else fail Refusal.out_of_order
   match auth_throttle.verify_token_text(socket, token, tokens) {
     :valid(maker) => maker
     :invalid => fail Refusal.bad_token
