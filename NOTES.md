@@ -3,7 +3,21 @@
 ## Open questions about the spec
 - **Does a `fail` count if the other side disconnects before giving its verdict?** Here it doesn't,
   since the lost link may be what caused it. Nor does a verdict count if its own device leaves
-  before the other's arrives. So a device that crashes on a feature is never blamed for it.
+  before the other's arrives. So a device that crashes on a feature is never blamed for it, and a
+  maker can avoid a failure by hanging up. But a verdict does count if its device has since lost its
+  link without the relay knowing yet.
+- **Should a report list tests that keep being void, and should the relay give up on them?** Here
+  their features just stay untried, and are retried ever less often. A device that hangs on a feature
+  costs each partner about three test timeouts before that slows down.
+- **Who is to blame when a feature fails between two devices that both pass it with others?** Here
+  it's a `weak` finding, against the one that follows the failures more closely. That can be just the
+  one that has had fewer tests. The alternative is always to name both.
+- **May a device declare a feature that the event added later, without new firmware?** Here it can't.
+  It has to give a new version, which clears its results.
+- **Should a `SEND` wait for a slow partner, and not be refused?** Here it's refused. A device that
+  doesn't wait for each reply can then leave a gap in its traffic, or resend out of order.
+- **Should one maker's connections and requests be limited?** Here only its devices are. A maker who
+  has signed in can take every connection, or slow the others with `READY` and `REPORT`.
 - **Should results from earlier firmware be kept as history?** Here they're deleted, along with what
   they showed about the partner, and going back to an earlier version doesn't restore them.
 - **Must a partner's identity be hidden inside test traffic too?** Here it isn't. The relay passes

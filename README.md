@@ -55,7 +55,7 @@ src/refusal.stet explains. A name or a firmware version is up to 64 letters, dig
 | `REPORT` | Before `DEVICE` | The reply is `OK n`, and then the report's n lines |
 | `DEVICE name firmware roles features` | Once | Makes this that device's connection. The roles are `source`, `sink` or both. Firmware that differs from last time clears the device's results |
 | `READY` | Between tests | Asks for one test. The device waits until there's a useful one |
-| `SEND test payload` | In a test | Sends the rest of the line to the partner. It has to be printable ASCII, so encode binary data, as with base64 |
+| `SEND test payload` | In a test | Sends the rest of the line to the partner. It has to be printable ASCII, so encode binary data, as with base64. A later `SEND` can be accepted after one is refused, so wait for each `OK` if a gap would matter |
 | `VERDICT test pass`, `VERDICT test fail` | Once in a test | Stay connected until `END`, or it may not count |
 
 These can arrive before or after any reply:
@@ -141,7 +141,8 @@ Reading the `DEVICE` line, and that the chosen test does start and reach them, a
   firmware since it dialed in.
 
 That a disconnection does end its test, so that no later verdict counts, and that announced results
-survive a crash, are only tested. Generated events check both on the whole server.
+survive a crash, are only tested. Generated events check both on the whole server. Coverage comes from
+running counts of the results, and that new firmware takes its results out of those is only tested.
 
 **Privacy.** Take two events that differ only in other makers' names, device names and firmware.
 src/privacy.stet proves that:
@@ -160,15 +161,17 @@ connection in the test's other role, and that a refused one hands on nothing. Re
 from its line, and its queueing and delivery, in order, are only tested.
 
 **The order of tests.** It's proved that a pairing's next test is as urgent as anything that the
-planner finds it needs. It's also proved that, of the waiting partners' next tests, the most urgent is
-chosen, then the most valuable, and then the first. Finding those needs, and listing partners by how
-long they've waited, are only tested, against a plain version on generated events. So are covering
-every pair and isolating planted faults. Which of two separating tests comes first has only examples.
+planner finds it needs. It's also proved that, of the waiting partners' next tests that are due, the
+most urgent is chosen, then the most valuable, and then the first. Finding those needs, when a retry is
+due, and listing partners by how long they've waited, are only tested, against a plain version on
+generated events. So are covering every pair, even when devices crash, and isolating planted faults.
+Which of two separating tests comes first has only examples.
 
 **Reports.** It's proved that ranking a failure's suspects picks exactly those that no rival beats:
 first by never having passed, then by following the failures more closely, and then by having fewer
-features. The counts, the kinds of finding and the lists of tests are only tested, by comparing whole
-reports with a plain version's on generated histories.
+features. Finding the suspects, the counts, the kinds of finding and the lists of tests are only
+tested, by comparing whole reports with a plain version's on generated histories, and findings with
+planted faults.
 
 **Checked on every save,** and not proved for the store as a whole: a result is for an allowed pairing
 on shared features, and only new firmware changes or removes one.
@@ -177,7 +180,8 @@ on shared features, and only new firmware changes or removes one.
 
 A maker may have 64 devices. On one core, 100 simulated devices with 12 features ran all of their
 135,000 tests in 34 seconds. A `READY` looks at every waiting device, and holds up other traffic
-meanwhile: about 3 ms with 180 waiting and 16 features, and 50 ms with 1,000 waiting and 64.
+meanwhile: about 3 ms with 180 waiting and 16 features, and 130 ms with 1,000 waiting that all
+share 64. Those times add up when many devices are ready at once.
 
 ## The code
 
