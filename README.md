@@ -12,8 +12,10 @@ explanations of a failure apart. Each maker gets a private report, with the othe
       tmp/main --listen 127.0.0.1:7000 --features hdr,arc,cec
 
 - `MAKERS` gives each maker a token. For a real event, make each from 16 random bytes. There's no
-  TLS, so use a network on which makers can't read each other's packets.
-- `--features` lists the event's optional features, up to 64. A restart can add more.
+  TLS, so use a network on which makers can't read each other's packets. Makers who have signed in
+  are trusted not to flood the relay: nothing limits one maker's connections or requests.
+- `--features` lists the event's optional features, up to 64. A restart can add more, but a device
+  that has already dialed in needs a new firmware version to declare one.
 - `--test-timeout` is how long a test may take, 10m by default.
 - Devices and results are saved in the folder that `DATA` names, or else in `data`.
 
@@ -53,10 +55,10 @@ src/refusal.stet explains. A name or a firmware version is up to 64 letters, dig
 |-|-|-|
 | `LOGIN token` | First | Signs in as a maker. Any other first line closes the connection |
 | `REPORT` | Before `DEVICE` | The reply is `OK n`, and then the report's n lines |
-| `DEVICE name firmware roles features` | Once | Makes this that device's connection. The roles are `source`, `sink` or both. Firmware that differs from last time clears the device's results |
+| `DEVICE name firmware roles features` | Once | Makes this that device's connection. The roles are `source`, `sink` or both. Firmware that differs from last time deletes the device's results for good. The roles and features can change only along with it |
 | `READY` | Between tests | Asks for one test. The device waits until there's a useful one |
-| `SEND test payload` | In a test | Sends the rest of the line to the partner. It has to be printable ASCII, so encode binary data, as with base64. A later `SEND` can be accepted after one is refused, so wait for each `OK` if a gap would matter |
-| `VERDICT test pass`, `VERDICT test fail` | Once in a test | Stay connected until `END`, or it may not count |
+| `SEND test payload` | In a test | Sends the rest of the line to the partner. It has to be printable ASCII, so encode binary data, as with base64. It's refused with `partner_behind` if the partner has too much left to read. A later `SEND` can be accepted after one is refused, so wait for each `OK` if a gap would matter |
+| `VERDICT test pass`, `VERDICT test fail` | Once in a test | Stay connected until `END`. A test that's cut short is void, whatever one side had said, but two verdicts that have both arrived stand |
 
 These can arrive before or after any reply:
 
@@ -66,6 +68,10 @@ These can arrive before or after any reply:
 | `DATA test payload` | The partner sent this |
 | `END test outcome` | `passed` or `failed`, and saved. `void` if a disconnection or the timeout cut it short. `unsaved` if saving failed, so that it may not count |
 | `BYE reason` | The connection is closing: `replaced`, `shutdown`, `idle`, `too_long` or `full` |
+
+Traffic isn't altered, so a device has to keep its own name, and its maker's, out of it. The relay
+hides only names and firmware versions. Test numbers show how busy the event is, a report shows when
+a partner has had new firmware, and a rival who knows your features may recognize you by your tests.
 
 ## How tests are chosen
 
