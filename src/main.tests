@@ -452,6 +452,65 @@ test "a whole event finds the broken feature, tells no names, and reads the same
   })
 }
 
+// ## Failures that could be either device's
+
+fn with_five_makers(scene: fn()) {
+  all_makers = "{makers},dyne:token-of-maker-dyne,echo:token-of-maker-echo"
+  scenarios.run(
+    main,
+    settings: [all_makers, "--listen", "127.0.0.1:8090", "--features", "hdr,arc"],
+    scene,
+  )
+}
+
+fn begin_test(number: Int, source: Str, sink: Str, features: Str) {
+  expect send(source, "READY") == "OK"
+  expect send(sink, "READY") == "OK\nTEST {number} sink {features}"
+  expect receive(source) == "TEST {number} source {features}"
+}
+
+fn run_test(number: Int, source: Str, sink: Str, features: Str, verdict: Str) {
+  begin_test(number, source, sink, features)
+  expect send(source, "VERDICT {number} {verdict}") == "OK"
+  expect send(sink, "VERDICT {number} {verdict}") == "OK\nEND {number} {verdict}ed"
+  expect receive(source) == "END {number} {verdict}ed"
+}
+
+fn findings_of(maker: Str) -> List<Text> {
+  report_of(maker).filter(line => line.starts_with("FINDING"))
+}
+
+fn expect_box_and_tv_named() {
+  expect findings_of("acme") == ["FINDING weak box/source/hdr|peer#2/sink/hdr failures=1 tests=4"]
+  expect findings_of("bolt") == ["FINDING weak peer#3/source/hdr|tv/sink/hdr failures=1 tests=4"]
+}
+
+test "a weak finding names both devices, unless one is chosen with a second partner" {
+  with_five_makers(() => {
+    for (name, maker) in [("box", "acme"), ("cam", "core"), ("hub", "dyne"), ("dock", "echo")] {
+      dial_in(name, maker, "1 source hdr")
+    }
+
+    for (name, maker) in [("tv", "bolt"), ("panel", "core")] { dial_in(name, maker, "1 sink hdr") }
+    run_test(1, "box", "panel", "hdr", "pass")
+    run_test(2, "cam", "tv", "hdr", "pass")
+    run_test(3, "hub", "tv", "hdr", "pass")
+    run_test(4, "box", "tv", "hdr", "fail")
+    run_test(5, "box", "tv", "-", "pass")
+    expect_box_and_tv_named()
+
+    run_test(6, "dock", "panel", "hdr", "pass")
+    run_test(7, "dock", "tv", "hdr", "fail")
+    run_test(8, "dock", "tv", "-", "pass")
+    expect findings_of("acme") == ["FINDING weak peer#2/sink/hdr failures=1 tests=4"]
+    expect findings_of("bolt") == ["FINDING weak tv/sink/hdr failures=2 tests=4,7"]
+
+    close("dock")
+    dial_in("dock", "echo", "2 source hdr")
+    expect_box_and_tv_named()
+  })
+}
+
 // ## Devices that crash
 
 // Returns the words of the notice that starts the box's next test, if it gets one at once.
