@@ -170,18 +170,22 @@ fn faults_between(couple: Couple, all: [Device], planted: [Clash]) -> List<Suspe
   live.map(clash => suspect(all[clash.fault.device], clash.fault.role, clash.fault.bits()))
 }
 
-test "at the end of an event, no feature is blamed for a failure that it had no part in" (
-  planted: List<Clash>,
-  gaps: [Gaps; 4],
-  seed: u8,
-) {
+fn event_with_clashes(planted: [Clash], gaps: [Gaps; 4], seed: u8) -> (State, List<Device>) {
   var state = State.new()
   all = List.filled_by(
     4,
     i => state.register("maker{i}", "tv", "1.0", either_role(0b11111 & ~gaps[i])),
   )
   run_event(edit state, all, seed, couple => faults_between(couple, all, planted))
+  (state, all)
+}
 
+test "at the end of an event, no feature is blamed for a failure that it had no part in" (
+  planted: List<Clash>,
+  gaps: [Gaps; 4],
+  seed: u8,
+) {
+  (state, all) = event_with_clashes(planted, gaps, seed)
   isolated = find_isolated(state)
   for couple in all.flat_map(source => all.filter_map(sink => Couple.of(source, sink))) {
     faults = faults_between(couple, all, planted)
@@ -191,6 +195,60 @@ test "at the end of an event, no feature is blamed for a failure that it had no 
       blamed = explain(state, isolated, failure).flat_map(each => each.suspects)
       expect not blamed.is_empty()
       expect blamed.all(each => causes.any(cause => (each.combo.bits & ~cause.combo.bits) == 0))
+    }
+  }
+}
+
+// Returns the suspects of each weak explanation in the event.
+fn weak_findings(state: State) -> List<List<Suspect>> {
+  isolated = find_isolated(state)
+  failures = state.histories.all().keys().flat_map(pairing => failures_of(state, pairing))
+  explanations = failures.flat_map(failure => explain(state, isolated, failure))
+  explanations.filter(each => each.certainty is :weak).map(each => each.suspects)
+}
+
+test "when a fault shows with just one partner, no weak finding leaves out the device that has it" (
+  fault: Fault,
+  partner: FaultyDevice,
+  gaps: [Gaps; 4],
+  seed: u8,
+) {
+  (state, all) = event_with_clashes([Clash { fault, partner }], gaps, seed)
+  faulty = Side { device: all[fault.device].id, role: fault.role }
+  for suspects in weak_findings(state) { expect suspects.any(each => each.side == faulty) }
+}
+
+type Place = Int where 0 <= it < 3
+type Bits = u64 where it < 8
+data Trial { source: Place, sink: Place, bits: Bits, has_passed: Bool }
+
+test "a weak finding names one device alone only for what it has failed with two partners" (
+  trials: List<Trial>,
+) {
+  var (state, all) = event_of(6, 0b111)
+  (sources, sinks) = (all[..3], all[3..])
+
+  // Every suspect has passed, so every finding is weak.
+  for at in 0..3 {
+    expect state.record(couple_of(sources[at], sinks[at]), passing(0b111))
+  }
+
+  for Trial { source, sink, bits, has_passed } in trials {
+    finished = if has_passed { passing(bits) } else { failing(bits) }
+    expect state.record(couple_of(sources[source], sinks[sink]), finished)
+  }
+
+  findings = weak_findings(state)
+  expect findings.size == trials.count(trial => not trial.has_passed)
+  for suspects in findings.filter(named => named.all(each => each.side == named[0].side)) {
+    for blamed in suspects {
+      failed_in = state.histories.all().keys().filter(pairing => {
+        pairing.sides().has(blamed.side) and state.results(pairing).any(each => {
+          not each.has_passed() and blamed.combo.is_within(each.features)
+        })
+      })
+
+      expect failed_in.size >= 2
     }
   }
 }
