@@ -1,9 +1,7 @@
 # Notes
 
 ## Open questions about the spec
-- **Who is to blame when a feature fails between two devices that both pass it with others?** Here
-  it's a `weak` finding, against the one that follows the failures more closely. That can be just the
-  one that has had fewer tests. The alternative is always to name both.
+None.
 
 ## Rules that must always hold
 1. My device is paired only with another maker's, in the opposite role, and on features that both
@@ -16,6 +14,7 @@
    report, with its `STALLED` lines, is the same whatever they're called.
 6. My test traffic goes only to my partner in that test, unchanged and in order.
 7. A result that I've been told of survives a crash of the relay.
+8. A `weak` finding never names one device alone on the strength of failures with a single partner.
 
 ## Other rules that a user would notice
 - A device is known by its maker and its name, and is never removed.

@@ -110,9 +110,13 @@ devices with nothing else on, then only the smallest of those, and their parts, 
 | `isolated` | It has never passed, and in some failure every other suspect has |
 | `likely` | It has never passed, and no rival explains as many failures as simply |
 | `tied` | These have never passed, and the tests so far can't tell them apart |
-| `weak` | Every suspect has passed in another test, and this one follows the failures most closely. The fault may be intermittent, or need this partner or three features |
+| `weak` | Every suspect has passed in another test, and the one that follows the failures most closely is chosen. The fault may be intermittent, or need this partner or three features |
 
 How closely a suspect follows the failures is its failures times the share of its tests that failed.
+Failures with a single partner can't show which of the two is at fault. So a `weak` finding also
+names the same features on the partner, as an alternative, unless its suspect is chosen for `weak`
+failures with two or more partners, whoever's they are. The source's suspects are listed first.
+
 Pairings are listed in the order of their first tests. Findings are in the order of this table, and
 then those with the most failures come first.
 
@@ -175,9 +179,10 @@ Which of two separating tests comes first has only examples.
 
 **Reports.** It's proved that ranking a failure's suspects picks exactly those that no rival beats:
 first by never having passed, then by following the failures more closely, and then by having fewer
-features. Finding the suspects, the counts, the kinds of finding and the lists of tests are only
-tested, by comparing whole reports with a plain version's on generated histories, and findings with
-planted faults.
+features. It's also proved that a `weak` explanation names the same features on both devices, except
+for a suspect that has been counted with two or more partners. Finding the suspects, counting their
+tests and partners, the kinds of finding and the lists of tests are only tested, by comparing whole
+reports with a plain version's on generated histories, and findings with planted faults.
 
 **Checked on every save,** and not proved for the store as a whole: a result is for an allowed pairing
 on shared features, and only new firmware changes or removes one.

@@ -21,7 +21,7 @@ pub type Certainty =
   | isolated  // It's the only suspect left for this failure, or for another.
   | likely    // It has never passed, and accounts for more failures than its rivals.
   | tied      // These have never passed, and the tests so far can't tell them apart.
-  | weak      // Every suspect has passed elsewhere, and this follows the failures most closely.
+  | weak      // Every suspect has passed elsewhere, and these follow the failures most closely.
 
 // More than one suspect means that it's one of them.
 pub data Explanation { certainty: Certainty, suspects: List<Suspect> }
@@ -51,22 +51,50 @@ fn narrow_down(features: FeatureSet, failed_sets: Set<FeatureSet>) -> List<Combo
   combos.filter(combo => smallest.any(cause => combo.is_within(cause)))
 }
 
-pub fn find_isolated(state: State) -> Set<Suspect> {
-  var isolated = Set<Suspect>()
+// What all of the event's failures show, whoever's they are.
+pub data Survey {
+  isolated: Set<Suspect> = Set(),
+
+  // With how many partners each suspect is among the best for a weak failure.
+  partner_counts: Map<Suspect, Int> = Map(),
+}
+
+pub fn Survey.of(state: State) -> Survey {
+  var survey = Survey {}
   for pairing in state.histories.all().keys() {
+    var chosen = Set<Suspect>()
     for failure in failures_of(state, pairing) {
-      left = candidates_for(state, failure).filter(is_uncleared)
-      if left is [only] { isolated.add(only.suspect) }
+      candidates = candidates_for(state, failure)
+      left = candidates.filter(is_uncleared)
+      if left is [only] { survey.isolated.add(only.suspect) }
+      if left.is_empty() { chosen.extend(best_of(candidates).map(each => each.suspect)) }
+    }
+
+    for suspect in chosen { survey.partner_counts.increment(suspect) }
+  }
+
+  survey
+}
+
+fn Survey.partner_count(self, suspect: Suspect) -> Int { @partner_counts.get(suspect) else 0 }
+
+// There's more than one explanation only if the failure has several isolated suspects.
+pub fn explain(state: State, survey: Survey, failure: Failure) -> List<Explanation> {
+  claim not result.is_empty()
+
+  // A weak explanation names the same features on both devices, unless two partners point to one.
+  claim every explanation in result {
+    if explanation.certainty is :weak {
+      every named in explanation.suspects {
+        survey.partner_count(named) >= 2 or every side in failure.pairing.sides() {
+          explanation.suspects.has(Suspect { side, combo: named.combo })
+        }
+      }
     }
   }
 
-  isolated
-}
-
-// There's more than one explanation only if the failure has several isolated suspects.
-pub fn explain(state: State, isolated: Set<Suspect>, failure: Failure) -> List<Explanation> {
   candidates = candidates_for(state, failure)
-  certain = candidates.filter(candidate => isolated.has(candidate.suspect))
+  certain = candidates.filter(candidate => survey.isolated.has(candidate.suspect))
   if not certain.is_empty() {
     return certain.map(each => Explanation { certainty: :isolated, suspects: [each.suspect] })
   }
@@ -80,7 +108,37 @@ pub fn explain(state: State, isolated: Set<Suspect>, failure: Failure) -> List<E
     :tied
   }
 
-  [Explanation { certainty, suspects: best.map(candidate => candidate.suspect) }]
+  chosen = best.map(candidate => candidate.suspect)
+  suspects = if certainty is :weak { with_alternatives(chosen, failure, survey) } else { chosen }
+  [Explanation { certainty, suspects }]
+}
+
+// Failures with one partner count against both devices alike, and the one that ranks higher may
+// just have had fewer tests.
+fn with_alternatives(chosen: [Suspect], failure: Failure, survey: Survey) -> List<Suspect> {
+  // What was chosen is kept, and is named on both devices unless two partners point to it.
+  claim every suspect in chosen {
+    every side in failure.pairing.sides() {
+      is_wanted = side == suspect.side or survey.partner_count(suspect) < 2
+      if is_wanted and failure.combos.has(suspect.combo) {
+        result.has(Suspect { side, combo: suspect.combo })
+      }
+    }
+  }
+
+  // Nothing else is added.
+  claim every named in result {
+    failure.pairing.sides().has(named.side)
+      and (chosen.has(named) or any suspect in chosen {
+        suspect.combo == named.combo and survey.partner_count(suspect) < 2
+      })
+  }
+
+  undecided = chosen.filter(suspect => survey.partner_count(suspect) < 2)
+  [source, sink] = failure.pairing.sides()
+  all = failure.combos.map(combo => Suspect { side: source, combo })
+    + failure.combos.map(combo => Suspect { side: sink, combo })
+  all.filter(each => chosen.has(each) or undecided.any(suspect => suspect.combo == each.combo))
 }
 
 fn candidates_for(state: State, failure: Failure) -> List<Candidate> {

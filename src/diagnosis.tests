@@ -18,7 +18,7 @@ fn suspect(device: Device, role: Role, bits: u64) -> Suspect {
 fn explain_failure(state: State, couple: Couple, bits: u64) -> List<Explanation> {
   failed = state.results(couple.pairing()).filter(each => not each.has_passed())
   at = failed.find_where(each => each.features.bits == bits) else panic("that test hasn't failed")
-  explain(state, find_isolated(state), failures_of(state, couple.pairing())[at])
+  explain(state, Survey.of(state), failures_of(state, couple.pairing())[at])
 }
 
 fn explained_as(certainty: Certainty, suspects: List<Suspect>) -> List<Explanation> {
@@ -62,15 +62,16 @@ test "a feature that fails only now and then is a weak explanation" {
     == explained_as(:weak, [suspect(all[0], :sink, 0b10)])
 }
 
-test "a rare failure is put down to what has passed least often, however many passes there are" {
+test "what has passed least often is chosen for a rare failure, however many passes there are" {
   var (state, all) = event_of(3, 0b1)
   (box, tv, screen) = (all[0], all[1], all[2])
   for _ in 0..each(2, 100) { expect state.record(couple_of(box, tv), passing(0b1)) }
   expect state.record(couple_of(box, tv), passing(0))
   expect state.record(couple_of(box, screen), passing(0b1))
   expect state.record(couple_of(box, tv), failing(0b1))
+  expect Survey.of(state).partner_counts.keys() == [suspect(tv, :sink, 0b1)]
   expect explain_failure(state, couple_of(box, tv), 0b1)
-    == explained_as(:weak, [suspect(tv, :sink, 0b1)])
+    == explained_as(:weak, [suspect(box, :source, 0b1), suspect(tv, :sink, 0b1)])
 }
 
 test "a feature isn't blamed for a failure between devices that fail with no feature on" {
@@ -146,12 +147,12 @@ test "with two sound devices present, just the planted faults are isolated" (
     })
   })
 
-  isolated = find_isolated(state)
-  expect isolated == Set.of(visible)
+  survey = Survey.of(state)
+  expect survey.isolated == Set.of(visible)
 
   for pairing in state.histories.all().keys() {
     for failure in failures_of(state, pairing) {
-      explanations = explain(state, isolated, failure)
+      explanations = explain(state, survey, failure)
       expect not explanations.is_empty() and explanations.all(each => each.certainty is :isolated)
     }
   }
@@ -186,13 +187,13 @@ test "at the end of an event, no feature is blamed for a failure that it had no 
   seed: u8,
 ) {
   (state, all) = event_with_clashes(planted, gaps, seed)
-  isolated = find_isolated(state)
+  survey = Survey.of(state)
   for couple in all.flat_map(source => all.filter_map(sink => Couple.of(source, sink))) {
     faults = faults_between(couple, all, planted)
     failed = state.results(couple.pairing()).filter(each => not each.has_passed())
     for at, failure in failures_of(state, couple.pairing()) {
       causes = faults.filter(fault => is_hit(fault, couple, failed[at].features.bits))
-      blamed = explain(state, isolated, failure).flat_map(each => each.suspects)
+      blamed = explain(state, survey, failure).flat_map(each => each.suspects)
       expect not blamed.is_empty()
       expect blamed.all(each => causes.any(cause => (each.combo.bits & ~cause.combo.bits) == 0))
     }
@@ -201,9 +202,9 @@ test "at the end of an event, no feature is blamed for a failure that it had no 
 
 // Returns the suspects of each weak explanation in the event.
 fn weak_findings(state: State) -> List<List<Suspect>> {
-  isolated = find_isolated(state)
+  survey = Survey.of(state)
   failures = state.histories.all().keys().flat_map(pairing => failures_of(state, pairing))
-  explanations = failures.flat_map(failure => explain(state, isolated, failure))
+  explanations = failures.flat_map(failure => explain(state, survey, failure))
   explanations.filter(each => each.certainty is :weak).map(each => each.suspects)
 }
 

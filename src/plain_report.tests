@@ -74,10 +74,12 @@ data Suspect { side: PlainSide, part: u64, passes: Int, failures: Int }
 
 fn PlainRelay.findings(self, reader: Str, failures: [PlainTest]) -> List<Text> {
   all_suspects = @event.tests.filter(each => not each.has_passed).map(each => @suspects_in(each))
+  choices = @weak_choices(all_suspects)
   var explained = Map<(Kind, Text), List<Int>>()
   for failure in failures {
     for (kind, suspects) in explanations(@suspects_in(failure), all_suspects) {
-      labels = suspects.map(each => "{@label(reader, each.side)}/{feature_list(each.part)}")
+      named = if kind is :weak { @with_alternatives(failure, suspects, choices) } else { suspects }
+      labels = named.map(each => "{@label(reader, each.side)}/{feature_list(each.part)}")
       explained.get_or_insert((kind, labels.join("|")), []).push(failure.number)
     }
   }
@@ -88,6 +90,38 @@ fn PlainRelay.findings(self, reader: Str, failures: [PlainTest]) -> List<Text> {
     listed = latest.map(number => "{number}").join(",")
     "FINDING {entry.key.0.name} {entry.key.1} failures={numbers.size} tests={listed}"
   })
+}
+
+// Returns each suspect that's chosen for a weak failure, and its partner there.
+fn PlainRelay.weak_choices(self, all_suspects: [List<Suspect>]) -> List<(Suspect, Int)> {
+  var choices = List<(Suspect, Int)>()
+  for suspects in all_suspects {
+    [(:weak, chosen)] = explanations(suspects, all_suspects) else continue
+    for suspect in chosen {
+      partner = suspects.first_where(other => other.side != suspect.side) else panic("no partner")
+      choices.push((suspect, partner.side.device))
+    }
+  }
+
+  choices
+}
+
+// A suspect that's chosen with only one partner has the same features on that partner added.
+fn PlainRelay.with_alternatives(
+  self,
+  failure: PlainTest,
+  chosen: [Suspect],
+  choices: [(Suspect, Int)],
+) -> List<Suspect> {
+  var named = chosen.map(suspect => (suspect.side, suspect.part))
+  for suspect in chosen {
+    partners = Set.of(choices.filter(each => each.0 == suspect).map(each => each.1))
+    if partners.size == 1 {
+      named.extend(failure.sides().map(side => (side, suspect.part)))
+    }
+  }
+
+  @suspects_in(failure).filter(suspect => named.has((suspect.side, suspect.part)))
 }
 
 // Returns the parts of `bits` that failed between this test's two sides with nothing else on.

@@ -2,7 +2,7 @@
 // counts only the maker's own tests.
 import ./couples { Pairing }
 import ./devices { DeviceId, MakerId, Name, Role }
-import ./diagnosis { Explanation, Suspect }
+import ./diagnosis { Explanation, Survey, Suspect }
 import ./features { FeatureSet }
 import ./protocol { feature_list }
 import ./results { TestNumber }
@@ -82,11 +82,11 @@ fn pairing_line(state: State, reader: Reader, pairing: Pairing) -> Text {
 
 // One line for each explanation of the reader's failures, the most certain and most costly first.
 fn finding_lines(state: State, reader: Reader, pairings: [Pairing]) -> List<Text> {
-  isolated = diagnosis.find_isolated(state)
+  survey = Survey.of(state)
   var explained = Map<Explanation, List<TestNumber>>()
   for pairing in pairings {
     for failure in diagnosis.failures_of(state, pairing) {
-      for explanation in diagnosis.explain(state, isolated, failure) {
+      for explanation in diagnosis.explain(state, survey, failure) {
         explained.get_or_insert(explanation, []).push(failure.number)
       }
     }
