@@ -86,7 +86,8 @@ with any waiting device, in this order:
 4. **A retry** of a feature, a pair or the basic function that was part of two void tests between
    these devices. Each is tried on its own, starting with the one that was void least often. So a
    device that crashes on one feature still has its others tested. If a retry is void too, it's
-   repeated only once both devices have been waiting for 10 s, and twice as long each time after.
+   repeated only once both devices have been waiting for 10 s, and twice as long each time after. The
+   relay never gives up on it.
 
 Two devices are finished in their roles once each shared feature and pair has passed between them,
 or includes something that failed between them with nothing else on.
@@ -119,6 +120,20 @@ failures with two or more partners, whoever's they are. The source's suspects ar
 
 Pairings are listed in the order of their first tests. Findings are in the order of this table, and
 then those with the most failures come first.
+
+After the findings, a `STALLED` line shows each thing that keeps being cut short:
+
+    STALLED tv/sink/hdr voids=6 partners=2
+
+A feature, a pair or the basic function is *stalled* in a pairing when it has been part of three or
+more of that pairing's void tests, and has neither passed there nor failed there alone. A timeout
+counts as a disconnection does. `partners` counts the partners with which it's stalled now, and
+`voids` the void tests with them that included it. The lines follow the order of the `COVERAGE`
+lines, then fewest features first, and then the event's order of features.
+
+The line blames nobody: both sides get it, whichever one left, and it names no partner. A pairing's
+counts start again when the relay restarts, or as soon as either device dials in with new firmware.
+They outlast a mere disconnection.
 
 ## What's proved
 
@@ -200,7 +215,8 @@ share 64. Those times add up when many devices are ready at once.
 - **lobby** holds who's connected, waiting and testing, and **referee** one test's verdicts.
 - **planner** chooses tests from the counts in **tallies** and **voids**, and **couples** says which
   are allowed.
-- **diagnosis** explains failures, and **report** writes them up for one maker.
+- **diagnosis** explains failures, **stalls** finds what keeps being cut short, and **report** writes
+  them up for one maker.
 - **state** is what's saved, using the types in **devices, features** and **results**.
 - **privacy** and src/proofs/ hold only proofs.
 - **model, plain_planner** and **plain_report** are the tests' plain versions, and **drawn_event**

@@ -10,7 +10,7 @@ import ./referee { Test }
 import ./refusal { Refusal }
 import ./results { Result, TestNumber, Verdict }
 import ./state { State }
-import ./voids { Voids }
+import ./voids { Setbacks, Voids }
 
 // How many bytes of traffic may wait for one device. A message counts for more than its payload, so
 // that empty ones can't pile up.
@@ -48,13 +48,10 @@ data Bench { source: SeatId, sink: SeatId }
 
 data Running { bench: Bench, trial: Test, started: MonotonicTime }
 
-// A pairing's void tests. They're ignored once new firmware has made it a different couple.
-data Setbacks { couple: Couple, voids: Voids }
-
 pub type Lobby {
   seats: Table<SeatId, Seat> = Table(),
   running: Table<TestNumber, Running> = Table(),
-  setbacks: Table<Pairing, Setbacks> = Table(),
+  pub readonly setbacks: Table<Pairing, Setbacks> = Table(),
   last_seat: Size = 0,
   last_turn: Size = 0,
   last_test: TestNumber,

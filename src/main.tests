@@ -543,6 +543,7 @@ test "a device that crashes on one feature still has its others tested" {
     expect report_of("bolt")[1..] == [
       "COVERAGE tv/sink features=3 features_tried=2 features_passed=2 pairs=3 pairs_tried=1 pairs_passed=1",
       "PAIRING peer#1/source tv/sink passed=4 failed=0",
+      "STALLED tv/sink/arc voids=3 partners=1",
     ]
   })
 }
@@ -596,6 +597,95 @@ test "a retry that's void is repeated after a wait that doubles" {
       expect receive("box") == "TEST {number} source -"
       crash_tv()
     }
+  })
+}
+
+// ## What has stalled
+
+fn stalled_of(maker: Str) -> List<Text> {
+  report_of(maker).filter(line => line.starts_with("STALLED"))
+}
+
+fn drop_hdr_test(number: Int, source: Str) {
+  begin_test(number, source, "tv", "hdr")
+  close("tv")
+  expect receive(source) == "END {number} void"
+  dial_in("tv", "bolt", "1 sink hdr")
+}
+
+fn drop_twice_and_pass_with_nothing_on(first: Int, source: Str) {
+  for number in first..first + 2 { drop_hdr_test(number, source) }
+  run_test(first + 2, source, "tv", "-", "pass")
+}
+
+const hdr_untried =
+  "features=1 features_tried=0 features_passed=0 pairs=0 pairs_tried=0 pairs_passed=0"
+
+test "both sides are told what keeps being cut short, until it passes or there's new firmware" {
+  with_five_makers(() => {
+    for (name, maker) in [("box", "acme"), ("cam", "core")] { dial_in(name, maker, "1 source hdr") }
+    dial_in("tv", "bolt", "1 sink hdr")
+    drop_twice_and_pass_with_nothing_on(1, "box")
+    expect ["acme", "bolt", "core"].flat_map(stalled_of) == []
+
+    drop_hdr_test(4, "box")
+    expect report_of("bolt") == [
+      "DEVICE tv 1 sink hdr",
+      "COVERAGE tv/sink {hdr_untried}",
+      "PAIRING peer#1/source tv/sink passed=1 failed=0",
+      "STALLED tv/sink/hdr voids=3 partners=1",
+    ]
+
+    acme_report = report_of("acme")
+    expect acme_report == [
+      "DEVICE box 1 source hdr",
+      "COVERAGE box/source {hdr_untried}",
+      "PAIRING box/source peer#1/sink passed=1 failed=0",
+      "STALLED box/source/hdr voids=3 partners=1",
+    ]
+
+    drop_twice_and_pass_with_nothing_on(5, "cam")
+    drop_hdr_test(8, "cam")
+    expect stalled_of("bolt") == ["STALLED tv/sink/hdr voids=6 partners=2"]
+    close("tv")
+    expect stalled_of("bolt") == ["STALLED tv/sink/hdr voids=6 partners=2"]
+    expect report_of("acme") == acme_report
+
+    dial_in("tv", "bolt", "1 sink hdr")
+    for name in ["box", "tv"] { expect send(name, "READY") == "OK" }
+    wait(11s)
+    expect receive("box") == "TEST 9 source hdr" and receive("tv") == "TEST 9 sink hdr"
+    expect send("box", "VERDICT 9 pass") == "OK"
+    expect send("tv", "VERDICT 9 pass") == "OK\nEND 9 passed"
+    expect stalled_of("acme") == []
+    expect stalled_of("bolt") == ["STALLED tv/sink/hdr voids=3 partners=1"]
+
+    close("cam")
+    dial_in("cam", "core", "2 source hdr")
+    expect ["acme", "bolt", "core"].flat_map(stalled_of) == []
+  })
+}
+
+test "tests that run out of time stall too, until a restart" {
+  with_five_makers(() => {
+    dial_in("box", "acme", "1 source hdr")
+    dial_in("tv", "bolt", "1 sink hdr")
+    for (number, features) in [(1, "hdr"), (2, "hdr"), (3, "-")] {
+      begin_test(number, "box", "tv", features)
+      wait(10m)
+      for name in ["box", "tv"] { expect receive(name) == "END {number} void" }
+    }
+
+    lines = report_of("bolt")
+    expect lines == [
+      "DEVICE tv 1 sink hdr",
+      "COVERAGE tv/sink {hdr_untried}",
+      "STALLED tv/sink/- voids=3 partners=1",
+    ]
+
+    send_sigterm()
+    start([])
+    expect report_of("bolt") == lines[..2]
   })
 }
 

@@ -1,26 +1,32 @@
 // A maker's private report. It draws on everyone's results to explain failures, but lists and
 // counts only the maker's own tests.
+import shared_state { Table }
 import ./couples { Pairing }
 import ./devices { DeviceId, MakerId, Name, Role }
 import ./diagnosis { Explanation, Survey, Suspect }
 import ./features { FeatureSet }
 import ./protocol { feature_list }
 import ./results { TestNumber }
+import ./stalls
 import ./state { Registration, State }
 import ./tallies { Side }
+import ./voids { Setbacks }
 
 const max_tests_listed = 10
 
 // The maker that the report is for, and the only names that it may show.
 data Reader { maker: MakerId, own_names: Map<DeviceId, Name> }
 
-pub fn lines_for(state: State, maker_name: Str) -> List<Text> {
+pub fn lines_for(state: State, setbacks: Table<Pairing, Setbacks>, maker_name: Str) -> List<Text> {
   maker = state.find_maker(maker_name) else return []
-  report_lines(state, maker, state.registrations_of(maker))
+  own = state.registrations_of(maker)
+
+  // These two read no names from the state, which is what privacy.stet's proof rests on.
+  result_lines(state, maker, own) + stalled_lines(state, setbacks, maker, own)
 }
 
-// This reads no names from the state, which is what privacy.stet's proof rests on.
-fn report_lines(state: State, maker: MakerId, own: [(Name, Registration)]) -> List<Text> {
+// This isn't given the void tests, so they can't change any of its lines.
+fn result_lines(state: State, maker: MakerId, own: [(Name, Registration)]) -> List<Text> {
   reader = Reader { maker, own_names: Map.of(own, ((name, known)) => (known.id, name)) }
 
   var lines = List<Text>()
@@ -103,4 +109,28 @@ fn finding_lines(state: State, reader: Reader, pairings: [Pairing]) -> List<Text
 
 fn suspect_label(state: State, reader: Reader, suspect: Suspect) -> Text {
   "{side_label(state, reader, suspect.side)}/{feature_list(suspect.combo, state.catalog)}"
+}
+
+// These name no partner, since one that has had only void tests has no alias.
+fn stalled_lines(
+  state: State,
+  setbacks: Table<Pairing, Setbacks>,
+  maker: MakerId,
+  own: [(Name, Registration)],
+) -> List<Text> {
+  stalled = stalls.find(state, setbacks, maker)
+  var lines = List<Text>()
+  for (name, known) in own {
+    abilities = state.device(known.id).abilities
+    for role in abilities.roles {
+      by_combo = stalled.get(Side { device: known.id, role }) else continue
+      for combo in abilities.features.combos() {
+        stall = by_combo.get(combo) else continue
+        subject = "{name}/{role.name}/{feature_list(combo, state.catalog)}"
+        lines.push("STALLED {subject} voids={stall.voids} partners={stall.partners}")
+      }
+    }
+  }
+
+  lines
 }

@@ -28,7 +28,7 @@ fn sample_event(names: [Name; 7]) -> State {
 const usual_names: [Name; 7] = ["acme", "bolt", "core", "box", "player", "2.0", "3.0"]
 
 test "a report shows a maker's coverage, pairings and findings" {
-  expect lines_for(sample_event(usual_names), "acme") == [
+  expect lines_for(sample_event(usual_names), Table(), "acme") == [
     "DEVICE tv 1.0 sink hdr,arc",
     "COVERAGE tv/sink features=2 features_tried=2 features_passed=1 pairs=1 pairs_tried=1 pairs_passed=0",
     "PAIRING peer#1/source tv/sink passed=0 failed=2",
@@ -39,29 +39,32 @@ test "a report shows a maker's coverage, pairings and findings" {
 
 test "a partner's fault is reported under an alias, and only to those who met it" {
   state = sample_event(usual_names)
-  expect lines_for(state, "bolt").last() == "FINDING isolated peer#1/sink/hdr failures=2 tests=1,4"
-  expect lines_for(state, "core").filter(line => line.contains("peer#")) == [
+  expect lines_for(state, Table(), "bolt").last()
+    == "FINDING isolated peer#1/sink/hdr failures=2 tests=1,4"
+  expect lines_for(state, Table(), "core").filter(line => line.contains("peer#")) == [
     "PAIRING peer#1/source player/sink passed=1 failed=0",
     "PAIRING player/source peer#2/sink passed=1 failed=0",
   ]
-  expect lines_for(state, "newcomer") == []
+  expect lines_for(state, Table(), "newcomer") == []
 }
 
 test "a report is the same whatever the other makers and their devices are called" {
   renamed: [Name; 7] = ["acme", "zeta", "able", "tv", "a", "1.0", "x"]
-  expect lines_for(sample_event(renamed), "acme") == lines_for(sample_event(usual_names), "acme")
+  expect lines_for(sample_event(renamed), Table(), "acme")
+    == lines_for(sample_event(usual_names), Table(), "acme")
 }
 
 test "a partner's new firmware takes its results out of the report, but keeps its alias" {
   var state = sample_event(usual_names)
   box = state.register("bolt", "box", "2.1", either_role(0b11))
-  expect lines_for(state, "acme")[1..] == [
+  expect lines_for(state, Table(), "acme")[1..] == [
     "COVERAGE tv/sink features=2 features_tried=1 features_passed=1 pairs=1 pairs_tried=0 pairs_passed=0",
     "PAIRING peer#2/source tv/sink passed=1 failed=0",
   ]
 
   save(edit state, box, state.device(DeviceId(3)), failing(0))
-  expect lines_for(state, "acme").last() == "FINDING isolated peer#1/source/- failures=1 tests=5"
+  expect lines_for(state, Table(), "acme").last()
+    == "FINDING isolated peer#1/source/- failures=1 tests=5"
 }
 
 // ## Drawn histories
@@ -180,7 +183,7 @@ fn compare_reports(steps: [Step]) -> List<Text> {
   }
 
   ["acme", "bolt", "core"].flat_map(reader => {
-    lines = lines_for(world.state, reader)
+    lines = lines_for(world.state, Table(), reader)
     expect lines == world.plain.report(reader)
     lines
   })

@@ -2,6 +2,7 @@
 import cores
 import error
 import net
+import shared_state
 import tasks
 import server/auth_throttle
 import server/config
@@ -10,6 +11,7 @@ import server/rules
 import server/saved_state
 import ./devices { Abilities, Device, Name }
 import ./features { Catalog }
+import ./lobby
 import ./protocol { max_line_size, refusal_line, Request }
 import ./refusal { Refusal }
 import ./report
@@ -92,7 +94,7 @@ fn answer_maker(maker: Str, request: Request) -> Answer fails Refusal {
   }
 
   // The only report that's made is this maker's.
-  claim before report.lines_for(_, reader) { reader == maker }
+  claim before report.lines_for(_, _, reader) { reader == maker }
 
   match request {
     :device(name, firmware, abilities) => :dialed_in(register(maker, name, firmware, abilities))
@@ -103,9 +105,10 @@ fn answer_maker(maker: Str, request: Request) -> Answer fails Refusal {
 
 // A large event's report takes a while, so other connections are served meanwhile.
 fn report_for(maker: Str) -> Text fails Refusal {
+  setbacks = shared_state.read(lobby.Shared, hall => hall.setbacks)
   state = database.state()
   cores.compute(() => {
-    lines = report.lines_for(state, maker)
+    lines = report.lines_for(state, setbacks, maker)
     "OK {lines.size}\n" + lines.map(line => "{line}\n").join("")
   }) else fail Refusal.try_later
 }

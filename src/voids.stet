@@ -1,8 +1,12 @@
-// Counts the tests of one pairing that were cut short. They prove nothing, so they're neither saved
-// nor reported, and only change how the planner goes about what's left to try.
+// Counts the tests of one pairing that were cut short. They prove nothing, so they aren't saved.
+// They only change how the planner goes about what's left to try, and show what has stalled.
+import ./couples { Couple }
 import ./features { Combo, FeatureSet }
 
 pub type Voids { by_combo: Map<Combo, Int> = Map() }
+
+// A pairing's void tests. They're ignored once new firmware has made it a different couple.
+pub data Setbacks { couple: Couple, voids: Voids }
 
 pub fn Voids.new() -> Voids { Voids {} }
 
@@ -12,3 +16,8 @@ pub fn Voids.add(edit self, features: FeatureSet) {
 
 // Returns how many of the tests included this combo.
 pub fn Voids.count(self, combo: Combo) -> Int { @by_combo.get(combo) else 0 }
+
+// Returns the combos that at least this many of the tests included.
+pub fn Voids.part_of_at_least(self, tests: Int) -> List<Combo> {
+  @by_combo.keys().filter(combo => @count(combo) >= tests)
+}

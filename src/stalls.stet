@@ -1,0 +1,46 @@
+// Finds what keeps being cut short. This blames nobody, so both sides of a pairing count alike.
+import shared_state { Table }
+import ./couples { Pairing }
+import ./devices { MakerId }
+import ./features { Combo }
+import ./state { State }
+import ./tallies { Side, Tallies }
+import ./voids { Setbacks }
+
+const voids_before_stall = 3
+
+// The partners with which a combo is stalled, and the void tests with them that included it.
+pub data Stall { partners: Int = 0, voids: Int = 0 }
+
+// Returns what's stalled for each side of a maker's devices.
+pub fn find(
+  state: State,
+  setbacks: Table<Pairing, Setbacks>,
+  maker: MakerId,
+) -> Map<Side, Map<Combo, Stall>> {
+  var stalls = Map<Side, Map<Combo, Stall>>()
+  setbacks.each((pairing, known) => {
+    [source, sink] = pairing.sides()
+    if known.couple.source.maker != maker and known.couple.sink.maker != maker { return }
+    own = if known.couple.source.maker == maker { source } else { sink }
+    for combo in stalled_in(state, known) {
+      edit stall = stalls.get_or_insert(own, Map()).get_or_insert(combo, Stall {})
+      stall.partners += 1
+      stall.voids += known.voids.count(combo)
+    }
+  })
+
+  stalls
+}
+
+fn stalled_in(state: State, known: Setbacks) -> List<Combo> {
+  // The lobby keeps an old firmware's counts until that pairing next has a void test.
+  if not (state.is_current(known.couple.source) and state.is_current(known.couple.sink)) {
+    return []
+  }
+
+  repeated = known.voids.part_of_at_least(voids_before_stall)
+  if repeated.is_empty() { return [] }
+  here = Tallies.of(state.results(known.couple.pairing()))
+  repeated.filter(combo => here.get(combo).passed == 0 and here.get(combo).failed_alone == 0)
+}
