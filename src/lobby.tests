@@ -1,9 +1,12 @@
 // Devices come, go and speak in any order, and what they're told is checked against the spec.
 import random
 import ./fixtures { couple_of, either_role }
-import ./model { includes, parts_of, PlainEvent, PlainTest }
+import ./model { includes, parts_of, PlainEvent, PlainSide, PlainTest }
 import ./plain_planner { Part }
 import ./session
+import ./stalls
+import ./tallies
+import ./features
 
 // The first two are from one maker, and the last two are alike.
 table Gadget | maker: Str | bits: u64 | roles: [Role] {
@@ -114,15 +117,17 @@ fn World.first_of_the_best(self, options: [(Gadget, Gadget)]) -> (Gadget, Gadget
   ranked.first_where(((_, rank)) => ranked.all(((_, rival)) => rival <= rank))?.0
 }
 
-fn World.open_parts(self, source: Gadget, sink: Gadget) -> List<Part> {
-  cut_short = @expected.filter_map((_, each) => {
+fn World.void_tests(self) -> List<PlainTest> {
+  @expected.filter_map((_, each) => {
     if each.outcome == :void and not each.is_overtaken { each.plain } else { none }
   })
+}
 
+fn World.open_parts(self, source: Gadget, sink: Gadget) -> List<Part> {
   waited = min(@clients[Int(source)].waited, @clients[Int(sink)].waited)
   plain_planner.open_parts(
     @event,
-    cut_short,
+    @void_tests(),
     Int(source),
     Int(sink),
     source.bits & sink.bits,
@@ -278,6 +283,22 @@ fn World.check_saved_results(self) {
     == @event.tests.map(each => (each.number, each.bits, each.has_passed)).sorted()
 }
 
+fn World.check_stalls(self) {
+  event = PlainEvent { ..@event, voids: @void_tests() }
+  for client in @clients {
+    device = @hall.seats.at(client.seat).device
+    found = stalls.find(@state, @hall.setbacks, device.maker)
+    for role in client.gadget.roles {
+      by_combo = found.get(tallies.Side { device: device.id, role }) else Map()
+      for bits in parts_of(client.gadget.bits) {
+        stall = by_combo.get(features.FeatureSet { bits }) else stalls.Stall {}
+        expected = event.stalls(PlainSide { device: Int(client.gadget), role }, bits)
+        expect stall.partners == expected.size and stall.voids == expected.sum(voids => voids.size)
+      }
+    }
+  }
+}
+
 fn World.check_nobody_is_stuck(self) {
   for client in @clients {
     (number, _) = client.current else continue
@@ -313,6 +334,8 @@ test "every test is allowed, ends and counts as it should, and leaves nobody stu
     world.check_saved_results()
     world.check_nobody_is_stuck()
   }
+
+  world.check_stalls()
 }
 
 type Bits = u64 where it < 8
@@ -398,6 +421,7 @@ fn settle_every_pairing(crashes: Faults, only_hangs: Bool, faults: Faults, seed:
   }
 
   world.check_saved_results()
+  world.check_stalls()
 }
 
 test "whatever makes devices crash or hang, all that can be tested is" (

@@ -5,7 +5,9 @@ import ./devices { Role }
 // A device is known by its position in a test's own list.
 pub data PlainSide { device: Int, role: Role }
 pub data PlainTest { number: Int, source: Int, sink: Int, bits: u64, has_passed: Bool }
-pub data PlainEvent { tests: List<PlainTest> = [] }
+
+// `voids` has the tests that were cut short, which don't count.
+pub data PlainEvent { tests: List<PlainTest> = [], voids: List<PlainTest> = [] }
 
 pub fn includes(bits: u64, part: u64) -> Bool { (bits & part) == part }
 
@@ -27,6 +29,7 @@ pub fn PlainTest.involves(self, device: Int) -> Bool { @source == device or @sin
 
 pub fn PlainEvent.install_firmware(edit self, device: Int) {
   @tests.retain(each => not each.involves(device))
+  @voids.retain(each => not each.involves(device))
 }
 
 // Returns a side's tests, with any partner, that had at least these features on.
@@ -40,4 +43,13 @@ pub fn PlainEvent.passes(self, side: PlainSide, part: u64) -> Int {
 
 pub fn PlainEvent.failures(self, side: PlainSide, part: u64) -> Int {
   @tests_of(side, part).count(each => not each.has_passed)
+}
+
+// Returns a side's void tests that included this part, for each pairing in which it's stalled.
+pub fn PlainEvent.stalls(self, side: PlainSide, part: u64) -> List<List<PlainTest>> {
+  cut_short = @voids.filter(each => each.sides().has(side) and includes(each.bits, part))
+  cut_short.group_by(each => (each.source, each.sink)).values().filter(voids => {
+    here = @tests_of(side, part).filter(each => each.sides() == voids[0].sides())
+    voids.size >= 3 and not here.any(each => each.has_passed or each.bits == part)
+  })
 }

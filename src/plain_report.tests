@@ -22,7 +22,7 @@ pub fn PlainRelay.record(edit self, finished: PlainTest) {
 
 pub fn PlainRelay.report(self, reader: Str) -> List<Text> {
   own = List.filled_by(@devices.size, at => at).filter(at => @devices[at].maker == reader)
-  var lines = List<Text>()
+  var lines = List<Text>(), stalled = List<Text>()
   for device in own.sorted_by(at => @devices[at].name) {
     PlainDevice { name, firmware, roles, bits, .. } = @devices[device]
     role_names = roles.map(role => role.name).join(",")
@@ -32,6 +32,7 @@ pub fn PlainRelay.report(self, reader: Str) -> List<Text> {
       lines.push(
         "COVERAGE {@label(reader, side)} {@coverage(side, "features", 1)} {@coverage(side, "pairs", 2)}"
       )
+      stalled.append(@stalled(reader, side))
     }
   }
 
@@ -46,6 +47,7 @@ pub fn PlainRelay.report(self, reader: Str) -> List<Text> {
 
   lines
     + @findings(reader, by_pairing.flat_map(shared => shared.filter(each => not each.has_passed)))
+    + stalled
 }
 
 fn feature_list(bits: u64) -> Text {
@@ -65,6 +67,15 @@ fn PlainRelay.coverage(self, side: PlainSide, noun: Str, size: Int) -> Text {
   tried = parts.count(part => not @event.tests_of(side, part).is_empty())
   passed = parts.count(part => @event.passes(side, part) > 0)
   "{noun}={parts.size} {noun}_tried={tried} {noun}_passed={passed}"
+}
+
+fn PlainRelay.stalled(self, reader: Str, side: PlainSide) -> List<Text> {
+  in_order: List<u64> = [0, 0b001, 0b010, 0b100, 0b011, 0b101, 0b110]
+  in_order.filter(part => not @event.stalls(side, part).is_empty()).map(part => {
+    stalls = @event.stalls(side, part)
+    counts = "voids={stalls.sum(voids => voids.size)} partners={stalls.size}"
+    "STALLED {@label(reader, side)}/{feature_list(part)} {counts}"
+  })
 }
 
 // ## Findings

@@ -4,6 +4,7 @@ import ./fixtures { couple_of, either_role, failing, passing }
 import ./model { PlainTest }
 import ./plain_report { feature_names, PlainDevice, PlainRelay }
 import ./results { Result }
+import ./voids { Voids }
 
 fn save(edit state: State, source: Device, sink: Device, finished: Result) {
   number = TestNumber(Int(state.last_test) + 1)
@@ -95,12 +96,18 @@ type Step =
   | pass_everywhere(Bits)
   | flunk(PairingIndex, Bits, Repeats, objector: Role)
   | flunk_late(PairingIndex, Bits)  // It began before tests that have since finished.
+  | cut_short(PairingIndex, Bits, Repeats)
   | reflash(Gadget, dropped: Bits)
   | restart
 
 type Steps = List<Step> where it.size <= 16
 
-type World { state: State, plain: PlainRelay, used_numbers: List<Int> = [0] }
+type World {
+  state: State,
+  plain: PlainRelay,
+  setbacks: Table<Pairing, Setbacks> = Table(),
+  used_numbers: List<Int> = [0],
+}
 
 fn World.new() -> World {
   all = Gadget.all.map(gadget => PlainDevice {
@@ -150,6 +157,26 @@ fn World.finish(
   })
 }
 
+// Like the lobby, this keeps an old firmware's counts until the pairing's next void test.
+fn World.cut_short(edit self, at: PairingIndex, wanted: Bits) {
+  (source, sink) = pairings[at]
+  bits = wanted & @plain.devices[Int(source)].bits & @plain.devices[Int(sink)].bits
+  @plain.event.voids.push(PlainTest {
+    number: 0,
+    source: Int(source),
+    sink: Int(sink),
+    bits,
+    has_passed: false,
+  })
+
+  couple = couple_of(@dial_in(source), @dial_in(sink))
+  if @setbacks.get(couple.pairing())?.couple != couple {
+    @setbacks.put(couple.pairing(), Setbacks { couple, voids: Voids() })
+  }
+
+  @setbacks.at_to_edit(couple.pairing()).voids.add(FeatureSet { bits })
+}
+
 // Every other number is skipped, so that a late test can take one. A pairing's own are in order.
 fn World.next_number(self, source: Gadget, sink: Gadget, is_late: Bool) -> Int {
   if not is_late { return (@used_numbers.max() else 0) + 2 }
@@ -171,6 +198,7 @@ fn compare_reports(steps: [Step]) -> List<Text> {
         world.finish(at, bits, [objector])
       }
       :flunk_late(at, bits) => world.finish(at, bits, Role.all, is_late: true)
+      :cut_short(at, bits, repeats) => for _ in 0..repeats { world.cut_short(at, bits) }
       :reflash(gadget, dropped) => {
         edit device = world.plain.devices[Int(gadget)]
         device.firmware += "1"
@@ -178,12 +206,16 @@ fn compare_reports(steps: [Step]) -> List<Text> {
         world.plain.event.install_firmware(Int(gadget))
         _ = world.dial_in(gadget)
       }
-      :restart => world.state.recount()
+      :restart => {
+        world.state.recount()
+        world.setbacks = Table()
+        world.plain.event.voids.clear()
+      }
     }
   }
 
   ["acme", "bolt", "core"].flat_map(reader => {
-    lines = lines_for(world.state, Table(), reader)
+    lines = lines_for(world.state, world.setbacks, reader)
     expect lines == world.plain.report(reader)
     lines
   })
@@ -206,4 +238,34 @@ test "the plain version agrees on each kind of finding" {
 test "a finding lists its latest ten tests, whichever partners they were with" {
   lines = compare_reports([:flunk(0, 0, 1, :sink), :flunk(2, 0, 6, :sink), :flunk(0, 0, 5, :sink)])
   expect lines.has("FINDING likely tv/sink/- failures=12 tests=6,8,10,12,14,16,18,20,22,24")
+}
+
+test "void tests change nothing in a report but its STALLED lines" (steps: Steps) {
+  expect compare_reports(steps).filter(line => not line.starts_with("STALLED"))
+    == compare_reports(steps.filter(step => step is not :cut_short(_, _, _)))
+}
+
+test "what has stalled is listed by device, role and features, and counts only stalled partners" {
+  lines = compare_reports([
+    :cut_short(5, 0, 4),
+    :cut_short(2, 0b110, 3),
+    :cut_short(3, 0b010, 2),
+    :cut_short(0, 0b001, 3),
+    :cut_short(1, 0b111, 5),
+    :pass(2, 0b100, 1),
+    :flunk(1, 0b011, 1, :sink),
+    :flunk(1, 0b010, 1, :sink),
+  ])
+
+  acme_lines = lines[..lines.find("DEVICE tv v sink hdr,arc,cec") else panic("bolt's is next")]
+  expect acme_lines.filter(line => line.starts_with("STALLED")) == [
+    "STALLED box/source/- voids=8 partners=2",
+    "STALLED box/source/hdr voids=8 partners=2",
+    "STALLED box/source/cec voids=5 partners=1",
+    "STALLED box/source/hdr,cec voids=5 partners=1",
+    "STALLED box/source/arc,cec voids=5 partners=1",
+    "STALLED screen/source/arc voids=3 partners=1",
+    "STALLED screen/source/arc,cec voids=3 partners=1",
+    "STALLED screen/sink/- voids=4 partners=1",
+  ]
 }
