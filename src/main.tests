@@ -666,6 +666,29 @@ test "both sides are told what keeps being cut short, until it passes or there's
   })
 }
 
+test "a report that races with a void test and new firmware shows one moment or another" {
+  with_five_makers(() => {
+    dial_in("box", "acme", "1 source hdr")
+    dial_in("tv", "bolt", "1 sink hdr")
+    drop_twice_and_pass_with_nothing_on(1, "box")
+    begin_test(4, "box", "tv", "hdr")
+    before = report_of("acme")
+    for (name, maker) in [("reader", "acme"), ("new-tv", "bolt")] { sign_in(name, maker) }
+    (reply, _, _) = simulate(only: [], () => {
+      tasks.all(
+        () => send("reader", "REPORT"),
+        () => close("tv"),
+        () => send("new-tv", "DEVICE tv 2 sink hdr"),
+      )
+    })
+
+    seen = reply.lines().map(line => "{line}")
+    stalled = before + ["STALLED box/source/hdr voids=3 partners=1"]
+    expect seen[1..] == before or seen[1..] == stalled or seen[1..] == before[..2]
+    expect report_of("acme") == before[..2]
+  })
+}
+
 test "tests that run out of time stall too, until a restart" {
   with_five_makers(() => {
     dial_in("box", "acme", "1 source hdr")

@@ -25,7 +25,20 @@ pub fn lines_for(state: State, setbacks: Table<Pairing, Setbacks>, maker_name: S
   result_lines(state, maker, own) + stalled_lines(state, setbacks, maker, own)
 }
 
-// This isn't given the void tests, so they can't change any of its lines.
+// Whichever tests were void, a report is the same up to its STALLED lines.
+pub proof fn voids_change_only_stalled_lines(
+  state: State,
+  a: Table<Pairing, Setbacks>,
+  b: Table<Pairing, Setbacks>,
+  maker_name: Str,
+) {
+  claim if lines_for(state, a, maker_name) returns in_a {
+    if lines_for(state, b, maker_name) returns in_b {
+      every at, line in in_a { line.starts_with("STALLED ") or in_b.get(at) == line }
+    }
+  }
+}
+
 fn result_lines(state: State, maker: MakerId, own: [(Name, Registration)]) -> List<Text> {
   reader = Reader { maker, own_names: Map.of(own, ((name, known)) => (known.id, name)) }
 
@@ -118,6 +131,8 @@ fn stalled_lines(
   maker: MakerId,
   own: [(Name, Registration)],
 ) -> List<Text> {
+  claim every line in result { line.starts_with("STALLED ") }
+
   stalled = stalls.find(state, setbacks, maker)
   var lines = List<Text>()
   for (name, known) in own {
