@@ -10,7 +10,7 @@ import ./referee { Test }
 import ./refusal { Refusal }
 import ./results { Result, TestNumber, Verdict }
 import ./state { State }
-import ./voids { Setbacks, Voids }
+import ./voids { Setbacks, SetbackTable, Voids }
 
 // How many bytes of traffic may wait for one device. A message counts for more than its payload, so
 // that empty ones can't pile up.
@@ -51,7 +51,7 @@ data Running { bench: Bench, trial: Test, started: MonotonicTime }
 pub type Lobby {
   seats: Table<SeatId, Seat> = Table(),
   running: Table<TestNumber, Running> = Table(),
-  pub readonly setbacks: Table<Pairing, Setbacks> = Table(),
+  pub readonly setbacks: SetbackTable = Table(),
   last_seat: Size = 0,
   last_turn: Size = 0,
   last_test: TestNumber,
@@ -233,7 +233,10 @@ fn Lobby.voids_of(self, couple: Couple) -> Voids {
 fn Lobby.note_void(edit self, assignment: Assignment) {
   var voids = @voids_of(assignment.couple)
   voids.add(assignment.features)
-  @setbacks.put(assignment.couple.pairing(), Setbacks { couple: assignment.couple, voids })
+  @setbacks.put(
+    assignment.couple.pairing(),
+    Frozen.of(Setbacks { couple: assignment.couple, voids }),
+  )
 }
 
 pub fn Lobby.waiting_in_order(self) -> List<SeatId> {

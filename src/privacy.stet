@@ -1,24 +1,19 @@
 // Proves that what a maker is told doesn't depend on other makers' names, device names or firmware.
 // Each proof takes one step in two events, `a` and `b`, that differ only in those. Nothing calls
 // this code. Add a proof here for each new request that's given the State.
-import shared_state { Table, Tx }
-import ./couples { Couple, Pairing }
+import shared_state { Tx }
+import ./couples { Couple }
 import ./devices { Abilities, Device, Name }
 import ./lobby { Lobby, SeatId }
 import ./refusal { Refusal }
 import ./report
 import ./results { Result }
 import ./state { agree_on_names_of, differ_only_in_names, State }
-import ./voids { Setbacks }
+import ./voids { SetbackTable }
 
 // A report is the same line for line, so its order and its `peer#` numbers give nothing away.
 // The void tests are the lobby's, which is the same in both events.
-pub proof fn report_ignores_other_names(
-  a: State,
-  b: State,
-  setbacks: Table<Pairing, Setbacks>,
-  reader: Str,
-) {
+pub proof fn report_ignores_other_names(a: State, b: State, setbacks: SetbackTable, reader: Str) {
   require differ_only_in_names(a, b), agree_on_names_of(a, b, reader)
   claim if report.lines_for(a, setbacks, reader) returns in_a {
     if report.lines_for(b, setbacks, reader) returns in_b { in_a == in_b }

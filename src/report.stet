@@ -1,6 +1,5 @@
 // A maker's private report. It draws on everyone's results to explain failures, but lists and
 // counts only the maker's own tests.
-import shared_state { Table }
 import ./couples { Pairing }
 import ./devices { DeviceId, MakerId, Name, Role }
 import ./diagnosis { Explanation, Survey, Suspect }
@@ -10,14 +9,14 @@ import ./results { TestNumber }
 import ./stalls
 import ./state { Registration, State }
 import ./tallies { Side }
-import ./voids { Setbacks }
+import ./voids { SetbackTable }
 
 const max_tests_listed = 10
 
 // The maker that the report is for, and the only names that it may show.
 data Reader { maker: MakerId, own_names: Map<DeviceId, Name> }
 
-pub fn lines_for(state: State, setbacks: Table<Pairing, Setbacks>, maker_name: Str) -> List<Text> {
+pub fn lines_for(state: State, setbacks: SetbackTable, maker_name: Str) -> List<Text> {
   maker = state.find_maker(maker_name) else return []
   own = state.registrations_of(maker)
 
@@ -28,8 +27,8 @@ pub fn lines_for(state: State, setbacks: Table<Pairing, Setbacks>, maker_name: S
 // Whichever tests were void, a report is the same up to its STALLED lines.
 pub proof fn voids_change_only_stalled_lines(
   state: State,
-  a: Table<Pairing, Setbacks>,
-  b: Table<Pairing, Setbacks>,
+  a: SetbackTable,
+  b: SetbackTable,
   maker_name: Str,
 ) {
   claim if lines_for(state, a, maker_name) returns in_a {
@@ -127,7 +126,7 @@ fn suspect_label(state: State, reader: Reader, suspect: Suspect) -> Text {
 // These name no partner, since one that has had only void tests has no alias.
 fn stalled_lines(
   state: State,
-  setbacks: Table<Pairing, Setbacks>,
+  setbacks: SetbackTable,
   maker: MakerId,
   own: [(Name, Registration)],
 ) -> List<Text> {

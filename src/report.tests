@@ -1,10 +1,11 @@
+import shared_state { Table }
 import ./devices { Abilities, Device }
 import ./features { Catalog }
 import ./fixtures { couple_of, either_role, failing, passing }
 import ./model { PlainTest }
 import ./plain_report { feature_names, PlainDevice, PlainRelay }
 import ./results { Result }
-import ./voids { Voids }
+import ./voids { Setbacks, Voids }
 
 fn save(edit state: State, source: Device, sink: Device, finished: Result) {
   number = TestNumber(Int(state.last_test) + 1)
@@ -105,7 +106,7 @@ type Steps = List<Step> where it.size <= 16
 type World {
   state: State,
   plain: PlainRelay,
-  setbacks: Table<Pairing, Setbacks> = Table(),
+  setbacks: SetbackTable = Table(),
   used_numbers: List<Int> = [0],
 }
 
@@ -170,11 +171,13 @@ fn World.cut_short(edit self, at: PairingIndex, wanted: Bits) {
   })
 
   couple = couple_of(@dial_in(source), @dial_in(sink))
-  if @setbacks.get(couple.pairing())?.couple != couple {
-    @setbacks.put(couple.pairing(), Setbacks { couple, voids: Voids() })
+  var voids = Voids()
+  if @setbacks.get(couple.pairing()) is some(known) and known.couple == couple {
+    voids = known.voids
   }
 
-  @setbacks.at_to_edit(couple.pairing()).voids.add(FeatureSet { bits })
+  voids.add(FeatureSet { bits })
+  @setbacks.put(couple.pairing(), Frozen.of(Setbacks { couple, voids }))
 }
 
 // Every other number is skipped, so that a late test can take one. A pairing's own are in order.

@@ -1,11 +1,9 @@
 // Finds what keeps being cut short. This blames nobody, so both sides of a pairing count alike.
-import shared_state { Table }
-import ./couples { Pairing }
 import ./devices { MakerId }
 import ./features { Combo }
 import ./state { State }
 import ./tallies { Side, Tallies }
-import ./voids { Setbacks }
+import ./voids { Setbacks, SetbackTable }
 
 const voids_before_stall = 3
 
@@ -13,11 +11,7 @@ const voids_before_stall = 3
 pub data Stall { partners: Int = 0, voids: Int = 0 }
 
 // Returns what's stalled for each side of a maker's devices.
-pub fn find(
-  state: State,
-  setbacks: Table<Pairing, Setbacks>,
-  maker: MakerId,
-) -> Map<Side, Map<Combo, Stall>> {
+pub fn find(state: State, setbacks: SetbackTable, maker: MakerId) -> Map<Side, Map<Combo, Stall>> {
   var stalls = Map<Side, Map<Combo, Stall>>()
   setbacks.each((pairing, known) => {
     [source, sink] = pairing.sides()

@@ -1,12 +1,16 @@
 // Counts the tests of one pairing that were cut short. They prove nothing, so they aren't saved.
 // They only change how the planner goes about what's left to try, and show what has stalled.
-import ./couples { Couple }
+import shared_state { Table }
+import ./couples { Couple, Pairing }
 import ./features { Combo, FeatureSet }
 
 pub type Voids { by_combo: Map<Combo, Int> = Map() }
 
 // A pairing's void tests. They're ignored once new firmware has made it a different couple.
 pub data Setbacks { couple: Couple, voids: Voids }
+
+// A test that's void while a report is reading this table has it copied, so its rows are shared.
+pub type SetbackTable = Table<Pairing, Frozen<Setbacks>>
 
 pub fn Voids.new() -> Voids { Voids {} }
 
