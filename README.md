@@ -172,7 +172,8 @@ running counts of the results, and that new firmware takes its results out of th
 **Privacy.** Take two events that differ only in other makers' names, device names and firmware.
 src/privacy.stet proves that:
 
-- Your report is the same in both, line for line, and so in its order and its `peer#` numbers.
+- Your report is the same in both, line for line, and so in its order, its `peer#` numbers and its
+  `STALLED` lines.
 - Dialing in gives the same device or refusal. `READY` gives the same test, notices or refusal, and
   so does a retry that comes due.
 - Dialing in, recording a result and recounting at a restart leave them differing only in names.
@@ -199,6 +200,10 @@ for a suspect that has been counted with two or more partners. Finding the suspe
 tests and partners, the kinds of finding and the lists of tests are only tested, by comparing whole
 reports with a plain version's on generated histories, and findings with planted faults.
 
+Given the same saved results, it's proved that the counts of void tests change no line of a report
+but its `STALLED` lines. Counting those tests, and what the `STALLED` lines say, are only tested,
+against the plain version.
+
 **Checked on every save,** and not proved for the store as a whole: a result is for an allowed pairing
 on shared features, and only new firmware changes or removes one.
 
@@ -207,7 +212,8 @@ on shared features, and only new firmware changes or removes one.
 A maker may have 64 devices. On one core, 100 simulated devices with 12 features ran all of their
 135,000 tests in 34 seconds. A `READY` looks at every waiting device, and holds up other traffic
 meanwhile: about 3 ms with 180 waiting and 16 features, and 130 ms with 1,000 waiting that all
-share 64. Those times add up when many devices are ready at once.
+share 64. Those times add up when many devices are ready at once. With 16,000 stalled pairings, a report
+takes about 12 ms.
 
 ## The code
 
