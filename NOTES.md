@@ -1,7 +1,10 @@
 # Notes
 
 ## Open questions about the spec
-None.
+- Is a held device given a retest that has become a retry? For now it isn't, since that could keep it
+  from the partner that it's waiting for.
+- Does a retest that has become a retry come after every other retry? For now it takes its turn among
+  them, by how often each was void, and comes last in a tie within its pairing.
 
 ## Rules that must always hold
 1. My device is paired only with another maker's, in the opposite role, and on features that both
@@ -11,10 +14,17 @@ None.
    changes no `COVERAGE`, `PAIRING` or `FINDING` line, and no `peer#` number.
 4. New firmware clears all of that device's results, and no others.
 5. The relay never tells me another maker's name, or the names or firmware of their devices. My
-   report, with its `STALLED` lines, is the same whatever they're called.
+   report, with its `RETEST` and `STALLED` lines, is the same whatever they're called.
 6. My test traffic goes only to my partner in that test, unchanged and in order.
 7. A result that I've been told of survives a crash of the relay.
 8. A `weak` finding never names one device alone on the strength of failures with a single partner.
+9. A retest says `passed` only if those two devices, on their present firmware, have passed with
+   exactly those features since it was opened.
+10. A retest never changes or removes a result, and a failure that new firmware has cleared counts in
+    no `COVERAGE`, `PAIRING` or `FINDING` line.
+11. My device is held only after its own `READY retest`, and never past the test timeout and two
+    seconds.
+12. Retests and their states survive a crash, from the `OK` or `END` that follows each change.
 
 ## Other rules that a user would notice
 - A device is known by its maker and its name, and is never removed.
@@ -30,9 +40,22 @@ None.
 - If two versions of a device's firmware dial in together, the one that's saved last stays connected.
 - A device's two roles are covered and blamed separately.
 - Devices with no feature in common still get one test, with none on.
-- A ready device is paired at once if it can be, and doesn't wait for a better partner who's busy.
-  Among equally useful partners, it gets the one that has waited longest.
-- A void test is offered again. A test that counts isn't, until either device has new firmware.
+- A ready device is paired at once if it can be, and unless it's held, doesn't wait for a better
+  partner who's busy. Among equally useful partners, it gets the one that has waited longest.
+- A void test is offered again. A test that counts isn't, until it's retested or either device has
+  new firmware.
+- Either maker can open a retest of a current failure. A pairing has one for each set of features at
+  most, and opening it again replaces it only if it's closed.
+- New firmware opens a retest for the latest of each smallest failure that it clears. It removes that
+  device's closed retests, and any that it can no longer run.
+- Open retests come first, lowest failure number first. After two void tries, one is a retry and holds
+  nobody. Any void test of that pairing with exactly its features is a try.
+- A hold lasts while the device has an open retest with a connected partner. Once it has ended, it
+  doesn't resume if the partner comes back. A partner that replaces its connection stays connected.
+- What failed alone stops keeping other things from being tested once it has passed in that pairing.
+- A fault is known, and so only rechecked, once it has failed alone with two partners. Failing a
+  retest with the same partner doesn't make it so.
+- A test number that's too large for 64 bits is malformed, in `RETEST` as in `VERDICT`.
 - A report tells both sides what has been part of three void tests of a pairing, until it passes
   there or fails there alone. The relay never gives up on retrying it.
 - The count of two devices' void tests starts again when either dials in with new firmware, or at a
