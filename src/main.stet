@@ -19,9 +19,10 @@ import ./session
 import ./state { database, State }
 import ./talk
 
-// Names are looked up only to make a report or to dial in a device, and privacy.stet covers both.
+// Names are looked up only to make a report, dial in a device or open a retest, and privacy.stet
+// covers all three.
 claim never uses State.registrations_of except [report.lines_for]
-claim never uses State.find_maker except [report.lines_for, State.register]
+claim never uses State.find_maker except [report.lines_for, State.register, State.open_retest]
 
 // A result is saved only in answer to a device's request, and never when a device leaves, is
 // replaced or runs out of time. `session.answer` says which request.

@@ -53,6 +53,7 @@ test "nothing is done for a client that hasn't signed in" {
       ("LOGIN token-of-maker-zeta", "ERR bad_token\n"),
       ("DEVICE tv 1.0 sink hdr", "ERR out_of_order\n"),
       ("REPORT", "ERR out_of_order\n"),
+      ("RETEST 1", "ERR out_of_order\n"),
       ("hello", "ERR bad_request\n"),
     )
     reply = write_bytes("stranger", "{line}\nLOGIN token-of-maker-acme\n", 1s)
@@ -709,6 +710,85 @@ test "tests that run out of time stall too, until a restart" {
     send_sigterm()
     start([])
     expect report_of("bolt") == lines[..2]
+  })
+}
+
+// ## Retests
+
+const all_features = "hdr,arc,cec"
+
+// Box and tv run all of their tests, and those with hdr fail.
+fn fail_on_hdr() {
+  dial_in("box", "acme", "1 source {all_features}")
+  dial_in("tv", "bolt", "1 sink {all_features}")
+  for at, features in [all_features, "-", "arc", "cec", "arc,cec", "hdr"] {
+    begin_test(at + 1, "box", "tv", features)
+    finish_test(at + 1, if features.contains("hdr") { "fail" } else { "pass" })
+  }
+}
+
+// Box says that the test passed, and tv gives this verdict.
+fn finish_test(number: Int, verdict: Str) {
+  expect send("box", "VERDICT {number} pass") == "OK"
+  expect send("tv", "VERDICT {number} {verdict}") == "OK\nEND {number} {verdict}ed"
+  expect receive("box") == "END {number} {verdict}ed"
+}
+
+fn ask(maker: Str, request: Str) -> Text {
+  sign_in("desk", maker)
+  reply = send("desk", request)
+  close("desk")
+  reply
+}
+
+fn retests_of(maker: Str) -> List<Text> {
+  report_of(maker).filter(line => line.starts_with("RETEST"))
+}
+
+const hdr_retest = "box/source peer#1/sink hdr"
+
+test "only a current failure of one's own can be retested" {
+  with_relay(() => {
+    fail_on_hdr()
+    expect ask("core", "RETEST 6") == "ERR no_such_failure"
+    dial_in("cam", "core", "1 source {all_features}")
+    expect ask("core", "RETEST 6") == "ERR no_such_failure"
+    for number in [0, 2, 99] {
+      expect ask("acme", "RETEST {number}") == "ERR no_such_failure"
+    }
+
+    expect ask("acme", "RETEST six") == "ERR bad_request"
+    expect send("box", "RETEST 6") == "ERR out_of_order"
+    expect ["acme", "bolt", "core"].flat_map(retests_of) == []
+  })
+}
+
+test "both makers' reports list their retests by failure number, even after a power failure" {
+  with_relay(() => {
+    fail_on_hdr()
+    before = report_of("acme")
+    for (maker, number) in [("acme", 6), ("bolt", 1), ("bolt", 6)] {
+      expect ask(maker, "RETEST {number}") == "OK"
+    }
+
+    power_loss()
+    start([])
+    expect report_of("acme")
+      == before + ["RETEST 1 {hdr_retest},arc,cec open", "RETEST 6 {hdr_retest} open"]
+    expect retests_of("bolt") == [
+      "RETEST 1 peer#1/source tv/sink hdr,arc,cec open",
+      "RETEST 6 peer#1/source tv/sink hdr open",
+    ]
+  })
+}
+
+test "a retest that can't be saved is refused, and isn't opened" {
+  with_relay(() => {
+    fail_on_hdr()
+    set_disk_fault(:full)
+    expect ask("acme", "RETEST 6") == "ERR try_later"
+    set_disk_fault(:ok)
+    expect retests_of("acme") == []
   })
 }
 

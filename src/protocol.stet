@@ -12,6 +12,7 @@ pub type Request =
   | login(token: Text)
   | device(name: Name, firmware: Name, abilities: Abilities)
   | report
+  | retest(failure: TestNumber)
   | ready
   | send(number: TestNumber, payload: Text)
   | verdict(number: TestNumber, verdict: Verdict)
@@ -30,6 +31,7 @@ pub fn parse(line: [u8], catalog: Catalog) -> Request fails Refusal {
       },
     )
     ["REPORT"] => :report
+    ["RETEST", number] => :retest(parse_number(number))
     ["READY"] => :ready
     ["VERDICT", number, "pass"] => :verdict(parse_number(number), :passed)
     ["VERDICT", number, "fail"] => :verdict(parse_number(number), :failed)

@@ -23,6 +23,10 @@ test "a malformed line is refused" {
     "DEVICE tv 1.0 sink",
     "DEVICE tv 1.0 - hdr",
     "DEVICE tv 1.0 hub hdr",
+    "RETEST",
+    "RETEST six",
+    "RETEST -6",
+    "RETEST 6 7",
     "VERDICT 1 maybe",
     "VERDICT -1 pass",
     "VERDICT 99999999999999999999 pass",

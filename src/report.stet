@@ -5,7 +5,7 @@ import ./devices { DeviceId, MakerId, Name, Role }
 import ./diagnosis { Explanation, Survey, Suspect }
 import ./features { FeatureSet }
 import ./protocol { feature_list }
-import ./results { TestNumber }
+import ./results { Result, TestNumber }
 import ./stalls
 import ./state { Registration, State }
 import ./tallies { Side }
@@ -54,7 +54,7 @@ fn result_lines(state: State, maker: MakerId, own: [(Name, Registration)]) -> Li
 
   pairings = own_pairings(state, reader)
   lines.append(pairings.map(pairing => pairing_line(state, reader, pairing)))
-  lines + finding_lines(state, reader, pairings)
+  lines + finding_lines(state, reader, pairings) + retest_lines(state, reader)
 }
 
 // No device's name has a '#', so an alias can't be mistaken for one.
@@ -64,6 +64,10 @@ fn label(state: State, reader: Reader, id: DeviceId) -> Text {
 
 fn side_label(state: State, reader: Reader, side: Side) -> Text {
   "{label(state, reader, side.device)}/{side.role.name}"
+}
+
+fn pairing_label(state: State, reader: Reader, pairing: Pairing) -> Text {
+  pairing.sides().map(side => side_label(state, reader, side)).join(" ")
 }
 
 // They're in the order of their first tests, since the order of their ids would show when other
@@ -94,8 +98,7 @@ fn coverage_line(state: State, reader: Reader, side: Side, features: FeatureSet)
 fn pairing_line(state: State, reader: Reader, pairing: Pairing) -> Text {
   results = state.results(pairing)
   passed = results.count(each => each.has_passed())
-  sides = pairing.sides().map(side => side_label(state, reader, side)).join(" ")
-  "PAIRING {sides} passed={passed} failed={results.size - passed}"
+  "PAIRING {pairing_label(state, reader, pairing)} passed={passed} failed={results.size - passed}"
 }
 
 // One line for each explanation of the reader's failures, the most certain and most costly first.
@@ -121,6 +124,24 @@ fn finding_lines(state: State, reader: Reader, pairings: [Pairing]) -> List<Text
 
 fn suspect_label(state: State, reader: Reader, suspect: Suspect) -> Text {
   "{side_label(state, reader, suspect.side)}/{feature_list(suspect.combo, state.catalog)}"
+}
+
+fn retest_lines(state: State, reader: Reader) -> List<Text> {
+  var numbered = List<(TestNumber, Text)>()
+  for pairing in reader.own_names.keys().flat_map(id => state.retested_pairings(id)) {
+    (sides, results) = (pairing_label(state, reader, pairing), state.results(pairing))
+    for retest in state.retests_of(pairing) {
+      subject = "{Int(retest.failure)} {sides} {feature_list(retest.features, state.catalog)}"
+      numbered.push((retest.failure, "RETEST {subject} {retest_state(retest.closed_by(results))}"))
+    }
+  }
+
+  numbered.sorted_by(each => each.0).map(((_, line)) => line)
+}
+
+fn retest_state(closed_by: Result?) -> Text {
+  closer = closed_by else return "open"
+  "{if closer.has_passed() { "passed" } else { "failed" }} test={Int(closer.number)}"
 }
 
 // These name no partner, since one that has had only void tests has no alias.

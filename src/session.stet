@@ -77,7 +77,7 @@ fn answer(seat: SeatId, request: Request) -> Text fails Refusal {
       decided = shared_state.change(Shared, (hall, _) => hall.give_verdict(seat, number, verdict))
       if decided is some((couple, new_result)) { conclude(couple, new_result) }
     }
-    :login(_) | :device(_, _, _) | :report => fail Refusal.out_of_order
+    :login(_) | :device(_, _, _) | :report | :retest(_) => fail Refusal.out_of_order
   }
 
   "OK\n"

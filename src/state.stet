@@ -9,6 +9,7 @@ import ./features { Catalog }
 import ./planner { Evidence }
 import ./refusal { Refusal }
 import ./results { Result, TestNumber }
+import ./retests { Retest }
 import ./tallies { Side, Tallies }
 
 const max_devices_per_maker = 64
@@ -20,11 +21,24 @@ pub data Registration { id: DeviceId, firmware: Name }
 // A pairing's results on both devices' current firmware, oldest first.
 pub data History { results: List<Result> = [] }
 
+// A pairing's retests, of which no two have the same features.
+pub data Retests { all: List<Retest> = [] }
+
+data RetestIndexes { device: store.Index<DeviceId> }
+
+RetestIndexes is store.Indexes<Pairing, Retests> {
+  fn add_keys(edit self, pairing: Pairing, _row: Retests) {
+    @device.add(pairing.source)
+    @device.add(pairing.sink)
+  }
+}
+
 pub type State {
   pub catalog: Catalog = Catalog {},
   pub readonly devices: store.Table<DeviceId, Device> = store.Table(),
   pub readonly histories: store.Table<Pairing, History> = store.Table(),
   pub readonly last_test: TestNumber = TestNumber(0),
+  retests: RetestTable = store.Table(),
 
   // Each side's tallies over all of its pairings. They're worked out from `histories`.
   side_tallies: store.Table<(DeviceId, Text), Frozen<Tallies>, store.Unsaved> = store.Table(),
@@ -43,6 +57,7 @@ pub State is store.Tables
 // Loops that edit these tables are given no others, so that a proof can tell that they read no
 // names.
 type Histories = store.Table<Pairing, History>
+type RetestTable = store.Table<Pairing, Retests, store.InMemory, RetestIndexes>
 type SideTallies = store.Table<(DeviceId, Text), Frozen<Tallies>, store.Unsaved>
 
 pub const database = saved_state.Database<State>.new()
@@ -226,6 +241,7 @@ fn State.install_firmware(edit self, id: DeviceId, abilities: Abilities) -> Devi
   earlier = @device(id)
   device = Device { ..earlier, build: earlier.build + 1, abilities }
   @devices.put(id, device)
+  for pairing in @retested_pairings(id) { @retests.remove(pairing) }
   clear_results(edit @histories, edit @side_tallies, id)
   device
 }
@@ -323,6 +339,37 @@ fn clear_results(edit histories: Histories, edit side_tallies: SideTallies, id: 
       for each in cleared { tallies.remove(each) }
     })
   }
+}
+
+// ## Retests
+
+pub fn State.retests_of(self, pairing: Pairing) -> List<Retest> {
+  @retests.get(pairing)?.all else []
+}
+
+// Returns the device's pairings, in either role, that have a retest.
+pub fn State.retested_pairings(self, id: DeviceId) -> List<Pairing> {
+  @retests.all_with_key(it => it.device, id).keys()
+}
+
+// Opens the retest of one of a maker's current failures, and returns its pairing.
+pub fn State.open_retest(edit self, maker_name: Str, number: TestNumber) -> Pairing fails Refusal {
+  maker = @find_maker(maker_name) else fail Refusal.no_such_failure
+  (pairing, failure) = @find_failure(maker, number) else fail Refusal.no_such_failure
+  var all = @retests_of(pairing)
+  retests.open(edit all, failure, @results(pairing))
+  if all != @retests_of(pairing) { @retests.put(pairing, Retests { all }) }
+  pairing
+}
+
+fn State.find_failure(self, maker: MakerId, number: TestNumber) -> (Pairing, Result)? {
+  for pairing in @histories.all().keys() {
+    if @device(pairing.source).maker != maker and @device(pairing.sink).maker != maker { continue }
+    found = @results(pairing).first_where(each => each.number == number and not each.has_passed())
+    if found is some(failure) { return (pairing, failure) }
+  }
+
+  none
 }
 
 // ## Tallies

@@ -1,4 +1,5 @@
-// Handles one connection. A maker signs in, and may then ask for its report or dial in a device.
+// Handles one connection. A maker signs in, and may then ask for its report, open retests or dial
+// in a device.
 import cores
 import error
 import net
@@ -15,6 +16,7 @@ import ./lobby
 import ./protocol { max_line_size, refusal_line, Request }
 import ./refusal { Refusal }
 import ./report
+import ./results { TestNumber }
 import ./session
 import ./state { database, State }
 
@@ -36,6 +38,7 @@ pub fn handle_connection(
   claim never uses saved_state.Store except [
     report_for,
     register,
+    open_retest,
     session.mark_ready,
     session.conclude,
   ]
@@ -99,6 +102,10 @@ fn answer_maker(maker: Str, request: Request) -> Answer fails Refusal {
   match request {
     :device(name, firmware, abilities) => :dialed_in(register(maker, name, firmware, abilities))
     :report => :reply(report_for(maker))
+    :retest(failure) => {
+      open_retest(maker, failure)
+      :reply("OK\n")
+    }
     :login(_) | :ready | :send(_, _) | :verdict(_, _) => fail Refusal.out_of_order
   }
 }
@@ -119,6 +126,16 @@ fn register(maker: Str, name: Name, firmware: Name, abilities: Abilities) -> Dev
     (state, _) => state.register(maker, name, firmware, abilities),
   ) catch error.Error(failure) {
     Log.line("can't save a device: {failure}")
+    fail Refusal.try_later
+  }
+}
+
+fn open_retest(maker: Str, number: TestNumber) fails Refusal {
+  _ = database.change(
+    rules.no_caller(),
+    (state, _) => state.open_retest(maker, number),
+  ) catch error.Error(failure) {
+    Log.line("can't save a retest: {failure}")
     fail Refusal.try_later
   }
 }
