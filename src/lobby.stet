@@ -121,7 +121,8 @@ fn Lobby.abandon_test(edit self, edit tx: Tx, id: SeatId) {
 // ## Pairing
 
 // Starts the most useful test between this device and one that's waiting, or else has it wait. Two
-// waiting devices never gain a test to run together, apart from a retry that comes due.
+// waiting devices never gain a test to run together, apart from a retry that comes due or a
+// retest that's opened.
 pub fn Lobby.mark_ready(edit self, edit tx: Tx, id: SeatId, state: State, now: MonotonicTime)
     fails Refusal {
   claim before Lobby.tell(_, _, _, notice) { not announces_result(notice) }
@@ -150,6 +151,30 @@ pub fn Lobby.retry_if_due(edit self, edit tx: Tx, id: SeatId, state: State, now:
 
   benches = @benches_for(id).filter(bench => @has_setbacks(bench))
   if @best_test(benches, state) is some((bench, plan)) { @start_test(edit tx, bench, plan, now) }
+}
+
+// Starts a retest that has just been opened, if both of its devices are waiting.
+pub fn Lobby.start_retest(
+  edit self,
+  edit tx: Tx,
+  pairing: Pairing,
+  state: State,
+  now: MonotonicTime,
+) {
+  claim before Lobby.tell(_, _, _, notice) { not announces_result(notice) }
+
+  bench = Bench {
+    source: @waiting_seat_of(pairing.source) else return,
+    sink: @waiting_seat_of(pairing.sink) else return,
+  }
+
+  if @plan_for(bench, state) is some(plan) and plan.worth.purpose is :retest {
+    @start_test(edit tx, bench, plan, now)
+  }
+}
+
+fn Lobby.waiting_seat_of(self, device: DeviceId) -> SeatId? {
+  @seats.keys_where((_, seat) => seat.device.id == device and seat.activity is :waiting(_)).first()
 }
 
 // Returns the ways to seat this device with one that's waiting, longest wait first.
@@ -207,6 +232,9 @@ fn Lobby.plan_for(self, bench: Bench, state: State) -> Plan? {
   }
 
   couple = try Couple.of(@seats.at(bench.source).device, @seats.at(bench.sink).device)
+  retest = planner.plan_retest(couple, state.open_retests(couple.pairing()))
+  if retest is not none { return retest }
+
   evidence = state.evidence(couple.pairing())
   plan = try planner.plan(couple, evidence, seed: Int(@last_test), voids: @voids_of(couple))
   waited_out = min(@pauses_of(bench.source), @pauses_of(bench.sink))

@@ -782,13 +782,119 @@ test "both makers' reports list their retests by failure number, even after a po
   })
 }
 
+fn ready_and_wait() {
+  for name in ["box", "tv"] { expect send(name, "READY") == "OK" }
+}
+
+fn expect_started(number: Int, features: Str) {
+  expect receive("box") == "TEST {number} source {features}"
+  expect receive("tv") == "TEST {number} sink {features}"
+}
+
+test "a retest starts at once, and a pass lets what the failure held back be tested" {
+  with_relay(() => {
+    fail_on_hdr()
+    ready_and_wait()
+    expect ask("acme", "RETEST 6") == "OK"
+    expect_started(7, "hdr")
+    expect ask("bolt", "RETEST 6") == "OK"
+    expect report_of("bolt") is [_, _, _, _, "RETEST 6 peer#1/source tv/sink hdr open"]
+
+    finish_test(7, "pass")
+    expect report_of("acme") == [
+      "DEVICE box 1 source hdr,arc,cec",
+      "COVERAGE box/source features=3 features_tried=3 features_passed=3 pairs=3 pairs_tried=3 pairs_passed=1",
+      "PAIRING box/source peer#1/sink passed=5 failed=2",
+      "FINDING weak box/source/hdr|peer#1/sink/hdr failures=2 tests=1,6",
+      "RETEST 6 {hdr_retest} passed test=7",
+    ]
+
+    for (number, features) in [(8, "hdr,arc"), (9, "hdr,cec")] {
+      begin_test(number, "box", "tv", features)
+      finish_test(number, "pass")
+    }
+
+    ready_and_wait()
+    expect ask("bolt", "RETEST 1") == "OK"
+    expect_started(10, all_features)
+    finish_test(10, "fail")
+    power_loss()
+    start([])
+    passed = "RETEST 6 {hdr_retest} passed test=7"
+    expect report_of("acme").last_items(2)
+      == ["RETEST 1 {hdr_retest},arc,cec failed test=10", passed]
+
+    expect ask("acme", "RETEST 10") == "OK"
+    expect retests_of("acme") == [passed, "RETEST 10 {hdr_retest},arc,cec open"]
+  })
+}
+
+test "retests come before other tests, lowest failure number first" {
+  with_relay(() => {
+    fail_on_hdr()
+    for number in [6, 1] { expect ask("acme", "RETEST {number}") == "OK" }
+    dial_in("cam", "core", "1 source {all_features}")
+    expect send("cam", "READY") == "OK"
+    for (number, features) in [(7, all_features), (8, "hdr")] {
+      begin_test(number, "box", "tv", features)
+      finish_test(number, "fail")
+    }
+
+    expect send("box", "READY") == "OK"
+    expect send("tv", "READY").starts_with("OK\nTEST 9 ") and receive("box") == ""
+  })
+}
+
+test "a retest that has passed is open again when it's asked for again" {
+  with_relay(() => {
+    fail_on_hdr()
+    for (number, verdict) in [(7, "pass"), (8, "fail")] {
+      expect ask("acme", "RETEST 6") == "OK"
+      expect retests_of("acme") == ["RETEST 6 {hdr_retest} open"]
+      begin_test(number, "box", "tv", "hdr")
+      finish_test(number, verdict)
+      expect retests_of("acme") == ["RETEST 6 {hdr_retest} {verdict}ed test={number}"]
+    }
+  })
+}
+
+test "a retest starts even if the maker who asked has hung up" {
+  with_relay(() => {
+    fail_on_hdr()
+    ready_and_wait()
+    sign_in("desk", "acme")
+    set_disk_fault(:slow(3s))
+    expect send("desk", "RETEST 6") == ""
+    close("desk")
+    wait(10s)
+    expect_started(7, "hdr")
+  })
+}
+
+test "a retest that both makers ask for as its devices get ready is run once" {
+  with_relay(() => {
+    fail_on_hdr()
+    for maker in ["acme", "bolt"] { sign_in(maker, maker) }
+    requests = [("acme", "RETEST 6"), ("bolt", "RETEST 6"), ("box", "READY"), ("tv", "READY")]
+    replies =
+      simulate(only: [], () => tasks.map(requests, ((name, request)) => send(name, request)))
+    expect replies[..2] == ["OK", "OK"]
+    expect (replies[2] + receive("box")).replace("\n", "") == "OKTEST 7 source hdr"
+    expect (replies[3] + receive("tv")).replace("\n", "") == "OKTEST 7 sink hdr"
+    finish_test(7, "fail")
+    ready_and_wait()
+    expect retests_of("acme") == ["RETEST 6 {hdr_retest} failed test=7"]
+  })
+}
+
 test "a retest that can't be saved is refused, and isn't opened" {
   with_relay(() => {
     fail_on_hdr()
+    ready_and_wait()
     set_disk_fault(:full)
     expect ask("acme", "RETEST 6") == "ERR try_later"
     set_disk_fault(:ok)
-    expect retests_of("acme") == []
+    expect retests_of("acme") == [] and receive("box") == ""
   })
 }
 

@@ -10,8 +10,11 @@
 //
 // A combo whose tests keep being cut short may be making a device crash. It's tried alone and last,
 // or else it would stay untried, and so be part of every test from then on.
+//
+// A retest isn't chosen but asked for, so it's planned apart from all of those.
 import ./couples { Assignment, Couple }
 import ./features { Combo, FeatureSet }
+import ./retests { Retest }
 import ./tallies { Tallies, Tally }
 import ./voids { Voids }
 
@@ -34,6 +37,7 @@ pub type Purpose =
   | recheck   // It's expected to fail, but this partner might do better.
   | cover     // It tries something new.
   | separate  // It should rule out some explanations for a failure.
+  | retest    // It repeats a failed test, for a maker or after new firmware.
 
 // `value` compares tests that have the same purpose.
 pub data Worth { purpose: Purpose, value: Int }
@@ -45,10 +49,11 @@ pub fn Worth.pauses(self) -> Int {
   if @purpose is :retry { -@value } else { 0 }
 }
 
-// README.md's order of tests: separate, then cover, then recheck, then retry.
+// README.md's order of tests: retest, then separate, then cover, then recheck, then retry.
 spec fn is_more_urgent(a: Purpose, b: Purpose) -> Bool {
   match a {
-    :separate => b is not :separate
+    :retest => b is not :retest
+    :separate => b is :cover | :recheck | :retry
     :cover => b is :recheck | :retry
     :recheck => b is :retry
     :retry => false
@@ -92,6 +97,20 @@ pub fn plan(couple: Couple, evidence: Evidence, seed: Size, voids: Voids = Voids
   features = pack(first, shared, needs, seed)
   value = value_of(features, needs) else panic("a pack has only combos that can share a test")
   Plan { assignment: Assignment(couple, features), worth: Worth { ..first_worth, value } }
+}
+
+// Returns the most urgent of a pairing's open retests.
+pub fn plan_retest(couple: Couple, open: [Retest]) -> Plan? {
+  shared = couple.shared_features()
+  var best: Plan? = none
+  for retest in open {
+    if not retest.features.is_within(shared) { continue }  // New firmware is replacing this couple.
+    worth = Worth { purpose: :retest, value: -Int(retest.failure) }
+    if best is some(leader) and worth.rank() <= leader.worth.rank() { continue }
+    best = Plan { assignment: Assignment(couple, retest.features), worth }
+  }
+
+  best
 }
 
 fn most_useful(combos: [Combo], needs: Map<Combo, Need>, seed: Size) -> (Combo, Worth)? {

@@ -4,7 +4,7 @@ import tasks
 import server/listener
 import server/rules
 import server/saved_state
-import ./couples { Couple }
+import ./couples { Couple, Pairing }
 import ./devices { Device }
 import ./features { Catalog }
 import ./lobby { Lobby, SeatId, Shared }
@@ -88,6 +88,14 @@ fn mark_ready(seat: SeatId) fails Refusal {
   shared_state.change(
     Shared,
     (hall, tx) => hall.mark_ready(edit tx, seat, state, Clock.monotonic()),
+  )
+}
+
+pub fn start_retest(pairing: Pairing) {
+  state = database.state()
+  shared_state.change(
+    Shared,
+    (hall, tx) => hall.start_retest(edit tx, pairing, state, Clock.monotonic()),
   )
 }
 

@@ -347,6 +347,12 @@ pub fn State.retests_of(self, pairing: Pairing) -> List<Retest> {
   @retests.get(pairing)?.all else []
 }
 
+pub fn State.open_retests(self, pairing: Pairing) -> List<Retest> {
+  row = @retests.get(pairing) else return []
+  results = @results(pairing)
+  row.all.filter(retest => retest.is_open(results))
+}
+
 // Returns the device's pairings, in either role, that have a retest.
 pub fn State.retested_pairings(self, id: DeviceId) -> List<Pairing> {
   @retests.all_with_key(it => it.device, id).keys()

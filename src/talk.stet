@@ -131,13 +131,15 @@ fn register(maker: Str, name: Name, firmware: Name, abilities: Abilities) -> Dev
 }
 
 fn open_retest(maker: Str, number: TestNumber) fails Refusal {
-  _ = database.change(
+  pairing = database.change(
     rules.no_caller(),
     (state, _) => state.open_retest(maker, number),
   ) catch error.Error(failure) {
     Log.line("can't save a retest: {failure}")
     fail Refusal.try_later
   }
+
+  session.start_retest(pairing)
 }
 
 pub fn send_goodbye(socket: net.Conn, reason: listener.EndReason) {
