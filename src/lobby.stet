@@ -232,11 +232,12 @@ fn Lobby.plan_for(self, bench: Bench, state: State) -> Plan? {
   }
 
   couple = try Couple.of(@seats.at(bench.source).device, @seats.at(bench.sink).device)
-  retest = planner.plan_retest(couple, state.open_retests(couple.pairing()))
-  if retest is not none { return retest }
+  voids = @voids_of(couple)
+  retest = planner.plan_retest(couple, state.open_retests(couple.pairing()), voids)
+  if retest?.worth.purpose == :retest { return retest }
 
   evidence = state.evidence(couple.pairing())
-  plan = try planner.plan(couple, evidence, seed: Int(@last_test), voids: @voids_of(couple))
+  plan = try planner.better_of(planner.plan(couple, evidence, seed: Int(@last_test), voids), retest)
   waited_out = min(@pauses_of(bench.source), @pauses_of(bench.sink))
   if plan.worth.pauses() <= waited_out { plan } else { none }
 }
@@ -265,6 +266,13 @@ fn Lobby.note_void(edit self, assignment: Assignment) {
     assignment.couple.pairing(),
     Frozen.of(Setbacks { couple: assignment.couple, voids }),
   )
+}
+
+// A result closes any retest with its features, so the next one's count starts afresh.
+fn Lobby.note_result(edit self, assignment: Assignment) {
+  if @voids_of(assignment.couple).tries_of(assignment.features) == 0 { return }
+  @setbacks.at_to_edit(assignment.couple.pairing())
+    .edit_value(known => { known.voids.forget_tries(assignment.features) })
 }
 
 pub fn Lobby.waiting_in_order(self) -> List<SeatId> {
@@ -385,6 +393,7 @@ fn Lobby.cut_short(edit self, edit tx: Tx, number: TestNumber) {
 // Does nothing if the test has already ended.
 pub fn Lobby.end_test(edit self, edit tx: Tx, number: TestNumber, outcome: Outcome) {
   bench = @running.get(number)?.bench else return
+  if outcome is :passed | :failed { @note_result(@running.at(number).trial.assignment) }
   @running.remove(number)
   tx.wake_all(test_ended)
   for id in [bench.source, bench.sink] {

@@ -887,6 +887,72 @@ test "a retest that both makers ask for as its devices get ready is run once" {
   })
 }
 
+fn drop_test(number: Int, firmware: Str = "1") {
+  close("tv")
+  expect receive("box") == "END {number} void"
+  dial_in("tv", "bolt", "{firmware} sink {all_features}")
+}
+
+// Leaves the retest of test 6 open, after tries 7 to 9 were void.
+fn drop_three_retests() {
+  fail_on_hdr()
+  expect ask("acme", "RETEST 6") == "OK"
+  for number in 7..=9 {
+    begin_test(number, "box", "tv", "hdr")
+    drop_test(number)
+  }
+}
+
+test "a retest that keeps being void stays open, and has the waits of a retry" {
+  with_relay(() => {
+    drop_three_retests()
+    for (number, pause) in [(10, 10s), (11, 20s)] {
+      ready_and_wait()
+      expect ask("acme", "RETEST 6") == "OK"
+      wait(pause - 3s)
+      expect receive("box") == ""
+      wait(3s)
+      expect_started(number, "hdr")
+      drop_test(number)
+    }
+
+    expect retests_of("acme") == ["RETEST 6 {hdr_retest} open"]
+  })
+}
+
+test "a retest's void tries are counted afresh once it's replaced, or after a restart" {
+  with_relay(() => {
+    drop_three_retests()
+    var number = 10
+    if each(true, false) {
+      ready_and_wait()
+      wait(11s)
+      expect_started(10, "hdr")
+      finish_test(10, "fail")
+      expect ask("acme", "RETEST {each(6, 10)}") == "OK"
+      number = 11
+    } else {
+      send_sigterm()
+      start([])
+      for name in ["box", "tv"] { close(name) }
+      dial_in("box", "acme", "1 source {all_features}")
+      dial_in("tv", "bolt", "1 sink {all_features}")
+      number = 7
+    }
+
+    dial_in("cam", "core", "1 source {all_features}")
+    expect send("cam", "READY") == "OK"
+    for _ in 0..2 {
+      begin_test(number, "box", "tv", "hdr")
+      drop_test(number)
+      number += 1
+    }
+
+    expect send("box", "READY") == "OK"
+    expect send("tv", "READY").starts_with("OK\nTEST {number} ") and receive("box") == ""
+  })
+}
+
 test "a retest that can't be saved is refused, and isn't opened" {
   with_relay(() => {
     fail_on_hdr()

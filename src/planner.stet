@@ -99,18 +99,24 @@ pub fn plan(couple: Couple, evidence: Evidence, seed: Size, voids: Voids = Voids
   Plan { assignment: Assignment(couple, features), worth: Worth { ..first_worth, value } }
 }
 
-// Returns the most urgent of a pairing's open retests.
-pub fn plan_retest(couple: Couple, open: [Retest]) -> Plan? {
+// Returns the most urgent of a pairing's open retests. One that keeps being cut short is a retry.
+pub fn plan_retest(couple: Couple, open: [Retest], voids: Voids) -> Plan? {
   shared = couple.shared_features()
   var best: Plan? = none
   for retest in open {
     if not retest.features.is_within(shared) { continue }  // New firmware is replacing this couple.
-    worth = Worth { purpose: :retest, value: -Int(retest.failure) }
-    if best is some(leader) and worth.rank() <= leader.worth.rank() { continue }
-    best = Plan { assignment: Assignment(couple, retest.features), worth }
+    worth = as_retry(voids.tries_of(retest.features))
+      else Worth { purpose: :retest, value: -Int(retest.failure) }
+    best = better_of(best, Plan { assignment: Assignment(couple, retest.features), worth })
   }
 
   best
+}
+
+// Returns the first plan if they're equally useful.
+pub fn better_of(first: Plan?, second: Plan?) -> Plan? {
+  leader = first else return second
+  if second is some(rival) and rival.worth.rank() > leader.worth.rank() { rival } else { leader }
 }
 
 fn most_useful(combos: [Combo], needs: Map<Combo, Need>, seed: Size) -> (Combo, Worth)? {
@@ -171,10 +177,7 @@ fn need_of(here: Tally, source: Tally, sink: Tally, void_count: Int) -> Need {
   if here.passed > 0 { return :nothing }
   if here.failed_alone > 0 { return :left_out }
 
-  // The one with the fewest voids goes first, so that each gets its turn.
-  if void_count >= voids_before_retry {
-    return :alone(Worth { purpose: :retry, value: voids_before_retry - void_count })
-  }
+  if as_retry(void_count) is some(retry) { return :alone(retry) }
 
   sides = [source, sink]
   purpose: Purpose = if sides.any(is_known_to_fail) {
@@ -188,6 +191,12 @@ fn need_of(here: Tally, source: Tally, sink: Tally, void_count: Int) -> Need {
   worth = Worth { purpose, value: 1 + value_to(source, sink) + value_to(sink, source) }
   is_second_retry = sides.any(side => side.has_only_failed() and side.failed >= 2)
   if here.failed > 0 or is_second_retry { :alone(worth) } else { :together(worth) }
+}
+
+// The retry with the fewest voids goes first, so that each gets its turn.
+fn as_retry(void_count: Int) -> Worth? {
+  if void_count < voids_before_retry { return none }
+  Worth { purpose: :retry, value: voids_before_retry - void_count }
 }
 
 // It has failed alone with two partners, and has never passed.

@@ -347,10 +347,11 @@ pub fn State.retests_of(self, pairing: Pairing) -> List<Retest> {
   @retests.get(pairing)?.all else []
 }
 
+// They're in the order of their failures.
 pub fn State.open_retests(self, pairing: Pairing) -> List<Retest> {
   row = @retests.get(pairing) else return []
   results = @results(pairing)
-  row.all.filter(retest => retest.is_open(results))
+  row.all.filter(retest => retest.is_open(results)).sorted_by(retest => retest.failure)
 }
 
 // Returns the device's pairings, in either role, that have a retest.

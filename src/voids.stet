@@ -4,7 +4,13 @@ import shared_state { Table }
 import ./couples { Couple, Pairing }
 import ./features { Combo, FeatureSet }
 
-pub type Voids { by_combo: Map<Combo, Int> = Map() }
+pub type Voids {
+  by_combo: Map<Combo, Int> = Map(),
+
+  // The void tests with exactly these features, since the last result that had them. A failure's
+  // features are only repeated while their retest is open, so these are that retest's tries.
+  tries: Map<FeatureSet, Int> = Map(),
+}
 
 // A pairing's void tests. They're ignored once new firmware has made it a different couple.
 pub data Setbacks { couple: Couple, voids: Voids }
@@ -16,7 +22,12 @@ pub fn Voids.new() -> Voids { Voids {} }
 
 pub fn Voids.add(edit self, features: FeatureSet) {
   for combo in features.combos() { @by_combo.increment(combo) }
+  @tries.increment(features)
 }
+
+pub fn Voids.tries_of(self, features: FeatureSet) -> Int { @tries.get(features) else 0 }
+
+pub fn Voids.forget_tries(edit self, features: FeatureSet) { _ = @tries.swap_remove(features) }
 
 // Returns how many of the tests included this combo.
 pub fn Voids.count(self, combo: Combo) -> Int { @by_combo.get(combo) else 0 }
