@@ -953,6 +953,17 @@ test "a retest's void tries are counted afresh once it's replaced, or after a re
   })
 }
 
+test "a failure that's repeated with one partner is still tried first with another" {
+  with_relay(() => {
+    fail_on_hdr()
+    expect ask("acme", "RETEST 6") == "OK"
+    begin_test(7, "box", "tv", "hdr")
+    finish_test(7, "fail")
+    dial_in("cam", "core", "1 source {all_features}")
+    begin_test(8, "cam", "tv", "hdr")
+  })
+}
+
 test "a retest that can't be saved is refused, and isn't opened" {
   with_relay(() => {
     fail_on_hdr()

@@ -41,7 +41,7 @@ pub fn open_parts(
     is_retry = times_void >= 2
     reason: Reason = if is_retry {
       :retry
-    } else if never_passed.any(tests => tests.count(each => each.bits == bits) >= 2) {
+    } else if never_passed.any(tests => pairings_with(tests, bits) >= 2) {
       :recheck
     } else if has_failed_here or never_passed.any(tests => tests.size >= 1) {
       :separate
@@ -64,4 +64,9 @@ pub fn open_parts(
         other => other != part and other.needs_own_test and includes(part.bits, other.bits)
       )
   })
+}
+
+// Counts the pairings that had one of these tests with exactly these features.
+fn pairings_with(tests: [PlainTest], bits: u64) -> Int {
+  Set.of(tests.filter(each => each.bits == bits).map(each => (each.source, each.sink))).size
 }

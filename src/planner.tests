@@ -9,13 +9,19 @@ fn couple_with(source_bits: u64, sink_bits: u64) -> Couple {
   )
 }
 
-// `source` and `sink` are those sides' results with other partners.
+// `source` and `sink` are those sides' results with other partners, one with each.
 fn evidence_of(here: [Result], source: [Result] = [], sink: [Result] = []) -> Evidence {
   Evidence {
     pairing: Tallies.of(here),
-    source: Frozen.of(Tallies.of(here + source)),
-    sink: Frozen.of(Tallies.of(here + sink)),
+    source: side_tallies(here, source),
+    sink: side_tallies(here, sink),
   }
+}
+
+fn side_tallies(here: [Result], elsewhere: [Result]) -> Frozen<Tallies> {
+  var tallies = Tallies.of(here)
+  for each in elsewhere { tallies.add(each, earlier: []) }
+  Frozen.of(tallies)
 }
 
 // Runs a pairing's tests until it's finished, and returns their results.

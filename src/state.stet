@@ -313,8 +313,9 @@ pub fn State.record(edit self, couple: Couple, new_result: Result) -> Bool {
   if not (@is_current(couple.source) and @is_current(couple.sink)) { return false }
 
   pairing = couple.pairing()
-  @histories.put(pairing, History { results: @results(pairing) + [new_result] })
-  edit_tallies(edit @side_tallies, pairing, tallies => tallies.add(new_result))
+  earlier = @results(pairing)
+  edit_tallies(edit @side_tallies, pairing, tallies => tallies.add(new_result, earlier))
+  @histories.put(pairing, History { results: earlier + [new_result] })
   @introduce(couple.source.maker, couple.sink.id)
   @introduce(couple.sink.maker, couple.source.id)
   @last_test = max(@last_test, new_result.number)
@@ -335,9 +336,7 @@ fn clear_results(edit histories: Histories, edit side_tallies: SideTallies, id: 
     if pairing.source != id and pairing.sink != id { continue }
     cleared = histories.get(pairing)?.results else []
     histories.remove(pairing)
-    edit_tallies(edit side_tallies, pairing, tallies => {
-      for each in cleared { tallies.remove(each) }
-    })
+    edit_tallies(edit side_tallies, pairing, tallies => tallies.remove_pairing(cleared))
   }
 }
 
@@ -400,9 +399,7 @@ pub fn State.recount(edit self) { count_all(@histories, edit @side_tallies) }
 fn count_all(histories: Histories, edit side_tallies: SideTallies) {
   side_tallies.clear()
   for row in histories.all() {
-    edit_tallies(edit side_tallies, row.key(), tallies => {
-      for each in row.value().results { tallies.add(each) }
-    })
+    edit_tallies(edit side_tallies, row.key(), tallies => tallies.add_pairing(row.value().results))
   }
 }
 

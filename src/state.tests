@@ -132,13 +132,16 @@ test "the tallies always match a plain list of the current results" (steps: List
     device: device.id,
     role,
   })) {
-    own = model.filter(((source, sink, _)) => side == source or side == sink).map(row => row.2)
+    rows = model.filter(((source, sink, _)) => side == source or side == sink)
+    own = rows.map(row => row.2)
     for bits in u64(0)..7 {
       with_combo = own.filter(each => (each.features.bits & bits) == bits)
       expect state.tallies(side).get(FeatureSet { bits }) == tallies.Tally {
         passed: with_combo.count(each => each.sink_verdict is :passed),
         failed: with_combo.count(each => each.sink_verdict is :failed),
-        failed_alone: own.count(each => each == failing(bits)),
+        failed_alone: Set.of(
+          rows.filter(row => row.2 == failing(bits)).map(row => (row.0, row.1))
+        ).size,
       }
     }
   }
