@@ -1,5 +1,5 @@
 // Which devices may be tested together.
-import ./devices { Device, DeviceId }
+import ./devices { Device, DeviceId, Role }
 import ./features { FeatureSet }
 import ./tallies { Side }
 
@@ -9,6 +9,11 @@ pub Pairing is Ordered
 
 pub fn Pairing.sides(self) -> [Side; 2] {
   [Side { device: @source, role: :source }, Side { device: @sink, role: :sink }]
+}
+
+// The device has to be one of the two.
+pub fn Pairing.role_of(self, device: DeviceId) -> Role {
+  if @source == device { :source } else { :sink }
 }
 
 // Two devices that may be tested together in these roles.

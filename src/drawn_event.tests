@@ -1,6 +1,7 @@
 // Plays generated steps against the running relay, for main.tests. It checks each outcome as it
 // goes, and keeps all that each maker is told.
 import server/scenarios { close, power_loss, start, write_bytes }
+import ./devices
 import ./model { PlainEvent, PlainTest }
 
 type Maker = Int where 0 <= it < 3
@@ -70,7 +71,7 @@ fn Event.take_step(edit self, step: Step) {
       if hangs_up_first { close(earlier.connection) }
       if has_new_firmware {
         @clients[Int(gadget)].version = 1 - earlier.version
-        @counted.install_firmware(Int(gadget))
+        @counted.install_firmware(Int(gadget), devices.Role.all, 0b111)
       }
 
       @dial_in(gadget)

@@ -1,7 +1,7 @@
 // Devices come, go and speak in any order, and what they're told is checked against the spec.
 import random
 import ./fixtures { couple_of, either_role }
-import ./model { includes, parts_of, PlainEvent, PlainSide, PlainTest }
+import ./model { includes, parts_of, PlainEvent, PlainRetest, PlainSide, PlainTest }
 import ./plain_planner { Part }
 import ./session
 import ./stalls
@@ -26,6 +26,7 @@ type Step =
   | all_speak(Verdict)
   | send(Gadget)
   | redial(Gadget, hangs_up_first: Bool, has_new_firmware: Bool)
+  | retest(nth_failure: u8)
   | finish_saving
   | time_out
   | pause
@@ -85,11 +86,11 @@ fn World.ready(edit self, gadget: Gadget) {
   expect @hall.is_saving_for(@hall.seats.at(client.seat).device.id) == is_being_saved
   if is_being_saved { return }
 
+  @clients[Int(gadget)].waited = 0s
   options = @options_for(gadget)
   favorite = @first_of_the_best(options)
   @asked = @asked.filter(other => other != gadget) + [gadget]
   @clients[Int(gadget)].is_waiting = true
-  @clients[Int(gadget)].waited = 0s
   @hall.mark_ready(edit @tx, client.seat, @state, @now)
   started = @read_notices()
   expect started.map(each => (Gadget.all[each.source], Gadget.all[each.sink])) == favorite
@@ -104,14 +105,20 @@ fn World.options_for(self, gadget: Gadget) -> List<(Gadget, Gadget)> {
   both_ways.filter(((source, sink)) => source.roles.has(:source) and sink.roles.has(:sink))
 }
 
-// This takes the planner's word for which tests are equally useful.
+// This takes the planner's word for which tests are equally useful, unless they're retests.
 fn World.first_of_the_best(self, options: [(Gadget, Gadget)]) -> (Gadget, Gadget)? {
+  if @first_retest(options) is some(failure) {
+    return (Gadget.all[failure.source], Gadget.all[failure.sink])
+  }
+
   devices = @clients.map(client => @hall.seats.at(client.seat).device)
   ranked = options.filter_map(((source, sink)) => {
     couple = couple_of(devices[Int(source)], devices[Int(sink)])
     evidence = @state.evidence(couple.pairing())
-    plan = try planner.plan(couple, evidence, @expected.size, @hall.voids_of(couple))
-    if plan.worth.pauses() == 0 { ((source, sink), plan.worth.rank()) } else { none }
+    plan = planner.plan(couple, evidence, @expected.size, @hall.voids_of(couple))
+    if plan?.worth is some(worth) and worth.pauses() == 0 { return ((source, sink), worth.rank()) }
+    if @due_retests(source, sink).is_empty() { return none }
+    ((source, sink), planner.Worth { purpose: :retry, value: 0 }.rank())
   })
 
   ranked.first_where(((_, rank)) => ranked.all(((_, rival)) => rival <= rank))?.0
@@ -135,10 +142,36 @@ fn World.open_parts(self, source: Gadget, sink: Gadget) -> List<Part> {
   )
 }
 
+fn World.due_retests(self, source: Gadget, sink: Gadget) -> List<PlainRetest> {
+  waited = min(@clients[Int(source)].waited, @clients[Int(sink)].waited)
+  plain_planner.due_retests(@event, Int(source), Int(sink), waited)
+}
+
+// Returns the failure whose retest comes before every other test among these options.
+fn World.first_retest(self, options: [(Gadget, Gadget)]) -> PlainTest? {
+  due = options.flat_map(((source, sink)) => @due_retests(source, sink))
+  due.filter(each => each.void_tries < 2).min_by(each => each.failure.number)?.failure
+}
+
+fn World.is_due_retest(self, started: PlainTest) -> Bool {
+  @due_retests(Gadget.all[started.source], Gadget.all[started.sink])
+    .any(each => started.repeats(each.failure))
+}
+
 fn World.check_urgency(self, options: [(Gadget, Gadget)], started: PlainTest?) {
+  if @first_retest(options) is some(failure) {
+    expect started?.repeats(failure) == true
+    return
+  }
+
   on_offer = options.flat_map(((source, sink)) => @open_parts(source, sink))
-  expect (started is none) == on_offer.is_empty()
+  retries = options.flat_map(((source, sink)) => @due_retests(source, sink))
+  expect (started is none) == (on_offer.is_empty() and retries.is_empty())
   chosen = started else return
+  if @is_due_retest(chosen) {
+    expect on_offer.all(part => part.reason is :retry)
+    return
+  }
 
   open = @open_parts(Gadget.all[chosen.source], Gadget.all[chosen.sink])
   tried = open.filter(part => includes(chosen.bits, part.bits))
@@ -182,8 +215,27 @@ fn World.send(edit self, gadget: Gadget) {
 }
 
 // A test that's cut short is void, unless it already has both verdicts.
-fn Expected.cut_short(edit self) {
-  if @verdicts.size < 2 { @outcome = :void }
+fn World.cut_short(edit self, number: TestNumber) {
+  edit expected = @expected[number]
+  if expected.verdicts.size == 2 or expected.outcome is not none { return }
+  expected.outcome = :void
+  @event.note_try(expected.plain)
+}
+
+fn World.retest(edit self, nth_failure: u8) {
+  failures = @event.tests.filter(each => not each.has_passed)
+  if failures.is_empty() { return }
+  failure = failures[nth_failure % failures.size]
+  (source, sink) = (Gadget.all[failure.source], Gadget.all[failure.sink])
+  @event.open_retest(failure)
+  expected = @first_retest(@options_for(source).filter(option => option == (source, sink)))
+  is_waiting = @clients[failure.source].is_waiting
+
+  pairing = @state.open_retest(sink.maker, TestNumber(failure.number))
+  @hall.start_retest(edit @tx, pairing, @state, @now)
+  started = @read_notices()
+  expect (started is not none) == (is_waiting and expected is not none)
+  if started is some(retest) { expect retest.repeats(failure) }
 }
 
 fn World.redial(edit self, gadget: Gadget, hangs_up_first: Bool, has_new_firmware: Bool) {
@@ -195,12 +247,12 @@ fn World.redial(edit self, gadget: Gadget, hangs_up_first: Bool, has_new_firmwar
   @hall.leave(edit @tx, earlier.seat)
 
   if earlier.current is some((number, _)) {
-    @expected[number].cut_short()
+    @cut_short(number)
     expect @hall.give_verdict(client.seat, number, :passed) fails :not_in_test
   }
 
   if not has_new_firmware { return }
-  @event.install_firmware(Int(gadget))
+  @event.install_firmware(Int(gadget), gadget.roles, gadget.bits)
   for _, edit expected in @expected {
     if expected.plain.involves(Int(gadget)) { expected.is_overtaken = true }
   }
@@ -208,7 +260,7 @@ fn World.redial(edit self, gadget: Gadget, hangs_up_first: Bool, has_new_firmwar
 
 fn World.time_out(edit self) {
   @hall.end_overdue_tests(edit @tx, @now + 1m, 1m)
-  for _, edit expected in @expected { expected.cut_short() }
+  for number in @expected.keys() { @cut_short(number) }
 }
 
 // Ten seconds pass. Any test that starts has to be a retry that's due.
@@ -219,7 +271,8 @@ fn World.pause(edit self) {
     @hall.retry_if_due(edit @tx, seat, @state, @now)
     started = @read_notices() else continue
     open = @open_parts(Gadget.all[started.source], Gadget.all[started.sink])
-    expect open.any(part => part.bits == started.bits and part.reason is :retry)
+    expect @is_due_retest(started)
+      or open.any(part => part.bits == started.bits and part.reason is :retry)
   }
 }
 
@@ -236,7 +289,7 @@ fn World.finish_saving(edit self) {
 
     has_passed = expected.verdicts.values() == [:passed, :passed]
     expected.outcome = if has_passed { :passed } else { :failed }
-    @event.tests.push(PlainTest { ..expected.plain, has_passed })
+    @event.record(PlainTest { ..expected.plain, has_passed })
   }
 }
 
@@ -308,31 +361,63 @@ fn World.check_nobody_is_stuck(self) {
   }
 
   for client in @clients.filter(each => each.is_waiting) {
-    for (source, sink) in @options_for(client.gadget) { expect @open_parts(source, sink) == [] }
+    for (source, sink) in @options_for(client.gadget) {
+      expect @open_parts(source, sink) == [] and @due_retests(source, sink) == []
+    }
   }
+}
+
+fn World.take_step(edit self, step: Step) {
+  match step {
+    :ready(gadget) => @ready(gadget)
+    :all_ready => for gadget in Gadget.all { @ready(gadget) }
+    :speak(gadget, verdict) => @speak(gadget, verdict)
+    :all_speak(verdict) => for gadget in Gadget.all { @speak(gadget, verdict) }
+    :send(gadget) => @send(gadget)
+    :redial(gadget, hangs_up_first, has_new_firmware) =>
+      @redial(gadget, hangs_up_first, has_new_firmware)
+    :retest(nth_failure) => @retest(nth_failure)
+    :finish_saving => @finish_saving()
+    :time_out => @time_out()
+    :pause => @pause()
+  }
+
+  expect @read_notices() is none
+  @check_saved_results()
+  @check_nobody_is_stuck()
 }
 
 test "every test is allowed, ends and counts as it should, and leaves nobody stuck" (
   steps: List<Step>,
 ) {
   var world = World.with_every_gadget()
-  for step in [Step.all_ready] + steps {
-    match step {
-      :ready(gadget) => world.ready(gadget)
-      :all_ready => for gadget in Gadget.all { world.ready(gadget) }
-      :speak(gadget, verdict) => world.speak(gadget, verdict)
-      :all_speak(verdict) => for gadget in Gadget.all { world.speak(gadget, verdict) }
-      :send(gadget) => world.send(gadget)
-      :redial(gadget, hangs_up_first, has_new_firmware) =>
-        world.redial(gadget, hangs_up_first, has_new_firmware)
-      :finish_saving => world.finish_saving()
-      :time_out => world.time_out()
-      :pause => world.pause()
+  for step in [Step.all_ready] + steps { world.take_step(step) }
+  world.check_stalls()
+}
+
+test "the retest that new firmware opens decides who's paired next" {
+  var world = World.with_every_gadget()
+  failing: List<Step> = [:all_ready, :all_speak(:failed), :finish_saving]
+  for step in failing + [Step.redial(:screen, false, true), :all_ready] { world.take_step(step) }
+  expect world.clients[Int(Gadget.screen)].current?.0 == world.clients[Int(Gadget.hub)].current?.0
+}
+
+// Short lists of steps seldom get as far as a retest that's void twice, so this takes long walks.
+test "retests are run in order, however often they're cut short" (seed: u16) {
+  var world = World.with_every_gadget(), rng = random.new(seed)
+  for _ in 0..100 {
+    gadget = Gadget.all[rng.below(Gadget.all.size)]
+    steps: List<Step> = match rng.below(12) {
+      0 => [:all_speak(:passed), :finish_saving]
+      1 => [:all_speak(:failed), :finish_saving]
+      2 | 3 => [:retest(u8(rng.below(256)))]
+      4 => [:redial(gadget, rng.below(2) == 0, rng.below(2) == 0)]
+      5 | 6 => [:time_out, :all_ready]
+      7 => [:pause]
+      else => [:ready(gadget)]
     }
 
-    expect world.read_notices() is none
-    world.check_saved_results()
-    world.check_nobody_is_stuck()
+    for step in steps { world.take_step(step) }
   }
 
   world.check_stalls()

@@ -975,6 +975,65 @@ test "a retest that can't be saved is refused, and isn't opened" {
   })
 }
 
+fn redial(name: Str, maker: Str, firmware_and_abilities: Str) {
+  close(name)
+  dial_in(name, maker, firmware_and_abilities)
+}
+
+// Tv gets firmware 2, which opens the retest of test 6, and then the relay is restarted.
+fn fix_tv_and_restart() {
+  fail_on_hdr()
+  ready_and_wait()
+  redial("tv", "bolt", "2 sink {all_features}")
+  expected: List<Text> = [
+    "DEVICE box 1 source hdr,arc,cec",
+    "COVERAGE box/source features=3 features_tried=0 features_passed=0 pairs=3 pairs_tried=0 pairs_passed=0",
+    "RETEST 6 {hdr_retest} open",
+  ]
+
+  expect report_of("acme") == expected
+  expect ask("acme", "RETEST 6") == "ERR no_such_failure"
+  power_loss()
+  start([])
+  expect report_of("acme") == expected
+  redial("tv", "bolt", "2 sink {all_features}")
+  dial_in("cam", "core", "1 source {all_features}")
+}
+
+test "new firmware retests what failed, until it lacks the feature or the role" {
+  with_relay(() => {
+    fix_tv_and_restart()
+    redial("box", "acme", "1 source {all_features}")
+    expect send("cam", "READY") == "OK"
+    begin_test(7, "box", "tv", "hdr")
+    finish_test(7, "fail")
+    expect retests_of("acme") == ["RETEST 6 {hdr_retest} failed test=7"]
+
+    redial("tv", "bolt", "3 sink {all_features}")
+    expect retests_of("acme") == ["RETEST 7 {hdr_retest} open"]
+    redial("tv", "bolt", each("4 sink arc,cec", "4 source hdr,arc,cec"))
+    expect ["acme", "bolt", "core"].flat_map(retests_of) == []
+  })
+}
+
+test "a pass on earlier firmware doesn't close a retest" {
+  with_relay(() => {
+    fail_on_hdr()
+    expect ask("acme", "RETEST 6") == "OK"
+    begin_test(7, "box", "tv", "hdr")
+    expect send("tv", "VERDICT 7 pass") == "OK"
+    sign_in("new-tv", "bolt")
+    simulate(only: [], () => {
+      _ = tasks.all(
+        () => send("box", "VERDICT 7 pass"),
+        () => send("new-tv", "DEVICE tv 2 sink {all_features}"),
+      )
+    })
+
+    expect retests_of("acme") == ["RETEST 6 {hdr_retest} open"]
+  })
+}
+
 // ## Generated events
 
 const usual_names = Naming {

@@ -7,7 +7,13 @@ pub data PlainSide { device: Int, role: Role }
 pub data PlainTest { number: Int, source: Int, sink: Int, bits: u64, has_passed: Bool }
 
 // `voids` has the tests that were cut short, which don't count.
-pub data PlainEvent { tests: List<PlainTest> = [], voids: List<PlainTest> = [] }
+pub data PlainEvent {
+  tests: List<PlainTest> = [],
+  voids: List<PlainTest> = [],
+  retests: List<PlainRetest> = [],
+}
+
+pub data PlainRetest { failure: PlainTest, closed_by: PlainTest? = none, void_tries: Int = 0 }
 
 pub fn includes(bits: u64, part: u64) -> Bool { (bits & part) == part }
 
@@ -27,7 +33,50 @@ pub fn PlainTest.sides(self) -> List<PlainSide> {
 
 pub fn PlainTest.involves(self, device: Int) -> Bool { @source == device or @sink == device }
 
-pub fn PlainEvent.install_firmware(edit self, device: Int) {
+pub fn PlainTest.repeats(self, other: PlainTest) -> Bool {
+  @sides() == other.sides() and @bits == other.bits
+}
+
+pub fn PlainEvent.record(edit self, finished: PlainTest) {
+  @tests.push(finished)
+  for edit retest in @retests {
+    if retest.closed_by is none and finished.repeats(retest.failure) { retest.closed_by = finished }
+  }
+}
+
+pub fn PlainEvent.note_try(edit self, cut_short: PlainTest) {
+  for edit retest in @retests {
+    if cut_short.repeats(retest.failure) { retest.void_tries += 1 }
+  }
+}
+
+pub fn PlainEvent.open_retest(edit self, failure: PlainTest) {
+  @retests.retain(each => each.closed_by is none or not failure.repeats(each.failure))
+  if @retests.all(each => not failure.repeats(each.failure)) {
+    @retests.push(PlainRetest { failure })
+  }
+}
+
+// The device now has these roles and features.
+pub fn PlainEvent.install_firmware(edit self, device: Int, roles: [Role], bits: u64) {
+  @retests.retain(each => each.closed_by is none or not each.failure.involves(device))
+  for edit retest in @retests {
+    if retest.failure.involves(device) { retest.void_tries = 0 }
+  }
+
+  cleared = @tests.filter(each => each.involves(device) and not each.has_passed)
+  for failure in cleared {
+    parts =
+      cleared.filter(each => each.sides() == failure.sides() and includes(failure.bits, each.bits))
+    if parts.all(each => each.bits == failure.bits and each.number <= failure.number) {
+      @open_retest(failure)
+    }
+  }
+
+  @retests.retain(each => each.failure.sides().all(side => {
+    side.device != device or (roles.has(side.role) and includes(bits, each.failure.bits))
+  }))
+
   @tests.retain(each => not each.involves(device))
   @voids.retain(each => not each.involves(device))
 }

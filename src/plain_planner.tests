@@ -1,6 +1,6 @@
 // Which tests a pairing still needs, and why, for lobby.tests to judge the relay's choices by. It
 // follows README.md's "How tests are chosen", and calls none of the relay's code.
-import ./model { includes, parts_of, PlainEvent, PlainSide, PlainTest }
+import ./model { includes, parts_of, PlainEvent, PlainRetest, PlainSide, PlainTest }
 
 // From least to most urgent.
 pub type Reason = retry | recheck | cover | separate
@@ -29,9 +29,8 @@ pub fn open_parts(
   void_here = voids.filter(each => each.source == source and each.sink == sink)
   var unsettled = List<Part>()
   for bits in parts_of(shared) {
-    is_settled = here.any(each => {
-      if each.has_passed { includes(each.bits, bits) } else { includes(bits, each.bits) }
-    })
+    is_settled = has_passed(here, bits)
+      or here.any(each => includes(bits, each.bits) and not has_passed(here, each.bits))
 
     if is_settled { continue }
     has_failed_here = here.any(each => includes(each.bits, bits))
@@ -54,7 +53,7 @@ pub fn open_parts(
       reason,
       is_new_to_a_side: records.any(tests => tests.is_empty()),
       needs_own_test: is_retry or has_failed_here or never_passed.any(tests => tests.size >= 2),
-      is_due: times_void < 3 or waited >= 10s * 2.pow(times_void - 3),
+      is_due: is_due(times_void, waited),
     })
   }
 
@@ -64,6 +63,28 @@ pub fn open_parts(
         other => other != part and other.needs_own_test and includes(part.bits, other.bits)
       )
   })
+}
+
+// Returns the pairing's open retests that could be run now.
+pub fn due_retests(
+  event: PlainEvent,
+  source: Int,
+  sink: Int,
+  waited: Duration,
+) -> List<PlainRetest> {
+  event.retests.filter(each => {
+    (each.failure.source, each.failure.sink) == (source, sink)
+      and each.closed_by is none
+      and is_due(each.void_tries, waited)
+  })
+}
+
+fn is_due(times_void: Int, waited: Duration) -> Bool {
+  times_void < 3 or waited >= 10s * 2.pow(times_void - 3)
+}
+
+fn has_passed(tests: [PlainTest], bits: u64) -> Bool {
+  tests.any(each => each.has_passed and includes(each.bits, bits))
 }
 
 // Counts the pairings that had one of these tests with exactly these features.

@@ -15,7 +15,7 @@ pub data PlainRelay {
 }
 
 pub fn PlainRelay.record(edit self, finished: PlainTest) {
-  @event.tests.push(finished)
+  @event.record(finished)
   @met.get_or_insert(@devices[finished.source].maker, []).push_unique(finished.sink)
   @met.get_or_insert(@devices[finished.sink].maker, []).push_unique(finished.source)
 }
@@ -47,7 +47,22 @@ pub fn PlainRelay.report(self, reader: Str) -> List<Text> {
 
   lines
     + @findings(reader, by_pairing.flat_map(shared => shared.filter(each => not each.has_passed)))
+    + @retests(reader, own)
     + stalled
+}
+
+fn PlainRelay.retests(self, reader: Str, own: [Int]) -> List<Text> {
+  listed = @event.retests.filter(each => own.any(at => each.failure.involves(at)))
+  listed.sorted_by(each => each.failure.number).map(each => {
+    sides = each.failure.sides().map(side => @label(reader, side)).join(" ")
+    state = match each.closed_by {
+      none => "open"
+      some(closer) if closer.has_passed => "passed test={closer.number}"
+      some(closer) => "failed test={closer.number}"
+    }
+
+    "RETEST {each.failure.number} {sides} {feature_list(each.failure.bits)} {state}"
+  })
 }
 
 fn feature_list(bits: u64) -> Text {

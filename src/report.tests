@@ -4,7 +4,7 @@ import ./features { Catalog }
 import ./fixtures { couple_of, either_role, failing, passing }
 import ./model { PlainTest }
 import ./plain_report { feature_names, PlainDevice, PlainRelay }
-import ./results { Result }
+import ./results { Result, Verdict }
 import ./voids { Setbacks, Voids }
 
 fn save(edit state: State, source: Device, sink: Device, finished: Result) {
@@ -62,11 +62,14 @@ test "a partner's new firmware takes its results out of the report, but keeps it
   expect lines_for(state, Table(), "acme")[1..] == [
     "COVERAGE tv/sink features=2 features_tried=1 features_passed=1 pairs=1 pairs_tried=0 pairs_passed=0",
     "PAIRING peer#2/source tv/sink passed=1 failed=0",
+    "RETEST 4 peer#1/source tv/sink hdr open",
   ]
 
   save(edit state, box, state.device(DeviceId(3)), failing(0))
-  expect lines_for(state, Table(), "acme").last()
-    == "FINDING isolated peer#1/source/- failures=1 tests=5"
+  expect lines_for(state, Table(), "acme").last_items(2) == [
+    "FINDING isolated peer#1/source/- failures=1 tests=5",
+    "RETEST 4 peer#1/source tv/sink hdr open",
+  ]
 }
 
 // ## Drawn histories
@@ -98,6 +101,7 @@ type Step =
   | flunk(PairingIndex, Bits, Repeats, objector: Role)
   | flunk_late(PairingIndex, Bits)  // It began before tests that have since finished.
   | cut_short(PairingIndex, Bits, Repeats)
+  | retest(asker: Gadget, nth_latest: u8, outcome: Verdict?)  // With an outcome, it's run too.
   | reflash(Gadget, dropped: Bits)
   | restart
 
@@ -158,6 +162,28 @@ fn World.finish(
   })
 }
 
+// The test may have passed, been cleared or be someone else's.
+fn World.retest(edit self, maker: Str, nth_latest: u8, outcome: Verdict?) {
+  number = @used_numbers.reversed()[nth_latest % @used_numbers.size]
+  found = @plain.event.tests.first_where(each => {
+    each.number == number
+      and not each.has_passed
+      and Gadget.all.any(gadget => gadget.maker == maker and each.involves(Int(gadget)))
+  })
+
+  failure = copy found else {
+    expect @state.open_retest(maker, TestNumber(number)) fails :no_such_failure
+    return
+  }
+
+  _ = @state.open_retest(maker, TestNumber(number))
+  @plain.event.open_retest(failure)
+  verdict = outcome else return
+  at = pairings.find((Gadget.all[failure.source], Gadget.all[failure.sink]))
+    else panic("no pairing")
+  @finish(at, failure.bits, if verdict is :passed { [] } else { Role.all })
+}
+
 // Like the lobby, this keeps an old firmware's counts until the pairing's next void test.
 fn World.cut_short(edit self, at: PairingIndex, wanted: Bits) {
   (source, sink) = pairings[at]
@@ -202,11 +228,12 @@ fn compare_reports(steps: [Step]) -> List<Text> {
       }
       :flunk_late(at, bits) => world.finish(at, bits, Role.all, is_late: true)
       :cut_short(at, bits, repeats) => for _ in 0..repeats { world.cut_short(at, bits) }
+      :retest(asker, nth_latest, outcome) => world.retest(asker.maker, nth_latest, outcome)
       :reflash(gadget, dropped) => {
         edit device = world.plain.devices[Int(gadget)]
         device.firmware += "1"
         device.bits = 0b111 & ~dropped
-        world.plain.event.install_firmware(Int(gadget))
+        world.plain.event.install_firmware(Int(gadget), device.roles, device.bits)
         _ = world.dial_in(gadget)
       }
       :restart => {
@@ -241,6 +268,37 @@ test "the plain version agrees on each kind of finding" {
 test "a finding lists its latest ten tests, whichever partners they were with" {
   lines = compare_reports([:flunk(0, 0, 1, :sink), :flunk(2, 0, 6, :sink), :flunk(0, 0, 5, :sink)])
   expect lines.has("FINDING likely tv/sink/- failures=12 tests=6,8,10,12,14,16,18,20,22,24")
+}
+
+test "new firmware keeps open retests, and opens the latest of each smallest failure" {
+  lines = compare_reports([
+    :flunk(0, 0b111, 1, :sink),
+    :retest(:box, 0, none),
+    :flunk(0, 0b011, 1, :sink),
+    :retest(:tv, 0, :passed),
+    :flunk(0, 0b001, 2, :sink),
+    :flunk(0, 0b110, 1, :sink),
+    :flunk(2, 0b011, 1, :source),
+    :flunk(1, 0b100, 1, :sink),
+    :retest(:hub, 0, :failed),
+    :reflash(:tv, 0),
+    :reflash(:tv, 0),
+  ])
+
+  expect lines.filter(line => line.starts_with("RETEST")).first_items(5) == [
+    "RETEST 2 box/source peer#1/sink hdr,arc,cec open",
+    "RETEST 10 box/source peer#1/sink hdr open",
+    "RETEST 12 box/source peer#1/sink arc,cec open",
+    "RETEST 14 screen/source peer#1/sink hdr,arc open",
+    "RETEST 16 box/source peer#2/sink cec failed test=18",
+  ]
+}
+
+test "opening retests changes nothing in a report but its RETEST lines" (steps: Steps) {
+  unrun = steps.filter(step => step is not :retest(_, _, some(_)))
+  without = steps.filter(step => step is not :retest(_, _, _))
+  expect compare_reports(unrun).filter(line => not line.starts_with("RETEST"))
+    == compare_reports(without).filter(line => not line.starts_with("RETEST"))
 }
 
 test "void tests change nothing in a report but its STALLED lines" (steps: Steps) {

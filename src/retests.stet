@@ -23,3 +23,20 @@ pub fn open(edit all: List<Retest>, failure: Result, results: [Result]) {
     results_before: results.size,
   })
 }
+
+// Returns a pairing's retests once new firmware has cleared its results. `supported` has the
+// features of that firmware.
+pub fn after_new_firmware(all: [Retest], cleared: [Result], supported: FeatureSet) -> List<Retest> {
+  var renewed =
+    all.filter(each => each.is_open(cleared)).map(each => Retest { ..each, results_before: 0 })
+  failures = cleared.filter(each => not each.has_passed())
+  for failure in reverse failures {  // Of those with equal features, the first to be opened stays.
+    if not failures.any(other => is_smaller(other, failure)) { open(edit renewed, failure, []) }
+  }
+
+  renewed.filter(each => each.features.is_within(supported))
+}
+
+fn is_smaller(a: Result, b: Result) -> Bool {
+  a.features != b.features and a.features.is_within(b.features)
+}

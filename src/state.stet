@@ -241,7 +241,7 @@ fn State.install_firmware(edit self, id: DeviceId, abilities: Abilities) -> Devi
   earlier = @device(id)
   device = Device { ..earlier, build: earlier.build + 1, abilities }
   @devices.put(id, device)
-  for pairing in @retested_pairings(id) { @retests.remove(pairing) }
+  renew_retests(edit @retests, @histories, device)
   clear_results(edit @histories, edit @side_tallies, id)
   device
 }
@@ -376,6 +376,26 @@ fn State.find_failure(self, maker: MakerId, number: TestNumber) -> (Pairing, Res
   }
 
   none
+}
+
+// Call this with a device's new firmware, before its results are cleared.
+fn renew_retests(edit saved: RetestTable, histories: Histories, device: Device) {
+  var pairings = Set.of(saved.all_with_key(it => it.device, device.id).keys())
+  pairings.extend(
+    histories.all().keys().filter(each => each.source == device.id or each.sink == device.id)
+  )
+  for pairing in pairings {
+    all = retests.after_new_firmware(
+      saved.get(pairing)?.all else [],
+      histories.get(pairing)?.results else [],
+      device.abilities.features,
+    )
+    if all.is_empty() or not device.abilities.roles.has(pairing.role_of(device.id)) {
+      saved.remove(pairing)
+    } else {
+      saved.put(pairing, Retests { all })
+    }
+  }
 }
 
 // ## Tallies
