@@ -28,7 +28,12 @@ pub shared port Shared = SharedState<Lobby>
 // Each connection that has dialed in a device has one seat, until it closes.
 pub type SeatId = distinct Int
 
-data Wait { turn: Int, since: MonotonicTime, pauses: Size = 0 }
+type Hold =
+  | free
+  | held    // The device is given only retests.
+  | lapsed  // It has no partner left to wait for, and is about to be released.
+
+data Wait { turn: Int, since: MonotonicTime, pauses: Size = 0, hold: Hold = :free }
 
 type Activity =
   | idle
@@ -123,21 +128,37 @@ fn Lobby.abandon_test(edit self, edit tx: Tx, id: SeatId) {
 // Starts the most useful test between this device and one that's waiting, or else has it wait. Two
 // waiting devices never gain a test to run together, apart from a retry that comes due or a
 // retest that's opened.
-pub fn Lobby.mark_ready(edit self, edit tx: Tx, id: SeatId, state: State, now: MonotonicTime)
-    fails Refusal {
+pub fn Lobby.mark_ready(
+  edit self,
+  edit tx: Tx,
+  id: SeatId,
+  state: State,
+  now: MonotonicTime,
+  asks_for_hold: Bool,
+) fails Refusal {
   claim before Lobby.tell(_, _, _, notice) { not announces_result(notice) }
 
   if @seats.at(id).activity is not :idle { fail Refusal.out_of_order }
+  is_held = asks_for_hold and @awaits_partner(id, @connected(), state)
+  @pair_or_wait(edit tx, id, state, now, if is_held { :held } else { :free })
+}
 
+fn Lobby.pair_or_wait(
+  edit self,
+  edit tx: Tx,
+  id: SeatId,
+  state: State,
+  now: MonotonicTime,
+  hold: Hold,
+) {
   // Another connection may have saved new firmware for this device, and ended before it joined.
   if not state.is_current(@seats.at(id).device) { return @dismiss(edit tx, id) }
 
-  if @best_test(@benches_for(id), state) is some((bench, plan)) {
-    return @start_test(edit tx, bench, plan, now)
-  }
-
   @last_turn += 1
-  @seats.at_to_edit(id).activity = :waiting(Wait { turn: @last_turn, since: now })
+  @seats.at_to_edit(id).activity = :waiting(Wait { turn: @last_turn, since: now, hold })
+  if @best_test(@benches_for(id), state) is some((bench, plan)) {
+    @start_test(edit tx, bench, plan, now)
+  }
 }
 
 // A retry may be void for ever, so it's repeated only by devices that have had nothing else to do
@@ -235,6 +256,7 @@ fn Lobby.plan_for(self, bench: Bench, state: State) -> Plan? {
   voids = @voids_of(couple)
   retest = planner.plan_retest(couple, state.open_retests(couple.pairing()), voids)
   if retest?.worth.purpose == :retest { return retest }
+  if @is_held(bench.source) or @is_held(bench.sink) { return none }
 
   evidence = state.evidence(couple.pairing())
   plan = try planner.better_of(planner.plan(couple, evidence, seed: Int(@last_test), voids), retest)
@@ -282,6 +304,60 @@ pub fn Lobby.waiting_in_order(self) -> List<SeatId> {
   })
 
   waiting.sorted().map(((_, id)) => id)
+}
+
+// ## Holds
+
+fn Lobby.is_held(self, id: SeatId) -> Bool {
+  @seats.get(id)?.activity is some(:waiting(wait)) and wait.hold is not :free
+}
+
+fn Lobby.connected(self) -> Map<DeviceId, SeatId> {
+  var connected = Map<DeviceId, SeatId>()
+  @seats.each((id, seat) => {
+    if seat.activity is not :replaced { connected[seat.device.id] = id }
+  })
+
+  connected
+}
+
+// Returns whether this seat has an open retest with a connected partner, other than a retry.
+fn Lobby.awaits_partner(self, id: SeatId, connected: Map<DeviceId, SeatId>, state: State) -> Bool {
+  state.retested_pairings(@seats.at(id).device.id).any(pairing => {
+    source = connected.get(pairing.source) else return false
+    sink = connected.get(pairing.sink) else return false
+    couple = Couple.of(@seats.at(source).device, @seats.at(sink).device) else return false
+    planner.plan_retest(couple, state.open_retests(pairing), @voids_of(couple))?.worth.purpose
+      == :retest
+  })
+}
+
+// This starts no test, so that a connection that's closing has little to do.
+pub fn Lobby.lapse_holds(edit self, state: State) {
+  held = @seats.keys_where((_, seat) => seat.activity is :waiting(Wait { hold: :held, .. }))
+  if held.is_empty() { return }
+  connected = @connected()
+  for id in held {
+    if @awaits_partner(id, connected, state) { continue }
+    if edit @seats.at_to_edit(id).activity is :waiting(wait) { wait.hold = :lapsed }
+  }
+}
+
+// A device whose hold has lapsed or run out of time is treated as if it had just sent `READY`.
+pub fn Lobby.release_if_due(
+  edit self,
+  edit tx: Tx,
+  id: SeatId,
+  state: State,
+  now: MonotonicTime,
+  timeout: Duration,
+) {
+  claim before Lobby.tell(_, _, _, notice) { not announces_result(notice) }
+
+  :waiting(wait) = @seats.at(id).activity else return
+  if wait.hold is :lapsed or (wait.hold is :held and now - wait.since >= timeout) {
+    @pair_or_wait(edit tx, id, state, now, :free)
+  }
 }
 
 // ## Tests

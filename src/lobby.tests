@@ -91,7 +91,7 @@ fn World.ready(edit self, gadget: Gadget) {
   favorite = @first_of_the_best(options)
   @asked = @asked.filter(other => other != gadget) + [gadget]
   @clients[Int(gadget)].is_waiting = true
-  @hall.mark_ready(edit @tx, client.seat, @state, @now)
+  @hall.mark_ready(edit @tx, client.seat, @state, @now, false)
   started = @read_notices()
   expect started.map(each => (Gadget.all[each.source], Gadget.all[each.sink])) == favorite
   @check_urgency(options, started)
@@ -526,6 +526,6 @@ test "a connection whose firmware is out of date is dismissed, and isn't paired"
   var world = World { now: Clock.monotonic() }
   client = world.dial_in(:hub, 0)
   _ = world.state.register("core", "hub", "v1", either_role(0))
-  world.hall.mark_ready(edit world.tx, client.seat, world.state, Clock.monotonic())
+  world.hall.mark_ready(edit world.tx, client.seat, world.state, Clock.monotonic(), false)
   expect world.hall.take_notices(client.seat) == [:replaced]
 }

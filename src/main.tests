@@ -1034,6 +1034,128 @@ test "a pass on earlier firmware doesn't close a retest" {
   })
 }
 
+// ## Waiting for a retest's partner
+
+// Cam is waiting, and tv has an open retest with box, which is connected but isn't ready.
+fn prepare_to_hold() {
+  fix_tv_and_restart()
+  redial("box", "acme", "1 source {all_features}")
+  expect send("cam", "READY") == "OK"
+}
+
+test "a device waits for its retest's partner only if it asks to" {
+  with_relay(() => {
+    prepare_to_hold()
+    if each(true, false) {
+      expect send("tv", "READY") == "OK\nTEST 7 sink {all_features}"
+      expect receive("cam") == "TEST 7 source {all_features}"
+      return
+    }
+
+    expect send("tv", "READY retest") == "OK"
+    wait(1m)
+    expect send("tv", "READY") == "ERR out_of_order"
+    expect send("box", "READY") == "OK\nTEST 7 source hdr"
+    expect receive("tv") == "TEST 7 sink hdr"
+    finish_test(7, "pass")
+    expect retests_of("acme") == ["RETEST 6 {hdr_retest} passed test=7"]
+    expect send("tv", "READY retest").starts_with("OK\nTEST 8 sink ")
+  })
+}
+
+test "a hold ends when the partner leaves, even if it comes straight back, or drops the feature" {
+  with_relay(() => {
+    prepare_to_hold()
+    expect send("tv", "READY retest") == "OK"
+    sign_in("new-box", "acme")
+    (hangs_up, device_line, retests_left) =
+      each((true, "", 1), (true, "1 source {all_features}", 1), (false, "2 source arc", 0))
+    since = scenarios.checkpoint()
+    if hangs_up { close("box") }
+    if device_line != "" { expect send("new-box", "DEVICE box {device_line}") == "OK" }
+    expect write_bytes("tv", "", 2s).bytes() == "TEST 7 sink {all_features}\n"
+    expect scenarios.checkpoint().at - since.at < 2_000
+    expect receive("cam") == "TEST 7 source {all_features}"
+    expect retests_of("acme") == ["RETEST 6 {hdr_retest} open"].first_items(retests_left)
+  })
+}
+
+test "a hold outlasts a partner that takes over from its old connection" {
+  with_relay(() => {
+    prepare_to_hold()
+    expect send("tv", "READY retest") == "OK"
+    sign_in("new-box", "acme")
+    expect send("new-box", "DEVICE box {each(1, 2)} source {all_features}") == "OK"
+    wait(5s)
+    expect send("new-box", "READY") == "OK\nTEST 7 source hdr"
+  })
+}
+
+test "a hold ends after the test timeout" {
+  settings = [
+    makers,
+    "--listen",
+    "127.0.0.1:8090",
+    "--features",
+    all_features,
+    "--test-timeout",
+    "3s",
+  ]
+  scenarios.run(main, settings: settings, () => {
+    dial_in("box", "acme", "1 source hdr")
+    dial_in("tv", "bolt", "1 sink hdr")
+    run_test(1, "box", "tv", "hdr", "fail")
+    redial("tv", "bolt", "2 sink hdr")
+    dial_in("cam", "core", "1 source hdr")
+    expect send("cam", "READY") == "OK"
+    wait(each(0ms, 250ms, 500ms, 750ms))
+
+    since = scenarios.checkpoint()
+    expect send("tv", "READY retest") == "OK"
+    expect write_bytes("tv", "", 10s).bytes() == "TEST 2 sink hdr\n"
+    expect 3_100 <= scenarios.checkpoint().at - since.at <= 5_000  // A read takes 100 ms.
+    expect receive("cam") == "TEST 2 source hdr"
+    expect retests_of("acme") == ["RETEST 1 {hdr_retest} open"]
+  })
+}
+
+test "nobody is held for a partner that isn't connected" {
+  with_relay(() => {
+    fix_tv_and_restart()
+    expect send("cam", "READY") == "OK"
+    expect send("tv", "READY retest") == "OK\nTEST 7 sink {all_features}"
+    expect retests_of("acme") == ["RETEST 6 {hdr_retest} open"]
+  })
+}
+
+test "nobody is held for a retest that has been void twice" {
+  with_relay(() => {
+    fix_tv_and_restart()
+    redial("box", "acme", "1 source {all_features}")
+    for number in [7, 8] {
+      begin_test(number, "box", "tv", "hdr")
+      drop_test(number, firmware: "2")
+    }
+
+    expect retests_of("acme") == ["RETEST 6 {hdr_retest} open"]
+    for name in ["box", "cam"] { expect send(name, "READY") == "OK" }
+    expect send("tv", "READY retest") == "OK\nTEST 9 sink {all_features}"
+    expect receive("cam") == "TEST 9 source {all_features}"
+  })
+}
+
+test "a hold that races with its partner's leaving doesn't last" {
+  with_relay(() => {
+    prepare_to_hold()
+    (reply, _) = simulate(only: [], () => {
+      tasks.all(() => send("tv", "READY retest"), () => close("box"))
+    })
+
+    wait(1s)
+    expect (reply + receive("tv")).replace("\n", "") == "OKTEST 7 sink {all_features}"
+  })
+}
+
 // ## Generated events
 
 const usual_names = Naming {

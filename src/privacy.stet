@@ -57,8 +57,9 @@ fn after_ready(
   seat: SeatId,
   event: State,
   now: MonotonicTime,
+  asks_for_hold: Bool,
 ) -> Reply<Lobby> {
-  hall.mark_ready(edit tx, seat, event, now) catch reason { return :refused(reason) }
+  hall.mark_ready(edit tx, seat, event, now, asks_for_hold) catch reason { return :refused(reason) }
   :accepted(hall)
 }
 
@@ -70,12 +71,13 @@ pub fn pairing_ignores_names(
   tx: Tx,
   seat: SeatId,
   now: MonotonicTime,
+  asks_for_hold: Bool,
 ) -> ProofOnly<Bool> fails nothing {
   proved require differ_only_in_names(a, b)
   claim result
 
-  in_a = after_ready(hall, copy tx, seat, a, now)
-  in_b = after_ready(hall, copy tx, seat, b, now)
+  in_a = after_ready(hall, copy tx, seat, a, now, asks_for_hold)
+  in_b = after_ready(hall, copy tx, seat, b, now, asks_for_hold)
   proof_only(identical(in_a, in_b))
 }
 

@@ -13,7 +13,7 @@ pub type Request =
   | device(name: Name, firmware: Name, abilities: Abilities)
   | report
   | retest(failure: TestNumber)
-  | ready
+  | ready(asks_for_hold: Bool)
   | send(number: TestNumber, payload: Text)
   | verdict(number: TestNumber, verdict: Verdict)
 
@@ -32,7 +32,8 @@ pub fn parse(line: [u8], catalog: Catalog) -> Request fails Refusal {
     )
     ["REPORT"] => :report
     ["RETEST", number] => :retest(parse_number(number))
-    ["READY"] => :ready
+    ["READY"] => :ready(asks_for_hold: false)
+    ["READY", "retest"] => :ready(asks_for_hold: true)
     ["VERDICT", number, "pass"] => :verdict(parse_number(number), :passed)
     ["VERDICT", number, "fail"] => :verdict(parse_number(number), :failed)
     else => fail Refusal.bad_request

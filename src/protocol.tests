@@ -23,6 +23,8 @@ test "a malformed line is refused" {
     "DEVICE tv 1.0 sink",
     "DEVICE tv 1.0 - hdr",
     "DEVICE tv 1.0 hub hdr",
+    "READY now",
+    "READY retest 6",
     "RETEST",
     "RETEST six",
     "RETEST -6",

@@ -18,6 +18,10 @@ unique type Presence { seat: SeatId } cleanup leave(seat)
 
 fn leave(seat: SeatId) {
   shared_state.change(Shared, (hall, tx) => hall.leave(edit tx, seat))
+
+  // A hold on this device's account ends, even if it's back before the clock is next looked at.
+  state = database.state()
+  shared_state.change(Shared, (hall, _) => hall.lapse_holds(state))
 }
 
 pub fn serve(edit connection: listener.Connection, device: Device, catalog: Catalog) {
@@ -70,7 +74,7 @@ fn answer(seat: SeatId, request: Request) -> Text fails Refusal {
   }
 
   match request {
-    :ready => mark_ready(seat)
+    :ready(asks_for_hold) => mark_ready(seat, asks_for_hold)
     :send(number, payload) =>
       shared_state.change(Shared, (hall, tx) => hall.pass_on(edit tx, seat, number, payload))
     :verdict(number, verdict) => {
@@ -83,11 +87,11 @@ fn answer(seat: SeatId, request: Request) -> Text fails Refusal {
   "OK\n"
 }
 
-fn mark_ready(seat: SeatId) fails Refusal {
+fn mark_ready(seat: SeatId, asks_for_hold: Bool) fails Refusal {
   state = database.state()
   shared_state.change(
     Shared,
-    (hall, tx) => hall.mark_ready(edit tx, seat, state, Clock.monotonic()),
+    (hall, tx) => hall.mark_ready(edit tx, seat, state, Clock.monotonic(), asks_for_hold),
   )
 }
 
@@ -148,7 +152,7 @@ pub fn outcome_of(decided: Result, is_recorded: Bool) -> Outcome {
   if decided.has_passed() { :passed } else { :failed }
 }
 
-// Ends the tests that have run out of time, and starts the retries that have come due.
+// Ends the tests and holds that have run out of time, and starts the retries that have come due.
 pub fn watch_the_clock(timeout: Duration) {
   while tasks.sleep(1s) is :woke {
     now = Clock.monotonic()
@@ -156,7 +160,11 @@ pub fn watch_the_clock(timeout: Duration) {
 
     state = database.state()
     shared_state.change(Shared, (hall, tx) => {
-      for seat in hall.waiting_in_order() { hall.retry_if_due(edit tx, seat, state, now) }
+      hall.lapse_holds(state)
+      for seat in hall.waiting_in_order() {
+        hall.release_if_due(edit tx, seat, state, now, timeout)
+        hall.retry_if_due(edit tx, seat, state, now)
+      }
     })
   }
 }

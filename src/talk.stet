@@ -41,6 +41,7 @@ pub fn handle_connection(
     open_retest,
     session.mark_ready,
     session.conclude,
+    session.leave,
   ]
 
   // Requests are answered only for the maker who signed in.
@@ -106,7 +107,7 @@ fn answer_maker(maker: Str, request: Request) -> Answer fails Refusal {
       open_retest(maker, failure)
       :reply("OK\n")
     }
-    :login(_) | :ready | :send(_, _) | :verdict(_, _) => fail Refusal.out_of_order
+    :login(_) | :ready(_) | :send(_, _) | :verdict(_, _) => fail Refusal.out_of_order
   }
 }
 
