@@ -3,6 +3,7 @@
 import server/scenarios { close, power_loss, start, write_bytes }
 import ./devices
 import ./model { PlainEvent, PlainTest }
+import ./plain_report { feature_names }
 
 type Maker = Int where 0 <= it < 3
 
@@ -17,6 +18,8 @@ pub table Gadget | maker: Maker | abilities: Str {
 pub type Step =
   | round(first: Gadget, objector: Gadget?)  // Everyone gives a verdict, and is then ready again.
   | ready(Gadget)
+  | ready_for_retest(Gadget)
+  | retest(Maker, nth_latest: u8)
   | speak(Gadget, says_pass: Bool)
   | send(Gadget)
   | redial(Gadget, hangs_up_first: Bool, has_new_firmware: Bool)
@@ -64,6 +67,8 @@ fn Event.take_step(edit self, step: Step) {
       for gadget in order { @say(gadget, "READY\n") }
     }
     :ready(gadget) => @say(gadget, "READY\n")
+    :ready_for_retest(gadget) => @say(gadget, "READY retest\n")
+    :retest(maker, nth_latest) => @retest(maker, nth_latest)
     :speak(gadget, says_pass) => @speak(gadget, says_pass)
     :send(gadget) => @say(gadget, "SEND {@clients[Int(gadget)].current else 1} ping\n")
     :redial(gadget, hangs_up_first, has_new_firmware) => {
@@ -137,7 +142,7 @@ fn Event.speak(edit self, gadget: Gadget, says_pass: Bool) {
   if not running.verdicts.has(gadget) {
     running.verdicts[gadget] = says_pass
     running.plain.has_passed = running.verdicts.values() == [true, true]
-    if running.verdicts.size == 2 { @counted.tests.push(running.plain) }
+    if running.verdicts.size == 2 { @counted.record(running.plain) }
   }
 
   @say(gadget, "VERDICT {number} {if says_pass { "pass" } else { "fail" }}\n")
@@ -148,9 +153,10 @@ fn Event.say(edit self, gadget: Gadget, request: Str) {
   device = Int(gadget)
   for line in @exchange(gadget.maker, @clients[device].connection, request) {
     match line.words().list() {
-      ["TEST", word, role, _] => {
+      ["TEST", word, role, enabled] => {
         number = word.to_int() else panic("a test has a number")
-        blank = PlainTest { number, source: device, sink: device, bits: 0, has_passed: false }
+        bits = feature_bits(enabled)
+        blank = PlainTest { number, source: device, sink: device, bits, has_passed: false }
         edit running = @running.get_or_insert(number, Running { plain: blank })
         if role == "source" { running.plain.source = device } else { running.plain.sink = device }
         @clients[device].current = number
@@ -164,22 +170,52 @@ fn Event.say(edit self, gadget: Gadget, request: Str) {
   }
 }
 
+fn feature_bits(list: Str) -> u64 {
+  var bits = u64(0)
+  for at, name in feature_names {
+    if list.contains(name) { bits += u64(1) << at }
+  }
+
+  bits
+}
+
 fn Running.outcome(self) -> Str {
   if @verdicts.size < 2 { "void" } else if @plain.has_passed { "passed" } else { "failed" }
 }
 
-// A report counts the tests that had both verdicts on the current firmware, and no others.
+fn is_own(played: PlainTest, maker: Maker) -> Bool {
+  Gadget.all.any(gadget => gadget.maker == maker and played.involves(Int(gadget)))
+}
+
+// The failure may be other makers'.
+fn Event.retest(edit self, maker: Maker, nth_latest: u8) {
+  failures = @counted.tests.filter(each => not each.has_passed).reversed()
+  if failures.is_empty() { return }
+  failure = failures[nth_latest % failures.size]
+  reply = @ask(maker, "RETEST {failure.number}\n")
+  expect reply == [if is_own(failure, maker) { "OK" } else { "ERR no_such_failure" }]
+  if is_own(failure, maker) { @counted.open_retest(failure) }
+}
+
+// A report counts the tests that had both verdicts on the current firmware, and no others. Only
+// those close its retests.
 fn Event.check_report(edit self, maker: Maker) {
   var passed = 0, failed = 0
-  for line in @ask(maker, "REPORT\n") {
+  lines = @ask(maker, "REPORT\n")
+  for line in lines {
     ["PAIRING", _, _, passes, failures] = line.words().list() else continue
     passed += passes.trim_prefix("passed=").to_int() else panic("a pairing counts its passes")
     failed += failures.trim_prefix("failed=").to_int() else panic("a pairing counts its failures")
   }
 
-  own = @counted.tests.filter(each => {
-    Gadget.all.any(gadget => gadget.maker == maker and each.involves(Int(gadget)))
-  })
-
+  own = @counted.tests.filter(each => is_own(each, maker))
   expect passed == own.count(each => each.has_passed) and passed + failed == own.size
+
+  listed = lines.filter(line => line.starts_with("RETEST "))
+  retests = @counted.retests.filter(each => is_own(each.failure, maker))
+  expect listed.size == retests.size
+  for at, retest in retests.sorted_by(each => each.failure.number) {
+    expect listed[at].starts_with("RETEST {retest.failure.number} ")
+    expect listed[at].ends_with(" {retest.state()}")
+  }
 }

@@ -21,6 +21,7 @@ table Gadget | maker: Str | bits: u64 | roles: [Role] {
 
 type Step =
   | ready(Gadget)
+  | ready_for_retest(Gadget)
   | all_ready
   | speak(Gadget, Verdict)
   | all_speak(Verdict)
@@ -38,6 +39,8 @@ data Client {
   firmware: Int,
   is_waiting: Bool = false,
   waited: Duration = 0s,
+  is_held: Bool = false,
+  has_lost_partners: Bool = false,  // since it was held
   current: (TestNumber, Role)? = none,
 }
 
@@ -77,7 +80,7 @@ fn World.with_every_gadget() -> World {
   world
 }
 
-fn World.ready(edit self, gadget: Gadget) {
+fn World.ready(edit self, gadget: Gadget, asks_for_hold: Bool = false) {
   client = copy @clients[Int(gadget)]
   if client.is_waiting or client.current is not none { return }
 
@@ -86,12 +89,49 @@ fn World.ready(edit self, gadget: Gadget) {
   expect @hall.is_saving_for(@hall.seats.at(client.seat).device.id) == is_being_saved
   if is_being_saved { return }
 
-  @clients[Int(gadget)].waited = 0s
+  is_held = asks_for_hold and @has_partner_to_wait_for(gadget, absent: none)
+  @judge_pairing(gadget, is_held, (hall, tx, state, now) => {
+    hall.mark_ready(edit tx, client.seat, state, now, asks_for_hold)
+  })
+}
+
+fn World.has_partner_to_wait_for(self, gadget: Gadget, absent: Gadget?) -> Bool {
+  @event.retests.any(each => {
+    each.failure.involves(Int(gadget))
+      and each.closed_by is none
+      and each.void_tries < 2
+      and not (absent is some(other) and each.failure.involves(Int(other)))
+  })
+}
+
+fn World.lapse_holds(edit self, absent: Gadget?) {
+  @hall.lapse_holds(@state)
+  for gadget in Gadget.all {
+    if not @has_partner_to_wait_for(gadget, absent) {
+      @clients[Int(gadget)].has_lost_partners = true
+    }
+  }
+}
+
+// `act` has to pair the device or have it wait, as if it had just sent `READY`.
+fn World.judge_pairing(
+  edit self,
+  gadget: Gadget,
+  is_held: Bool,
+  act: fn(edit Lobby, edit Tx, State, MonotonicTime) fails Refusal,
+) {
+  @clients[Int(gadget)] = Client {
+    ..@clients[Int(gadget)],
+    waited: 0s,
+    is_held,
+    has_lost_partners: false,
+  }
+
   options = @options_for(gadget)
   favorite = @first_of_the_best(options)
   @asked = @asked.filter(other => other != gadget) + [gadget]
   @clients[Int(gadget)].is_waiting = true
-  @hall.mark_ready(edit @tx, client.seat, @state, @now, false)
+  act(edit @hall, edit @tx, @state, @now)
   started = @read_notices()
   expect started.map(each => (Gadget.all[each.source], Gadget.all[each.sink])) == favorite
   @check_urgency(options, started)
@@ -113,6 +153,7 @@ fn World.first_of_the_best(self, options: [(Gadget, Gadget)]) -> (Gadget, Gadget
 
   devices = @clients.map(client => @hall.seats.at(client.seat).device)
   ranked = options.filter_map(((source, sink)) => {
+    if @is_either_held(source, sink) { return none }
     couple = couple_of(devices[Int(source)], devices[Int(sink)])
     evidence = @state.evidence(couple.pairing())
     plan = planner.plan(couple, evidence, @expected.size, @hall.voids_of(couple))
@@ -130,7 +171,12 @@ fn World.void_tests(self) -> List<PlainTest> {
   })
 }
 
+fn World.is_either_held(self, source: Gadget, sink: Gadget) -> Bool {
+  @clients[Int(source)].is_held or @clients[Int(sink)].is_held
+}
+
 fn World.open_parts(self, source: Gadget, sink: Gadget) -> List<Part> {
+  if @is_either_held(source, sink) { return [] }
   waited = min(@clients[Int(source)].waited, @clients[Int(sink)].waited)
   plain_planner.open_parts(
     @event,
@@ -145,6 +191,7 @@ fn World.open_parts(self, source: Gadget, sink: Gadget) -> List<Part> {
 fn World.due_retests(self, source: Gadget, sink: Gadget) -> List<PlainRetest> {
   waited = min(@clients[Int(source)].waited, @clients[Int(sink)].waited)
   plain_planner.due_retests(@event, Int(source), Int(sink), waited)
+    .filter(each => each.void_tries < 2 or not @is_either_held(source, sink))
 }
 
 // Returns the failure whose retest comes before every other test among these options.
@@ -240,7 +287,11 @@ fn World.retest(edit self, nth_failure: u8) {
 
 fn World.redial(edit self, gadget: Gadget, hangs_up_first: Bool, has_new_firmware: Bool) {
   earlier = copy @clients[Int(gadget)]
-  if hangs_up_first { @hall.leave(edit @tx, earlier.seat) }
+  if hangs_up_first {
+    @hall.leave(edit @tx, earlier.seat)
+    @lapse_holds(absent: gadget)
+  }
+
   client = @dial_in(gadget, earlier.firmware + if has_new_firmware { 1 } else { 0 })
   @clients[Int(gadget)] = client
   if not hangs_up_first { expect @hall.take_notices(earlier.seat).last() == :replaced }
@@ -263,16 +314,36 @@ fn World.time_out(edit self) {
   for number in @expected.keys() { @cut_short(number) }
 }
 
-// Ten seconds pass. Any test that starts has to be a retry that's due.
+const longest_hold = 30s
+
+// Ten seconds pass. Any test that starts has to be for a hold that has ended, or a retry that's
+// due.
 fn World.pause(edit self) {
   @now = @now + 10s
   for edit client in @clients { client.waited = client.waited + 10s }
+  @lapse_holds(absent: none)
   for seat in @hall.waiting_in_order() {
+    @release_if_due(seat)
     @hall.retry_if_due(edit @tx, seat, @state, @now)
     started = @read_notices() else continue
     open = @open_parts(Gadget.all[started.source], Gadget.all[started.sink])
     expect @is_due_retest(started)
       or open.any(part => part.bits == started.bits and part.reason is :retry)
+  }
+}
+
+fn World.release_if_due(edit self, seat: SeatId) {
+  client =
+    copy (@clients.first_where(each => each.seat == seat) else panic("a client has each seat"))
+  if client.is_waiting
+      and client.is_held
+      and (client.has_lost_partners or client.waited >= longest_hold) {
+    @judge_pairing(client.gadget, is_held: false, (hall, tx, state, now) => {
+      hall.release_if_due(edit tx, seat, state, now, longest_hold)
+    })
+  } else {
+    @hall.release_if_due(edit @tx, seat, @state, @now, longest_hold)
+    expect @read_notices() is none
   }
 }
 
@@ -354,6 +425,7 @@ fn World.check_stalls(self) {
 
 fn World.check_nobody_is_stuck(self) {
   for client in @clients {
+    expect @hall.is_held(client.seat) == (client.is_waiting and client.is_held)
     (number, _) = client.current else continue
     expect @expected[number].outcome is none
     is_being_saved = @saving.any(each => each.1.number == number)
@@ -370,6 +442,7 @@ fn World.check_nobody_is_stuck(self) {
 fn World.take_step(edit self, step: Step) {
   match step {
     :ready(gadget) => @ready(gadget)
+    :ready_for_retest(gadget) => @ready(gadget, asks_for_hold: true)
     :all_ready => for gadget in Gadget.all { @ready(gadget) }
     :speak(gadget, verdict) => @speak(gadget, verdict)
     :all_speak(verdict) => for gadget in Gadget.all { @speak(gadget, verdict) }
@@ -403,17 +476,21 @@ test "the retest that new firmware opens decides who's paired next" {
 }
 
 // Short lists of steps seldom get as far as a retest that's void twice, so this takes long walks.
-test "retests are run in order, however often they're cut short" (seed: u16) {
+test "retests are run in order and holds end on time, however often tests are cut short" (
+  seed: u16,
+) {
   var world = World.with_every_gadget(), rng = random.new(seed)
   for _ in 0..100 {
     gadget = Gadget.all[rng.below(Gadget.all.size)]
-    steps: List<Step> = match rng.below(12) {
+    steps: List<Step> = match rng.below(16) {
       0 => [:all_speak(:passed), :finish_saving]
       1 => [:all_speak(:failed), :finish_saving]
       2 | 3 => [:retest(u8(rng.below(256)))]
       4 => [:redial(gadget, rng.below(2) == 0, rng.below(2) == 0)]
       5 | 6 => [:time_out, :all_ready]
-      7 => [:pause]
+      7 | 8 => [:pause]
+      9 => Gadget.all.map(each => Step.ready_for_retest(each))
+      10 | 11 => [:ready_for_retest(gadget)]
       else => [:ready(gadget)]
     }
 

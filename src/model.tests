@@ -37,6 +37,14 @@ pub fn PlainTest.repeats(self, other: PlainTest) -> Bool {
   @sides() == other.sides() and @bits == other.bits
 }
 
+pub fn PlainRetest.state(self) -> Text {
+  match @closed_by {
+    none => "open"
+    some(closer) if closer.has_passed => "passed test={closer.number}"
+    some(closer) => "failed test={closer.number}"
+  }
+}
+
 pub fn PlainEvent.record(edit self, finished: PlainTest) {
   @tests.push(finished)
   for edit retest in @retests {

@@ -55,13 +55,7 @@ fn PlainRelay.retests(self, reader: Str, own: [Int]) -> List<Text> {
   listed = @event.retests.filter(each => own.any(at => each.failure.involves(at)))
   listed.sorted_by(each => each.failure.number).map(each => {
     sides = each.failure.sides().map(side => @label(reader, side)).join(" ")
-    state = match each.closed_by {
-      none => "open"
-      some(closer) if closer.has_passed => "passed test={closer.number}"
-      some(closer) => "failed test={closer.number}"
-    }
-
-    "RETEST {each.failure.number} {sides} {feature_list(each.failure.bits)} {state}"
+    "RETEST {each.failure.number} {sides} {feature_list(each.failure.bits)} {each.state()}"
   })
 }
 
