@@ -106,6 +106,7 @@ pub fn Lobby.is_saving_for(self, device: DeviceId) -> Bool {
 // It's safe to call this twice.
 pub fn Lobby.leave(edit self, edit tx: Tx, id: SeatId) {
   claim before Lobby.tell(_, _, _, notice) { not announces_result(notice) }
+  claim @has_no_new_hold(old self)
 
   if not @seats.has(id) { return }
   @abandon_test(edit tx, id)
@@ -113,6 +114,8 @@ pub fn Lobby.leave(edit self, edit tx: Tx, id: SeatId) {
 }
 
 fn Lobby.dismiss(edit self, edit tx: Tx, id: SeatId) {
+  claim @has_no_new_hold(old self) and @held_since(id) is none
+
   if @seats.at(id).activity is :replaced { return }
   @abandon_test(edit tx, id)
   @seats.at_to_edit(id).activity = :replaced
@@ -138,6 +141,13 @@ pub fn Lobby.mark_ready(
 ) fails Refusal {
   claim before Lobby.tell(_, _, _, notice) { not announces_result(notice) }
 
+  // Nobody is held who hasn't asked, and no other hold is made longer.
+  claim every seat: SeatId {
+    @held_since(seat) is none
+      or @held_since(seat) == (old self).held_since(seat)
+      or (seat == id and asks_for_hold and @held_since(seat) == now)
+  }
+
   if @seats.at(id).activity is not :idle { fail Refusal.out_of_order }
   is_held = asks_for_hold and @awaits_partner(id, @connected(), state)
   @pair_or_wait(edit tx, id, state, now, if is_held { :held } else { :free })
@@ -151,6 +161,15 @@ fn Lobby.pair_or_wait(
   now: MonotonicTime,
   hold: Hold,
 ) {
+  claim every seat: SeatId {
+    @held_since(seat) is none
+      or if seat == id {
+        hold is not :free and @held_since(seat) == now
+      } else {
+        @held_since(seat) == (old self).held_since(seat)
+      }
+  }
+
   // Another connection may have saved new firmware for this device, and ended before it joined.
   if not state.is_current(@seats.at(id).device) { return @dismiss(edit tx, id) }
 
@@ -165,6 +184,7 @@ fn Lobby.pair_or_wait(
 // for longer each time. Otherwise it could keep them from ever being free for other partners.
 pub fn Lobby.retry_if_due(edit self, edit tx: Tx, id: SeatId, state: State, now: MonotonicTime) {
   claim before Lobby.tell(_, _, _, notice) { not announces_result(notice) }
+  claim @has_no_new_hold(old self)
 
   :waiting(wait) = @seats.at(id).activity else return
   if now - wait.since < first_pause * (1 << wait.pauses) { return }
@@ -183,6 +203,7 @@ pub fn Lobby.start_retest(
   now: MonotonicTime,
 ) {
   claim before Lobby.tell(_, _, _, notice) { not announces_result(notice) }
+  claim @has_no_new_hold(old self)
 
   bench = Bench {
     source: @waiting_seat_of(pairing.source) else return,
@@ -252,6 +273,11 @@ fn Lobby.plan_for(self, bench: Bench, state: State) -> Plan? {
       and @seats.get(bench.sink)?.device == plan.assignment.couple.sink
   }
 
+  // A held device is given only retests.
+  claim if result is some(plan) and (@is_held(bench.source) or @is_held(bench.sink)) {
+    plan.worth.purpose is :retest
+  }
+
   couple = try Couple.of(@seats.at(bench.source).device, @seats.at(bench.sink).device)
   voids = @voids_of(couple)
   retest = planner.plan_retest(couple, state.open_retests(couple.pairing()), voids)
@@ -312,6 +338,21 @@ fn Lobby.is_held(self, id: SeatId) -> Bool {
   @seats.get(id)?.activity is some(:waiting(wait)) and wait.hold is not :free
 }
 
+spec fn Lobby.held_since(self, id: SeatId) -> MonotonicTime? {
+  if @seats.get(id)?.activity is some(:waiting(wait)) and wait.hold is not :free {
+    wait.since
+  } else {
+    none
+  }
+}
+
+// No hold has begun or been made longer.
+spec fn Lobby.has_no_new_hold(self, earlier: Lobby) -> Bool {
+  every id: SeatId {
+    @held_since(id) is none or @held_since(id) == earlier.held_since(id)
+  }
+}
+
 fn Lobby.connected(self) -> Map<DeviceId, SeatId> {
   var connected = Map<DeviceId, SeatId>()
   @seats.each((id, seat) => {
@@ -334,10 +375,14 @@ fn Lobby.awaits_partner(self, id: SeatId, connected: Map<DeviceId, SeatId>, stat
 
 // This starts no test, so that a connection that's closing has little to do.
 pub fn Lobby.lapse_holds(edit self, state: State) {
-  held = @seats.keys_where((_, seat) => seat.activity is :waiting(Wait { hold: :held, .. }))
+  claim @has_no_new_hold(old self)
+
+  held = @seats.keys().filter(id => @is_held(id))
   if held.is_empty() { return }
   connected = @connected()
   for id in held {
+    invariant every seat: SeatId { @held_since(seat) == (old self).held_since(seat) }
+
     if @awaits_partner(id, connected, state) { continue }
     if edit @seats.at_to_edit(id).activity is :waiting(wait) { wait.hold = :lapsed }
   }
@@ -353,6 +398,8 @@ pub fn Lobby.release_if_due(
   timeout: Duration,
 ) {
   claim before Lobby.tell(_, _, _, notice) { not announces_result(notice) }
+  claim @has_no_new_hold(old self)
+  claim if @held_since(id) is some(since) { now - since < timeout }
 
   :waiting(wait) = @seats.at(id).activity else return
   if wait.hold is :lapsed or (wait.hold is :held and now - wait.since >= timeout) {
@@ -376,6 +423,8 @@ fn Lobby.start_test(edit self, edit tx: Tx, bench: Bench, plan: Plan, now: Monot
       and features == plan.assignment.features
       and receiver == if role is :source { bench.source } else { bench.sink }
   }
+
+  claim @has_no_new_hold(old self)
 
   number = TestNumber(Int(@last_test) + 1)
   @last_test = number
@@ -468,6 +517,8 @@ fn Lobby.cut_short(edit self, edit tx: Tx, number: TestNumber) {
 
 // Does nothing if the test has already ended.
 pub fn Lobby.end_test(edit self, edit tx: Tx, number: TestNumber, outcome: Outcome) {
+  claim @has_no_new_hold(old self)
+
   bench = @running.get(number)?.bench else return
   if outcome is :passed | :failed { @note_result(@running.at(number).trial.assignment) }
   @running.remove(number)

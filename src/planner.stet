@@ -101,9 +101,39 @@ pub fn plan(couple: Couple, evidence: Evidence, seed: Size, voids: Voids = Voids
 
 // Returns the most urgent of a pairing's open retests. One that keeps being cut short is a retry.
 pub fn plan_retest(couple: Couple, open: [Retest], voids: Voids) -> Plan? {
+  // It's one of these retests, between the same devices and with exactly its features.
+  claim if result is some(chosen) {
+    chosen.assignment.couple == couple
+      and any retest in open { retest.features == chosen.assignment.features }
+  }
+
+  // No retest is passed over for a later one, or put off before it has had two void tries.
+  claim every retest in open {
+    if retest.features.is_within(couple.shared_features()) and voids.tries_of(retest.features) < 2 {
+      result is some(chosen) and chosen.worth.purpose is :retest and any picked in open {
+        picked.features == chosen.assignment.features and picked.failure <= retest.failure
+      }
+    }
+  }
+
   shared = couple.shared_features()
   var best: Plan? = none
-  for retest in open {
+  for done, retest in open {
+    invariant if best is some(leader) {
+      leader.assignment.couple == couple and any picked in open {
+        picked.features == leader.assignment.features
+          and (leader.worth.purpose is not :retest or leader.worth.value == -Int(picked.failure))
+      }
+    }
+
+    invariant every earlier in open[..done] {
+      if earlier.features.is_within(shared) and voids.tries_of(earlier.features) < 2 {
+        best is some(leader)
+          and leader.worth.purpose is :retest
+          and leader.worth.value >= -Int(earlier.failure)
+      }
+    }
+
     if not retest.features.is_within(shared) { continue }  // New firmware is replacing this couple.
     worth = as_retry(voids.tries_of(retest.features))
       else Worth { purpose: :retest, value: -Int(retest.failure) }
@@ -114,7 +144,7 @@ pub fn plan_retest(couple: Couple, open: [Retest], voids: Voids) -> Plan? {
 }
 
 // Returns the first plan if they're equally useful.
-pub fn better_of(first: Plan?, second: Plan?) -> Plan? {
+pub fn better_of(take first: Plan?, take second: Plan?) -> Plan? {
   leader = first else return second
   if second is some(rival) and rival.worth.rank() > leader.worth.rank() { rival } else { leader }
 }

@@ -2,12 +2,12 @@
 // Each proof takes one step in two events, `a` and `b`, that differ only in those. Nothing calls
 // this code. Add a proof here for each new request that's given the State.
 import shared_state { Tx }
-import ./couples { Couple }
+import ./couples { Couple, Pairing }
 import ./devices { Abilities, Device, Name }
 import ./lobby { Lobby, SeatId }
 import ./refusal { Refusal }
 import ./report
-import ./results { Result }
+import ./results { Result, TestNumber }
 import ./state { agree_on_names_of, differ_only_in_names, State }
 import ./voids { SetbackTable }
 
@@ -81,32 +81,65 @@ pub fn pairing_ignores_names(
   proof_only(identical(in_a, in_b))
 }
 
-fn after_pause(
+// The other steps of the lobby that are given the State.
+pub type LobbyStep =
+  | retry(SeatId)
+  | start_retest(Pairing)
+  | lapse_holds
+  | release(SeatId, timeout: Duration)
+
+fn after_step(
   take hall: Lobby,
   take tx: Tx,
-  seat: SeatId,
+  step: LobbyStep,
   event: State,
   now: MonotonicTime,
 ) -> Lobby {
-  hall.retry_if_due(edit tx, seat, event, now)
+  match step {
+    :retry(seat) => hall.retry_if_due(edit tx, seat, event, now)
+    :start_retest(pairing) => hall.start_retest(edit tx, pairing, event, now)
+    :lapse_holds => hall.lapse_holds(event)
+    :release(seat, timeout) => hall.release_if_due(edit tx, seat, event, now, timeout)
+  }
+
   hall
 }
 
-// The same goes for a retry, which is the only other step of the lobby that's given the State.
-pub fn retrying_ignores_names(
+// The same goes for a retry, a retest that has just been opened, and the end of a hold.
+pub fn waiting_ignores_names(
   a: State,
   b: State,
   hall: Lobby,
   tx: Tx,
-  seat: SeatId,
+  step: LobbyStep,
   now: MonotonicTime,
 ) -> ProofOnly<Bool> fails nothing {
   proved require differ_only_in_names(a, b)
   claim result
 
-  in_a = after_pause(hall, copy tx, seat, a, now)
-  in_b = after_pause(hall, copy tx, seat, b, now)
+  in_a = after_step(hall, copy tx, step, a, now)
+  in_b = after_step(hall, copy tx, step, b, now)
   proof_only(identical(in_a, in_b))
+}
+
+fn ask_for_retest(edit event: State, maker: Str, number: TestNumber) -> Reply<Pairing> {
+  :accepted(event.open_retest(maker, number) catch reason { return :refused(reason) })
+}
+
+// Whatever a maker is called, `RETEST` opens the same retest or gets the same refusal.
+pub fn retesting_ignores_names(
+  edit a: State,
+  edit b: State,
+  in_a: Str,
+  in_b: Str,
+  number: TestNumber,
+) -> ProofOnly<Bool> fails nothing {
+  proved require differ_only_in_names(a, b), a.find_maker(in_a) == b.find_maker(in_b)
+  claim result
+
+  reply_a = ask_for_retest(edit a, in_a, number)
+  reply_b = ask_for_retest(edit b, in_b, number)
+  proof_only(reply_a == reply_b and differ_only_in_names(a, b))
 }
 
 // A result counts in both events or in neither, and gives out the same `peer#` numbers.

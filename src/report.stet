@@ -140,6 +140,8 @@ fn retest_lines(state: State, reader: Reader) -> List<Text> {
 }
 
 fn retest_state(closed_by: Result?) -> Text {
+  claim result.starts_with("passed") == (closed_by is some(closer) and closer.has_passed())
+
   closer = closed_by else return "open"
   "{if closer.has_passed() { "passed" } else { "failed" }} test={Int(closer.number)}"
 }

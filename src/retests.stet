@@ -8,6 +8,18 @@ pub data Retest { failure: TestNumber, features: FeatureSet, results_before: Siz
 
 // Takes the pairing's results, oldest first. Returns none while the retest is open.
 pub fn Retest.closed_by(self, results: [Result]) -> Result? {
+  // It's closed by the first result since it was opened that has exactly its features.
+  spec since = results[@results_before..]
+  claim if result is some(closer) {
+    any at in 0..since.size {
+      since[at] == closer
+        and closer.features == @features
+        and every earlier in since[..at] { earlier.features != @features }
+    }
+  } else {
+    every each in since { each.features != @features }
+  }
+
   results[@results_before..].first_where(each => each.features == @features)
 }
 
@@ -15,6 +27,9 @@ pub fn Retest.is_open(self, results: [Result]) -> Bool { @closed_by(results) is 
 
 // Opens a failure's retest among those of its pairing, unless one with its features is open.
 pub fn open(edit all: List<Retest>, failure: Result, results: [Result]) {
+  // No result that the pairing already has can close a new retest.
+  claim every each in all { (old all).has(each) or each.results_before == results.size }
+
   if all.any(each => each.features == failure.features and each.is_open(results)) { return }
   all.retain(each => each.features != failure.features)
   all.push(Retest {

@@ -68,6 +68,11 @@ fn answer(seat: SeatId, request: Request) -> Text fails Refusal {
     sender == seat and request is :send(sent_in, sent) and sent_in == number and sent == payload
   }
 
+  // A hold is asked for only by `READY retest`, and for the device that sent it.
+  claim before Lobby.mark_ready(_, _, asker, _, _, asks_for_hold) {
+    asker == seat and request == :ready(asks_for_hold)
+  }
+
   // Only a result that this verdict completed is saved.
   claim before State.record(_, couple, saved) {
     any Lobby.give_verdict(_, _, _, _) returned decided { decided == (couple, saved) }

@@ -360,6 +360,23 @@ pub fn State.retested_pairings(self, id: DeviceId) -> List<Pairing> {
 
 // Opens the retest of one of a maker's current failures, and returns its pairing.
 pub fn State.open_retest(edit self, maker_name: Str, number: TestNumber) -> Pairing fails Refusal {
+  // It changes no result, nor anything else but retests.
+  claim identical(self, State { ..old self, retests: @retests })
+
+  // It's accepted only for a current failure that one of this maker's devices had.
+  claim if succeeds {
+    @makers.row(maker_name) is some(owner)
+      and [result.source, result.sink].any(id => @devices.row(id)?.maker == owner.id)
+      and @results(result).any(each => each.number == number and not each.has_passed())
+  }
+
+  // No result that's already saved can close a new retest.
+  claim every pairing: Pairing {
+    every retest in @retests_of(pairing) {
+      (old self).retests_of(pairing).has(retest) or retest.results_before == @results(pairing).size
+    }
+  }
+
   maker = @find_maker(maker_name) else fail Refusal.no_such_failure
   (pairing, failure) = @find_failure(maker, number) else fail Refusal.no_such_failure
   var all = @retests_of(pairing)
