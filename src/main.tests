@@ -1080,6 +1080,19 @@ test "a hold ends when the partner leaves, even if it comes straight back, or dr
   })
 }
 
+test "a hold ends when its retest is removed, even if the partner's old connection is stuck" {
+  with_relay(() => {
+    prepare_to_hold()
+    dial_in("panel", "core", "1 sink -")
+    begin_test(7, "box", "panel", "-")
+    for _ in 0..3 { expect send("panel", "SEND 7 {"x".repeat(60_000)}") == "OK" }
+    expect send("tv", "READY retest") == "OK"
+    sign_in("new-box", "acme")
+    expect send("new-box", "DEVICE box 2 source arc") == "OK"
+    expect write_bytes("tv", "", 2s).bytes() == "TEST 8 sink {all_features}\n"
+  })
+}
+
 test "a hold outlasts a partner that takes over from its old connection" {
   with_relay(() => {
     prepare_to_hold()

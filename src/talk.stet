@@ -97,6 +97,9 @@ fn answer_maker(maker: Str, request: Request) -> Answer fails Refusal {
     }
   }
 
+  // A retest is opened only for this maker, and of the test that it named.
+  claim before State.open_retest(_, asker, number) { asker == maker and request == :retest(number) }
+
   // The only report that's made is this maker's.
   claim before report.lines_for(_, _, reader) { reader == maker }
 
