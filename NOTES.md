@@ -44,15 +44,9 @@
   partner who's busy. Among equally useful partners, it gets the one that has waited longest.
 - A void test is offered again. A test that counts isn't, until it's retested or either device has
   new firmware.
-- Either maker can open a retest of a current failure. A pairing has one for each set of features at
-  most, and opening it again replaces it only if it's closed.
-- New firmware opens a retest for the latest of each smallest failure that it clears. It removes that
-  device's closed retests, and any that it can no longer run.
-- Open retests come first, lowest failure number first. After two void tries, one is a retry and holds
-  nobody. Any void test of that pairing with exactly its features is a try.
-- A hold lasts while the device has an open retest with a connected partner. Once it has ended, it
-  doesn't resume if the partner comes back. A partner that replaces its connection stays connected.
-- What failed alone stops keeping other things from being tested once it has passed in that pairing.
+- While a retest is open, any void test of its pairing with exactly its features is one of its tries.
+- A hold that has ended doesn't resume if the partner comes back. A partner that replaces its
+  connection stays connected.
 - A fault is known, and so only rechecked, once it has failed alone with two partners. Failing a
   retest with the same partner doesn't make it so.
 - A test number that's too large for 64 bits is malformed, in `RETEST` as in `VERDICT`.

@@ -17,7 +17,8 @@ explanations of a failure apart. Each maker gets a private report, with the othe
 - `--features` lists the event's optional features, up to 64. A restart can add more, but a device
   that has already dialed in needs a new firmware version to declare one.
 - `--test-timeout` is how long a test may take, 10m by default.
-- Devices and results are saved in the folder that `DATA` names, or else in `data`.
+- Devices, results and retests are saved in the folder that `DATA` names, or else in `data`. Data
+  from before there were retests still opens, but an older relay refuses the newer data.
 
 Two devices, each on its own connection, with `>` before what they send:
 
@@ -55,8 +56,10 @@ src/refusal.stet explains. A name or a firmware version is up to 64 letters, dig
 |-|-|-|
 | `LOGIN token` | First | Signs in as a maker. Any other first line closes the connection |
 | `REPORT` | Before `DEVICE` | The reply is `OK n`, and then the report's n lines |
-| `DEVICE name firmware roles features` | Once | Makes this that device's connection. The roles are `source`, `sink` or both. Firmware that differs from last time deletes the device's results for good. The roles and features can change only along with it |
+| `RETEST test` | Before `DEVICE` | Opens the retest of a current failure of one of your devices. Any other number is refused with `no_such_failure` |
+| `DEVICE name firmware roles features` | Once | Makes this that device's connection. The roles are `source`, `sink` or both. Firmware that differs from last time deletes the device's results for good, and opens retests of its failures. The roles and features can change only along with it |
 | `READY` | Between tests | Asks for one test. The device waits until there's a useful one |
+| `READY retest` | Between tests | The same, but holds the device for its retests' partners |
 | `SEND test payload` | In a test | Sends the rest of the line to the partner. It has to be printable ASCII, so encode binary data, as with base64. It's refused with `partner_behind` if the partner has too much left to read. A later `SEND` can be accepted after one is refused, so wait for each `OK` if a gap would matter |
 | `VERDICT test pass`, `VERDICT test fail` | Once in a test | Stay connected until `END`. A test that's cut short is void, whatever one side had said, but two verdicts that have both arrived stand |
 
@@ -76,7 +79,7 @@ a partner has had new firmware, and a rival who knows your features may recogniz
 ## How tests are chosen
 
 A test has at most four features on. When a device is ready, it gets the best test that it can run
-with any waiting device, in this order:
+with any waiting device. Open retests come first, lowest failure number first, and then:
 
 1. **One that separates explanations.** What failed is tried with another partner, and then one
    feature or pair at a time.
@@ -90,7 +93,46 @@ with any waiting device, in this order:
    relay never gives up on it.
 
 Two devices are finished in their roles once each shared feature and pair has passed between them,
-or includes something that failed between them with nothing else on.
+or includes something that failed between them with nothing else on and has never passed there.
+
+## Checking a fix, or a fluke
+
+A *retest* repeats a failed test: the same two devices, in the same roles, with exactly the same
+features. To check a fix for the failure above, bolt dials in with the new firmware and sends
+`READY retest`. The test starts once box is ready:
+
+    > DEVICE tv 3.3 sink hdr,cec
+    OK
+    > READY retest
+    OK
+    TEST 2 sink hdr
+    > VERDICT 2 pass
+    OK
+    END 2 passed
+
+Bolt's report then says that the fix worked, and so does acme's:
+
+    RETEST 1 peer#1/source tv/sink hdr passed test=2
+
+Keep sending `READY retest` until none of your `RETEST` lines says `open`. A report with no findings
+shows nothing by itself, since new firmware has cleared the failures.
+
+To see whether a failure was a fluke, either maker sends `RETEST` and its number, with no change of
+firmware. If both devices are waiting, the retest starts at once.
+
+- **Opening.** New firmware opens a retest for each failure that it clears, except one that includes
+  all the features of a smaller failure in that pairing. Of equal ones, it takes the latest. A pairing
+  has at most one retest for each set of features. Opening it again changes nothing if it's open, and
+  replaces it if it's closed.
+- **Closing.** The pairing's next result with exactly those features closes it, and counts like any
+  other. So a pass doesn't remove the failure, but what that held back is now tested.
+- **Removing.** New firmware on either device removes their closed retests, and any that needs a role
+  or a feature that it lacks. Other open ones stay.
+- **Void tries.** A void retest stays open. After two, it's a retry, with a retry's place and waits,
+  and holds nobody. That count starts again with each new retest, new firmware or a restart.
+- **Holds.** After `READY retest`, a device is given only retests for as long as it has an open one
+  with a connected partner, and for the test timeout at most. Within two seconds of that, it's treated
+  as if it had just sent `READY`. With no such retest, the request is a plain `READY`.
 
 ## Reading a report
 
@@ -121,7 +163,12 @@ failures with two or more partners, whoever's they are. The source's suspects ar
 Pairings are listed in the order of their first tests. Findings are in the order of this table, and
 then those with the most failures come first.
 
-After the findings, a `STALLED` line shows each thing that keeps being cut short:
+After the findings, both makers get a line for each retest, in order of its failure's number. It ends
+in `open`, or in `passed` or `failed` and the test that closed it:
+
+    RETEST 6 box/source peer#1/sink hdr failed test=7
+
+Last, a `STALLED` line shows each thing that keeps being cut short:
 
     STALLED tv/sink/hdr voids=6 partners=2
 
@@ -173,13 +220,15 @@ running counts of the results, and that new firmware takes its results out of th
 src/privacy.stet proves that:
 
 - Your report is the same in both, line for line, and so in its order, its `peer#` numbers and its
-  `STALLED` lines.
-- Dialing in gives the same device or refusal. `READY` gives the same test, notices or refusal, and
-  so does a retry that comes due.
-- Dialing in, recording a result and recounting at a restart leave them differing only in names.
+  `RETEST` and `STALLED` lines.
+- Dialing in gives the same device or refusal, and `RETEST` the same retest or refusal. `READY` gives
+  the same test, notices or refusal, and so do a retry that comes due, a retest that has just been
+  opened and the end of a hold.
+- Dialing in, opening a retest, recording a result and recounting at a restart leave them differing
+  only in names.
 
 Each proof covers one step. The compiler checks that a connection reaches the saved data only through
-the four short functions that take those steps. That whole events agree, in every line that's sent, is
+the six short functions that take those steps. That whole events agree, in every line that's sent, is
 only tested, on generated events under two sets of names. Nothing checks how long a reply takes.
 
 **Traffic.** It's proved that an accepted `SEND` hands its payload on once, unchanged, for the
@@ -192,6 +241,25 @@ most urgent is chosen, then the most valuable, and then the first. Finding those
 due, and listing partners by how long they've waited, are only tested, against a plain version on
 generated events. So are covering every pair, even when devices crash, and isolating planted faults.
 Which of two separating tests comes first has only examples.
+
+**Retests.** These are proved:
+
+- A retest is closed by just the first result since it was opened that has exactly its features, and
+  is called `passed` only if that result is a pass. No result that's already saved can close one that
+  `RETEST` opens, and as above, new firmware leaves none from earlier firmware.
+- `RETEST` is accepted only for a current failure of one of that maker's devices, and changes nothing
+  that's saved except retests.
+- Given a pairing's open retests, the planner picks the lowest failure number among those that both
+  devices can run and that have had fewer than two void tries, and gives it exactly its features.
+- Of the two kinds of `READY`, only `READY retest` can hold a device, and only the one that sent it.
+  Leaving, starting or ending a test, and the clock's checks of retries and holds never begin a hold
+  or make one longer. Checking a device's hold ends it if it has lasted for the timeout.
+- Only retests are planned for a held device.
+
+That a failure's `RETEST` is accepted, which retests new firmware opens and removes, counting void
+tries, and writing the `RETEST` lines are only tested, against plain versions on generated events.
+So is whether there's a partner to hold a device for. That holds are checked every second, and that
+retests survive a crash, are only tested on the whole server.
 
 **Reports.** It's proved that ranking a failure's suspects picks exactly those that no rival beats:
 first by never having passed, then by following the failures more closely, and then by having fewer
@@ -215,6 +283,11 @@ meanwhile: about 3 ms with 180 waiting and 16 features, and 130 ms with 1,000 wa
 share 64. Those times add up when many devices are ready at once. With 16,000 stalled pairings, a report
 takes about 12 ms.
 
+With 150,000 pairings, `RETEST` takes about 50 ms to look for its failure. If each has a retest, new
+firmware takes about 20 ms. Checking 960 held devices takes 4 ms, each second, and releasing a device
+costs as much as a `READY`. A pairing that retests all 2,016 pairs of 64 features takes about 8 ms a
+test.
+
 ## The code
 
 - **main, talk, session** and **protocol** start the server and handle its connections.
@@ -223,7 +296,7 @@ takes about 12 ms.
   are allowed.
 - **diagnosis** explains failures, **stalls** finds what keeps being cut short, and **report** writes
   them up for one maker.
-- **state** is what's saved, using the types in **devices, features** and **results**.
+- **state** is what's saved, using the types in **devices, features, results** and **retests**.
 - **privacy** and src/proofs/ hold only proofs.
 - **model, plain_planner** and **plain_report** are the tests' plain versions, and **drawn_event**
   plays generated steps against the whole server.
