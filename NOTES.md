@@ -1,10 +1,10 @@
 # Notes
 
 ## Open questions about the spec
-- Is a held device given a retest that has become a retry? For now it isn't, since that could keep it
-  from the partner that it's waiting for.
-- Does a retest that has become a retry come after every other retry? For now it takes its turn among
-  them, by how often each was void, and comes last in a tie within its pairing.
+- Should a retest's `was=` ever give the partner's version? The ticket says that the line gains it once
+  "a device" has had new firmware, but both makers get that line, and rule 5 hides a partner's
+  firmware. So for now it gives only the version of the reader's own device, and a maker whose device
+  hasn't had new firmware since the failure gets no such field.
 
 ## Rules that must always hold
 1. My device is paired only with another maker's, in the opposite role, and on features that both
@@ -24,7 +24,9 @@
     no `COVERAGE`, `PAIRING` or `FINDING` line.
 11. My device is held only after its own `READY retest`, and never past the test timeout and two
     seconds.
-12. Retests and their states survive a crash, from the `OK` or `END` that follows each change.
+12. Retests, their states and their `was=` versions survive a crash, from the `OK` or `END` that
+    follows each change.
+13. `was=` only ever gives a version on which that numbered test really failed.
 
 ## Other rules that a user would notice
 - A device is known by its maker and its name, and is never removed.
@@ -45,6 +47,11 @@
 - A void test is offered again. A test that counts isn't, until it's retested or either device has
   new firmware.
 - While a retest is open, any void test of its pairing with exactly its features is one of its tries.
+- A held device isn't given a retest that has become a retry.
+- A retest that has become a retry takes its turn among the other retries, by how often each was void,
+  and comes last in a tie within its pairing.
+- If both devices have had new firmware since a retest's failure, in either order, each maker's `was=`
+  gives its own device's version.
 - A hold that has ended doesn't resume if the partner comes back. A partner that replaces its
   connection stays connected.
 - A fault is known, and so only rechecked, once it has failed alone with two partners. Failing a
