@@ -125,9 +125,12 @@ fn Event.ask(edit self, maker: Maker, request: Str) -> List<Text> {
   reply
 }
 
+fn Event.firmware(self, gadget: Gadget) -> Text {
+  @naming.firmware[gadget.maker][@clients[Int(gadget)].version]
+}
+
 fn Event.device_line(self, gadget: Gadget, abilities: Str) -> Text {
-  firmware = @naming.firmware[gadget.maker][@clients[Int(gadget)].version]
-  "DEVICE {@naming.devices[Int(gadget)]} {firmware} {abilities}\n"
+  "DEVICE {@naming.devices[Int(gadget)]} {@firmware(gadget)} {abilities}\n"
 }
 
 fn Event.dial_in(edit self, gadget: Gadget) {
@@ -160,6 +163,7 @@ fn Event.say(edit self, gadget: Gadget, request: Str) {
         edit running = @running.get_or_insert(number, Running { plain: blank })
         if role == "source" { running.plain.source = device } else { running.plain.sink = device }
         @clients[device].current = number
+        @counted.firmware_in[(number, device)] = @firmware(gadget)
       }
       ["END", ..] => {
         number = @clients[device].current.take() else panic("the device isn't in a test")
@@ -213,9 +217,10 @@ fn Event.check_report(edit self, maker: Maker) {
 
   listed = lines.filter(line => line.starts_with("RETEST "))
   retests = @counted.retests.filter(each => is_own(each.failure, maker))
+  own_devices = Gadget.all.filter(gadget => gadget.maker == maker).map(gadget => Int(gadget))
   expect listed.size == retests.size
   for at, retest in retests.sorted_by(each => each.failure.number) {
     expect listed[at].starts_with("RETEST {retest.failure.number} ")
-    expect listed[at].ends_with(" {retest.state()}")
+    expect listed[at].ends_with(" {@counted.ending(retest, own_devices)}")
   }
 }

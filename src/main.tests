@@ -718,9 +718,9 @@ test "tests that run out of time stall too, until a restart" {
 const all_features = "hdr,arc,cec"
 
 // Box and tv run all of their tests, and those with hdr fail.
-fn fail_on_hdr() {
-  dial_in("box", "acme", "1 source {all_features}")
-  dial_in("tv", "bolt", "1 sink {all_features}")
+fn fail_on_hdr(box_firmware: Str = "1", tv_firmware: Str = "1") {
+  dial_in("box", "acme", "{box_firmware} source {all_features}")
+  dial_in("tv", "bolt", "{tv_firmware} sink {all_features}")
   for at, features in [all_features, "-", "arc", "cec", "arc,cec", "hdr"] {
     begin_test(at + 1, "box", "tv", features)
     finish_test(at + 1, if features.contains("hdr") { "fail" } else { "pass" })
@@ -1031,6 +1031,114 @@ test "a pass on earlier firmware doesn't close a retest" {
     })
 
     expect retests_of("acme") == ["RETEST 6 {hdr_retest} open"]
+  })
+}
+
+// ## The firmware that a retest's failure was on
+
+const tv_retest = "peer#1/source tv/sink hdr"
+
+fn flash_tv(firmware: Str) { redial("tv", "bolt", "{firmware} sink {all_features}") }
+fn flash_box(firmware: Str) { redial("box", "acme", "{firmware} source {all_features}") }
+
+// Tv fails tests 1 and 6 on firmware 3.2, and then runs the retest on 3.3.
+fn retest_on_new_firmware(verdict: Str) {
+  fail_on_hdr("1.0", "3.2")
+  flash_tv("3.3")
+  expect report_of("bolt") is [_, _, "RETEST 6 peer#1/source tv/sink hdr open was=3.2"]
+  begin_test(7, "box", "tv", "hdr")
+  finish_test(7, verdict)
+  expect retests_of("bolt") == ["RETEST 6 {tv_retest} {verdict}ed test=7 was=3.2"]
+}
+
+test "a retest says which firmware failed, even after a crash" {
+  with_relay(() => {
+    retest_on_new_firmware("pass")
+    before = report_of("bolt")
+    if each(true, false) { scenarios.kill() } else { power_loss() }
+    start([])
+    expect report_of("bolt") == before
+  })
+}
+
+test "the version that failed stays through further firmware, even if it comes back" {
+  with_relay(() => {
+    fail_on_hdr("1.0", "3.2")
+    for firmware in ["3.3", "3.4", "3.2"] {
+      flash_tv(firmware)
+      expect retests_of("bolt") == ["RETEST 6 {tv_retest} open was=3.2"]
+    }
+  })
+}
+
+test "a retest that replaces another goes by its own failure" {
+  with_relay(() => {
+    retest_on_new_firmware("fail")
+    flash_tv("3.4")
+    expect retests_of("bolt") == ["RETEST 7 {tv_retest} open was=3.3"]
+  })
+}
+
+test "a retest of a current failure gives no version" {
+  with_relay(() => {
+    retest_on_new_firmware("fail")
+    expect ask("bolt", "RETEST 7") == "OK"
+    expect retests_of("bolt") == ["RETEST 7 {tv_retest} open"]
+    flash_tv("3.3")
+    expect retests_of("bolt") == ["RETEST 7 {tv_retest} open"]
+  })
+}
+
+test "a retest that a maker opened gains the version with new firmware" {
+  with_relay(() => {
+    fail_on_hdr("1.0", "3.2")
+    expect ask("bolt", "RETEST 1") == "OK"
+    expect report_of("bolt").last() == "RETEST 1 {tv_retest},arc,cec open"
+    flash_tv("3.3")
+    expect report_of("bolt").last_items(2)
+      == ["RETEST 1 {tv_retest},arc,cec open was=3.2", "RETEST 6 {tv_retest} open was=3.2"]
+  })
+}
+
+test "a maker is told its own device's version, and never the partner's" {
+  with_relay(() => {
+    fail_on_hdr("1.0", "3.2")
+    if each(true, false) {
+      flash_box("1.1")
+      expect report_of("acme").last() == "RETEST 6 {hdr_retest} open was=1.0"
+      expect retests_of("bolt") == ["RETEST 6 {tv_retest} open"]
+      flash_tv("3.3")
+    } else {
+      flash_tv("3.3")
+      expect retests_of("acme") == ["RETEST 6 {hdr_retest} open"]
+      flash_box("1.1")
+    }
+
+    expect retests_of("acme") == ["RETEST 6 {hdr_retest} open was=1.0"]
+    expect retests_of("bolt") == ["RETEST 6 {tv_retest} open was=3.2"]
+  })
+}
+
+test "a failure that races with both devices' new firmware is given the versions that it was on" {
+  with_relay(() => {
+    fail_on_hdr("1.0", "3.2")
+    flash_tv("3.3")
+    begin_test(7, "box", "tv", "hdr")
+    expect send("tv", "VERDICT 7 fail") == "OK"
+    sign_in("new-box", "acme")
+    sign_in("new-tv", "bolt")
+    requests: List<(Text, Text)> = [
+      ("box", "VERDICT 7 pass"),
+      ("new-box", "DEVICE box 1.1 source {all_features}"),
+      ("new-tv", "DEVICE tv 3.4 sink {all_features}"),
+    ]
+
+    replies =
+      simulate(only: [], () => tasks.map(requests, ((name, request)) => send(name, request)))
+    has_counted = (replies[0] + receive("box") + receive("tv")).contains("END 7 failed")
+    (failure, version) = if has_counted { (7, "3.3") } else { (6, "3.2") }
+    expect retests_of("acme") == ["RETEST {failure} {hdr_retest} open was=1.0"]
+    expect retests_of("bolt") == ["RETEST {failure} {tv_retest} open was={version}"]
   })
 }
 

@@ -6,14 +6,22 @@ import ./devices { Role }
 pub data PlainSide { device: Int, role: Role }
 pub data PlainTest { number: Int, source: Int, sink: Int, bits: u64, has_passed: Bool }
 
-// `voids` has the tests that were cut short, which don't count.
+// `voids` has the tests that were cut short, which don't count. `firmware_in` has the version that
+// a device had in a test, by the test's number and the device.
 pub data PlainEvent {
   tests: List<PlainTest> = [],
   voids: List<PlainTest> = [],
   retests: List<PlainRetest> = [],
+  firmware_in: Map<(Int, Int), Text> = Map(),
 }
 
-pub data PlainRetest { failure: PlainTest, closed_by: PlainTest? = none, void_tries: Int = 0 }
+// `reflashed` lists the devices that have had new firmware since the failure.
+pub data PlainRetest {
+  failure: PlainTest,
+  closed_by: PlainTest? = none,
+  void_tries: Int = 0,
+  reflashed: List<Int> = [],
+}
 
 pub fn includes(bits: u64, part: u64) -> Bool { (bits & part) == part }
 
@@ -37,12 +45,18 @@ pub fn PlainTest.repeats(self, other: PlainTest) -> Bool {
   @sides() == other.sides() and @bits == other.bits
 }
 
-pub fn PlainRetest.state(self) -> Text {
+fn PlainRetest.state(self) -> Text {
   match @closed_by {
     none => "open"
     some(closer) if closer.has_passed => "passed test={closer.number}"
     some(closer) => "failed test={closer.number}"
   }
+}
+
+// Returns how a retest's line ends, for the maker of the devices in `own`.
+pub fn PlainEvent.ending(self, retest: PlainRetest, own: [Int]) -> Text {
+  device = retest.reflashed.first_where(each => own.has(each)) else return retest.state()
+  "{retest.state()} was={@firmware_in[(retest.failure.number, device)]}"
 }
 
 pub fn PlainEvent.record(edit self, finished: PlainTest) {
@@ -84,6 +98,10 @@ pub fn PlainEvent.install_firmware(edit self, device: Int, roles: [Role], bits: 
   @retests.retain(each => each.failure.sides().all(side => {
     side.device != device or (roles.has(side.role) and includes(bits, each.failure.bits))
   }))
+
+  for edit retest in @retests {
+    if retest.failure.involves(device) { retest.reflashed.push(device) }
+  }
 
   @tests.retain(each => not each.involves(device))
   @voids.retain(each => not each.involves(device))

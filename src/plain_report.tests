@@ -16,6 +16,10 @@ pub data PlainRelay {
 
 pub fn PlainRelay.record(edit self, finished: PlainTest) {
   @event.record(finished)
+  for device in [finished.source, finished.sink] {
+    @event.firmware_in[(finished.number, device)] = @devices[device].firmware
+  }
+
   @met.get_or_insert(@devices[finished.source].maker, []).push_unique(finished.sink)
   @met.get_or_insert(@devices[finished.sink].maker, []).push_unique(finished.source)
 }
@@ -55,7 +59,8 @@ fn PlainRelay.retests(self, reader: Str, own: [Int]) -> List<Text> {
   listed = @event.retests.filter(each => own.any(at => each.failure.involves(at)))
   listed.sorted_by(each => each.failure.number).map(each => {
     sides = each.failure.sides().map(side => @label(reader, side)).join(" ")
-    "RETEST {each.failure.number} {sides} {feature_list(each.failure.bits)} {each.state()}"
+    ending = @event.ending(each, own)
+    "RETEST {each.failure.number} {sides} {feature_list(each.failure.bits)} {ending}"
   })
 }
 

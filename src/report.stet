@@ -6,6 +6,7 @@ import ./diagnosis { Explanation, Survey, Suspect }
 import ./features { FeatureSet }
 import ./protocol { feature_list }
 import ./results { Result, TestNumber }
+import ./retests { Retest }
 import ./stalls
 import ./state { Registration, State }
 import ./tallies { Side }
@@ -54,7 +55,7 @@ fn result_lines(state: State, maker: MakerId, own: [(Name, Registration)]) -> Li
 
   pairings = own_pairings(state, reader)
   lines.append(pairings.map(pairing => pairing_line(state, reader, pairing)))
-  lines + finding_lines(state, reader, pairings) + retest_lines(state, reader)
+  lines + finding_lines(state, reader, pairings) + retest_lines(state, reader, own)
 }
 
 // No device's name has a '#', so an alias can't be mistaken for one.
@@ -126,13 +127,17 @@ fn suspect_label(state: State, reader: Reader, suspect: Suspect) -> Text {
   "{side_label(state, reader, suspect.side)}/{feature_list(suspect.combo, state.catalog)}"
 }
 
-fn retest_lines(state: State, reader: Reader) -> List<Text> {
+fn retest_lines(state: State, reader: Reader, own: [(Name, Registration)]) -> List<Text> {
   var numbered = List<(TestNumber, Text)>()
-  for pairing in reader.own_names.keys().flat_map(id => state.retested_pairings(id)) {
-    (sides, results) = (pairing_label(state, reader, pairing), state.results(pairing))
-    for retest in state.retests_of(pairing) {
-      subject = "{Int(retest.failure)} {sides} {feature_list(retest.features, state.catalog)}"
-      numbered.push((retest.failure, "RETEST {subject} {retest_state(retest.closed_by(results))}"))
+  for (_, known) in own {
+    for pairing in state.retested_pairings(known.id) {
+      (sides, results) = (pairing_label(state, reader, pairing), state.results(pairing))
+      for retest in state.retests_of(pairing) {
+        subject = "{Int(retest.failure)} {sides} {feature_list(retest.features, state.catalog)}"
+        var line = "RETEST {subject} {retest_state(retest.closed_by(results))}"
+        if failed_version(known, pairing, retest) is some(version) { line.add(" was={version}") }
+        numbered.push((retest.failure, line))
+      }
     }
   }
 
@@ -144,6 +149,13 @@ fn retest_state(closed_by: Result?) -> Text {
 
   closer = closed_by else return "open"
   "{if closer.has_passed() { "passed" } else { "failed" }} test={Int(closer.number)}"
+}
+
+// Returns the version that the reader's own device had in the failure, once that's been replaced.
+// The partner's is another maker's secret.
+fn failed_version(own: Registration, pairing: Pairing, retest: Retest) -> Name? {
+  build = try retest.failed_build(pairing.role_of(own.id))
+  own.past.first_where(each => each.build == build)?.version
 }
 
 // These name no partner, since one that has had only void tests has no alias.

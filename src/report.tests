@@ -118,7 +118,7 @@ fn World.new() -> World {
   all = Gadget.all.map(gadget => PlainDevice {
     maker: gadget.maker,
     name: gadget.name,
-    firmware: "v",
+    firmware: "{gadget.name}-v",
     roles: gadget.roles,
     bits: 0b111,
   })
@@ -294,6 +294,29 @@ test "new firmware keeps open retests, and opens the latest of each smallest fai
   ]
 }
 
+test "each of a device's retests gives the version that its own failure was on" {
+  lines = compare_reports([
+    :flunk(4, 0b001, 1, :sink),
+    :reflash(:hub, 0),
+    :reflash(:hub, 0),
+    :flunk(1, 0b010, 1, :sink),
+    :flunk(4, 0b100, 1, :sink),
+    :reflash(:box, 0),
+    :reflash(:hub, 0),
+    :flunk(4, 0b001, 1, :sink),
+    :reflash(:tv, 0),
+  ])
+
+  expect lines.filter(line => line.starts_with("RETEST")) == [
+    "RETEST 4 box/source peer#1/sink arc open was=box-v",
+    "RETEST 6 peer#1/source tv/sink cec open was=tv-v",
+    "RETEST 8 peer#1/source tv/sink hdr open was=tv-v",
+    "RETEST 4 peer#2/source hub/sink arc open was=hub-v11",
+    "RETEST 6 hub/source peer#1/sink cec open was=hub-v11",
+    "RETEST 8 hub/source peer#1/sink hdr open",
+  ]
+}
+
 test "opening retests changes nothing in a report but its RETEST lines" (steps: Steps) {
   unrun = steps.filter(step => step is not :retest(_, _, some(_)))
   without = steps.filter(step => step is not :retest(_, _, _))
@@ -318,7 +341,7 @@ test "what has stalled is listed by device, role and features, and counts only s
     :flunk(1, 0b010, 1, :sink),
   ])
 
-  acme_lines = lines[..lines.find("DEVICE tv v sink hdr,arc,cec") else panic("bolt's is next")]
+  acme_lines = lines[..lines.find("DEVICE tv tv-v sink hdr,arc,cec") else panic("bolt's is next")]
   expect acme_lines.filter(line => line.starts_with("STALLED")) == [
     "STALLED box/source/- voids=8 partners=2",
     "STALLED box/source/hdr voids=8 partners=2",

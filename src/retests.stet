@@ -1,10 +1,27 @@
 // A retest repeats a failed test of one pairing. Whether it's open is read from that pairing's
 // results and isn't kept beside them, so the two can't disagree, even after a crash.
+import ./devices { Role }
 import ./features { FeatureSet }
 import ./results { Result, TestNumber }
 
+// The builds of a pairing's devices. These stand for firmware versions, which are names, and so are
+// kept only with their own device's registration.
+pub data Builds { source: Int, sink: Int }
+
 // `results_before` counts the pairing's current results that are older than the retest.
-pub data Retest { failure: TestNumber, features: FeatureSet, results_before: Size }
+// `failed_on` is set as new firmware clears the failure. It stays none if that was done by a relay
+// that didn't have this field.
+pub data Retest {
+  failure: TestNumber,
+  features: FeatureSet,
+  results_before: Size,
+  failed_on: Builds? = none,
+}
+
+pub fn Retest.failed_build(self, role: Role) -> Int? {
+  builds = try @failed_on
+  if role is :source { builds.source } else { builds.sink }
+}
 
 // Takes the pairing's results, oldest first. Returns none while the retest is open.
 pub fn Retest.closed_by(self, results: [Result]) -> Result? {
@@ -39,14 +56,23 @@ pub fn open(edit all: List<Retest>, failure: Result, results: [Result]) {
   })
 }
 
-// Returns a pairing's retests once new firmware has cleared its results. `supported` has the
-// features of that firmware.
-pub fn after_new_firmware(all: [Retest], cleared: [Result], supported: FeatureSet) -> List<Retest> {
+// Returns a pairing's retests once new firmware has cleared its results, which were on the builds
+// in `ran_on`. `supported` has the features of that firmware.
+pub fn after_new_firmware(
+  all: [Retest],
+  cleared: [Result],
+  ran_on: Builds,
+  supported: FeatureSet,
+) -> List<Retest> {
   var renewed =
     all.filter(each => each.is_open(cleared)).map(each => Retest { ..each, results_before: 0 })
   failures = cleared.filter(each => not each.has_passed())
   for failure in reverse failures {  // Of those with equal features, the first to be opened stays.
     if not failures.any(other => is_smaller(other, failure)) { open(edit renewed, failure, []) }
+  }
+
+  for edit retest in renewed {
+    if failures.any(each => each.number == retest.failure) { retest.failed_on = ran_on }
   }
 
   renewed.filter(each => each.features.is_within(supported))

@@ -9,14 +9,17 @@ import ./features { Catalog }
 import ./planner { Evidence }
 import ./refusal { Refusal }
 import ./results { Result, TestNumber }
-import ./retests { Retest }
+import ./retests { Builds, Retest }
 import ./tallies { Side, Tallies }
 
 const max_devices_per_maker = 64
 
 data Maker { id: MakerId }
 data Alias { number: Int }
-pub data Registration { id: DeviceId, firmware: Name }
+pub data PastFirmware { build: Int, version: Name }
+
+// `past` has the device's earlier firmware on which a retest's failure happened.
+pub data Registration { id: DeviceId, firmware: Name, past: List<PastFirmware> = [] }
 
 // A pairing's results on both devices' current firmware, oldest first.
 pub data History { results: List<Result> = [] }
@@ -56,6 +59,7 @@ pub State is store.Tables
 
 // Loops that edit these tables are given no others, so that a proof can tell that they read no
 // names.
+type Devices = store.Table<DeviceId, Device>
 type Histories = store.Table<Pairing, History>
 type RetestTable = store.Table<Pairing, Retests, store.InMemory, RetestIndexes>
 type SideTallies = store.Table<(DeviceId, Text), Frozen<Tallies>, store.Unsaved>
@@ -160,7 +164,9 @@ pub fn State.register(
   // It's the named maker's, and is saved under that maker with its name and firmware.
   claim if succeeds and (old self).is_valid() {
     @makers.row(maker_name)?.id == result.maker
-      and @registrations.row((result.maker, name)) == Registration { id: result.id, firmware }
+      and @registrations.row((result.maker, name)) is some(saved)
+      and saved.id == result.id
+      and saved.firmware == firmware
       and @devices.row(result.id) == result
   }
 
@@ -212,8 +218,12 @@ pub fn State.register(
     return device
   }
 
-  @registrations.put((maker, name), Registration { ..known, firmware })
-  @install_firmware(known.id, abilities)
+  replaced = PastFirmware { build: @device(known.id).build, version: known.firmware }
+  device = @install_firmware(known.id, abilities)
+  needed = @failed_builds(known.id)
+  past = (known.past + [replaced]).filter(each => needed.has(each.build))
+  @registrations.put((maker, name), Registration { ..known, firmware, past })
+  device
 }
 
 fn State.find_or_add_maker(edit self, name: Str) -> MakerId {
@@ -240,8 +250,8 @@ fn State.add_device(
 fn State.install_firmware(edit self, id: DeviceId, abilities: Abilities) -> Device {
   earlier = @device(id)
   device = Device { ..earlier, build: earlier.build + 1, abilities }
+  renew_retests(edit @retests, @histories, @devices, device)
   @devices.put(id, device)
-  renew_retests(edit @retests, @histories, device)
   clear_results(edit @histories, edit @side_tallies, id)
   device
 }
@@ -358,6 +368,13 @@ pub fn State.retested_pairings(self, id: DeviceId) -> List<Pairing> {
   @retests.all_with_key(it => it.device, id).keys()
 }
 
+// Returns the builds that the device had in its retests' cleared failures.
+fn State.failed_builds(self, id: DeviceId) -> Set<Int> {
+  Set.of(@retested_pairings(id).flat_map(pairing => {
+    @retests_of(pairing).filter_map(retest => retest.failed_build(pairing.role_of(id)))
+  }))
+}
+
 // Opens the retest of one of a maker's current failures, and returns its pairing.
 pub fn State.open_retest(edit self, maker_name: Str, number: TestNumber) -> Pairing fails Refusal {
   // It changes no result, nor anything else but retests.
@@ -395,8 +412,8 @@ fn State.find_failure(self, maker: MakerId, number: TestNumber) -> (Pairing, Res
   none
 }
 
-// Call this with a device's new firmware, before its results are cleared.
-fn renew_retests(edit saved: RetestTable, histories: Histories, device: Device) {
+// Call this with a device's new firmware, before that's saved and its results are cleared.
+fn renew_retests(edit saved: RetestTable, histories: Histories, devices: Devices, device: Device) {
   var pairings = Set.of(saved.all_with_key(it => it.device, device.id).keys())
   pairings.extend(
     histories.all().keys().filter(each => each.source == device.id or each.sink == device.id)
@@ -405,6 +422,7 @@ fn renew_retests(edit saved: RetestTable, histories: Histories, device: Device) 
     all = retests.after_new_firmware(
       saved.get(pairing)?.all else [],
       histories.get(pairing)?.results else [],
+      Builds { source: build_of(devices, pairing.source), sink: build_of(devices, pairing.sink) },
       device.abilities.features,
     )
     if all.is_empty() or not device.abilities.roles.has(pairing.role_of(device.id)) {
@@ -413,6 +431,10 @@ fn renew_retests(edit saved: RetestTable, histories: Histories, device: Device) 
       saved.put(pairing, Retests { all })
     }
   }
+}
+
+fn build_of(devices: Devices, id: DeviceId) -> Int {
+  devices.get(id)?.build else panic("a device is never removed")
 }
 
 // ## Tallies

@@ -62,6 +62,20 @@ test "a result from earlier firmware isn't saved, even if that version is back" 
   }
 }
 
+test "an earlier version is kept only if a retest's failure was on it" {
+  var (state, all) = event_of_three()
+  expect state.record(couple_of(all[0], all[1]), failing(2))
+  for firmware in ["2.0", "3.0", "4.0"] {
+    _ = state.register("bolt", "tv", firmware, either_role(3))
+  }
+
+  expect state.registrations_of(all[1].maker)[0].1.past
+    == [PastFirmware { build: 1, version: "1.0" }]
+
+  _ = state.register("bolt", "tv", "5.0", either_role(1))  // This removes the retest.
+  expect state.registrations_of(all[1].maker)[0].1.past == []
+}
+
 // Returns whether the store's rules allow this edit to `event_of_three`.
 fn is_allowed(make_edit: fn(edit State, Pairing)) -> Bool {
   (before, all) = event_of_three()
