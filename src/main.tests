@@ -1142,6 +1142,42 @@ test "a failure that races with both devices' new firmware is given the versions
   })
 }
 
+// The relay wrote these two folders before it kept earlier versions, and the zeros that padded
+// their journals have been cut off. Both have the tests of `fail_on_hdr("1.0", "3.2")`. Then in
+// cleared/, tv dialed in with 3.3, and in current/, bolt sent `RETEST 1`.
+const old_cleared: [(Str, [u8])] = embed "old_data/cleared/"
+const old_current: [(Str, [u8])] = embed "old_data/current/"
+
+fn with_old_data(files: [(Str, [u8])], scene: fn()) {
+  settings = [makers, "DATA=.", "--listen", "127.0.0.1:8090", "--features", all_features]
+  scenarios.run(main, settings: settings, files: files, scene)
+}
+
+test "a retest whose failure an older relay cleared never gets a version" {
+  with_old_data(old_cleared, () => {
+    expect retests_of("bolt") == ["RETEST 6 {tv_retest} open"]
+    dial_in("tv", "bolt", "3.4 sink {all_features}")
+    expect retests_of("bolt") == ["RETEST 6 {tv_retest} open"]
+    dial_in("box", "acme", "1.1 source {all_features}")
+    expect retests_of("acme") == ["RETEST 6 {hdr_retest} open"]
+
+    begin_test(7, "box", "tv", "hdr")
+    finish_test(7, "fail")
+    expect retests_of("bolt") == ["RETEST 6 {tv_retest} failed test=7"]
+    flash_tv("3.5")
+    expect retests_of("bolt") == ["RETEST 7 {tv_retest} open was=3.4"]
+  })
+}
+
+test "a failure that an older relay left current gets its version" {
+  with_old_data(old_current, () => {
+    expect retests_of("bolt") == ["RETEST 1 {tv_retest},arc,cec open"]
+    dial_in("tv", "bolt", "3.3 sink {all_features}")
+    expect retests_of("bolt")
+      == ["RETEST 1 {tv_retest},arc,cec open was=3.2", "RETEST 6 {tv_retest} open was=3.2"]
+  })
+}
+
 // ## Waiting for a retest's partner
 
 // Cam is waiting, and tv has an open retest with box, which is connected but isn't ready.

@@ -1,0 +1,2 @@
+
+3402397121 3416 14 2 2295
