@@ -48,6 +48,9 @@ pub fn dialing_in_ignores_names(
 
   reply_a = dial_in(edit a, in_a, abilities)
   reply_b = dial_in(edit b, in_b, abilities)
+  prove reply_a == reply_b
+  prove identical(a.devices, b.devices)
+  prove identical(a.histories, b.histories)
   proof_only(reply_a == reply_b and differ_only_in_names(a, b))
 }
 

@@ -154,6 +154,18 @@ fn retest_state(closed_by: Result?) -> Text {
 // Returns the version that the reader's own device had in the failure, once that's been replaced.
 // The partner's is another maker's secret.
 fn failed_version(own: Registration, pairing: Pairing, retest: Retest) -> Name? {
+  claim match retest.failed_on {
+    none => result is none
+    some(builds) => {
+      ran_on = if pairing.source == own.id { builds.source } else { builds.sink }
+      if result is some(version) {
+        any kept in own.past { kept.build == ran_on and kept.version == version }
+      } else {
+        every kept in own.past { kept.build != ran_on }
+      }
+    }
+  }
+
   build = try retest.failed_build(pairing.role_of(own.id))
   own.past.first_where(each => each.build == build)?.version
 }

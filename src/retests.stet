@@ -64,18 +64,57 @@ pub fn after_new_firmware(
   ran_on: Builds,
   supported: FeatureSet,
 ) -> List<Retest> {
+  claim every retest in result { has_builds_of_failure(retest, all, cleared, ran_on) }
+
   var renewed =
     all.filter(each => each.is_open(cleared)).map(each => Retest { ..each, results_before: 0 })
   failures = cleared.filter(each => not each.has_passed())
   for failure in reverse failures {  // Of those with equal features, the first to be opened stays.
+    invariant every retest in renewed {
+      is_among_failures(retest, cleared) or is_carried_over(retest, all)
+    }
+
     if not failures.any(other => is_smaller(other, failure)) { open(edit renewed, failure, []) }
   }
 
-  for edit retest in renewed {
+  for at, edit retest in renewed {
+    invariant every i in 0..renewed.size {
+      if i < at {
+        has_builds_of_failure(renewed[i], all, cleared, ran_on)
+      } else {
+        is_among_failures(renewed[i], cleared) or is_carried_over(renewed[i], all)
+      }
+    }
+
     if failures.any(each => each.number == retest.failure) { retest.failed_on = ran_on }
   }
 
   renewed.filter(each => each.features.is_within(supported))
+}
+
+// A retest whose failure has just been cleared has the builds that this ran on. Any other has what
+// it had before.
+pub spec fn has_builds_of_failure(
+  retest: Retest,
+  before: [Retest],
+  cleared: [Result],
+  ran_on: Builds,
+) -> Bool {
+  if is_among_failures(retest, cleared) {
+    retest.failed_on == ran_on
+  } else {
+    is_carried_over(retest, before)
+  }
+}
+
+spec fn is_among_failures(retest: Retest, results: [Result]) -> Bool {
+  any each in results { each.number == retest.failure and not each.has_passed() }
+}
+
+spec fn is_carried_over(retest: Retest, before: [Retest]) -> Bool {
+  any earlier in before {
+    earlier.failure == retest.failure and earlier.failed_on == retest.failed_on
+  }
 }
 
 fn is_smaller(a: Result, b: Result) -> Bool {

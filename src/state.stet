@@ -208,6 +208,33 @@ pub fn State.register(
     }
   }
 
+  // An earlier version is only ever kept with the device that had it, under the build that it was.
+  claim if succeeds {
+    @makers.row(maker_name) is some(owner)
+      and @registrations.row((owner.id, name)) is some(saved)
+      and every kept in saved.past {
+        (old @registrations).row((owner.id, name)) is some(was)
+          and (was.past.has(kept)
+            or (was.firmware != firmware
+              and kept.version == was.firmware
+              and (old @devices).row(was.id)?.build == kept.build))
+      }
+  }
+
+  // Which of them are kept depends only on the retests, which hold no names.
+  claim @makers.row(maker_name) is some(owner)
+    and if (old @registrations).row((owner.id, name)) is some(was)
+        and (old @devices).row(was.id) is some(before) {
+          spec had = was.past + [PastFirmware { build: before.build, version: was.firmware }]
+          spec in_use = failed_builds(@retests, was.id)
+          @registrations.row((owner.id, name))?.past
+            == if was.firmware == firmware {
+              was.past
+            } else {
+              had.filter(each => in_use.has(each.build))
+            }
+        }
+
   maker = @find_or_add_maker(maker_name)
   known =
     @registrations.get((maker, name)) else return @add_device(maker, name, firmware, abilities)
@@ -220,7 +247,7 @@ pub fn State.register(
 
   replaced = PastFirmware { build: @device(known.id).build, version: known.firmware }
   device = @install_firmware(known.id, abilities)
-  needed = @failed_builds(known.id)
+  needed = failed_builds(@retests, known.id)
   past = (known.past + [replaced]).filter(each => needed.has(each.build))
   @registrations.put((maker, name), Registration { ..known, firmware, past })
   device
@@ -248,6 +275,20 @@ fn State.add_device(
 }
 
 fn State.install_firmware(edit self, id: DeviceId, abilities: Abilities) -> Device {
+  // A retest is only ever given the builds that its devices had while its failure was current.
+  claim every pairing: Pairing {
+    spec before = (old self).retests_of(pairing)
+    every retest in @retests_of(pairing) {
+      before.has(retest)
+        or ((old @devices).row(pairing.source) is some(source)
+          and (old @devices).row(pairing.sink) is some(sink)
+          and retests.has_builds_of_failure(retest, before, (old self).results(pairing), Builds {
+            source: source.build,
+            sink: sink.build,
+          }))
+    }
+  }
+
   earlier = @device(id)
   device = Device { ..earlier, build: earlier.build + 1, abilities }
   renew_retests(edit @retests, @histories, @devices, device)
@@ -369,9 +410,10 @@ pub fn State.retested_pairings(self, id: DeviceId) -> List<Pairing> {
 }
 
 // Returns the builds that the device had in its retests' cleared failures.
-fn State.failed_builds(self, id: DeviceId) -> Set<Int> {
-  Set.of(@retested_pairings(id).flat_map(pairing => {
-    @retests_of(pairing).filter_map(retest => retest.failed_build(pairing.role_of(id)))
+fn failed_builds(saved: RetestTable, id: DeviceId) -> Set<Int> {
+  Set.of(saved.all_with_key(it => it.device, id).keys().flat_map(pairing => {
+    all = saved.get(pairing)?.all else []
+    all.filter_map(retest => retest.failed_build(pairing.role_of(id)))
   }))
 }
 
