@@ -136,5 +136,6 @@ fn shows_fix(lines: [Text]) -> Bool {
   retests = lines.filter(line => line.starts_with("RETEST"))
   not retests.is_empty()
     and retests.all(line => line.contains(" d0/sink ") and line.contains(" passed test="))
+    and retests.all(line => line.ends_with(" was=crowd"))  // That was the last event's firmware.
     and not lines.any(line => line.starts_with("FINDING"))
 }
