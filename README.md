@@ -18,7 +18,7 @@ explanations of a failure apart. Each maker gets a private report, with the othe
   that has already dialed in needs a new firmware version to declare one.
 - `--test-timeout` is how long a test may take, 10m by default.
 - Devices, results and retests are saved in the folder that `DATA` names, or else in `data`. Data
-  from before there were retests still opens, but an older relay refuses the newer data.
+  from an older relay still opens, but an older relay refuses the newer data.
 
 Two devices, each on its own connection, with `>` before what they send:
 
@@ -110,9 +110,13 @@ features. To check a fix for the failure above, bolt dials in with the new firmw
     OK
     END 2 passed
 
-Bolt's report then says that the fix worked, and so does acme's:
+Bolt's report then says that the fix worked, and that the failure was on firmware 3.2:
 
-    RETEST 1 peer#1/source tv/sink hdr passed test=2
+    RETEST 1 peer#1/source tv/sink hdr passed test=2 was=3.2
+
+Acme's says that it worked too, but doesn't give bolt's version:
+
+    RETEST 1 box/source peer#1/sink hdr passed test=2
 
 Keep sending `READY retest` until none of your `RETEST` lines says `open`. A report with no findings
 shows nothing by itself, since new firmware has cleared the failures.
@@ -163,10 +167,20 @@ failures with two or more partners, whoever's they are. The source's suspects ar
 Pairings are listed in the order of their first tests. Findings are in the order of this table, and
 then those with the most failures come first.
 
-After the findings, both makers get a line for each retest, in order of its failure's number. It ends
-in `open`, or in `passed` or `failed` and the test that closed it:
+After the findings, both makers get a line for each retest, in order of its failure's number. It says
+`open`, or `passed` or `failed` and the test that closed it:
 
     RETEST 6 box/source peer#1/sink hdr failed test=7
+
+Once your device has had new firmware since that failure, the line gains a last field, in any of the
+three states. `was=` is the version that your device had in the failed test:
+
+    RETEST 6 box/source peer#1/sink hdr open was=1.0
+
+It stays the same through further firmware, even if you go back to that version, and survives a crash.
+A retest that replaces another goes by its own failure. The field never gives the partner's version,
+so new firmware on the partner alone doesn't add it. A retest never gets it if its failure was cleared
+by a relay from before there was such a field.
 
 Last, a `STALLED` line shows each thing that keeps being cut short:
 
@@ -220,7 +234,7 @@ running counts of the results, and that new firmware takes its results out of th
 src/privacy.stet proves that:
 
 - Your report is the same in both, line for line, and so in its order, its `peer#` numbers and its
-  `RETEST` and `STALLED` lines.
+  `RETEST` and `STALLED` lines, `was=` included.
 - Dialing in gives the same device or refusal, and `RETEST` the same retest or refusal. `READY` gives
   the same test, notices or refusal, and so do a retry that comes due, a retest that has just been
   opened and the end of a hold.
@@ -261,6 +275,18 @@ tries, and writing the `RETEST` lines are only tested, against plain versions on
 So is whether there's a partner to hold a device for. That holds are checked every second, and that
 retests survive a crash, are only tested on the whole server.
 
+**The version in `was=`.** A *build* counts a device's changes of firmware. These steps are proved:
+
+- New firmware gives a retest only the builds that its two devices had while its failure was current.
+  It changes no builds that a retest has from a failure that was cleared earlier.
+- Dialing in keeps an earlier version only with the device that had it, under the build that it was.
+- The version that's looked up for a retest is the one that the device has kept for its build in that
+  failure. There's none if the retest has no builds, or no version is kept for that one.
+
+That they add up to the right field on the right line, whenever one is due, is only tested, against a
+plain version on generated events. So is surviving a crash. Older data is tested with two folders that
+the previous relay wrote.
+
 **Reports.** It's proved that ranking a failure's suspects picks exactly those that no rival beats:
 first by never having passed, then by following the failures more closely, and then by having fewer
 features. It's also proved that a `weak` explanation names the same features on both devices, except
@@ -286,7 +312,7 @@ takes about 12 ms.
 With 150,000 pairings, `RETEST` takes about 50 ms to look for its failure. If each has a retest, new
 firmware takes about 20 ms. Checking 960 held devices takes 4 ms, each second, and releasing a device
 costs as much as a `READY`. A pairing that retests all 2,016 pairs of 64 features takes about 8 ms a
-test.
+test, and new firmware that opens those takes about 25 ms.
 
 ## The code
 
@@ -299,4 +325,4 @@ test.
 - **state** is what's saved, using the types in **devices, features, results** and **retests**.
 - **privacy** and src/proofs/ hold only proofs.
 - **model, plain_planner** and **plain_report** are the tests' plain versions, and **drawn_event**
-  plays generated steps against the whole server.
+  plays generated steps against the whole server. src/old_data/ has an older relay's data, for tests.
