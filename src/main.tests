@@ -1135,8 +1135,22 @@ test "a failure that races with both devices' new firmware is given the versions
 
     replies =
       simulate(only: [], () => tasks.map(requests, ((name, request)) => send(name, request)))
-    has_counted = (replies[0] + receive("box") + receive("tv")).contains("END 7 failed")
-    (failure, version) = if has_counted { (7, "3.3") } else { (6, "3.2") }
+    was_announced = (replies[0] + receive("box") + receive("tv")).contains("END 7 failed")
+
+    // It can count even if both were replaced before its END. A restart reuses its number if not.
+    power_loss()
+    start([])
+    redial("box", "acme", "1.1 source {all_features}")
+    flash_tv("3.4")
+    expect send("box", "READY") == "OK"
+    started = send("tv", "READY")
+    (failure, version) = if was_announced or started.contains("TEST 8") {
+      (7, "3.3")
+    } else {
+      (6, "3.2")
+    }
+
+    expect started == "OK\nTEST {failure + 1} sink hdr"
     expect retests_of("acme") == ["RETEST {failure} {hdr_retest} open was=1.0"]
     expect retests_of("bolt") == ["RETEST {failure} {tv_retest} open was={version}"]
   })
