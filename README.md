@@ -201,6 +201,10 @@ They outlast a mere disconnection.
 The proofs take the libraries' word for how the store works and whose a token is. They don't rule out
 a panic, and those about saved data suppose that only the relay has written it.
 
+Each proof covers one step inside the relay. It's only tested that a request is read correctly from its
+line, that a valid `READY`, `SEND`, `VERDICT` or `RETEST` is accepted and acted on, and that the right
+lines are written and delivered. Nothing is proved about how long anything takes.
+
 **Pairing.** These are proved:
 
 - Dialing in gives a device that belongs to the maker who signed in, with the roles and features in
@@ -211,7 +215,7 @@ a panic, and those about saved data suppose that only the relay has written it.
   to be the source and the other the sink, on features that both support.
 - Starting a test tells only those two connections, each with its own role and those features.
 
-Reading the `DEVICE` line, and that the chosen test does start and reach them, are only tested.
+That the chosen test does start is only tested.
 
 **Verdicts, disconnections and firmware.** These are proved:
 
@@ -241,26 +245,32 @@ src/privacy.stet proves that:
 - Dialing in, opening a retest, recording a result and recounting at a restart leave them differing
   only in names.
 
-Each proof covers one step. The compiler checks that a connection reaches the saved data only through
-the six short functions that take those steps. That whole events agree, in every line that's sent, is
-only tested, on generated events under two sets of names. Nothing checks how long a reply takes.
+The compiler checks that a connection reaches the saved data only through the six short functions that
+take those steps. That whole events agree, in every line that's sent, is only tested, on generated
+events under two sets of names. Nothing checks whether a reply's timing gives a name away.
 
-**Traffic.** It's proved that an accepted `SEND` hands its payload on once, unchanged, for the
-connection in the test's other role, and that a refused one hands on nothing. Reading the payload
-from its line, and its queueing and delivery, in order, are only tested.
+**Traffic.** It's proved that passing on a `SEND` addresses its payload once, unchanged, to the
+partner in that test, or to nobody if it's refused. That it's then queued and arrives, in order, is
+only tested.
 
-**The order of tests.** It's proved that a pairing's next test is as urgent as anything that the
-planner finds it needs. It's also proved that, of the waiting partners' next tests that are due, the
-most urgent is chosen, then the most valuable, and then the first. Finding those needs, when a retry is
-due, and listing partners by how long they've waited, are only tested, against a plain version on
-generated events. So are covering every pair, even when devices crash, and isolating planted faults.
-Which of two separating tests comes first has only examples.
+**The order of tests.** The planner finds what a pairing still needs, and ranks its next test by the
+order in "How tests are chosen". These are proved:
+
+- If it finds a need, it plans a test, and ranks that as high as the pairing's most urgent need.
+- Of the tests that are on offer with waiting partners, the highest ranked is chosen. A tie goes to the
+  one that the planner values most, and then to the partner that's listed first.
+
+Finding the needs, giving a test the features that meet them, when a retry is on offer, and listing
+partners by how long they've waited are only tested. The tests play generated events, and compare the
+relay with a *plain version*, which is a slow, simple copy of its rules. Covering every pair, even when
+devices crash, and isolating planted faults are only tested too. Which of two separating tests comes
+first is tested only by examples.
 
 **Retests.** These are proved:
 
-- A retest is closed by just the first result since it was opened that has exactly its features, and
-  is called `passed` only if that result is a pass. No result that's already saved can close one that
-  `RETEST` opens, and as above, new firmware leaves none from earlier firmware.
+- A retest is closed only by a result with exactly its features, and says `passed` only if that result
+  is a pass. A result from earlier firmware can't close it, nor can one from before the `RETEST` that
+  opened it.
 - `RETEST` is accepted only for a current failure of one of that maker's devices, and changes nothing
   that's saved except retests.
 - Given a pairing's open retests, the planner picks the lowest failure number among those that both
@@ -270,18 +280,23 @@ Which of two separating tests comes first has only examples.
   or make one longer. Checking a device's hold ends it if it has lasted for the timeout.
 - Only retests are planned for a held device.
 
-That a failure's `RETEST` is accepted, which retests new firmware opens and removes, counting void
-tries, and writing the `RETEST` lines are only tested, against plain versions on generated events.
-So is whether there's a partner to hold a device for. That holds are checked every second, and that
-retests survive a crash, are only tested on the whole server.
+These are only tested, against plain versions:
 
-**The version in `was=`.** A *build* counts a device's changes of firmware. These steps are proved:
+- A retest has the same devices and features as its failure, and their very next such result closes it.
+- New firmware opens and removes the right retests.
+- Open retests are found, and go ahead of the pairing's other tests until they've had two void tries.
+- A device is held only while it has a partner to wait for.
 
-- New firmware gives a retest only the builds that its two devices had while its failure was current.
-  It changes no builds that a retest has from a failure that was cleared earlier.
-- Dialing in keeps an earlier version only with the device that had it, under the build that it was.
-- The version that's looked up for a retest is the one that the device has kept for its build in that
-  failure. There's none if the retest has no builds, or no version is kept for that one.
+That retests survive a crash, and that a hold ends on time, are only tested on the whole server. When
+hundreds of holds end together, they can be seconds late (bug 2 in REVIEWS.md).
+
+**The version in `was=`.** The relay gives each firmware that a device has had a number of its own.
+These steps are proved:
+
+- When new firmware clears a failure, its retest notes the numbers of the firmware that both devices
+  failed on. Later firmware doesn't change them.
+- An earlier version is kept only with the device that had it, under the right number.
+- Looking up a retest's version gives the one that's kept under that number, or none if there isn't one.
 
 That they add up to the right field on the right line, whenever one is due, is only tested, against a
 plain version on generated events. So is surviving a crash. Older data is tested with two folders that
@@ -290,9 +305,12 @@ the previous relay wrote.
 **Reports.** It's proved that ranking a failure's suspects picks exactly those that no rival beats:
 first by never having passed, then by following the failures more closely, and then by having fewer
 features. It's also proved that a `weak` explanation names the same features on both devices, except
-for a suspect that has been counted with two or more partners. Finding the suspects, counting their
-tests and partners, the kinds of finding and the lists of tests are only tested, by comparing whole
-reports with a plain version's on generated histories, and findings with planted faults.
+for a suspect that has been counted with two or more partners.
+
+It isn't proved that a finding names the real fault. Finding the suspects, counting their tests and
+partners, and turning the ranking into findings are only tested, against a plain version and with
+planted faults. After a fluke whose retest passed, the real fault can be left out of the suspects
+(bug 1 in REVIEWS.md).
 
 Given the same saved results, it's proved that the counts of void tests change no line of a report
 but its `STALLED` lines. Counting those tests, and what the `STALLED` lines say, are only tested,
