@@ -79,3 +79,108 @@ Each of these was seen, and is as README.md or NOTES.md says, apart from the las
   that fail and then work again, and a restart with the features in another order.
 - A sink that fails all 2,016 pairs with each of 28 partners. With its 56,448 retests, new firmware, a
   report and a restart each took half a second at most.
+
+## 2027-01-08, a second review, of commit 5da9580
+
+Three more bugs, all seen on the built relay. None needs a stray verdict or a large event. The two
+above weren't tried again, since the code hasn't changed.
+
+In each input the features are `hdr,arc,cec`, and every device has all three. Acme's box is a source
+and bolt's tv is a sink. *The start* is the ticket's: on a fresh relay they run six tests, with tv
+saying `fail` whenever `hdr` is on, so that tests 1 (`hdr,arc,cec`) and 6 (`hdr`) fail.
+
+### 1. With two open retests, a device that crashes on one feature never has its others tested
+
+**Input.** From the start:
+
+1. Bolt sends `RETEST 1`, and tv dials in with 3.3, as in the ticket's case 5. Retests 1 and 6 are open.
+2. Firmware 3.3 drops its connection whenever `hdr` is on, and dials in again. It would pass anything else.
+3. Both devices keep sending `READY`.
+
+**The right answer** is that the basic function, `arc`, `cec` and `arc,cec` are soon tested, and pass.
+README.md says that "a device that crashes on one feature still has its others tested", and that the
+relay never gives up on a retry. Without `RETEST 1`, they all pass at once, in tests 9 and 10.
+
+**The relay** gave only the two retests, in turn and ever less often: 16 tests in 700 s, all void. It
+never offered a test without `hdr`. Both devices' coverage stayed at `features_tried=0`, and both makers
+got `STALLED` lines for `-`, `arc`, `cec` and `arc,cec`, as well as for those with `hdr`. After a
+restart, the same six first tests came again.
+
+No `RETEST` is needed. With a fourth feature, and a 3.2 that fails `hdr,arc` and `hdr,cec`, new firmware
+opens two retests by itself, and the same happens.
+
+### 2. A sound device is called the `likely` cause, because it met an unrelated broken one
+
+**Input.** After the start, both makers' finding is `tied`, between `hdr` on box and `hdr` on tv.
+
+1. Core's amp dials in as a sink, and says `fail` in every test.
+2. All three keep sending `READY`. Box and amp fail tests 7 (`hdr`) and 8 (`-`), and all are finished.
+3. Acme and bolt send `REPORT`.
+
+**The right answer** for tests 1 and 6 is still `tied`. Box and amp fail with nothing on, so by
+README.md's rule `hdr` isn't a suspect in test 7. Box's `hdr` and tv's `hdr` each explain just tests 1
+and 6, and `likely` means that "no rival explains as many failures as simply".
+
+**The relay** blames box alone, in the same report that puts test 7 down to amp. Acme gets:
+
+    FINDING isolated peer#2/sink/- failures=2 tests=7,8
+    FINDING likely box/source/hdr failures=2 tests=1,6
+
+Bolt, whose tv has the fault, gets no finding that names tv:
+
+    FINDING likely peer#1/source/hdr failures=2 tests=1,6
+
+In the random events below, 88 of 926 `likely` findings had such a rival.
+
+### 3. Other devices' isolated faults turn a `weak` finding from the feature to the basic function
+
+**Input.** Tv fails `hdr` with box only, as two devices may that read a standard differently. Each time,
+all the devices keep sending `READY` until they're finished.
+
+1. After the start, core's cam (a source) and dyne's amp (a sink) dial in, and say `pass` in every test.
+   Bolt's finding is `weak peer#1/source/hdr|tv/sink/hdr failures=2 tests=1,6`, which is right.
+2. A fifth maker's sink dials in, and fails whenever `arc` is on.
+3. A sixth maker's sink dials in, and fails whenever `cec` is on.
+4. Acme and bolt send `REPORT`.
+
+**The right answer** is the same finding as in step 1. Between box and tv, both tests with `hdr` failed,
+and all four without it passed, including `-`. The relay itself isolates every other failure of box's to
+`arc` or `cec` on the new sinks. SPEC.md asks for the device and feature that best explain the failures.
+
+**The relay** drops `hdr` from both makers' findings, and names the basic function, which has never
+failed alone on either device:
+
+    FINDING weak peer#1/source/-|tv/sink/- failures=2 tests=1,6
+
+Two sinks that fail everything have the same effect. This follows README.md's formula for "how closely a
+suspect follows the failures" to the letter, so that has to change too. In the random events below, 74
+of 146 `weak` findings named no suspect with the feature that was at fault.
+
+### For the owner to decide
+
+- **One broken build loses a fault's retest.** From the start, tv's 3.3 fails everything, and 3.4 fails
+  only `hdr` again. With 3.4, `RETEST 6 … hdr` is gone, and the only retest is of `-`. It passes, and the
+  report has no finding and no `open` line, though `hdr` has never passed. That's as README.md says, and
+  is the first review's first question, reached without a fluke.
+- **A line has 30 s to arrive, which README.md doesn't say.** A device that sent a long `SEND` at 960
+  bytes a second, as over a serial link, was cut off after about 30 s, and its test was void. One that
+  stopped in mid-line got `BYE idle` at 30 s. At that rate, a line can't reach half of its 64 KB.
+- **A refused `SEND` leaves a gap that the partner isn't told of.** Two devices each sent 20,000 lines
+  without waiting for `OK`, while reading all the time. 1,907 and 411 were refused, and later ones
+  were delivered. README.md warns of it, but such a gap could fail a test between two sound devices.
+- **A token with a space in it is accepted in `MAKERS`,** and then its `LOGIN` gets `ERR bad_request`.
+
+### What else was tried, and held
+
+- 600 random events of 3 to 7 devices and 2 to 6 features, with 13,899 tests. Each device had up to two
+  planted faults, and about half of the events had one between two particular devices. Every pairing
+  was finished as README.md defines it, and no test was repeated. Where every fault was one device's,
+  each `isolated` and `tied` finding named a real one.
+- Whole events with planted faults and stray failures: 40 devices with 64 features (218,000 tests), and
+  180 with 12 (165,000 tests). Fifteen reports at once, a restart and new firmware each took under half
+  a second, in under 30 MB, and the report that was compared was the same after a kill.
+- One source with 250 waiting sinks and 64 features. It ran about 25 tests a second, in line with
+  README.md's "Size", and was stopped after 400 s.
+- Heavy traffic in both directions, of which all that was accepted arrived in order. A notice while half
+  a request has arrived, a device that's silent for two minutes, and one retest's waits up to 320 s.
+- Repeated, empty and odd names and tokens in `MAKERS`, odd `--features`, and huge timeouts.
