@@ -398,8 +398,8 @@ fn report_of(maker: Str) -> List<Text> {
 
 // Plays a device until it has waited a while for a test, and returns all that it was sent. It
 // reports a failure whenever the feature `broken` is on.
-fn play(name: Str, broken: Str?) -> Text {
-  var heard = "", request = "READY\n"
+fn play(name: Str, broken: Str?, is_waiting: Bool = false) -> Text {
+  var heard = "", request = if is_waiting { "" } else { "READY\n" }
   loop {
     arrived = write_bytes(name, request, 5s).bytes().utf8_lossy()
     if arrived == "" { return heard }
@@ -1324,6 +1324,64 @@ test "a hold that races with its partner's leaving doesn't last" {
 
     wait(1s)
     expect (reply + receive("tv")).replace("\n", "") == "OKTEST 7 sink {all_features}"
+  })
+}
+
+// ## Other devices' faults
+
+fn with_six_makers(scene: fn()) {
+  others = ["dyne", "echo", "flux"].map(maker => "{maker}:token-of-maker-{maker}").join(",")
+  settings = ["{makers},{others}", "--listen", "127.0.0.1:8090", "--features", all_features]
+  scenarios.run(main, settings: settings, scene)
+}
+
+fn fail_on_hdr_and_meet_amp() {
+  fail_on_hdr("1.0", "3.2")
+  dial_in("amp", "dyne", "1 sink {all_features}")
+  run_test(7, "box", "amp", "hdr", "fail")
+}
+
+test "a tie isn't broken by a partner that fails everything" {
+  with_six_makers(() => {
+    fail_on_hdr_and_meet_amp()
+    run_test(8, "box", "amp", "-", "fail")
+    expect findings_of("acme") == [
+      "FINDING isolated peer#2/sink/- failures=2 tests=7,8",
+      "FINDING tied box/source/hdr|peer#1/sink/hdr failures=2 tests=1,6",
+    ]
+    expect findings_of("bolt")
+      == ["FINDING tied peer#1/source/hdr|tv/sink/hdr failures=2 tests=1,6"]
+  })
+}
+
+test "a tie is broken by a second partner that fails the same feature" {
+  with_six_makers(() => {
+    fail_on_hdr_and_meet_amp()
+    run_test(8, "box", "amp", "-", "pass")
+    run_test(9, "box", "amp", "arc,cec", "pass")
+    expect findings_of("acme") == ["FINDING likely box/source/hdr failures=3 tests=1,6,7"]
+  })
+}
+
+test "a weak finding keeps its feature when other devices' faults are isolated" {
+  with_six_makers(() => {
+    fail_on_hdr("1.0", "3.2")
+    expected: List<Text> = ["FINDING weak peer#1/source/hdr|tv/sink/hdr failures=2 tests=1,6"]
+    dial_in("cam", "core", "1 source {all_features}")
+    dial_in("amp", "dyne", "1 sink {all_features}")
+    _ = tasks.map(["box", "tv", "cam", "amp"], name => play(name, none))
+    expect findings_of("bolt") == expected
+
+    for (sink, maker, broken) in [("bar", "echo", "arc"), ("panel", "flux", "cec")] {
+      dial_in(sink, maker, "1 sink {all_features}")
+      _ = tasks.map(["box", "cam", sink], name => {
+        if name == sink { play(name, broken) } else { play(name, none, is_waiting: true) }
+      })
+
+      expect findings_of(maker) is [own]
+        and own.starts_with("FINDING isolated {sink}/sink/{broken} ")
+      expect findings_of("bolt") == expected
+    }
   })
 }
 
