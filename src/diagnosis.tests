@@ -200,11 +200,15 @@ test "at the end of an event, no feature is blamed for a failure that it had no 
   }
 }
 
+fn explain_all(state: State, pairings: [Pairing]) -> List<Explanation> {
+  survey = Survey.of(state)
+  failures = pairings.flat_map(pairing => failures_of(state, pairing))
+  failures.flat_map(failure => explain(state, survey, failure))
+}
+
 // Returns the suspects of each weak explanation in the event.
 fn weak_findings(state: State) -> List<List<Suspect>> {
-  survey = Survey.of(state)
-  failures = state.histories.all().keys().flat_map(pairing => failures_of(state, pairing))
-  explanations = failures.flat_map(failure => explain(state, survey, failure))
+  explanations = explain_all(state, state.histories.all().keys())
   explanations.filter(each => each.certainty is :weak).map(each => each.suspects)
 }
 
@@ -252,6 +256,38 @@ test "a weak finding names one device alone only for what it has failed with two
       expect failed_in.size >= 2
     }
   }
+}
+
+type ComboBits = u64 where it < 7
+
+test "failures that are isolated to a newcomer change no other failure's explanation" (
+  trials: List<Trial>,
+  fault: ComboBits,
+  meetings: List<(Place, Bits)>,
+) {
+  var (state, all) = event_of(9, 0b111)
+  (sources, sinks, witness, newcomer) = (all[..3], all[3..6], all[6], all[7])
+  for Trial { source, sink, bits, has_passed } in trials {
+    finished = if has_passed { passing(bits) } else { failing(bits) }
+    expect state.record(couple_of(sources[source], sinks[sink]), finished)
+  }
+
+  pairings = state.histories.all().keys()
+  before = explain_all(state, pairings)
+
+  // A source that's known to work isolates the newcomer's fault.
+  expect state.record(couple_of(witness, all[8]), passing(0b111))
+  for bits in u64(0)..8 {
+    finished = if (fault & ~bits) == 0 { failing(bits) } else { passing(bits) }
+    expect state.record(couple_of(witness, newcomer), finished)
+  }
+
+  for (source, others) in meetings {
+    expect state.record(couple_of(sources[source], newcomer), failing(fault | others))
+  }
+
+  expect Survey.of(state).isolated.has(suspect(newcomer, :sink, fault))
+  expect explain_all(state, pairings) == before
 }
 
 test "two devices on their own stay tied, whichever is at fault" {

@@ -116,10 +116,6 @@ pub fn PlainEvent.passes(self, side: PlainSide, part: u64) -> Int {
   @tests_of(side, part).count(each => each.has_passed)
 }
 
-pub fn PlainEvent.failures(self, side: PlainSide, part: u64) -> Int {
-  @tests_of(side, part).count(each => not each.has_passed)
-}
-
 // Returns a side's void tests that included this part, for each pairing in which it's stalled.
 pub fn PlainEvent.stalls(self, side: PlainSide, part: u64) -> List<List<PlainTest>> {
   cut_short = @voids.filter(each => each.sides().has(side) and includes(each.bits, part))

@@ -95,14 +95,15 @@ fn PlainRelay.stalled(self, reader: Str, side: PlainSide) -> List<Text> {
 // ## Findings
 
 type Kind = isolated | likely | tied | weak
-data Suspect { side: PlainSide, part: u64, passes: Int, failures: Int }
+data Suspect { side: PlainSide, part: u64, passes: Int }
 
 fn PlainRelay.findings(self, reader: Str, failures: [PlainTest]) -> List<Text> {
   all_suspects = @event.tests.filter(each => not each.has_passed).map(each => @suspects_in(each))
-  choices = @weak_choices(all_suspects)
+  blame = blame_for(all_suspects)
+  choices = weak_choices(all_suspects, blame)
   var explained = Map<(Kind, Text), List<Int>>()
   for failure in failures {
-    for (kind, suspects) in explanations(@suspects_in(failure), all_suspects) {
+    for (kind, suspects) in explanations(@suspects_in(failure), blame) {
       named = if kind is :weak { @with_alternatives(failure, suspects, choices) } else { suspects }
       labels = named.map(each => "{@label(reader, each.side)}/{feature_list(each.part)}")
       explained.get_or_insert((kind, labels.join("|")), []).push(failure.number)
@@ -118,10 +119,10 @@ fn PlainRelay.findings(self, reader: Str, failures: [PlainTest]) -> List<Text> {
 }
 
 // Returns each suspect that's chosen for a weak failure, and its partner there.
-fn PlainRelay.weak_choices(self, all_suspects: [List<Suspect>]) -> List<(Suspect, Int)> {
+fn weak_choices(all_suspects: [List<Suspect>], blame: Blame) -> List<(Suspect, Int)> {
   var choices = List<(Suspect, Int)>()
   for suspects in all_suspects {
-    [(:weak, chosen)] = explanations(suspects, all_suspects) else continue
+    [(:weak, chosen)] = explanations(suspects, blame) else continue
     for suspect in chosen {
       partner = suspects.first_where(other => other.side != suspect.side) else panic("no partner")
       choices.push((suspect, partner.side.device))
@@ -162,40 +163,52 @@ fn PlainRelay.suspects_in(self, failure: PlainTest) -> List<Suspect> {
   parts = parts_of(failure.bits)
     .filter(part => smallest.is_empty() or smallest.any(bits => includes(bits, part)))
     .sorted_by(part => part.count_ones())
-  failure.sides().flat_map(side => parts.map(part => Suspect {
-    side,
-    part,
-    passes: @event.passes(side, part),
-    failures: @event.failures(side, part),
-  }))
+  failure.sides()
+    .flat_map(side => parts.map(part => Suspect { side, part, passes: @event.passes(side, part) }))
 }
 
+// `counted` has a suspect once for each failure that counts against it.
+data Blame { isolated: List<Suspect>, counted: List<Suspect> }
+
 // `all_suspects` has the suspects of each failure in the event, whoever had it.
-fn explanations(suspects: [Suspect], all_suspects: [List<Suspect>]) -> List<(Kind, List<Suspect>)> {
-  never_passed = suspects.filter(suspect => suspect.passes == 0)
-  isolated = never_passed.filter(suspect => all_suspects.any(rivals => {
-    rivals.has(suspect) and rivals.all(rival => rival == suspect or rival.passes > 0)
+fn blame_for(all_suspects: [List<Suspect>]) -> Blame {
+  isolated = all_suspects.flat_map(suspects => suspects.filter(suspect => {
+    suspect.passes == 0 and suspects.all(rival => rival == suspect or rival.passes > 0)
   }))
 
+  counted = all_suspects.flat_map(suspects => suspects.filter(suspect => {
+    if suspects.any(rival => isolated.has(rival)) { return isolated.has(suspect) }
+    suspect.passes == 0 or suspects.all(rival => rival.passes > 0)
+  }))
+
+  Blame { isolated, counted }
+}
+
+fn Blame.failures(self, suspect: Suspect) -> Int { @counted.count(each => each == suspect) }
+
+fn explanations(suspects: [Suspect], blame: Blame) -> List<(Kind, List<Suspect>)> {
+  isolated = suspects.filter(suspect => blame.isolated.has(suspect))
   if not isolated.is_empty() {
     return isolated.map(suspect => (Kind.isolated, List.filled(1, suspect)))
   }
 
-  if never_passed.is_empty() { return [(:weak, simplest(closest(suspects)))] }
+  never_passed = suspects.filter(suspect => suspect.passes == 0)
+  if never_passed.is_empty() { return [(:weak, simplest(closest(suspects, blame)))] }
 
-  most =
-    never_passed.filter(suspect => never_passed.all(rival => rival.failures <= suspect.failures))
-  best = simplest(most)
+  most = never_passed.map(suspect => blame.failures(suspect)).max()
+  best = simplest(never_passed.filter(suspect => blame.failures(suspect) == most))
   [(if best.size == 1 { :likely } else { :tied }, best)]
 }
 
 // Returns those with the most failures times the share of their tests that failed.
-fn closest(suspects: [Suspect]) -> List<Suspect> {
-  suspects.filter(suspect => suspects.all(rival => closeness(rival) <= closeness(suspect)))
+fn closest(suspects: [Suspect], blame: Blame) -> List<Suspect> {
+  scores = suspects.map(suspect => closeness(suspect, blame))
+  suspects.filter(suspect => scores.all(score => score <= closeness(suspect, blame)))
 }
 
-fn closeness(suspect: Suspect) -> F64 {
-  F64(suspect.failures.pow(2)) / F64(suspect.failures + suspect.passes)
+fn closeness(suspect: Suspect, blame: Blame) -> F64 {
+  failures = blame.failures(suspect)
+  F64(failures.pow(2)) / F64(failures + suspect.passes)
 }
 
 fn simplest(suspects: [Suspect]) -> List<Suspect> {
