@@ -27,6 +27,7 @@
 12. Retests, their states and their `was=` versions survive a crash, from the `OK` or `END` that
     follows each change.
 13. `was=` only ever gives a version on which that numbered test really failed.
+14. A failure that's isolated to other suspects never counts against mine.
 
 ## Other rules that a user would notice
 - A device is known by its maker and its name, and is never removed.

@@ -159,6 +159,13 @@ devices with nothing else on, then only the smallest of those, and their parts, 
 | `tied` | These have never passed, and the tests so far can't tell them apart |
 | `weak` | Every suspect has passed in another test, and the one that follows the failures most closely is chosen. The fault may be intermittent, or need this partner or three features |
 
+A `likely` or `weak` finding is the best guess so far, and can still be wrong.
+
+When suspects are ranked, a failure counts against only those of its own suspects that could still
+explain it: the isolated ones, if it has any; else those that have never passed, if it has any; else
+all of them. For any other suspect it counts neither as a failure nor as a test. A pass counts for
+everything that was on in it, on both devices.
+
 How closely a suspect follows the failures is its failures times the share of its tests that failed.
 Failures with a single partner can't show which of the two is at fault. So a `weak` finding also
 names the same features on the partner, as an alternative, unless its suspect is chosen for `weak`

@@ -2,7 +2,8 @@
 //
 // A failed test's suspects are each of its combos, on each of its two sides, unless the failure has
 // been narrowed down to some of them. A suspect is *cleared* once it has been part of a test that
-// passed, and *isolated* if some failure has no other suspect left.
+// passed, and *isolated* if some failure has no other suspect left. A failure *counts against* only
+// the suspects that could still explain it.
 part proofs/diagnosis
 
 import ./couples { Pairing }
@@ -13,7 +14,7 @@ import ./tallies { Side, Tally }
 
 pub data Suspect { side: Side, combo: Combo }
 
-// A suspect, and its tally with all of its partners.
+// A suspect, with its passes and the failures that count against it, with all of its partners.
 data Candidate { suspect: Suspect, tally: Tally }
 
 // From most to least certain.
@@ -55,25 +56,64 @@ fn narrow_down(features: FeatureSet, failed_sets: Set<FeatureSet>) -> List<Combo
 pub data Survey {
   isolated: Set<Suspect> = Set(),
 
+  // How many failures count against each suspect.
+  failure_counts: Map<Suspect, Size> = Map(),
+
   // With how many partners each suspect is among the best for a weak failure.
   partner_counts: Map<Suspect, Int> = Map(),
 }
 
+// Each field is worked out from the whole of the one before it.
 pub fn Survey.of(state: State) -> Survey {
-  var survey = Survey {}
-  for pairing in state.histories.all().keys() {
-    var chosen = Set<Suspect>()
-    for failure in failures_of(state, pairing) {
-      candidates = candidates_for(state, failure)
-      left = candidates.filter(is_uncleared)
-      if left is [only] { survey.isolated.add(only.suspect) }
-      if left.is_empty() { chosen.extend(best_of(candidates).map(each => each.suspect)) }
-    }
+  failures = state.histories.all().keys().flat_map(pairing => failures_of(state, pairing))
+  var survey = Survey {}, weak = List<Failure>()
+  for failure in failures {
+    left = candidates_for(state, survey, failure).filter(is_uncleared)
+    if left is [only] { survey.isolated.add(only.suspect) }
+    if left.is_empty() { weak.push(failure) }
+  }
 
-    for suspect in chosen { survey.partner_counts.increment(suspect) }
+  for failure in failures {
+    for suspect in could_explain(candidates_for(state, survey, failure), survey.isolated) {
+      survey.failure_counts.get_or_insert(suspect, 0) += 1
+    }
+  }
+
+  var chosen = Set<(Suspect, Pairing)>()
+  for failure in weak {
+    for best in best_of(candidates_for(state, survey, failure)) {
+      if chosen.add((best.suspect, failure.pairing)) {
+        survey.partner_counts.increment(best.suspect)
+      }
+    }
   }
 
   survey
+}
+
+// Takes one failure's candidates, and returns the suspects that it counts against.
+fn could_explain(candidates: [Candidate], isolated: Set<Suspect>) -> List<Suspect> {
+  // A failure that's isolated to other suspects never counts against this one.
+  spec is_isolated = any each in candidates { isolated.has(each.suspect) }
+  claim every suspect in result { isolated.has(suspect) or not is_isolated }
+
+  // Any other counts against just those that have never passed, or against all if they all have.
+  spec have_all_passed = every each in candidates { each.tally.passed > 0 }
+  claim every suspect: Suspect {
+    result.has(suspect) == any each in candidates {
+      each.suspect == suspect
+        and if is_isolated {
+          isolated.has(suspect)
+        } else {
+          each.tally.passed == 0 or have_all_passed
+        }
+    }
+  }
+
+  var left = candidates.filter(each => isolated.has(each.suspect))
+  if left.is_empty() { left = candidates.filter(is_uncleared) }
+  if left.is_empty() { left = copy candidates }
+  left.map(each => each.suspect)
 }
 
 fn Survey.partner_count(self, suspect: Suspect) -> Int { @partner_counts.get(suspect) else 0 }
@@ -93,7 +133,7 @@ pub fn explain(state: State, survey: Survey, failure: Failure) -> List<Explanati
     }
   }
 
-  candidates = candidates_for(state, failure)
+  candidates = candidates_for(state, survey, failure)
   certain = candidates.filter(candidate => survey.isolated.has(candidate.suspect))
   if not certain.is_empty() {
     return certain.map(each => Explanation { certainty: :isolated, suspects: [each.suspect] })
@@ -141,12 +181,17 @@ fn with_alternatives(chosen: [Suspect], failure: Failure, survey: Survey) -> Lis
   all.filter(each => chosen.has(each) or undecided.any(suspect => suspect.combo == each.combo))
 }
 
-fn candidates_for(state: State, failure: Failure) -> List<Candidate> {
+fn candidates_for(state: State, survey: Survey, failure: Failure) -> List<Candidate> {
   var candidates = List<Candidate>()
   for side in failure.pairing.sides() {
     tallies = state.tallies(side)
     for combo in failure.combos {
-      candidates.push(Candidate { suspect: Suspect { side, combo }, tally: tallies.get(combo) })
+      suspect = Suspect { side, combo }
+      failed = survey.failure_counts.get(suspect) else 0
+      candidates.push(Candidate {
+        suspect,
+        tally: Tally { passed: tallies.get(combo).passed, failed },
+      })
     }
   }
 
