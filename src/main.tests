@@ -805,7 +805,8 @@ test "a retest starts at once, and a pass lets what the failure held back be tes
       "DEVICE box 1 source hdr,arc,cec",
       "COVERAGE box/source features=3 features_tried=3 features_passed=3 pairs=3 pairs_tried=3 pairs_passed=1",
       "PAIRING box/source peer#1/sink passed=5 failed=2",
-      "FINDING weak box/source/hdr|peer#1/sink/hdr failures=2 tests=1,6",
+      "FINDING tied box/source/hdr,arc|box/source/hdr,cec|peer#1/sink/hdr,arc|peer#1/sink/hdr,cec failures=1 tests=1",
+      "FINDING weak box/source/hdr|peer#1/sink/hdr failures=1 tests=6",
       "RETEST 6 {hdr_retest} passed test=7",
     ]
 
@@ -813,6 +814,9 @@ test "a retest starts at once, and a pass lets what the failure held back be tes
       begin_test(number, "box", "tv", features)
       finish_test(number, "pass")
     }
+
+    expect findings_of("acme")
+      == ["FINDING weak box/source/hdr|peer#1/sink/hdr failures=2 tests=1,6"]
 
     ready_and_wait()
     expect ask("bolt", "RETEST 1") == "OK"
@@ -1382,6 +1386,60 @@ test "a weak finding keeps its feature when other devices' faults are isolated" 
         and own.starts_with("FINDING isolated {sink}/sink/{broken} ")
       expect findings_of("bolt") == expected
     }
+  })
+}
+
+// ## Flukes
+
+// Box and tv run these tests, numbered from `first`, and tv gives each its verdict.
+fn run_tests(first: Int, tests: [(Str, Str)]) {
+  for at, (features, verdict) in tests {
+    begin_test(first + at, "box", "tv", features)
+    finish_test(first + at, verdict)
+  }
+}
+
+// Tv always fails hdr, and fails test 2 by accident.
+fn disprove_a_fluke() {
+  dial_in("box", "acme", "1.0 source {all_features}")
+  dial_in("tv", "bolt", "3.2 sink {all_features}")
+  run_tests(1, [(all_features, "fail"), ("-", "fail")])
+  ready_and_wait()
+  expect ask("bolt", "RETEST 2") == "OK"
+  expect_started(3, "-")
+  finish_test(3, "pass")
+  run_tests(4, [("cec", "pass"), ("hdr", "fail"), ("arc", "pass"), ("arc,cec", "pass")])
+}
+
+test "a fluke whose retest has passed doesn't hide a real fault" {
+  with_relay(() => {
+    disprove_a_fluke()
+    expect report_of("bolt")[3..] == [
+      "FINDING tied peer#1/source/hdr|tv/sink/hdr failures=2 tests=1,5",
+      "FINDING weak peer#1/source/-|tv/sink/- failures=1 tests=2",
+      "RETEST 2 peer#1/source tv/sink - passed test=3",
+    ]
+  })
+}
+
+test "new firmware retests both a fluke whose retest has passed and the real fault" {
+  with_relay(() => {
+    disprove_a_fluke()
+    flash_tv("3.3")
+    expect retests_of("bolt")
+      == ["RETEST 2 peer#1/source tv/sink - open was=3.2", "RETEST 5 {tv_retest} open was=3.2"]
+  })
+}
+
+test "a fluke on one feature doesn't hide a fault in a pair with it" {
+  with_relay(() => {
+    fail_on_hdr("1.0", "3.2")
+    expect ask("bolt", "RETEST 6") == "OK"
+    run_tests(7, [("hdr", "pass"), ("hdr,arc", "fail"), ("hdr,cec", "pass")])
+    expect findings_of("acme") == [
+      "FINDING tied box/source/hdr,arc|peer#1/sink/hdr,arc failures=2 tests=1,8",
+      "FINDING weak box/source/hdr|peer#1/sink/hdr failures=1 tests=6",
+    ]
   })
 }
 
