@@ -3,6 +3,7 @@ import ./couples { Couple }
 import ./devices { Device, Role }
 import ./fixtures { couple_of, either_role, failing, passing }
 import ./planner
+import ./results { Result }
 
 // Each device has its own maker and can take either role.
 fn event_of(count: Size, bits: u64) -> (State, List<Device>) {
@@ -288,6 +289,40 @@ test "failures that are isolated to a newcomer change no other failure's explana
 
   expect Survey.of(state).isolated.has(suspect(newcomer, :sink, fault))
   expect explain_all(state, pairings) == before
+}
+
+// A test without the fault passes, but another with some of its features may fail by accident.
+data Attempt { bits: Bits, fluke: Fluke? }
+data Fluke { bits: Bits, comes_first: Bool }
+
+fn Attempt.results(self, fault: FeatureSet) -> List<Result> {
+  if fault.is_within(FeatureSet { bits: @bits }) { return [failing(@bits)] }
+  fluke = @fluke else return [passing(@bits)]
+  both: List<Result> = [passing(@bits), failing(@bits & fluke.bits)]
+  if fluke.comes_first { both.reversed() } else { both }
+}
+
+test "whatever flukes have been disproved, a real fault is still suspected and retested" (
+  fault_bits: ComboBits,
+  attempts: List<Attempt>,
+) {
+  var (state, all) = event_of(2, 0b111)
+  (couple, fault) = (couple_of(all[0], all[1]), FeatureSet { bits: fault_bits })
+  history = attempts.flat_map(attempt => attempt.results(fault))
+  for each in history { expect state.record(couple, each) }
+
+  failed = history.filter(each => not each.has_passed()).map(each => each.features)
+  for at, failure in failures_of(state, couple.pairing()) {
+    expect failure.combos.has(fault) == fault.is_within(failed[at])
+  }
+
+  _ = state.register("maker1", "tv", "1.1", either_role(0b111))
+  retested = state.open_retests(couple.pairing()).map(each => each.features)
+  for features in failed {
+    expect retested.any(each => {
+      if fault.is_within(features) { fault.is_within(each) } else { each == features }
+    })
+  }
 }
 
 test "two devices on their own stay tied, whichever is at fault" {

@@ -79,6 +79,12 @@ pub fn PlainEvent.open_retest(edit self, failure: PlainTest) {
   }
 }
 
+pub fn PlainEvent.is_disproved(self, failure: PlainTest) -> Bool {
+  @tests.any(each => {
+    each.has_passed and each.sides() == failure.sides() and includes(each.bits, failure.bits)
+  })
+}
+
 // The device now has these roles and features.
 pub fn PlainEvent.install_firmware(edit self, device: Int, roles: [Role], bits: u64) {
   @retests.retain(each => each.closed_by is none or not each.failure.involves(device))
@@ -90,9 +96,11 @@ pub fn PlainEvent.install_firmware(edit self, device: Int, roles: [Role], bits: 
   for failure in cleared {
     parts =
       cleared.filter(each => each.sides() == failure.sides() and includes(failure.bits, each.bits))
-    if parts.all(each => each.bits == failure.bits and each.number <= failure.number) {
-      @open_retest(failure)
-    }
+    is_replaced = parts.any(each => {
+      if each.bits == failure.bits { each.number > failure.number } else { not @is_disproved(each) }
+    })
+
+    if not is_replaced { @open_retest(failure) }
   }
 
   @retests.retain(each => each.failure.sides().all(side => {

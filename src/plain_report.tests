@@ -150,10 +150,11 @@ fn PlainRelay.with_alternatives(
   @suspects_in(failure).filter(suspect => named.has((suspect.side, suspect.part)))
 }
 
-// Returns the parts of `bits` that failed between this test's two sides with nothing else on.
+// Returns the parts of `bits` that failed between this test's two sides with nothing else on, and
+// have never passed there.
 fn PlainRelay.failed_alone(self, failure: PlainTest, bits: u64) -> List<u64> {
   parts_of(bits).filter(part => @event.tests.any(each => {
-    each.sides() == failure.sides() and each.bits == part and not each.has_passed
+    each.sides() == failure.sides() and each.bits == part and not @event.is_disproved(each)
   }))
 }
 
