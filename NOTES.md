@@ -57,6 +57,7 @@
   connection stays connected.
 - A fault is known, and so only rechecked, once it has failed alone with two partners. Failing a
   retest with the same partner doesn't make it so.
+- A pass disproves a failure whether it came before or after it.
 - A test number that's too large for 64 bits is malformed, in `RETEST` as in `VERDICT`.
 - A report tells both sides what has been part of three void tests of a pairing, until it passes
   there or fails there alone. The relay never gives up on retrying it.

@@ -124,10 +124,15 @@ shows nothing by itself, since new firmware has cleared the failures.
 To see whether a failure was a fluke, either maker sends `RETEST` and its number, with no change of
 firmware. If both devices are waiting, the retest starts at once.
 
+A failure is *disproved* once its features have all been on in a current test that passed between those
+two devices, in those roles. It then no longer stands in for their larger failures: it neither narrows
+their suspects nor keeps new firmware from opening their retests. It's still a failure, with its own
+finding and retest.
+
 - **Opening.** New firmware opens a retest for each failure that it clears, except one that includes
-  all the features of a smaller failure in that pairing. Of equal ones, it takes the latest. A pairing
-  has at most one retest for each set of features. Opening it again changes nothing if it's open, and
-  replaces it if it's closed.
+  all the features of a smaller failure in that pairing which isn't disproved. Of equal ones, it takes
+  the latest. A pairing has at most one retest for each set of features. Opening it again changes
+  nothing if it's open, and replaces it if it's closed.
 - **Closing.** The pairing's next result with exactly those features closes it, and counts like any
   other. So a pass doesn't remove the failure, but what that held back is now tested.
 - **Removing.** New firmware on either device removes their closed retests, and any that needs a role
@@ -150,7 +155,8 @@ with `|` between them are alternatives. Everyone's results count as evidence, so
 without a test of yours.
 
 If a failed test includes features, pairs or the basic function that also failed between those two
-devices with nothing else on, then only the smallest of those, and their parts, are its suspects.
+devices with nothing else on, then only the smallest of those, and their parts, are its suspects. A
+disproved failure isn't one of those.
 
 | Finding | Meaning |
 |-|-|
@@ -316,8 +322,7 @@ for a suspect that has been counted with two or more partners.
 
 It isn't proved that a finding names the real fault. Finding the suspects, counting their tests and
 partners, and turning the ranking into findings are only tested, against a plain version and with
-planted faults. After a fluke whose retest passed, the real fault can be left out of the suspects
-(bug 1 in REVIEWS.md).
+planted faults and flukes.
 
 Given the same saved results, it's proved that the counts of void tests change no line of a report
 but its `STALLED` lines. Counting those tests, and what the `STALLED` lines say, are only tested,

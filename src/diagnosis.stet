@@ -8,7 +8,7 @@ part proofs/diagnosis
 
 import ./couples { Pairing }
 import ./features { Combo, FeatureSet }
-import ./results { TestNumber }
+import ./results { stand_ins, TestNumber }
 import ./state { State }
 import ./tallies { Side, Tally }
 
@@ -32,8 +32,9 @@ pub data Failure { number: TestNumber, pairing: Pairing, combos: List<Combo> }
 
 // Returns a pairing's failures, oldest first.
 pub fn failures_of(state: State, pairing: Pairing) -> List<Failure> {
-  failed = state.results(pairing).filter(each => not each.has_passed())
-  failed_sets = Set.of(failed.map(each => each.features))
+  history = state.results(pairing)
+  failed = history.filter(each => not each.has_passed())
+  failed_sets = Set.of(stand_ins(history))
   failed.map(each => Failure {
     number: each.number,
     pairing,
@@ -41,7 +42,8 @@ pub fn failures_of(state: State, pairing: Pairing) -> List<Failure> {
   })
 }
 
-// If the same two devices also failed with just a part of these features, the rest weren't needed.
+// If the same two devices also failed with just a part of these features, and have never passed
+// with that part, the rest weren't needed.
 fn narrow_down(features: FeatureSet, failed_sets: Set<FeatureSet>) -> List<Combo> {
   combos = features.combos()
   failed = combos.filter(combo => failed_sets.has(combo))

@@ -1034,7 +1034,19 @@ test "a pass on earlier firmware doesn't close a retest" {
       )
     })
 
-    expect retests_of("acme") == ["RETEST 6 {hdr_retest} open"]
+    // If the pass was saved first, it disproved test 6. A restart reuses its number if not.
+    lines = retests_of("acme")
+    power_loss()
+    start([])
+    flash_box("1")
+    flash_tv("2")
+    expect send("box", "READY") == "OK"
+    if send("tv", "READY").starts_with("OK\nTEST 7 ") {
+      expect lines == ["RETEST 6 {hdr_retest} open"]
+    } else {
+      expect receive("box") == "TEST 8 source {all_features}"
+      expect lines == ["RETEST 1 {hdr_retest},arc,cec open", "RETEST 6 {hdr_retest} open"]
+    }
   })
 }
 

@@ -271,11 +271,12 @@ test "a finding lists its latest ten tests, whichever partners they were with" {
 }
 
 test "new firmware keeps open retests, and opens the latest of each smallest failure" {
+  verdict = each(Verdict.all)
   lines = compare_reports([
     :flunk(0, 0b111, 1, :sink),
     :retest(:box, 0, none),
     :flunk(0, 0b011, 1, :sink),
-    :retest(:tv, 0, :passed),
+    :retest(:tv, 0, verdict),
     :flunk(0, 0b001, 2, :sink),
     :flunk(0, 0b110, 1, :sink),
     :flunk(2, 0b011, 1, :source),
@@ -285,13 +286,20 @@ test "new firmware keeps open retests, and opens the latest of each smallest fai
     :reflash(:tv, 0),
   ])
 
-  expect lines.filter(line => line.starts_with("RETEST")).first_items(5) == [
+  var expected: List<Text> = [
     "RETEST 2 box/source peer#1/sink hdr,arc,cec open",
     "RETEST 10 box/source peer#1/sink hdr open",
     "RETEST 12 box/source peer#1/sink arc,cec open",
     "RETEST 14 screen/source peer#1/sink hdr,arc open",
     "RETEST 16 box/source peer#2/sink cec failed test=18",
   ]
+
+  // Once hdr has passed there, its failures don't stand in for that of test 4.
+  if verdict is :passed {
+    expected.insert(1, "RETEST 4 box/source peer#1/sink hdr,arc open")
+  }
+
+  expect lines.filter(line => line.starts_with("RETEST")).first_items(expected.size) == expected
 }
 
 test "each of a device's retests gives the version that its own failure was on" {

@@ -17,3 +17,19 @@ pub fn Result.has_passed(self) -> Bool {
 
   @source_verdict is :passed and @sink_verdict is :passed
 }
+
+// Takes a pairing's results, and returns the features of each failure that may stand in for larger
+// ones. Features that have all been on in a pass don't explain why a test with more of them failed.
+pub fn stand_ins(results: [Result]) -> List<FeatureSet> {
+  claim every features: FeatureSet {
+    result.has(features)
+      == ((any each in results { each.features == features and not each.has_passed() })
+        and every each in results {
+          not (each.has_passed() and features.is_within(each.features))
+        })
+  }
+
+  passes = results.filter(each => each.has_passed())
+  failed = results.filter(each => not each.has_passed()).map(each => each.features)
+  failed.filter(features => not passes.any(each => features.is_within(each.features)))
+}

@@ -2,7 +2,7 @@
 // results and isn't kept beside them, so the two can't disagree, even after a crash.
 import ./devices { Role }
 import ./features { FeatureSet }
-import ./results { Result, TestNumber }
+import ./results { Result, stand_ins, TestNumber }
 
 // The builds of a pairing's devices. These stand for firmware versions, which are names, and so are
 // kept only with their own device's registration.
@@ -69,12 +69,15 @@ pub fn after_new_firmware(
   var renewed =
     all.filter(each => each.is_open(cleared)).map(each => Retest { ..each, results_before: 0 })
   failures = cleared.filter(each => not each.has_passed())
+  standing = stand_ins(cleared)
   for failure in reverse failures {  // Of those with equal features, the first to be opened stays.
     invariant every retest in renewed {
       is_among_failures(retest, cleared) or is_carried_over(retest, all)
     }
 
-    if not failures.any(other => is_smaller(other, failure)) { open(edit renewed, failure, []) }
+    if not standing.any(part => is_smaller(part, failure.features)) {
+      open(edit renewed, failure, [])
+    }
   }
 
   for at, edit retest in renewed {
@@ -117,6 +120,4 @@ spec fn is_carried_over(retest: Retest, before: [Retest]) -> Bool {
   }
 }
 
-fn is_smaller(a: Result, b: Result) -> Bool {
-  a.features != b.features and a.features.is_within(b.features)
-}
+fn is_smaller(a: FeatureSet, b: FeatureSet) -> Bool { a != b and a.is_within(b) }
