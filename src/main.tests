@@ -1455,6 +1455,29 @@ test "a fluke on one feature doesn't hide a fault in a pair with it" {
   })
 }
 
+// ## Retests that crash
+
+test "a device that crashes in two open retests still has its other features tested" {
+  with_relay(() => {
+    fail_on_hdr("1.0", "3.2")
+    expect ask("bolt", "RETEST 1") == "OK"
+    flash_tv("3.3")
+    for at, features in [all_features, all_features, "hdr", "hdr"] {
+      begin_test(7 + at, "box", "tv", features)
+      drop_test(7 + at, "3.3")
+    }
+
+    run_tests(11, [("-", "pass"), ("arc", "pass"), ("cec", "pass"), ("arc,cec", "pass")])
+    expect report_of("bolt")[1..] == [
+      "COVERAGE tv/sink features=3 features_tried=2 features_passed=2 pairs=3 pairs_tried=1 pairs_passed=1",
+      "PAIRING peer#1/source tv/sink passed=4 failed=0",
+      "RETEST 1 {tv_retest},arc,cec open was=3.2",
+      "RETEST 6 {tv_retest} open was=3.2",
+      "STALLED tv/sink/hdr voids=4 partners=1",
+    ]
+  })
+}
+
 // ## Generated events
 
 const usual_names = Naming {
