@@ -326,10 +326,18 @@ fn World.pause(edit self) {
     @release_if_due(seat)
     @hall.retry_if_due(edit @tx, seat, @state, @now)
     started = @read_notices() else continue
-    open = @open_parts(Gadget.all[started.source], Gadget.all[started.sink])
-    expect @is_due_retest(started)
-      or open.any(part => part.bits == started.bits and part.reason is :retry)
+    @check_turn(started)
   }
+}
+
+// No retry of this pairing's has been void less often than the one that has started.
+fn World.check_turn(self, started: PlainTest) {
+  (source, sink) = (Gadget.all[started.source], Gadget.all[started.sink])
+  parts = @open_parts(source, sink).filter(part => part.reason is :retry)
+  retries = parts.map(part => (part.bits, part.voids_as_retry))
+    + @due_retests(source, sink).map(each => (each.failure.bits, each.void_tries - 2))
+  fewest = retries.map(each => each.1).min() else panic("the test that started is a retry")
+  expect retries.has((started.bits, fewest))
 }
 
 fn World.release_if_due(edit self, seat: SeatId) {
@@ -597,6 +605,34 @@ test "whatever makes devices crash or hang, all that can be tested is" (
 
 test "two devices that always have a retry on offer still get to meet" {
   settle_every_pairing([(:player, 0b1), (:hub, 0b1)], only_hangs: false, faults: [], seed: 0)
+}
+
+type Parts = List<Bits> where it.size <= 2
+
+// Player and panel run tests until they aren't given one at once. The bugs are the panel's.
+fn World.run_without_waiting(edit self, fails_on: Parts, crashes_on: Parts) {
+  loop {
+    for gadget in [Gadget.player, :panel] { @ready(gadget) }
+    if @hall.running.is_empty() { return }
+    @crash(crashes_on.map(bits => (Gadget.panel, bits)))
+    @finish_tests(fails_on.map(bits => (Gadget.panel, bits)))
+    expect @expected.size <= 200
+  }
+}
+
+test "whichever retests keep crashing, all that doesn't crash is tested with no wait" (
+  fails_on: Parts,
+  retested: Parts,
+  crashes_on: Parts,
+) {
+  var world = World.with_every_gadget()
+  world.run_without_waiting(fails_on, crashes_on: [])
+  for nth_failure in retested { world.take_step(:retest(u8(nth_failure))) }
+  world.take_step(:redial(:panel, true, true))
+
+  crashes = fails_on.first_items(1) + crashes_on.first_items(1)
+  world.run_without_waiting([], crashes)
+  expect world.has_settled(:player, :panel, crashes.map(bits => (Gadget.panel, bits)))
 }
 
 test "a connection whose firmware is out of date is dismissed, and isn't paired" {

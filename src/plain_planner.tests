@@ -11,7 +11,7 @@ pub data Part {
   reason: Reason,
   is_new_to_a_side: Bool,
   needs_own_test: Bool,
-  is_due: Bool,
+  voids_as_retry: Int,
 }
 
 // Returns the parts of `shared` that the pairing could test next. `voids` has the tests on the
@@ -36,8 +36,8 @@ pub fn open_parts(
     has_failed_here = here.any(each => includes(each.bits, bits))
     records = sides.map(side => event.tests_of(side, bits))
     never_passed = records.filter(tests => tests.all(each => not each.has_passed))
-    times_void = void_here.count(each => includes(each.bits, bits))
-    is_retry = times_void >= 2
+    void_with = void_here.filter(each => includes(each.bits, bits))
+    is_retry = void_with.size >= 2
     reason: Reason = if is_retry {
       :retry
     } else if never_passed.any(tests => pairings_with(tests, bits) >= 2) {
@@ -53,12 +53,12 @@ pub fn open_parts(
       reason,
       is_new_to_a_side: records.any(tests => tests.is_empty()),
       needs_own_test: is_retry or has_failed_here or never_passed.any(tests => tests.size >= 2),
-      is_due: is_due(times_void, waited),
+      voids_as_retry: if is_retry { void_with[2..].count(each => each.bits == bits) } else { 0 },
     })
   }
 
   unsettled.filter(part => {
-    part.is_due
+    is_due(part.voids_as_retry, waited)
       and not unsettled.any(
         other => other != part and other.needs_own_test and includes(part.bits, other.bits)
       )
@@ -75,12 +75,12 @@ pub fn due_retests(
   event.retests.filter(each => {
     (each.failure.source, each.failure.sink) == (source, sink)
       and each.closed_by is none
-      and is_due(each.void_tries, waited)
+      and is_due(each.void_tries - 2, waited)
   })
 }
 
-fn is_due(times_void: Int, waited: Duration) -> Bool {
-  times_void < 3 or waited >= 10s * 2.pow(times_void - 3)
+fn is_due(voids_as_retry: Int, waited: Duration) -> Bool {
+  voids_as_retry < 1 or waited >= 10s * 2.pow(voids_as_retry - 1)
 }
 
 fn has_passed(tests: [PlainTest], bits: u64) -> Bool {
