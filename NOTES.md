@@ -1,10 +1,11 @@
 # Notes
 
 ## Open questions about the spec
-- Should a retest's `was=` ever give the partner's version? The ticket says that the line gains it once
-  "a device" has had new firmware, but both makers get that line, and rule 5 hides a partner's
-  firmware. So for now it gives only the version of the reader's own device, and a maker whose device
-  hasn't had new firmware since the failure gets no such field.
+- Should a retry go ahead while a part of it is still a retry? A pair has always waited for its two
+  features to pass, and a feature for the basic function, so a device that always crashes with `hdr`
+  alone isn't given `hdr,arc`. For now that stays, and rule 15 is read as being about things that
+  aren't parts of the retry. Otherwise such a device would crash once more for each pair, and get a
+  `STALLED` line for each.
 
 ## Rules that must always hold
 1. My device is paired only with another maker's, in the opposite role, and on features that both
@@ -26,8 +27,10 @@
     seconds.
 12. Retests, their states and their `was=` versions survive a crash, from the `OK` or `END` that
     follows each change.
-13. `was=` only ever gives a version on which that numbered test really failed.
+13. `was=` only ever gives a version on which that numbered test really failed. It never gives
+    the partner's version.
 14. A failure that's isolated to other suspects never counts against mine.
+15. Void tests of one thing never keep a retry of another from its turn.
 
 ## Other rules that a user would notice
 - A device is known by its maker and its name, and is never removed.
@@ -49,8 +52,9 @@
   new firmware.
 - While a retest is open, any void test of its pairing with exactly its features is one of its tries.
 - A held device isn't given a retest that has become a retry.
-- A retest that has become a retry takes its turn among the other retries, by how often each was void,
-  and comes last in a tie within its pairing.
+- A retest that has become a retry takes its turn among the other retries, and comes last in a tie
+  within its pairing. It keeps its own count, even if a feature or pair that's a retry has exactly its
+  features, and that test is offered when either is due.
 - If both devices have had new firmware since a retest's failure, in either order, each maker's `was=`
   gives its own device's version.
 - A hold that has ended doesn't resume if the partner comes back. A partner that replaces its

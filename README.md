@@ -87,10 +87,11 @@ with any waiting device. Open retests come first, lowest failure number first, a
    Features that keep failing are left out, so that they don't hide the rest.
 3. **A recheck** of a known fault, once with each partner.
 4. **A retry** of a feature, a pair or the basic function that was part of two void tests between
-   these devices. Each is tried on its own, starting with the one that was void least often. So a
-   device that crashes on one feature still has its others tested. If a retry is void too, it's
-   repeated only once both devices have been waiting for 10 s, and twice as long each time after. The
-   relay never gives up on it.
+   these devices. Each is tried on its own, starting with the one that was void least often. That
+   counts only the void tests with exactly its features since it became a retry. So a device that
+   crashes on one feature still has its others tested. A retry that has had no such test needs no
+   wait. After one, it's repeated only once both devices have been waiting for 10 s, and twice as
+   long each time after. The relay never gives up on it.
 
 Two devices are finished in their roles once each shared feature and pair has passed between them,
 or includes something that failed between them with nothing else on and has never passed there.

@@ -25,9 +25,6 @@ const max_features_per_test = 4
 // has never tried is worth more than all of those.
 const untried_value = 12
 
-// One void test may be an accident, so it changes nothing.
-const voids_before_retry = 2
-
 // What's known of the pairing, and of its two sides in all of their pairings.
 pub data Evidence { pairing: Tallies, source: Frozen<Tallies>, sink: Frozen<Tallies> }
 
@@ -135,7 +132,7 @@ pub fn plan_retest(couple: Couple, open: [Retest], voids: Voids) -> Plan? {
     }
 
     if not retest.features.is_within(shared) { continue }  // New firmware is replacing this couple.
-    worth = as_retry(voids.tries_of(retest.features))
+    worth = voids.of_retried_retest(retest.features).map(as_retry)
       else Worth { purpose: :retest, value: -Int(retest.failure) }
     best = better_of(best, Plan { assignment: Assignment(couple, retest.features), worth })
   }
@@ -188,7 +185,7 @@ fn find_needs(combos: [Combo], evidence: Evidence, voids: Voids) -> Map<Combo, N
         evidence.pairing.get(combo),
         evidence.source.get(combo),
         evidence.sink.get(combo),
-        voids.count(combo),
+        voids.of_retried_combo(combo),
       )
     }
 
@@ -200,14 +197,14 @@ fn find_needs(combos: [Combo], evidence: Evidence, voids: Voids) -> Map<Combo, N
 }
 
 // Takes one combo's tallies in the pairing, and for each of its sides.
-fn need_of(here: Tally, source: Tally, sink: Tally, void_count: Int) -> Need {
+fn need_of(here: Tally, source: Tally, sink: Tally, retry_voids: Int?) -> Need {
   // Only a result settles a combo, however many of its tests were void.
   claim (result is :nothing | :left_out) == (here.passed > 0 or here.failed_alone > 0)
 
   if here.passed > 0 { return :nothing }
   if here.failed_alone > 0 { return :left_out }
 
-  if as_retry(void_count) is some(retry) { return :alone(retry) }
+  if retry_voids is some(void_count) { return :alone(as_retry(void_count)) }
 
   sides = [source, sink]
   purpose: Purpose = if sides.any(is_known_to_fail) {
@@ -224,10 +221,7 @@ fn need_of(here: Tally, source: Tally, sink: Tally, void_count: Int) -> Need {
 }
 
 // The retry with the fewest voids goes first, so that each gets its turn.
-fn as_retry(void_count: Int) -> Worth? {
-  if void_count < voids_before_retry { return none }
-  Worth { purpose: :retry, value: voids_before_retry - void_count }
-}
+fn as_retry(void_count: Int) -> Worth { Worth { purpose: :retry, value: -void_count } }
 
 // It has failed alone with two partners, and has never passed.
 fn is_known_to_fail(side: Tally) -> Bool { side.has_only_failed() and side.failed_alone >= 2 }

@@ -4,8 +4,14 @@ import shared_state { Table }
 import ./couples { Couple, Pairing }
 import ./features { Combo, FeatureSet }
 
+// One void test may be an accident, so it changes nothing.
+const voids_before_retry = 2
+
 pub type Voids {
   by_combo: Map<Combo, Int> = Map(),
+
+  // The combos that have become retries, and the void tests with exactly their features since then.
+  retries: Map<Combo, Int> = Map(),
 
   // The void tests with exactly these features, since the last result that had them. A failure's
   // features are only repeated while their retest is open, so these are that retest's tries.
@@ -21,8 +27,36 @@ pub type SetbackTable = Table<Pairing, Frozen<Setbacks>>
 pub fn Voids.new() -> Voids { Voids {} }
 
 pub fn Voids.add(edit self, features: FeatureSet) {
-  for combo in features.combos() { @by_combo.increment(combo) }
-  @tries.increment(features)
+  // A void test adds nothing to the count of a retry with other features, and a new retry has none.
+  claim every other: FeatureSet {
+    if other != features {
+      @of_retried_retest(other) == (old self).of_retried_retest(other)
+        and (@of_retried_combo(other) else 0) == ((old self).of_retried_combo(other) else 0)
+    }
+  }
+
+  // It adds one to the count of a retry with exactly its features.
+  claim if (old self).of_retried_combo(features) is some(count) {
+    @of_retried_combo(features) == count + 1
+  }
+
+  claim @tries_of(features) == (old self).tries_of(features) + 1
+
+  if @retries.has(features) { @retries[features] += 1 }
+  for combo in features.combos() {
+    @by_combo.increment(combo)
+    if @count(combo) >= voids_before_retry and not @retries.has(combo) { @retries[combo] = 0 }
+  }
+
+  @tries.get_or_insert(features, 0) += 1
+}
+
+// These two return how often a retry has been void since it became one, or none if it isn't one.
+pub fn Voids.of_retried_combo(self, combo: Combo) -> Int? { @retries.get(combo) }
+
+pub fn Voids.of_retried_retest(self, features: FeatureSet) -> Int? {
+  tries = @tries_of(features)
+  if tries < voids_before_retry { none } else { tries - voids_before_retry }
 }
 
 pub fn Voids.tries_of(self, features: FeatureSet) -> Int { @tries.get(features) else 0 }
