@@ -1,5 +1,6 @@
 // Devices come, go and speak in any order, and what they're told is checked against the spec.
 import random
+import tasks
 import ./fixtures { couple_of, either_role }
 import ./model { includes, parts_of, PlainEvent, PlainRetest, PlainSide, PlainTest }
 import ./plain_planner { Part }
@@ -633,6 +634,37 @@ test "whichever retests keep crashing, all that doesn't crash is tested with no 
   crashes = fails_on.first_items(1) + crashes_on.first_items(1)
   world.run_without_waiting([], crashes)
   expect world.has_settled(:player, :panel, crashes.map(bits => (Gadget.panel, bits)))
+}
+
+type Delay = Duration where 0s <= it <= 10s
+
+test "however long it takes to choose a test and to send it, both devices get the whole timeout" (
+  choosing: Delay,
+  sending: [Delay; 2],
+  is_sink_first: Bool,
+) {
+  var world = World.with_every_gadget(), timeout = 5s
+  order = if is_sink_first { [Gadget.tv, :box] } else { [Gadget.box, :tv] }
+  seats = order.map(gadget => world.clients[Int(gadget)].seat)
+  asked = Clock.monotonic()
+  _ = tasks.sleep(choosing)
+  for seat in seats {
+    world.hall.mark_ready(edit world.tx, seat, world.state, asked, false)
+  }
+
+  for at, seat in seats {
+    _ = tasks.sleep(sending[at])
+    world.hall.end_overdue_tests(edit world.tx, Clock.monotonic(), timeout)
+    expect world.hall.take_notices(seat) is [:test(_, _, _)]
+  }
+
+  deadline = Clock.monotonic() + timeout
+  world.hall.end_overdue_tests(edit world.tx, deadline - 1us, timeout)
+  for seat in seats { expect world.hall.take_notices(seat) == [] }
+  world.hall.end_overdue_tests(edit world.tx, deadline, timeout)
+  for seat in seats {
+    expect world.hall.take_notices(seat) == [:end(TestNumber(1), :void)]
+  }
 }
 
 test "a connection whose firmware is out of date is dismissed, and isn't paired" {
