@@ -24,13 +24,14 @@
 10. A retest never changes or removes a result, and a failure that new firmware has cleared counts in
     no `COVERAGE`, `PAIRING` or `FINDING` line.
 11. My device is held only after its own `READY retest`, and never past the test timeout and two
-    seconds.
+    seconds, however many holds end together.
 12. Retests, their states and their `was=` versions survive a crash, from the `OK` or `END` that
     follows each change.
 13. `was=` only ever gives a version on which that numbered test really failed. It never gives
     the partner's version.
 14. A failure that's isolated to other suspects never counts against mine.
 15. Void tests of one thing never keep a retry of another from its turn.
+16. A test never runs out of time until it has had the whole timeout since it started.
 
 ## Other rules that a user would notice
 - A device is known by its maker and its name, and is never removed.
@@ -57,6 +58,9 @@
   features, and that test is offered when either is due.
 - If both devices have had new firmware since a retest's failure, in either order, each maker's `was=`
   gives its own device's version.
+- Devices whose holds end together choose their partners in the order that they asked to be held.
+- A test doesn't run out of time while one of its devices is too far behind in its reading to be sent
+  its `TEST`. It's void when that device is disconnected, after a minute of accepting nothing.
 - A hold that has ended doesn't resume if the partner comes back. A partner that replaces its
   connection stays connected.
 - A fault is known, and so only rechecked, once it has failed alone with two partners. Failing a

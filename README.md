@@ -16,7 +16,8 @@ explanations of a failure apart. Each maker gets a private report, with the othe
   are trusted not to flood the relay: nothing limits one maker's connections or requests.
 - `--features` lists the event's optional features, up to 64. A restart can add more, but a device
   that has already dialed in needs a new firmware version to declare one.
-- `--test-timeout` is how long a test may take, 10m by default.
+- `--test-timeout` is how long a test may take, 10m by default. That time starts once both devices
+  have been sent their `TEST`.
 - Devices, results and retests are saved in the folder that `DATA` names, or else in `data`. Data
   from an older relay still opens, but an older relay refuses the newer data.
 
@@ -141,8 +142,10 @@ finding and retest.
 - **Void tries.** A void retest stays open. After two, it's a retry, with a retry's place and waits,
   and holds nobody. That count starts again with each new retest, new firmware or a restart.
 - **Holds.** After `READY retest`, a device is given only retests for as long as it has an open one
-  with a connected partner, and for the test timeout at most. Within two seconds of that, it's treated
-  as if it had just sent `READY`. With no such retest, the request is a plain `READY`.
+  with a connected partner, and for the test timeout at most. Within two seconds of that its hold ends,
+  however many end together, and it's treated as if it had just sent `READY`. Choosing their tests may
+  then take as long as for that many `READY`s (see "Size"), and each `TEST` is sent as soon as it's
+  chosen. With no such retest, the request is a plain `READY`.
 
 ## Reading a report
 
@@ -301,8 +304,8 @@ These are only tested, against plain versions:
 - Open retests are found, and go ahead of the pairing's other tests until they've had two void tries.
 - A device is held only while it has a partner to wait for.
 
-That retests survive a crash, and that a hold ends on time, are only tested on the whole server. When
-hundreds of holds end together, they can be seconds late (bug 2 in REVIEWS.md).
+That retests survive a crash, and that a hold ends on time, are only tested on the whole server. So is
+that no `TEST` waits for others to be chosen, with 256 holds that end together.
 
 **The version in `was=`.** The relay gives each firmware that a device has had a number of its own.
 These steps are proved:
@@ -341,9 +344,12 @@ share 64. Those times add up when many devices are ready at once. With 16,000 st
 takes about 12 ms.
 
 With 150,000 pairings, `RETEST` takes about 50 ms to look for its failure. If each has a retest, new
-firmware takes about 20 ms. Checking 960 held devices takes 4 ms, each second, and releasing a device
-costs as much as a `READY`. A pairing that retests all 2,016 pairs of 64 features takes about 8 ms a
+firmware takes about 20 ms. Checking 960 held devices takes 4 ms, each second. A pairing that retests all 2,016 pairs of 64 features takes about 8 ms a
 test, and new firmware that opens those takes about 25 ms.
+
+Holds that end together take as long to pair as that many `READY`s. With 64 features, the last `TEST`
+comes about 5 s after the first for 256 holds and 256 waiting partners, and about 20 s for 500 of each.
+Meanwhile those devices are no longer held, and any other that's ready may be paired with them.
 
 ## The code
 

@@ -22,6 +22,7 @@ const first_pause = 10s
 
 const notice_added = tasks.Notify.new()
 pub const test_ended = tasks.Notify.new()
+pub const hold_ended = tasks.Notify.new()
 
 pub shared port Shared = SharedState<Lobby>
 
@@ -33,7 +34,14 @@ type Hold =
   | held    // The device is given only retests.
   | lapsed  // It has no partner left to wait for, and is about to be released.
 
-data Wait { turn: Int, since: MonotonicTime, pauses: Size = 0, hold: Hold = :free }
+// A device is *released* from when its hold ends until it has had its turn to choose a partner.
+data Wait {
+  turn: Int,
+  since: MonotonicTime,
+  pauses: Size = 0,
+  hold: Hold = :free,
+  is_released: Bool = false,
+}
 
 type Activity =
   | idle
@@ -51,7 +59,8 @@ type Seat {
 // The seats that a test is run between.
 data Bench { source: SeatId, sink: SeatId }
 
-data Running { bench: Bench, trial: Test, started: MonotonicTime }
+// `told_at` has the time at which each seat's connection took its `TEST`.
+data Running { bench: Bench, trial: Test, told_at: List<MonotonicTime> = [] }
 
 pub type Lobby {
   seats: Table<SeatId, Seat> = Table(),
@@ -129,8 +138,8 @@ fn Lobby.abandon_test(edit self, edit tx: Tx, id: SeatId) {
 // ## Pairing
 
 // Starts the most useful test between this device and one that's waiting, or else has it wait. Two
-// waiting devices never gain a test to run together, apart from a retry that comes due or a
-// retest that's opened.
+// waiting devices never gain a test to run together, apart from a retry that comes due, a retest
+// that's opened or a hold that ends.
 pub fn Lobby.mark_ready(
   edit self,
   edit tx: Tx,
@@ -173,11 +182,17 @@ fn Lobby.pair_or_wait(
   // Another connection may have saved new firmware for this device, and ended before it joined.
   if not state.is_current(@seats.at(id).device) { return @dismiss(edit tx, id) }
 
+  was_released = @is_released(id)
   @last_turn += 1
   @seats.at_to_edit(id).activity = :waiting(Wait { turn: @last_turn, since: now, hold })
-  if @best_test(@benches_for(id), state) is some((bench, plan)) {
-    @start_test(edit tx, bench, plan, now)
+
+  // Devices that are released together choose as if each had sent `READY` in turn.
+  var benches = @benches_for(id)
+  if was_released {
+    benches.retain(bench => not (@is_released(bench.source) or @is_released(bench.sink)))
   }
+
+  if @best_test(benches, state) is some((bench, plan)) { @start_test(edit tx, bench, plan) }
 }
 
 // A retry may be void for ever, so it's repeated only by devices that have had nothing else to do
@@ -186,22 +201,16 @@ pub fn Lobby.retry_if_due(edit self, edit tx: Tx, id: SeatId, state: State, now:
   claim before Lobby.tell(_, _, _, notice) { not announces_result(notice) }
   claim @has_no_new_hold(old self)
 
-  :waiting(wait) = @seats.at(id).activity else return
+  some(:waiting(wait)) = @seats.get(id)?.activity else return
   if now - wait.since < first_pause * (1 << wait.pauses) { return }
   @seats.at_to_edit(id).activity = :waiting(Wait { ..wait, pauses: wait.pauses + 1 })
 
   benches = @benches_for(id).filter(bench => @has_setbacks(bench))
-  if @best_test(benches, state) is some((bench, plan)) { @start_test(edit tx, bench, plan, now) }
+  if @best_test(benches, state) is some((bench, plan)) { @start_test(edit tx, bench, plan) }
 }
 
 // Starts a retest that has just been opened, if both of its devices are waiting.
-pub fn Lobby.start_retest(
-  edit self,
-  edit tx: Tx,
-  pairing: Pairing,
-  state: State,
-  now: MonotonicTime,
-) {
+pub fn Lobby.start_retest(edit self, edit tx: Tx, pairing: Pairing, state: State) {
   claim before Lobby.tell(_, _, _, notice) { not announces_result(notice) }
   claim @has_no_new_hold(old self)
 
@@ -211,7 +220,7 @@ pub fn Lobby.start_retest(
   }
 
   if @plan_for(bench, state) is some(plan) and plan.worth.purpose is :retest {
-    @start_test(edit tx, bench, plan, now)
+    @start_test(edit tx, bench, plan)
   }
 }
 
@@ -388,23 +397,50 @@ pub fn Lobby.lapse_holds(edit self, state: State) {
   }
 }
 
-// A device whose hold has lapsed or run out of time is treated as if it had just sent `READY`.
-pub fn Lobby.release_if_due(
+// Ends each hold that has lapsed or run out of time. This starts no test either, so it's quick
+// however many there are.
+pub fn Lobby.end_holds(edit self, edit tx: Tx, now: MonotonicTime, timeout: Duration) {
+  claim @has_no_new_hold(old self)
+
+  for id in @seats.keys() { @end_hold_if_due(edit tx, id, now, timeout) }
+}
+
+fn Lobby.end_hold_if_due(
   edit self,
   edit tx: Tx,
   id: SeatId,
-  state: State,
   now: MonotonicTime,
   timeout: Duration,
 ) {
-  claim before Lobby.tell(_, _, _, notice) { not announces_result(notice) }
   claim @has_no_new_hold(old self)
   claim if @held_since(id) is some(since) { now - since < timeout }
 
   :waiting(wait) = @seats.at(id).activity else return
   if wait.hold is :lapsed or (wait.hold is :held and now - wait.since >= timeout) {
-    @pair_or_wait(edit tx, id, state, now, :free)
+    @seats.at_to_edit(id).activity =
+      :waiting(Wait { turn: wait.turn, since: now, is_released: true })
+    tx.wake_all(hold_ended)
   }
+}
+
+fn Lobby.is_released(self, id: SeatId) -> Bool {
+  @seats.get(id)?.activity is some(:waiting(wait)) and wait.is_released
+}
+
+pub fn Lobby.has_released(self) -> Bool { @seats.any((id, _) => @is_released(id)) }
+
+// A device whose hold has ended is treated as if it had just sent `READY`.
+pub fn Lobby.pair_if_released(
+  edit self,
+  edit tx: Tx,
+  id: SeatId,
+  state: State,
+  now: MonotonicTime,
+) {
+  claim before Lobby.tell(_, _, _, notice) { not announces_result(notice) }
+  claim @has_no_new_hold(old self)
+
+  if @is_released(id) { @pair_or_wait(edit tx, id, state, now, :free) }
 }
 
 // ## Tests
@@ -416,7 +452,7 @@ fn Bench.seat(self, role: Role) -> SeatId {
   }
 }
 
-fn Lobby.start_test(edit self, edit tx: Tx, bench: Bench, plan: Plan, now: MonotonicTime) {
+fn Lobby.start_test(edit self, edit tx: Tx, bench: Bench, plan: Plan) {
   // Only the bench's seats are told of the test, each with its own role and the planned features.
   claim before Lobby.tell(_, _, receiver, notice) {
     notice is :test(_, role, features)
@@ -428,7 +464,7 @@ fn Lobby.start_test(edit self, edit tx: Tx, bench: Bench, plan: Plan, now: Monot
 
   number = TestNumber(Int(@last_test) + 1)
   @last_test = number
-  @running.put(number, Running { bench, trial: Test(number, plan.assignment), started: now })
+  @running.put(number, Running { bench, trial: Test(number, plan.assignment) })
   for role in Role.all {
     @seats.at_to_edit(bench.seat(role)).activity = :testing(number, role)
     @tell(edit tx, bench.seat(role), :test(number, role, plan.assignment.features))
@@ -498,12 +534,21 @@ pub fn Lobby.give_verdict(
   (trial.assignment.couple, try trial.to_result())
 }
 
-// A device that hangs mustn't keep its partner for good.
+// A device that hangs mustn't keep its partner for good. One that's too far behind in its reading
+// to be told of the test is disconnected instead.
 pub fn Lobby.end_overdue_tests(edit self, edit tx: Tx, now: MonotonicTime, timeout: Duration) {
   claim before Lobby.tell(_, _, _, notice) { not announces_result(notice) }
 
-  for number in @running.keys_where((_, running) => now - running.started >= timeout) {
-    @cut_short(edit tx, number)
+  // A test runs out of time only once both seats have had the whole timeout.
+  claim before Lobby.cut_short(hall, _, number) {
+    hall.running.get(number)?.told_at is some(times)
+      and times.size == 2
+      and every told in times { now - told >= timeout }
+  }
+
+  for number in @running.keys() {
+    [first, second] = @running.at(number).told_at else continue
+    if now - max(first, second) >= timeout { @cut_short(edit tx, number) }
   }
 }
 
@@ -552,5 +597,14 @@ pub fn Lobby.take_notices(edit self, id: SeatId) -> List<Notice> {
   seat.backlog = 0
   var notices = List<Notice>()
   while seat.outbox.pop_front() is some(notice) { notices.push(notice) }
+
+  // A test's time starts here, so none of it goes on choosing that test or any other.
+  for notice in notices {
+    :test(number, _, _) = notice else continue
+    if edit @running.get_to_edit(number) is some(running) {
+      running.told_at.push(Clock.monotonic())
+    }
+  }
+
   notices
 }

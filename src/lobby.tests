@@ -32,6 +32,7 @@ type Step =
   | finish_saving
   | time_out
   | pause
+  | busy_pause  // Holds end, but other steps come before those devices' turns to choose.
 
 // What a device knows from the notices that it has had.
 data Client {
@@ -42,6 +43,7 @@ data Client {
   waited: Duration = 0s,
   is_held: Bool = false,
   has_lost_partners: Bool = false,  // since it was held
+  is_released: Bool = false,
   current: (TestNumber, Role)? = none,
 }
 
@@ -121,14 +123,18 @@ fn World.judge_pairing(
   is_held: Bool,
   act: fn(edit Lobby, edit Tx, State, MonotonicTime) fails Refusal,
 ) {
+  was_released = @clients[Int(gadget)].is_waiting and @clients[Int(gadget)].is_released
   @clients[Int(gadget)] = Client {
     ..@clients[Int(gadget)],
     waited: 0s,
     is_held,
     has_lost_partners: false,
+    is_released: false,
   }
 
   options = @options_for(gadget)
+    .filter(((source, sink)) => { not (was_released and @is_either_released(source, sink)) })
+
   favorite = @first_of_the_best(options)
   @asked = @asked.filter(other => other != gadget) + [gadget]
   @clients[Int(gadget)].is_waiting = true
@@ -174,6 +180,10 @@ fn World.void_tests(self) -> List<PlainTest> {
 
 fn World.is_either_held(self, source: Gadget, sink: Gadget) -> Bool {
   @clients[Int(source)].is_held or @clients[Int(sink)].is_held
+}
+
+fn World.is_either_released(self, source: Gadget, sink: Gadget) -> Bool {
+  @clients[Int(source)].is_released or @clients[Int(sink)].is_released
 }
 
 fn World.open_parts(self, source: Gadget, sink: Gadget) -> List<Part> {
@@ -280,7 +290,7 @@ fn World.retest(edit self, nth_failure: u8) {
   is_waiting = @clients[failure.source].is_waiting
 
   pairing = @state.open_retest(sink.maker, TestNumber(failure.number))
-  @hall.start_retest(edit @tx, pairing, @state, @now)
+  @hall.start_retest(edit @tx, pairing, @state)
   started = @read_notices()
   expect (started is not none) == (is_waiting and expected is not none)
   if started is some(retest) { expect retest.repeats(failure) }
@@ -319,15 +329,21 @@ const longest_hold = 30s
 
 // Ten seconds pass. Any test that starts has to be for a hold that has ended, or a retry that's
 // due.
-fn World.pause(edit self) {
+fn World.pause(edit self, is_busy: Bool = false) {
   @now = @now + 10s
   for edit client in @clients { client.waited = client.waited + 10s }
   @lapse_holds(absent: none)
+  @end_holds()
+  if not is_busy {
+    for seat in @hall.waiting_in_order() { @pair_if_released(seat) }
+  }
+
   for seat in @hall.waiting_in_order() {
-    @release_if_due(seat)
     @hall.retry_if_due(edit @tx, seat, @state, @now)
     started = @read_notices() else continue
-    @check_turn(started)
+    if not @is_either_released(Gadget.all[started.source], Gadget.all[started.sink]) {
+      @check_turn(started)
+    }
   }
 }
 
@@ -341,17 +357,26 @@ fn World.check_turn(self, started: PlainTest) {
   expect retries.has((started.bits, fewest))
 }
 
-fn World.release_if_due(edit self, seat: SeatId) {
+fn World.end_holds(edit self) {
+  @hall.end_holds(edit @tx, @now, longest_hold)
+  for edit client in @clients {
+    if client.is_waiting
+        and client.is_held
+        and (client.has_lost_partners or client.waited >= longest_hold) {
+      client = Client { ..client, is_held: false, is_released: true, waited: 0s }
+    }
+  }
+}
+
+fn World.pair_if_released(edit self, seat: SeatId) {
   client =
     copy (@clients.first_where(each => each.seat == seat) else panic("a client has each seat"))
-  if client.is_waiting
-      and client.is_held
-      and (client.has_lost_partners or client.waited >= longest_hold) {
+  if client.is_waiting and client.is_released {
     @judge_pairing(client.gadget, is_held: false, (hall, tx, state, now) => {
-      hall.release_if_due(edit tx, seat, state, now, longest_hold)
+      hall.pair_if_released(edit tx, seat, state, now)
     })
   } else {
-    @hall.release_if_due(edit @tx, seat, @state, @now, longest_hold)
+    @hall.pair_if_released(edit @tx, seat, @state, @now)
     expect @read_notices() is none
   }
 }
@@ -433,6 +458,7 @@ fn World.check_stalls(self) {
 }
 
 fn World.check_nobody_is_stuck(self) {
+  expect @hall.has_released() == @clients.any(client => client.is_waiting and client.is_released)
   for client in @clients {
     expect @hall.is_held(client.seat) == (client.is_waiting and client.is_held)
     (number, _) = client.current else continue
@@ -443,6 +469,7 @@ fn World.check_nobody_is_stuck(self) {
 
   for client in @clients.filter(each => each.is_waiting) {
     for (source, sink) in @options_for(client.gadget) {
+      if @is_either_released(source, sink) { continue }  // Its turn is still to come.
       expect @open_parts(source, sink) == [] and @due_retests(source, sink) == []
     }
   }
@@ -462,6 +489,7 @@ fn World.take_step(edit self, step: Step) {
     :finish_saving => @finish_saving()
     :time_out => @time_out()
     :pause => @pause()
+    :busy_pause => @pause(is_busy: true)
   }
 
   expect @read_notices() is none
@@ -491,13 +519,14 @@ test "retests are run in order and holds end on time, however often tests are cu
   var world = World.with_every_gadget(), rng = random.new(seed)
   for _ in 0..100 {
     gadget = Gadget.all[rng.below(Gadget.all.size)]
-    steps: List<Step> = match rng.below(16) {
+    steps: List<Step> = match rng.below(17) {
       0 => [:all_speak(:passed), :finish_saving]
       1 => [:all_speak(:failed), :finish_saving]
       2 | 3 => [:retest(u8(rng.below(256)))]
       4 => [:redial(gadget, rng.below(2) == 0, rng.below(2) == 0)]
       5 | 6 => [:time_out, :all_ready]
       7 | 8 => [:pause]
+      16 => [:busy_pause]
       9 => Gadget.all.map(each => Step.ready_for_retest(each))
       10 | 11 => [:ready_for_retest(gadget)]
       else => [:ready(gadget)]
@@ -665,6 +694,16 @@ test "however long it takes to choose a test and to send it, both devices get th
   for seat in seats {
     expect world.hall.take_notices(seat) == [:end(TestNumber(1), :void)]
   }
+}
+
+test "a device that has left by its turn to choose is passed over" {
+  var world = World.with_every_gadget()
+  world.ready(:box)
+  seat = world.clients[Int(Gadget.box)].seat
+  world.hall.leave(edit world.tx, seat)
+  world.hall.pair_if_released(edit world.tx, seat, world.state, world.now)
+  world.hall.retry_if_due(edit world.tx, seat, world.state, world.now + 1m)
+  expect world.hall.waiting_in_order() == []
 }
 
 test "a connection whose firmware is out of date is dismissed, and isn't paired" {

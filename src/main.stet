@@ -3,7 +3,6 @@
 // Pairs devices at an interoperability test event. README.md describes the protocol.
 import cli
 import net
-import shared_state
 import system
 import tasks
 import server/config
@@ -38,10 +37,9 @@ claim never uses lobby.Lobby.end_test except [
 
 claim never uses session.announce except [session.conclude]
 
-// No notice leaves until its change is over, so a change chooses one test at most.
-claim before lobby.Lobby.best_test(_, _, _) inside shared_state.change {
-  not lobby.Lobby.best_test called
-}
+// No notice leaves until its change is over. Only these choose among partners, and each of their
+// changes chooses one test at most.
+claim never uses lobby.Lobby.best_test except [session.mark_ready, session.take_turns]
 
 type Timeout = Duration where it >= 1s
 

@@ -261,6 +261,19 @@ test "a test that runs out of time proves nothing, and frees both devices" {
   })
 }
 
+test "a device that's too far behind in its reading to be told of a test frees its partner" {
+  with_relay(() => {
+    dial_in("box", "acme", "1.0 source hdr")
+    dial_in("tv", "bolt", "1.0 sink hdr")
+    expect send("tv", "READY") == "OK"
+    _ = write_bytes("tv", "?\n".repeat(20_000), 0s)
+    wait(1s)
+    expect send("box", "READY") == "OK\nTEST 1 source hdr"
+    wait(1m)
+    expect receive("box") == "END 1 void"
+  })
+}
+
 test "settling a failure comes before trying more features" {
   with_relay(() => {
     start_first_test()
@@ -1303,6 +1316,30 @@ test "a hold ends after the test timeout" {
     expect 3_100 <= scenarios.checkpoint().at - since.at <= 5_000  // A read takes 100 ms.
     expect receive("cam") == "TEST 2 source hdr"
     expect retests_of("acme") == ["RETEST 1 {hdr_retest} open"]
+  })
+}
+
+test "holds that end together, as another device gets ready, give each device one test" {
+  with_six_makers(() => {
+    sinks = ["tv", "amp", "bar"]
+    dial_in("box", "acme", "1 source -")
+    for at, sink in sinks {
+      dial_in(sink, "bolt", "1 sink -")
+      run_test(at + 1, "box", sink, "-", "fail")
+    }
+
+    redial("box", "acme", "2 source -")
+    sources = ["cam", "hub", "dock"]
+    for source in sources { dial_in(source, "core", "1 source -") }
+    for source in sources[..2] { expect send(source, "READY") == "OK" }
+    for sink in sinks { expect send(sink, "READY retest") == "OK" }
+    (reply, _) =
+      simulate(only: [], () => tasks.all(() => send("dock", "READY"), () => close("box")))
+
+    wait(1s)
+    told = [receive("cam"), receive("hub"), (reply + receive("dock")).trim_prefix("OK").trim()]
+    expect told.sorted() == ["TEST 4 source -", "TEST 5 source -", "TEST 6 source -"]
+    expect sinks.map(receive).sorted() == ["TEST 4 sink -", "TEST 5 sink -", "TEST 6 sink -"]
   })
 }
 

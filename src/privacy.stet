@@ -85,11 +85,7 @@ pub fn pairing_ignores_names(
 }
 
 // The other steps of the lobby that are given the State.
-pub type LobbyStep =
-  | retry(SeatId)
-  | start_retest(Pairing)
-  | lapse_holds
-  | release(SeatId, timeout: Duration)
+pub type LobbyStep = retry(SeatId) | start_retest(Pairing) | lapse_holds | pair_released(SeatId)
 
 fn after_step(
   take hall: Lobby,
@@ -100,9 +96,9 @@ fn after_step(
 ) -> Lobby {
   match step {
     :retry(seat) => hall.retry_if_due(edit tx, seat, event, now)
-    :start_retest(pairing) => hall.start_retest(edit tx, pairing, event, now)
+    :start_retest(pairing) => hall.start_retest(edit tx, pairing, event)
     :lapse_holds => hall.lapse_holds(event)
-    :release(seat, timeout) => hall.release_if_due(edit tx, seat, event, now, timeout)
+    :pair_released(seat) => hall.pair_if_released(edit tx, seat, event, now)
   }
 
   hall

@@ -94,18 +94,16 @@ fn answer(seat: SeatId, request: Request) -> Text fails Refusal {
 
 fn mark_ready(seat: SeatId, asks_for_hold: Bool) fails Refusal {
   state = database.state()
-  shared_state.change(
-    Shared,
-    (hall, tx) => hall.mark_ready(edit tx, seat, state, Clock.monotonic(), asks_for_hold),
-  )
+  shared_state.change(Shared, (hall, tx) => {
+    claim Lobby.best_test.calls.size <= 1
+
+    hall.mark_ready(edit tx, seat, state, Clock.monotonic(), asks_for_hold)
+  })
 }
 
 pub fn start_retest(pairing: Pairing) {
   state = database.state()
-  shared_state.change(
-    Shared,
-    (hall, tx) => hall.start_retest(edit tx, pairing, state, Clock.monotonic()),
-  )
+  shared_state.change(Shared, (hall, tx) => hall.start_retest(edit tx, pairing, state))
 }
 
 // If saving fails or this task is stopped, dropping this still ends the test for both devices.
@@ -157,18 +155,48 @@ pub fn outcome_of(decided: Result, is_recorded: Bool) -> Outcome {
   if decided.has_passed() { :passed } else { :failed }
 }
 
-// Ends the tests and holds that have run out of time, and starts the retries that have come due.
+// Choosing many tests can take seconds, so that's done in other tasks than the one that keeps time.
 pub fn watch_the_clock(timeout: Duration) {
-  while tasks.sleep(1s) is :woke {
-    now = Clock.monotonic()
-    shared_state.change(Shared, (hall, tx) => hall.end_overdue_tests(edit tx, now, timeout))
+  _ = tasks.all(() => end_what_is_overdue(timeout), pair_released_devices, start_due_retries)
+}
 
+fn end_what_is_overdue(timeout: Duration) {
+  while tasks.sleep(1s) is :woke {
+    (state, now) = (database.state(), Clock.monotonic())
+    shared_state.change(Shared, (hall, tx) => {
+      hall.end_overdue_tests(edit tx, now, timeout)
+      hall.lapse_holds(state)
+      hall.end_holds(edit tx, now, timeout)
+    })
+  }
+}
+
+fn pair_released_devices() {
+  while tasks.may_wait() and lobby.hold_ended.wait_until(forever, has_released) {
+    take_turns(:release)
+  }
+}
+
+fn has_released() -> Bool { shared_state.read(Shared, hall => hall.has_released()) }
+
+fn start_due_retries() {
+  while tasks.sleep(1s) is :woke { take_turns(:retry) }
+}
+
+type Occasion = release | retry
+
+// Offers each waiting device a test, longest wait first. Other tasks run in between, so a `TEST` is
+// sent as soon as it's chosen, and a device may have left or been paired by its turn.
+fn take_turns(occasion: Occasion) {
+  for seat in shared_state.read(Shared, hall => hall.waiting_in_order()) {
+    if not tasks.yield_now() { return }
     state = database.state()
     shared_state.change(Shared, (hall, tx) => {
-      hall.lapse_holds(state)
-      for seat in hall.waiting_in_order() {
-        hall.release_if_due(edit tx, seat, state, now, timeout)
-        hall.retry_if_due(edit tx, seat, state, now)
+      claim Lobby.best_test.calls.size <= 1
+
+      match occasion {
+        :release => hall.pair_if_released(edit tx, seat, state, Clock.monotonic())
+        :retry => hall.retry_if_due(edit tx, seat, state, Clock.monotonic())
       }
     })
   }
