@@ -240,6 +240,8 @@ That the chosen test does start is only tested.
   a pass exactly when both said so.
 - A result is recorded only in answer to the `VERDICT` that completes it. Leaving, dialing in again
   and running out of time record nothing, and can end a test only as `void`.
+- A test runs out of time only once the whole timeout has passed since each of the two times noted
+  for it. That those are when its `TEST`s are sent is only tested.
 - The code that saves a result announces `passed` or `failed` only once the save has succeeded, and
   as the two verdicts say.
 - Dialing in with new firmware removes all of that device's results and no others. Dialing in with
@@ -276,6 +278,8 @@ order in "How tests are chosen". These are proved:
 - If it finds a need, it plans a test, and ranks that as high as the pairing's most urgent need.
 - Of the tests that are on offer with waiting partners, the highest ranked is chosen. A tie goes to the
   one that the planner values most, and then to the partner that's listed first.
+- A void test adds one to the count of a retry with exactly its features, and nothing to any other's.
+  That a retry's turn and wait go by its count is only tested.
 
 Finding the needs, giving a test the features that meet them, when a retry is on offer, and listing
 partners by how long they've waited are only tested. The tests play generated events, and compare the
@@ -324,6 +328,12 @@ first by never having passed, then by following the failures more closely, and t
 features. It's also proved that a `weak` explanation names the same features on both devices, except
 for a suspect that has been counted with two or more partners.
 
+Given a failure's suspects, their passes and which are isolated, it's proved that exactly those that
+could still explain it are picked for it to count against. So one that's isolated to other suspects is
+never picked to count against yours. It's also proved that the failures that are listed as able to stand
+in for larger ones are exactly those that aren't disproved. Narrowing suspects and opening retests from
+that list are only tested.
+
 It isn't proved that a finding names the real fault. Finding the suspects, counting their tests and
 partners, and turning the ranking into findings are only tested, against a plain version and with
 planted faults and flukes.
@@ -340,8 +350,9 @@ on shared features, and only new firmware changes or removes one.
 A maker may have 64 devices. On one core, 100 simulated devices with 12 features ran all of their
 135,000 tests in 34 seconds. A `READY` looks at every waiting device, and holds up other traffic
 meanwhile: about 3 ms with 180 waiting and 16 features, and 130 ms with 1,000 waiting that all
-share 64. Those times add up when many devices are ready at once. With 16,000 stalled pairings, a report
-takes about 12 ms.
+share 64. Those times add up when many devices are ready at once, and the relay's clock waits its turn
+too, so hundreds of `READY`s that arrive together can delay a timeout by seconds. With 16,000 stalled
+pairings, a report takes about 12 ms, and with 56,000 failures about 0.2 s.
 
 With 150,000 pairings, `RETEST` takes about 50 ms to look for its failure. If each has a retest, new
 firmware takes about 20 ms. Checking 960 held devices takes 4 ms, each second. A pairing that retests all 2,016 pairs of 64 features takes about 8 ms a
