@@ -355,8 +355,9 @@ too, so hundreds of `READY`s that arrive together can delay a timeout by seconds
 pairings, a report takes about 12 ms, and with 56,000 failures about 0.2 s.
 
 With 150,000 pairings, `RETEST` takes about 50 ms to look for its failure. If each has a retest, new
-firmware takes about 20 ms. Checking 960 held devices takes 4 ms, each second. A pairing that retests all 2,016 pairs of 64 features takes about 8 ms a
-test, and new firmware that opens those takes about 25 ms.
+firmware takes about 20 ms. Checking 960 held devices takes 4 ms, each second. A pairing that retests
+all 2,016 pairs of 64 features takes about 8 ms a test, and new firmware that opens those takes about
+25 ms.
 
 Holds that end together take as long to pair as that many `READY`s. With 64 features, the last `TEST`
 comes about 5 s after the first for 256 holds and 256 waiting partners, and about 20 s for 500 of each.
