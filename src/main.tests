@@ -7,14 +7,23 @@ import ./drawn_event { Naming, Steps }
 
 with scenarios
 
-const makers = "MAKERS=acme:token-of-maker-acme,bolt:token-of-maker-bolt,core:token-of-maker-core"
+const makers: [Str] = ["acme", "bolt", "core", "dyne", "echo", "flux"]
+const all_features = "hdr,arc,cec"
 
-fn with_relay(scene: fn()) {
-  scenarios.run(
-    main,
-    settings: [makers, "--listen", "127.0.0.1:8090", "--features", "hdr,arc,cec"],
-    scene,
-  )
+fn arguments_for(features: Str) -> List<Text> {
+  ["--listen", "127.0.0.1:8090", "--features", features]
+}
+
+// `extra` has any further variables and arguments, and `files` is what the disk starts with.
+fn with_relay(
+  features: Str = all_features,
+  extra: [Str] = [],
+  files: [(Str, [u8])] = [],
+  scene: fn(),
+) {
+  tokens = makers.map(maker => "{maker}:token-of-maker-{maker}").join(",")
+  usual = arguments_for(features) + ["MAKERS={tokens}"]
+  scenarios.run(main, settings: usual.map(setting => setting[..]) + extra, files: files, scene)
 }
 
 // Sends a line on the named connection, which stays open, and returns the lines that arrive.
@@ -468,15 +477,6 @@ test "a whole event finds the broken feature, tells no names, and reads the same
 
 // ## Failures that could be either device's
 
-fn with_five_makers(scene: fn()) {
-  all_makers = "{makers},dyne:token-of-maker-dyne,echo:token-of-maker-echo"
-  scenarios.run(
-    main,
-    settings: [all_makers, "--listen", "127.0.0.1:8090", "--features", "hdr,arc"],
-    scene,
-  )
-}
-
 fn begin_test(number: Int, source: Str, sink: Str, features: Str) {
   expect send(source, "READY") == "OK"
   expect send(sink, "READY") == "OK\nTEST {number} sink {features}"
@@ -500,7 +500,7 @@ fn expect_box_and_tv_named() {
 }
 
 test "a weak finding names both devices, unless one is chosen with a second partner" {
-  with_five_makers(() => {
+  with_relay(() => {
     for (name, maker) in [("box", "acme"), ("cam", "core"), ("hub", "dyne"), ("dock", "echo")] {
       dial_in(name, maker, "1 source hdr")
     }
@@ -636,7 +636,7 @@ const hdr_untried =
   "features=1 features_tried=0 features_passed=0 pairs=0 pairs_tried=0 pairs_passed=0"
 
 test "both sides are told what keeps being cut short, until it passes or there's new firmware" {
-  with_five_makers(() => {
+  with_relay(() => {
     for (name, maker) in [("box", "acme"), ("cam", "core")] { dial_in(name, maker, "1 source hdr") }
     dial_in("tv", "bolt", "1 sink hdr")
     drop_twice_and_pass_with_nothing_on(1, "box")
@@ -681,7 +681,7 @@ test "both sides are told what keeps being cut short, until it passes or there's
 }
 
 test "a report that races with a void test and new firmware shows one moment or another" {
-  with_five_makers(() => {
+  with_relay(() => {
     dial_in("box", "acme", "1 source hdr")
     dial_in("tv", "bolt", "1 sink hdr")
     drop_twice_and_pass_with_nothing_on(1, "box")
@@ -704,7 +704,7 @@ test "a report that races with a void test and new firmware shows one moment or 
 }
 
 test "tests that run out of time stall too, until a restart" {
-  with_five_makers(() => {
+  with_relay(() => {
     dial_in("box", "acme", "1 source hdr")
     dial_in("tv", "bolt", "1 sink hdr")
     for (number, features) in [(1, "hdr"), (2, "hdr"), (3, "-")] {
@@ -727,8 +727,6 @@ test "tests that run out of time stall too, until a restart" {
 }
 
 // ## Retests
-
-const all_features = "hdr,arc,cec"
 
 // Box and tv run all of their tests, and those with hdr fail.
 fn fail_on_hdr(box_firmware: Str = "1", tv_firmware: Str = "1") {
@@ -1191,13 +1189,8 @@ test "a failure that races with both devices' new firmware is given the versions
 const old_cleared: [(Str, [u8])] = embed "old_data/cleared/"
 const old_current: [(Str, [u8])] = embed "old_data/current/"
 
-fn with_old_data(files: [(Str, [u8])], scene: fn()) {
-  settings = [makers, "DATA=.", "--listen", "127.0.0.1:8090", "--features", all_features]
-  scenarios.run(main, settings: settings, files: files, scene)
-}
-
 test "a retest whose failure an older relay cleared never gets a version" {
-  with_old_data(old_cleared, () => {
+  with_relay(extra: ["DATA=."], files: old_cleared, () => {
     expect retests_of("bolt") == ["RETEST 6 {tv_retest} open"]
     dial_in("tv", "bolt", "3.4 sink {all_features}")
     expect retests_of("bolt") == ["RETEST 6 {tv_retest} open"]
@@ -1213,7 +1206,7 @@ test "a retest whose failure an older relay cleared never gets a version" {
 }
 
 test "a failure that an older relay left current gets its version" {
-  with_old_data(old_current, () => {
+  with_relay(extra: ["DATA=."], files: old_current, () => {
     expect retests_of("bolt") == ["RETEST 1 {tv_retest},arc,cec open"]
     dial_in("tv", "bolt", "3.3 sink {all_features}")
     expect retests_of("bolt")
@@ -1292,16 +1285,7 @@ test "a hold outlasts a partner that takes over from its old connection" {
 }
 
 test "a hold ends after the test timeout" {
-  settings = [
-    makers,
-    "--listen",
-    "127.0.0.1:8090",
-    "--features",
-    all_features,
-    "--test-timeout",
-    "3s",
-  ]
-  scenarios.run(main, settings: settings, () => {
+  with_relay(extra: ["--test-timeout", "3s"], () => {
     dial_in("box", "acme", "1 source hdr")
     dial_in("tv", "bolt", "1 sink hdr")
     run_test(1, "box", "tv", "hdr", "fail")
@@ -1320,7 +1304,7 @@ test "a hold ends after the test timeout" {
 }
 
 test "holds that end together, as another device gets ready, give each device one test" {
-  with_six_makers(() => {
+  with_relay(() => {
     sinks = ["tv", "amp", "bar"]
     dial_in("box", "acme", "1 source -")
     for at, sink in sinks {
@@ -1382,12 +1366,6 @@ test "a hold that races with its partner's leaving doesn't last" {
 
 // ## Other devices' faults
 
-fn with_six_makers(scene: fn()) {
-  others = ["dyne", "echo", "flux"].map(maker => "{maker}:token-of-maker-{maker}").join(",")
-  settings = ["{makers},{others}", "--listen", "127.0.0.1:8090", "--features", all_features]
-  scenarios.run(main, settings: settings, scene)
-}
-
 fn fail_on_hdr_and_meet_amp() {
   fail_on_hdr("1.0", "3.2")
   dial_in("amp", "dyne", "1 sink {all_features}")
@@ -1395,7 +1373,7 @@ fn fail_on_hdr_and_meet_amp() {
 }
 
 test "a tie isn't broken by a partner that fails everything" {
-  with_six_makers(() => {
+  with_relay(() => {
     fail_on_hdr_and_meet_amp()
     run_test(8, "box", "amp", "-", "fail")
     expect findings_of("acme") == [
@@ -1408,7 +1386,7 @@ test "a tie isn't broken by a partner that fails everything" {
 }
 
 test "a tie is broken by a second partner that fails the same feature" {
-  with_six_makers(() => {
+  with_relay(() => {
     fail_on_hdr_and_meet_amp()
     run_test(8, "box", "amp", "-", "pass")
     run_test(9, "box", "amp", "arc,cec", "pass")
@@ -1417,7 +1395,7 @@ test "a tie is broken by a second partner that fails the same feature" {
 }
 
 test "a weak finding keeps its feature when other devices' faults are isolated" {
-  with_six_makers(() => {
+  with_relay(() => {
     fail_on_hdr("1.0", "3.2")
     expected: List<Text> = ["FINDING weak peer#1/source/hdr|tv/sink/hdr failures=2 tests=1,6"]
     dial_in("cam", "core", "1 source {all_features}")
