@@ -45,6 +45,12 @@ fn dial_in(connection: Str, maker: Str, firmware_and_abilities: Str) {
   expect send(connection, "DEVICE {connection} {firmware_and_abilities}") == "OK"
 }
 
+// Most scenes are about these two, on these versions until they're flashed.
+fn dial_in_box_and_tv() {
+  dial_in("box", "acme", "1.0 source {all_features}")
+  dial_in("tv", "bolt", "3.2 sink {all_features}")
+}
+
 // Starts test 1, on hdr, between acme's box and bolt's tv.
 fn start_first_test() {
   dial_in("box", "acme", "1.0 source hdr,arc")
@@ -536,13 +542,12 @@ fn next_test_of_box() -> List<Text> {
 fn crash_tv() {
   close("tv")
   expect receive("box").ends_with(" void")
-  dial_in("tv", "bolt", "1.0 sink hdr,arc,cec")
+  dial_in("tv", "bolt", "3.2 sink {all_features}")
 }
 
 test "a device that crashes on one feature still has its others tested" {
   with_relay(() => {
-    dial_in("box", "acme", "1.0 source hdr,arc,cec")
-    dial_in("tv", "bolt", "1.0 sink hdr,arc,cec")
+    dial_in_box_and_tv()
     for _ in 0..10 {
       ["TEST", number, _, enabled] = next_test_of_box() else break
       if enabled.contains("arc") {
@@ -564,8 +569,7 @@ test "a device that crashes on one feature still has its others tested" {
 
 test "a device that always crashes doesn't keep its partner from one that's waiting" {
   with_relay(() => {
-    dial_in("box", "acme", "1.0 source hdr,arc,cec")
-    dial_in("tv", "bolt", "1.0 sink hdr,arc,cec")
+    dial_in_box_and_tv()
     dial_in("screen", "core", "1.0 sink hdr")
     expect send("screen", "READY") == "OK"
     for _ in 0..2 {
@@ -580,16 +584,14 @@ test "a device that always crashes doesn't keep its partner from one that's wait
 
 test "a test that was cut short twice is split up, until there's new firmware" {
   with_relay(() => {
-    dial_in("box", "acme", "1.0 source hdr,arc,cec")
-    dial_in("tv", "bolt", "1.0 sink hdr,arc,cec")
+    dial_in_box_and_tv()
     for _ in 0..2 {
       _ = next_test_of_box()
       crash_tv()
     }
 
-    (firmware, expected) = each(("1.0", "-"), ("1.1", "hdr,arc,cec"))
-    close("tv")
-    dial_in("tv", "bolt", "{firmware} sink hdr,arc,cec")
+    (firmware, expected) = each(("3.2", "-"), ("3.3", "hdr,arc,cec"))
+    flash_tv(firmware)
     expect next_test_of_box().last() == expected
   })
 }
@@ -597,7 +599,7 @@ test "a test that was cut short twice is split up, until there's new firmware" {
 test "a retry that's void is repeated after a wait that doubles" {
   with_relay(() => {
     dial_in("box", "acme", "1.0 source -")
-    dial_in("tv", "bolt", "1.0 sink hdr,arc,cec")
+    dial_in("tv", "bolt", "3.2 sink {all_features}")
     for _ in 0..3 {
       expect next_test_of_box().last() == "-"
       crash_tv()
@@ -729,9 +731,8 @@ test "tests that run out of time stall too, until a restart" {
 // ## Retests
 
 // Box and tv run all of their tests, and those with hdr fail.
-fn fail_on_hdr(box_firmware: Str = "1", tv_firmware: Str = "1") {
-  dial_in("box", "acme", "{box_firmware} source {all_features}")
-  dial_in("tv", "bolt", "{tv_firmware} sink {all_features}")
+fn fail_on_hdr() {
+  dial_in_box_and_tv()
   for at, features in [all_features, "-", "arc", "cec", "arc,cec", "hdr"] {
     begin_test(at + 1, "box", "tv", features)
     finish_test(at + 1, if features.contains("hdr") { "fail" } else { "pass" })
@@ -756,7 +757,9 @@ fn retests_of(maker: Str) -> List<Text> {
   report_of(maker).filter(line => line.starts_with("RETEST"))
 }
 
-const hdr_retest = "box/source peer#1/sink hdr"
+// How each of the two makers' reports names the pairing of box and tv.
+const acme_view = "box/source peer#1/sink"
+const bolt_view = "peer#1/source tv/sink"
 
 test "only a current failure of one's own can be retested" {
   with_relay(() => {
@@ -785,11 +788,9 @@ test "both makers' reports list their retests by failure number, even after a po
     power_loss()
     start([])
     expect report_of("acme")
-      == before + ["RETEST 1 {hdr_retest},arc,cec open", "RETEST 6 {hdr_retest} open"]
-    expect retests_of("bolt") == [
-      "RETEST 1 peer#1/source tv/sink hdr,arc,cec open",
-      "RETEST 6 peer#1/source tv/sink hdr open",
-    ]
+      == before + ["RETEST 1 {acme_view} hdr,arc,cec open", "RETEST 6 {acme_view} hdr open"]
+    expect retests_of("bolt")
+      == ["RETEST 1 {bolt_view} hdr,arc,cec open", "RETEST 6 {bolt_view} hdr open"]
   })
 }
 
@@ -809,16 +810,16 @@ test "a retest starts at once, and a pass lets what the failure held back be tes
     expect ask("acme", "RETEST 6") == "OK"
     expect_started(7, "hdr")
     expect ask("bolt", "RETEST 6") == "OK"
-    expect report_of("bolt") is [_, _, _, _, "RETEST 6 peer#1/source tv/sink hdr open"]
+    expect report_of("bolt")[4..] == ["RETEST 6 {bolt_view} hdr open"]
 
     finish_test(7, "pass")
     expect report_of("acme") == [
-      "DEVICE box 1 source hdr,arc,cec",
+      "DEVICE box 1.0 source hdr,arc,cec",
       "COVERAGE box/source features=3 features_tried=3 features_passed=3 pairs=3 pairs_tried=3 pairs_passed=1",
       "PAIRING box/source peer#1/sink passed=5 failed=2",
       "FINDING tied box/source/hdr,arc|box/source/hdr,cec|peer#1/sink/hdr,arc|peer#1/sink/hdr,cec failures=1 tests=1",
       "FINDING weak box/source/hdr|peer#1/sink/hdr failures=1 tests=6",
-      "RETEST 6 {hdr_retest} passed test=7",
+      "RETEST 6 {acme_view} hdr passed test=7",
     ]
 
     for (number, features) in [(8, "hdr,arc"), (9, "hdr,cec")] {
@@ -835,12 +836,12 @@ test "a retest starts at once, and a pass lets what the failure held back be tes
     finish_test(10, "fail")
     power_loss()
     start([])
-    passed = "RETEST 6 {hdr_retest} passed test=7"
+    passed = "RETEST 6 {acme_view} hdr passed test=7"
     expect report_of("acme").last_items(2)
-      == ["RETEST 1 {hdr_retest},arc,cec failed test=10", passed]
+      == ["RETEST 1 {acme_view} hdr,arc,cec failed test=10", passed]
 
     expect ask("acme", "RETEST 10") == "OK"
-    expect retests_of("acme") == [passed, "RETEST 10 {hdr_retest},arc,cec open"]
+    expect retests_of("acme") == [passed, "RETEST 10 {acme_view} hdr,arc,cec open"]
   })
 }
 
@@ -865,10 +866,10 @@ test "a retest that has passed is open again when it's asked for again" {
     fail_on_hdr()
     for (number, verdict) in [(7, "pass"), (8, "fail")] {
       expect ask("acme", "RETEST 6") == "OK"
-      expect retests_of("acme") == ["RETEST 6 {hdr_retest} open"]
+      expect retests_of("acme") == ["RETEST 6 {acme_view} hdr open"]
       begin_test(number, "box", "tv", "hdr")
       finish_test(number, verdict)
-      expect retests_of("acme") == ["RETEST 6 {hdr_retest} {verdict}ed test={number}"]
+      expect retests_of("acme") == ["RETEST 6 {acme_view} hdr {verdict}ed test={number}"]
     }
   })
 }
@@ -898,11 +899,11 @@ test "a retest that both makers ask for as its devices get ready is run once" {
     expect (replies[3] + receive("tv")).replace("\n", "") == "OKTEST 7 sink hdr"
     finish_test(7, "fail")
     ready_and_wait()
-    expect retests_of("acme") == ["RETEST 6 {hdr_retest} failed test=7"]
+    expect retests_of("acme") == ["RETEST 6 {acme_view} hdr failed test=7"]
   })
 }
 
-fn drop_test(number: Int, firmware: Str = "1") {
+fn drop_test(number: Int, firmware: Str = "3.2") {
   close("tv")
   expect receive("box") == "END {number} void"
   dial_in("tv", "bolt", "{firmware} sink {all_features}")
@@ -931,7 +932,7 @@ test "a retest that keeps being void stays open, and has the waits of a retry" {
       drop_test(number)
     }
 
-    expect retests_of("acme") == ["RETEST 6 {hdr_retest} open"]
+    expect retests_of("acme") == ["RETEST 6 {acme_view} hdr open"]
   })
 }
 
@@ -950,8 +951,7 @@ test "a retest's void tries are counted afresh once it's replaced, or after a re
       send_sigterm()
       start([])
       for name in ["box", "tv"] { close(name) }
-      dial_in("box", "acme", "1 source {all_features}")
-      dial_in("tv", "bolt", "1 sink {all_features}")
+      dial_in_box_and_tv()
       number = 7
     }
 
@@ -995,15 +995,15 @@ fn redial(name: Str, maker: Str, firmware_and_abilities: Str) {
   dial_in(name, maker, firmware_and_abilities)
 }
 
-// Tv gets firmware 2, which opens the retest of test 6, and then the relay is restarted.
+// Tv gets firmware 3.3, which opens the retest of test 6, and then the relay is restarted.
 fn fix_tv_and_restart() {
   fail_on_hdr()
   ready_and_wait()
-  redial("tv", "bolt", "2 sink {all_features}")
+  flash_tv("3.3")
   expected: List<Text> = [
-    "DEVICE box 1 source hdr,arc,cec",
+    "DEVICE box 1.0 source hdr,arc,cec",
     "COVERAGE box/source features=3 features_tried=0 features_passed=0 pairs=3 pairs_tried=0 pairs_passed=0",
-    "RETEST 6 {hdr_retest} open",
+    "RETEST 6 {acme_view} hdr open",
   ]
 
   expect report_of("acme") == expected
@@ -1011,22 +1011,22 @@ fn fix_tv_and_restart() {
   power_loss()
   start([])
   expect report_of("acme") == expected
-  redial("tv", "bolt", "2 sink {all_features}")
+  flash_tv("3.3")
   dial_in("cam", "core", "1 source {all_features}")
 }
 
 test "new firmware retests what failed, until it lacks the feature or the role" {
   with_relay(() => {
     fix_tv_and_restart()
-    redial("box", "acme", "1 source {all_features}")
+    flash_box("1.0")
     expect send("cam", "READY") == "OK"
     begin_test(7, "box", "tv", "hdr")
     finish_test(7, "fail")
-    expect retests_of("acme") == ["RETEST 6 {hdr_retest} failed test=7"]
+    expect retests_of("acme") == ["RETEST 6 {acme_view} hdr failed test=7"]
 
-    redial("tv", "bolt", "3 sink {all_features}")
-    expect retests_of("acme") == ["RETEST 7 {hdr_retest} open"]
-    redial("tv", "bolt", each("4 sink arc,cec", "4 source hdr,arc,cec"))
+    flash_tv("3.4")
+    expect retests_of("acme") == ["RETEST 7 {acme_view} hdr open"]
+    redial("tv", "bolt", each("3.5 sink arc,cec", "3.5 source hdr,arc,cec"))
     expect ["acme", "bolt", "core"].flat_map(retests_of) == []
   })
 }
@@ -1041,7 +1041,7 @@ test "a pass on earlier firmware doesn't close a retest" {
     simulate(only: [], () => {
       _ = tasks.all(
         () => send("box", "VERDICT 7 pass"),
-        () => send("new-tv", "DEVICE tv 2 sink {all_features}"),
+        () => send("new-tv", "DEVICE tv 3.3 sink {all_features}"),
       )
     })
 
@@ -1049,33 +1049,31 @@ test "a pass on earlier firmware doesn't close a retest" {
     lines = retests_of("acme")
     power_loss()
     start([])
-    flash_box("1")
-    flash_tv("2")
+    flash_box("1.0")
+    flash_tv("3.3")
     expect send("box", "READY") == "OK"
     if send("tv", "READY").starts_with("OK\nTEST 7 ") {
-      expect lines == ["RETEST 6 {hdr_retest} open"]
+      expect lines == ["RETEST 6 {acme_view} hdr open"]
     } else {
       expect receive("box") == "TEST 8 source {all_features}"
-      expect lines == ["RETEST 1 {hdr_retest},arc,cec open", "RETEST 6 {hdr_retest} open"]
+      expect lines == ["RETEST 1 {acme_view} hdr,arc,cec open", "RETEST 6 {acme_view} hdr open"]
     }
   })
 }
 
 // ## The firmware that a retest's failure was on
 
-const tv_retest = "peer#1/source tv/sink hdr"
-
 fn flash_tv(firmware: Str) { redial("tv", "bolt", "{firmware} sink {all_features}") }
 fn flash_box(firmware: Str) { redial("box", "acme", "{firmware} source {all_features}") }
 
 // Tv fails tests 1 and 6 on firmware 3.2, and then runs the retest on 3.3.
 fn retest_on_new_firmware(verdict: Str) {
-  fail_on_hdr("1.0", "3.2")
+  fail_on_hdr()
   flash_tv("3.3")
-  expect report_of("bolt") is [_, _, "RETEST 6 peer#1/source tv/sink hdr open was=3.2"]
+  expect report_of("bolt")[2..] == ["RETEST 6 {bolt_view} hdr open was=3.2"]
   begin_test(7, "box", "tv", "hdr")
   finish_test(7, verdict)
-  expect retests_of("bolt") == ["RETEST 6 {tv_retest} {verdict}ed test=7 was=3.2"]
+  expect retests_of("bolt") == ["RETEST 6 {bolt_view} hdr {verdict}ed test=7 was=3.2"]
 }
 
 test "a retest says which firmware failed, even after a crash" {
@@ -1090,10 +1088,10 @@ test "a retest says which firmware failed, even after a crash" {
 
 test "the version that failed stays through further firmware, even if it comes back" {
   with_relay(() => {
-    fail_on_hdr("1.0", "3.2")
+    fail_on_hdr()
     for firmware in ["3.3", "3.4", "3.2"] {
       flash_tv(firmware)
-      expect retests_of("bolt") == ["RETEST 6 {tv_retest} open was=3.2"]
+      expect retests_of("bolt") == ["RETEST 6 {bolt_view} hdr open was=3.2"]
     }
   })
 }
@@ -1102,7 +1100,7 @@ test "a retest that replaces another goes by its own failure" {
   with_relay(() => {
     retest_on_new_firmware("fail")
     flash_tv("3.4")
-    expect retests_of("bolt") == ["RETEST 7 {tv_retest} open was=3.3"]
+    expect retests_of("bolt") == ["RETEST 7 {bolt_view} hdr open was=3.3"]
   })
 }
 
@@ -1110,45 +1108,45 @@ test "a retest of a current failure gives no version" {
   with_relay(() => {
     retest_on_new_firmware("fail")
     expect ask("bolt", "RETEST 7") == "OK"
-    expect retests_of("bolt") == ["RETEST 7 {tv_retest} open"]
+    expect retests_of("bolt") == ["RETEST 7 {bolt_view} hdr open"]
     flash_tv("3.3")
-    expect retests_of("bolt") == ["RETEST 7 {tv_retest} open"]
+    expect retests_of("bolt") == ["RETEST 7 {bolt_view} hdr open"]
   })
 }
 
 test "a retest that a maker opened gains the version with new firmware" {
   with_relay(() => {
-    fail_on_hdr("1.0", "3.2")
+    fail_on_hdr()
     expect ask("bolt", "RETEST 1") == "OK"
-    expect report_of("bolt").last() == "RETEST 1 {tv_retest},arc,cec open"
+    expect report_of("bolt").last() == "RETEST 1 {bolt_view} hdr,arc,cec open"
     flash_tv("3.3")
     expect report_of("bolt").last_items(2)
-      == ["RETEST 1 {tv_retest},arc,cec open was=3.2", "RETEST 6 {tv_retest} open was=3.2"]
+      == ["RETEST 1 {bolt_view} hdr,arc,cec open was=3.2", "RETEST 6 {bolt_view} hdr open was=3.2"]
   })
 }
 
 test "a maker is told its own device's version, and never the partner's" {
   with_relay(() => {
-    fail_on_hdr("1.0", "3.2")
+    fail_on_hdr()
     if each(true, false) {
       flash_box("1.1")
-      expect report_of("acme").last() == "RETEST 6 {hdr_retest} open was=1.0"
-      expect retests_of("bolt") == ["RETEST 6 {tv_retest} open"]
+      expect report_of("acme").last() == "RETEST 6 {acme_view} hdr open was=1.0"
+      expect retests_of("bolt") == ["RETEST 6 {bolt_view} hdr open"]
       flash_tv("3.3")
     } else {
       flash_tv("3.3")
-      expect retests_of("acme") == ["RETEST 6 {hdr_retest} open"]
+      expect retests_of("acme") == ["RETEST 6 {acme_view} hdr open"]
       flash_box("1.1")
     }
 
-    expect retests_of("acme") == ["RETEST 6 {hdr_retest} open was=1.0"]
-    expect retests_of("bolt") == ["RETEST 6 {tv_retest} open was=3.2"]
+    expect retests_of("acme") == ["RETEST 6 {acme_view} hdr open was=1.0"]
+    expect retests_of("bolt") == ["RETEST 6 {bolt_view} hdr open was=3.2"]
   })
 }
 
 test "a failure that races with both devices' new firmware is given the versions that it was on" {
   with_relay(() => {
-    fail_on_hdr("1.0", "3.2")
+    fail_on_hdr()
     flash_tv("3.3")
     begin_test(7, "box", "tv", "hdr")
     expect send("tv", "VERDICT 7 fail") == "OK"
@@ -1167,7 +1165,7 @@ test "a failure that races with both devices' new firmware is given the versions
     // It can count even if both were replaced before its END. A restart reuses its number if not.
     power_loss()
     start([])
-    redial("box", "acme", "1.1 source {all_features}")
+    flash_box("1.1")
     flash_tv("3.4")
     expect send("box", "READY") == "OK"
     started = send("tv", "READY")
@@ -1178,39 +1176,39 @@ test "a failure that races with both devices' new firmware is given the versions
     }
 
     expect started == "OK\nTEST {failure + 1} sink hdr"
-    expect retests_of("acme") == ["RETEST {failure} {hdr_retest} open was=1.0"]
-    expect retests_of("bolt") == ["RETEST {failure} {tv_retest} open was={version}"]
+    expect retests_of("acme") == ["RETEST {failure} {acme_view} hdr open was=1.0"]
+    expect retests_of("bolt") == ["RETEST {failure} {bolt_view} hdr open was={version}"]
   })
 }
 
 // The relay wrote these two folders before it kept earlier versions, and the zeros that padded
-// their journals have been cut off. Both have the tests of `fail_on_hdr("1.0", "3.2")`. Then in
+// their journals have been cut off. Both have the tests of `fail_on_hdr()`. Then in
 // cleared/, tv dialed in with 3.3, and in current/, bolt sent `RETEST 1`.
 const old_cleared: [(Str, [u8])] = embed "old_data/cleared/"
 const old_current: [(Str, [u8])] = embed "old_data/current/"
 
 test "a retest whose failure an older relay cleared never gets a version" {
   with_relay(extra: ["DATA=."], files: old_cleared, () => {
-    expect retests_of("bolt") == ["RETEST 6 {tv_retest} open"]
+    expect retests_of("bolt") == ["RETEST 6 {bolt_view} hdr open"]
     dial_in("tv", "bolt", "3.4 sink {all_features}")
-    expect retests_of("bolt") == ["RETEST 6 {tv_retest} open"]
+    expect retests_of("bolt") == ["RETEST 6 {bolt_view} hdr open"]
     dial_in("box", "acme", "1.1 source {all_features}")
-    expect retests_of("acme") == ["RETEST 6 {hdr_retest} open"]
+    expect retests_of("acme") == ["RETEST 6 {acme_view} hdr open"]
 
     begin_test(7, "box", "tv", "hdr")
     finish_test(7, "fail")
-    expect retests_of("bolt") == ["RETEST 6 {tv_retest} failed test=7"]
+    expect retests_of("bolt") == ["RETEST 6 {bolt_view} hdr failed test=7"]
     flash_tv("3.5")
-    expect retests_of("bolt") == ["RETEST 7 {tv_retest} open was=3.4"]
+    expect retests_of("bolt") == ["RETEST 7 {bolt_view} hdr open was=3.4"]
   })
 }
 
 test "a failure that an older relay left current gets its version" {
   with_relay(extra: ["DATA=."], files: old_current, () => {
-    expect retests_of("bolt") == ["RETEST 1 {tv_retest},arc,cec open"]
+    expect retests_of("bolt") == ["RETEST 1 {bolt_view} hdr,arc,cec open"]
     dial_in("tv", "bolt", "3.3 sink {all_features}")
     expect retests_of("bolt")
-      == ["RETEST 1 {tv_retest},arc,cec open was=3.2", "RETEST 6 {tv_retest} open was=3.2"]
+      == ["RETEST 1 {bolt_view} hdr,arc,cec open was=3.2", "RETEST 6 {bolt_view} hdr open was=3.2"]
   })
 }
 
@@ -1219,7 +1217,7 @@ test "a failure that an older relay left current gets its version" {
 // Cam is waiting, and tv has an open retest with box, which is connected but isn't ready.
 fn prepare_to_hold() {
   fix_tv_and_restart()
-  redial("box", "acme", "1 source {all_features}")
+  flash_box("1.0")
   expect send("cam", "READY") == "OK"
 }
 
@@ -1238,7 +1236,7 @@ test "a device waits for its retest's partner only if it asks to" {
     expect send("box", "READY") == "OK\nTEST 7 source hdr"
     expect receive("tv") == "TEST 7 sink hdr"
     finish_test(7, "pass")
-    expect retests_of("acme") == ["RETEST 6 {hdr_retest} passed test=7"]
+    expect retests_of("acme") == ["RETEST 6 {acme_view} hdr passed test=7"]
     expect send("tv", "READY retest").starts_with("OK\nTEST 8 sink ")
   })
 }
@@ -1249,14 +1247,14 @@ test "a hold ends when the partner leaves, even if it comes straight back, or dr
     expect send("tv", "READY retest") == "OK"
     sign_in("new-box", "acme")
     (hangs_up, device_line, retests_left) =
-      each((true, "", 1), (true, "1 source {all_features}", 1), (false, "2 source arc", 0))
+      each((true, "", 1), (true, "1.0 source {all_features}", 1), (false, "1.1 source arc", 0))
     since = scenarios.checkpoint()
     if hangs_up { close("box") }
     if device_line != "" { expect send("new-box", "DEVICE box {device_line}") == "OK" }
     expect write_bytes("tv", "", 2s).bytes() == "TEST 7 sink {all_features}\n"
     expect scenarios.checkpoint().at - since.at < 2_000
     expect receive("cam") == "TEST 7 source {all_features}"
-    expect retests_of("acme") == ["RETEST 6 {hdr_retest} open"].first_items(retests_left)
+    expect retests_of("acme") == ["RETEST 6 {acme_view} hdr open"].first_items(retests_left)
   })
 }
 
@@ -1268,7 +1266,7 @@ test "a hold ends when its retest is removed, even if the partner's old connecti
     for _ in 0..3 { expect send("panel", "SEND 7 {"x".repeat(60_000)}") == "OK" }
     expect send("tv", "READY retest") == "OK"
     sign_in("new-box", "acme")
-    expect send("new-box", "DEVICE box 2 source arc") == "OK"
+    expect send("new-box", "DEVICE box 1.1 source arc") == "OK"
     expect write_bytes("tv", "", 2s).bytes() == "TEST 8 sink {all_features}\n"
   })
 }
@@ -1278,7 +1276,7 @@ test "a hold outlasts a partner that takes over from its old connection" {
     prepare_to_hold()
     expect send("tv", "READY retest") == "OK"
     sign_in("new-box", "acme")
-    expect send("new-box", "DEVICE box {each(1, 2)} source {all_features}") == "OK"
+    expect send("new-box", "DEVICE box {each("1.0", "1.1")} source {all_features}") == "OK"
     wait(5s)
     expect send("new-box", "READY") == "OK\nTEST 7 source hdr"
   })
@@ -1299,7 +1297,7 @@ test "a hold ends after the test timeout" {
     expect write_bytes("tv", "", 10s).bytes() == "TEST 2 sink hdr\n"
     expect 3_100 <= scenarios.checkpoint().at - since.at <= 5_000  // A read takes 100 ms.
     expect receive("cam") == "TEST 2 source hdr"
-    expect retests_of("acme") == ["RETEST 1 {hdr_retest} open"]
+    expect retests_of("acme") == ["RETEST 1 {acme_view} hdr open"]
   })
 }
 
@@ -1332,20 +1330,20 @@ test "nobody is held for a partner that isn't connected" {
     fix_tv_and_restart()
     expect send("cam", "READY") == "OK"
     expect send("tv", "READY retest") == "OK\nTEST 7 sink {all_features}"
-    expect retests_of("acme") == ["RETEST 6 {hdr_retest} open"]
+    expect retests_of("acme") == ["RETEST 6 {acme_view} hdr open"]
   })
 }
 
 test "nobody is held for a retest that has been void twice" {
   with_relay(() => {
     fix_tv_and_restart()
-    redial("box", "acme", "1 source {all_features}")
+    flash_box("1.0")
     for number in [7, 8] {
       begin_test(number, "box", "tv", "hdr")
-      drop_test(number, firmware: "2")
+      drop_test(number, firmware: "3.3")
     }
 
-    expect retests_of("acme") == ["RETEST 6 {hdr_retest} open"]
+    expect retests_of("acme") == ["RETEST 6 {acme_view} hdr open"]
     for name in ["box", "cam"] { expect send(name, "READY") == "OK" }
     expect send("tv", "READY retest") == "OK\nTEST 9 sink {all_features}"
     expect receive("cam") == "TEST 9 source {all_features}"
@@ -1367,7 +1365,7 @@ test "a hold that races with its partner's leaving doesn't last" {
 // ## Other devices' faults
 
 fn fail_on_hdr_and_meet_amp() {
-  fail_on_hdr("1.0", "3.2")
+  fail_on_hdr()
   dial_in("amp", "dyne", "1 sink {all_features}")
   run_test(7, "box", "amp", "hdr", "fail")
 }
@@ -1396,7 +1394,7 @@ test "a tie is broken by a second partner that fails the same feature" {
 
 test "a weak finding keeps its feature when other devices' faults are isolated" {
   with_relay(() => {
-    fail_on_hdr("1.0", "3.2")
+    fail_on_hdr()
     expected: List<Text> = ["FINDING weak peer#1/source/hdr|tv/sink/hdr failures=2 tests=1,6"]
     dial_in("cam", "core", "1 source {all_features}")
     dial_in("amp", "dyne", "1 sink {all_features}")
@@ -1428,8 +1426,7 @@ fn run_tests(first: Int, tests: [(Str, Str)]) {
 
 // Tv always fails hdr, and fails test 2 by accident.
 fn disprove_a_fluke() {
-  dial_in("box", "acme", "1.0 source {all_features}")
-  dial_in("tv", "bolt", "3.2 sink {all_features}")
+  dial_in_box_and_tv()
   run_tests(1, [(all_features, "fail"), ("-", "fail")])
   ready_and_wait()
   expect ask("bolt", "RETEST 2") == "OK"
@@ -1444,7 +1441,7 @@ test "a fluke whose retest has passed doesn't hide a real fault" {
     expect report_of("bolt")[3..] == [
       "FINDING tied peer#1/source/hdr|tv/sink/hdr failures=2 tests=1,5",
       "FINDING weak peer#1/source/-|tv/sink/- failures=1 tests=2",
-      "RETEST 2 peer#1/source tv/sink - passed test=3",
+      "RETEST 2 {bolt_view} - passed test=3",
     ]
   })
 }
@@ -1454,13 +1451,13 @@ test "new firmware retests both a fluke whose retest has passed and the real fau
     disprove_a_fluke()
     flash_tv("3.3")
     expect retests_of("bolt")
-      == ["RETEST 2 peer#1/source tv/sink - open was=3.2", "RETEST 5 {tv_retest} open was=3.2"]
+      == ["RETEST 2 {bolt_view} - open was=3.2", "RETEST 5 {bolt_view} hdr open was=3.2"]
   })
 }
 
 test "a fluke on one feature doesn't hide a fault in a pair with it" {
   with_relay(() => {
-    fail_on_hdr("1.0", "3.2")
+    fail_on_hdr()
     expect ask("bolt", "RETEST 6") == "OK"
     run_tests(7, [("hdr", "pass"), ("hdr,arc", "fail"), ("hdr,cec", "pass")])
     expect findings_of("acme") == [
@@ -1474,7 +1471,7 @@ test "a fluke on one feature doesn't hide a fault in a pair with it" {
 
 test "a device that crashes in two open retests still has its other features tested" {
   with_relay(() => {
-    fail_on_hdr("1.0", "3.2")
+    fail_on_hdr()
     expect ask("bolt", "RETEST 1") == "OK"
     flash_tv("3.3")
     for at, features in [all_features, all_features, "hdr", "hdr"] {
@@ -1486,8 +1483,8 @@ test "a device that crashes in two open retests still has its other features tes
     expect report_of("bolt")[1..] == [
       "COVERAGE tv/sink features=3 features_tried=2 features_passed=2 pairs=3 pairs_tried=1 pairs_passed=1",
       "PAIRING peer#1/source tv/sink passed=4 failed=0",
-      "RETEST 1 {tv_retest},arc,cec open was=3.2",
-      "RETEST 6 {tv_retest} open was=3.2",
+      "RETEST 1 {bolt_view} hdr,arc,cec open was=3.2",
+      "RETEST 6 {bolt_view} hdr open was=3.2",
       "STALLED tv/sink/hdr voids=4 partners=1",
     ]
   })
