@@ -55,9 +55,7 @@ fn dial_in_box_and_tv() {
 fn start_first_test() {
   dial_in("box", "acme", "1.0 source hdr,arc")
   dial_in("tv", "bolt", "1.0 sink hdr,cec")
-  expect send("box", "READY") == "OK"
-  expect send("tv", "READY") == "OK\nTEST 1 sink hdr"
-  expect receive("box") == "TEST 1 source hdr"
+  begin_test(1, "hdr")
 }
 
 // ## Dialing in
@@ -206,9 +204,7 @@ test "a sender is refused while its partner is behind, and nothing that was acce
 
 fn pass_first_test() {
   start_first_test()
-  expect send("box", "VERDICT 1 pass") == "OK"
-  expect send("tv", "VERDICT 1 pass") == "OK\nEND 1 passed"
-  expect receive("box") == "END 1 passed"
+  finish_test(1, "pass")
 }
 
 // Dials in the first test's devices on new connections, and returns whether they get a test.
@@ -417,9 +413,7 @@ test "whatever fails, a result that was announced is kept" {
 // ## Reports
 
 fn report_of(maker: Str) -> List<Text> {
-  sign_in("desk", maker)
-  lines = send("desk", "REPORT").lines().map(line => "{line}")
-  close("desk")
+  lines = ask(maker, "REPORT").lines().map(line => "{line}")
   expect lines[0] == "OK {lines.size - 1}"
   copy lines[1..]
 }
@@ -483,26 +477,47 @@ test "a whole event finds the broken feature, tells no names, and reads the same
 
 // ## Failures that could be either device's
 
-fn begin_test(number: Int, source: Str, sink: Str, features: Str) {
+fn begin_test(number: Int, features: Str, source: Str = "box", sink: Str = "tv") {
   expect send(source, "READY") == "OK"
   expect send(sink, "READY") == "OK\nTEST {number} sink {features}"
   expect receive(source) == "TEST {number} source {features}"
 }
 
-fn run_test(number: Int, source: Str, sink: Str, features: Str, verdict: Str) {
-  begin_test(number, source, sink, features)
-  expect send(source, "VERDICT {number} {verdict}") == "OK"
-  expect send(sink, "VERDICT {number} {verdict}") == "OK\nEND {number} {verdict}ed"
-  expect receive(source) == "END {number} {verdict}ed"
+// The sink speaks last, and the test has to end as it says.
+fn finish_test(
+  number: Int,
+  sink_says: Str,
+  source: Str = "box",
+  sink: Str = "tv",
+  source_says: Str = "pass",
+) {
+  expect send(source, "VERDICT {number} {source_says}") == "OK"
+  expect send(sink, "VERDICT {number} {sink_says}") == "OK\nEND {number} {sink_says}ed"
+  expect receive(source) == "END {number} {sink_says}ed"
 }
 
-fn findings_of(maker: Str) -> List<Text> {
-  report_of(maker).filter(line => line.starts_with("FINDING"))
+fn run_test(
+  number: Int,
+  features: Str,
+  sink_says: Str,
+  source: Str = "box",
+  sink: Str = "tv",
+  source_says: Str = "pass",
+) {
+  begin_test(number, features, source, sink)
+  finish_test(number, sink_says, source, sink, source_says)
+}
+
+// Returns the lines of a maker's report that begin with this word.
+fn lines_of(maker: Str, word: Str) -> List<Text> {
+  report_of(maker).filter(line => line.starts_with(word))
 }
 
 fn expect_box_and_tv_named() {
-  expect findings_of("acme") == ["FINDING weak box/source/hdr|peer#2/sink/hdr failures=1 tests=4"]
-  expect findings_of("bolt") == ["FINDING weak peer#3/source/hdr|tv/sink/hdr failures=1 tests=4"]
+  expect lines_of("acme", "FINDING")
+    == ["FINDING weak box/source/hdr|peer#2/sink/hdr failures=1 tests=4"]
+  expect lines_of("bolt", "FINDING")
+    == ["FINDING weak peer#3/source/hdr|tv/sink/hdr failures=1 tests=4"]
 }
 
 test "a weak finding names both devices, unless one is chosen with a second partner" {
@@ -512,18 +527,18 @@ test "a weak finding names both devices, unless one is chosen with a second part
     }
 
     for (name, maker) in [("tv", "bolt"), ("panel", "core")] { dial_in(name, maker, "1 sink hdr") }
-    run_test(1, "box", "panel", "hdr", "pass")
-    run_test(2, "cam", "tv", "hdr", "pass")
-    run_test(3, "hub", "tv", "hdr", "pass")
-    run_test(4, "box", "tv", "hdr", "fail")
-    run_test(5, "box", "tv", "-", "pass")
+    run_test(1, "hdr", "pass", sink: "panel")
+    run_test(2, "hdr", "pass", source: "cam")
+    run_test(3, "hdr", "pass", source: "hub")
+    run_test(4, "hdr", "fail", source_says: "fail")
+    run_test(5, "-", "pass")
     expect_box_and_tv_named()
 
-    run_test(6, "dock", "panel", "hdr", "pass")
-    run_test(7, "dock", "tv", "hdr", "fail")
-    run_test(8, "dock", "tv", "-", "pass")
-    expect findings_of("acme") == ["FINDING weak peer#2/sink/hdr failures=1 tests=4"]
-    expect findings_of("bolt") == ["FINDING weak tv/sink/hdr failures=2 tests=4,7"]
+    run_test(6, "hdr", "pass", source: "dock", sink: "panel")
+    run_test(7, "hdr", "fail", source: "dock", source_says: "fail")
+    run_test(8, "-", "pass", source: "dock")
+    expect lines_of("acme", "FINDING") == ["FINDING weak peer#2/sink/hdr failures=1 tests=4"]
+    expect lines_of("bolt", "FINDING") == ["FINDING weak tv/sink/hdr failures=2 tests=4,7"]
 
     close("dock")
     dial_in("dock", "echo", "2 source hdr")
@@ -539,10 +554,11 @@ fn next_test_of_box() -> List<Text> {
   send("box", "READY").trim_prefix("OK").words().map(word => "{word}")
 }
 
-fn crash_tv() {
+// Tv hangs up in this test, and dials in again with this firmware and these features.
+fn crash_tv(number: Int, source: Str = "box", firmware: Str = "3.2", features: Str = all_features) {
   close("tv")
-  expect receive("box").ends_with(" void")
-  dial_in("tv", "bolt", "3.2 sink {all_features}")
+  expect receive(source) == "END {number} void"
+  dial_in("tv", "bolt", "{firmware} sink {features}")
 }
 
 test "a device that crashes on one feature still has its others tested" {
@@ -551,7 +567,7 @@ test "a device that crashes on one feature still has its others tested" {
     for _ in 0..10 {
       ["TEST", number, _, enabled] = next_test_of_box() else break
       if enabled.contains("arc") {
-        crash_tv()
+        crash_tv(number.to_int() else panic("a test has a number"))
         continue
       }
 
@@ -572,9 +588,9 @@ test "a device that always crashes doesn't keep its partner from one that's wait
     dial_in_box_and_tv()
     dial_in("screen", "core", "1.0 sink hdr")
     expect send("screen", "READY") == "OK"
-    for _ in 0..2 {
+    for number in 1..=2 {
       expect next_test_of_box().last() == "hdr,arc,cec"
-      crash_tv()
+      crash_tv(number)
     }
 
     _ = next_test_of_box()
@@ -585,9 +601,9 @@ test "a device that always crashes doesn't keep its partner from one that's wait
 test "a test that was cut short twice is split up, until there's new firmware" {
   with_relay(() => {
     dial_in_box_and_tv()
-    for _ in 0..2 {
+    for number in 1..=2 {
       _ = next_test_of_box()
-      crash_tv()
+      crash_tv(number)
     }
 
     (firmware, expected) = each(("3.2", "-"), ("3.3", "hdr,arc,cec"))
@@ -600,9 +616,9 @@ test "a retry that's void is repeated after a wait that doubles" {
   with_relay(() => {
     dial_in("box", "acme", "1.0 source -")
     dial_in("tv", "bolt", "3.2 sink {all_features}")
-    for _ in 0..3 {
+    for number in 1..=3 {
       expect next_test_of_box().last() == "-"
-      crash_tv()
+      crash_tv(number)
     }
 
     for (number, pause) in [(4, 10s), (5, 20s), (6, 40s)] {
@@ -611,27 +627,20 @@ test "a retry that's void is repeated after a wait that doubles" {
       expect receive("box") == ""
       wait(2s)
       expect receive("box") == "TEST {number} source -"
-      crash_tv()
+      crash_tv(number)
     }
   })
 }
 
 // ## What has stalled
 
-fn stalled_of(maker: Str) -> List<Text> {
-  report_of(maker).filter(line => line.starts_with("STALLED"))
-}
+fn crash_twice_and_pass_with_nothing_on(first: Int, source: Str) {
+  for number in first..first + 2 {
+    begin_test(number, "hdr", source)
+    crash_tv(number, source, features: "hdr")
+  }
 
-fn drop_hdr_test(number: Int, source: Str) {
-  begin_test(number, source, "tv", "hdr")
-  close("tv")
-  expect receive(source) == "END {number} void"
-  dial_in("tv", "bolt", "1 sink hdr")
-}
-
-fn drop_twice_and_pass_with_nothing_on(first: Int, source: Str) {
-  for number in first..first + 2 { drop_hdr_test(number, source) }
-  run_test(first + 2, source, "tv", "-", "pass")
+  run_test(first + 2, "-", "pass", source)
 }
 
 const hdr_untried =
@@ -640,13 +649,14 @@ const hdr_untried =
 test "both sides are told what keeps being cut short, until it passes or there's new firmware" {
   with_relay(() => {
     for (name, maker) in [("box", "acme"), ("cam", "core")] { dial_in(name, maker, "1 source hdr") }
-    dial_in("tv", "bolt", "1 sink hdr")
-    drop_twice_and_pass_with_nothing_on(1, "box")
-    expect ["acme", "bolt", "core"].flat_map(stalled_of) == []
+    dial_in("tv", "bolt", "3.2 sink hdr")
+    crash_twice_and_pass_with_nothing_on(1, "box")
+    expect ["acme", "bolt", "core"].flat_map(maker => lines_of(maker, "STALLED")) == []
 
-    drop_hdr_test(4, "box")
+    begin_test(4, "hdr")
+    crash_tv(4, features: "hdr")
     expect report_of("bolt") == [
-      "DEVICE tv 1 sink hdr",
+      "DEVICE tv 3.2 sink hdr",
       "COVERAGE tv/sink {hdr_untried}",
       "PAIRING peer#1/source tv/sink passed=1 failed=0",
       "STALLED tv/sink/hdr voids=3 partners=1",
@@ -660,41 +670,42 @@ test "both sides are told what keeps being cut short, until it passes or there's
       "STALLED box/source/hdr voids=3 partners=1",
     ]
 
-    drop_twice_and_pass_with_nothing_on(5, "cam")
-    drop_hdr_test(8, "cam")
-    expect stalled_of("bolt") == ["STALLED tv/sink/hdr voids=6 partners=2"]
+    crash_twice_and_pass_with_nothing_on(5, "cam")
+    begin_test(8, "hdr", source: "cam")
+    crash_tv(8, source: "cam", features: "hdr")
+    expect lines_of("bolt", "STALLED") == ["STALLED tv/sink/hdr voids=6 partners=2"]
     close("tv")
-    expect stalled_of("bolt") == ["STALLED tv/sink/hdr voids=6 partners=2"]
+    expect lines_of("bolt", "STALLED") == ["STALLED tv/sink/hdr voids=6 partners=2"]
     expect report_of("acme") == acme_report
 
-    dial_in("tv", "bolt", "1 sink hdr")
+    dial_in("tv", "bolt", "3.2 sink hdr")
     for name in ["box", "tv"] { expect send(name, "READY") == "OK" }
     wait(11s)
     expect receive("box") == "TEST 9 source hdr" and receive("tv") == "TEST 9 sink hdr"
     expect send("box", "VERDICT 9 pass") == "OK"
     expect send("tv", "VERDICT 9 pass") == "OK\nEND 9 passed"
-    expect stalled_of("acme") == []
-    expect stalled_of("bolt") == ["STALLED tv/sink/hdr voids=3 partners=1"]
+    expect lines_of("acme", "STALLED") == []
+    expect lines_of("bolt", "STALLED") == ["STALLED tv/sink/hdr voids=3 partners=1"]
 
     close("cam")
     dial_in("cam", "core", "2 source hdr")
-    expect ["acme", "bolt", "core"].flat_map(stalled_of) == []
+    expect ["acme", "bolt", "core"].flat_map(maker => lines_of(maker, "STALLED")) == []
   })
 }
 
 test "a report that races with a void test and new firmware shows one moment or another" {
   with_relay(() => {
     dial_in("box", "acme", "1 source hdr")
-    dial_in("tv", "bolt", "1 sink hdr")
-    drop_twice_and_pass_with_nothing_on(1, "box")
-    begin_test(4, "box", "tv", "hdr")
+    dial_in("tv", "bolt", "3.2 sink hdr")
+    crash_twice_and_pass_with_nothing_on(1, "box")
+    begin_test(4, "hdr")
     before = report_of("acme")
     for (name, maker) in [("reader", "acme"), ("new-tv", "bolt")] { sign_in(name, maker) }
     (reply, _, _) = simulate(only: [], () => {
       tasks.all(
         () => send("reader", "REPORT"),
         () => close("tv"),
-        () => send("new-tv", "DEVICE tv 2 sink hdr"),
+        () => send("new-tv", "DEVICE tv 3.3 sink hdr"),
       )
     })
 
@@ -710,7 +721,7 @@ test "tests that run out of time stall too, until a restart" {
     dial_in("box", "acme", "1 source hdr")
     dial_in("tv", "bolt", "1 sink hdr")
     for (number, features) in [(1, "hdr"), (2, "hdr"), (3, "-")] {
-      begin_test(number, "box", "tv", features)
+      begin_test(number, features)
       wait(10m)
       for name in ["box", "tv"] { expect receive(name) == "END {number} void" }
     }
@@ -734,16 +745,8 @@ test "tests that run out of time stall too, until a restart" {
 fn fail_on_hdr() {
   dial_in_box_and_tv()
   for at, features in [all_features, "-", "arc", "cec", "arc,cec", "hdr"] {
-    begin_test(at + 1, "box", "tv", features)
-    finish_test(at + 1, if features.contains("hdr") { "fail" } else { "pass" })
+    run_test(at + 1, features, if features.contains("hdr") { "fail" } else { "pass" })
   }
-}
-
-// Box says that the test passed, and tv gives this verdict.
-fn finish_test(number: Int, verdict: Str) {
-  expect send("box", "VERDICT {number} pass") == "OK"
-  expect send("tv", "VERDICT {number} {verdict}") == "OK\nEND {number} {verdict}ed"
-  expect receive("box") == "END {number} {verdict}ed"
 }
 
 fn ask(maker: Str, request: Str) -> Text {
@@ -751,10 +754,6 @@ fn ask(maker: Str, request: Str) -> Text {
   reply = send("desk", request)
   close("desk")
   reply
-}
-
-fn retests_of(maker: Str) -> List<Text> {
-  report_of(maker).filter(line => line.starts_with("RETEST"))
 }
 
 // How each of the two makers' reports names the pairing of box and tv.
@@ -773,7 +772,7 @@ test "only a current failure of one's own can be retested" {
 
     expect ask("acme", "RETEST six") == "ERR bad_request"
     expect send("box", "RETEST 6") == "ERR out_of_order"
-    expect ["acme", "bolt", "core"].flat_map(retests_of) == []
+    expect ["acme", "bolt", "core"].flat_map(maker => lines_of(maker, "RETEST")) == []
   })
 }
 
@@ -789,7 +788,7 @@ test "both makers' reports list their retests by failure number, even after a po
     start([])
     expect report_of("acme")
       == before + ["RETEST 1 {acme_view} hdr,arc,cec open", "RETEST 6 {acme_view} hdr open"]
-    expect retests_of("bolt")
+    expect lines_of("bolt", "RETEST")
       == ["RETEST 1 {bolt_view} hdr,arc,cec open", "RETEST 6 {bolt_view} hdr open"]
   })
 }
@@ -823,11 +822,10 @@ test "a retest starts at once, and a pass lets what the failure held back be tes
     ]
 
     for (number, features) in [(8, "hdr,arc"), (9, "hdr,cec")] {
-      begin_test(number, "box", "tv", features)
-      finish_test(number, "pass")
+      run_test(number, features, "pass")
     }
 
-    expect findings_of("acme")
+    expect lines_of("acme", "FINDING")
       == ["FINDING weak box/source/hdr|peer#1/sink/hdr failures=2 tests=1,6"]
 
     ready_and_wait()
@@ -841,7 +839,7 @@ test "a retest starts at once, and a pass lets what the failure held back be tes
       == ["RETEST 1 {acme_view} hdr,arc,cec failed test=10", passed]
 
     expect ask("acme", "RETEST 10") == "OK"
-    expect retests_of("acme") == [passed, "RETEST 10 {acme_view} hdr,arc,cec open"]
+    expect lines_of("acme", "RETEST") == [passed, "RETEST 10 {acme_view} hdr,arc,cec open"]
   })
 }
 
@@ -851,10 +849,7 @@ test "retests come before other tests, lowest failure number first" {
     for number in [6, 1] { expect ask("acme", "RETEST {number}") == "OK" }
     dial_in("cam", "core", "1 source {all_features}")
     expect send("cam", "READY") == "OK"
-    for (number, features) in [(7, all_features), (8, "hdr")] {
-      begin_test(number, "box", "tv", features)
-      finish_test(number, "fail")
-    }
+    for (number, features) in [(7, all_features), (8, "hdr")] { run_test(number, features, "fail") }
 
     expect send("box", "READY") == "OK"
     expect send("tv", "READY").starts_with("OK\nTEST 9 ") and receive("box") == ""
@@ -866,10 +861,9 @@ test "a retest that has passed is open again when it's asked for again" {
     fail_on_hdr()
     for (number, verdict) in [(7, "pass"), (8, "fail")] {
       expect ask("acme", "RETEST 6") == "OK"
-      expect retests_of("acme") == ["RETEST 6 {acme_view} hdr open"]
-      begin_test(number, "box", "tv", "hdr")
-      finish_test(number, verdict)
-      expect retests_of("acme") == ["RETEST 6 {acme_view} hdr {verdict}ed test={number}"]
+      expect lines_of("acme", "RETEST") == ["RETEST 6 {acme_view} hdr open"]
+      run_test(number, "hdr", verdict)
+      expect lines_of("acme", "RETEST") == ["RETEST 6 {acme_view} hdr {verdict}ed test={number}"]
     }
   })
 }
@@ -899,29 +893,23 @@ test "a retest that both makers ask for as its devices get ready is run once" {
     expect (replies[3] + receive("tv")).replace("\n", "") == "OKTEST 7 sink hdr"
     finish_test(7, "fail")
     ready_and_wait()
-    expect retests_of("acme") == ["RETEST 6 {acme_view} hdr failed test=7"]
+    expect lines_of("acme", "RETEST") == ["RETEST 6 {acme_view} hdr failed test=7"]
   })
 }
 
-fn drop_test(number: Int, firmware: Str = "3.2") {
-  close("tv")
-  expect receive("box") == "END {number} void"
-  dial_in("tv", "bolt", "{firmware} sink {all_features}")
-}
-
 // Leaves the retest of test 6 open, after tries 7 to 9 were void.
-fn drop_three_retests() {
+fn crash_in_three_retests() {
   fail_on_hdr()
   expect ask("acme", "RETEST 6") == "OK"
   for number in 7..=9 {
-    begin_test(number, "box", "tv", "hdr")
-    drop_test(number)
+    begin_test(number, "hdr")
+    crash_tv(number)
   }
 }
 
 test "a retest that keeps being void stays open, and has the waits of a retry" {
   with_relay(() => {
-    drop_three_retests()
+    crash_in_three_retests()
     for (number, pause) in [(10, 10s), (11, 20s)] {
       ready_and_wait()
       expect ask("acme", "RETEST 6") == "OK"
@@ -929,16 +917,16 @@ test "a retest that keeps being void stays open, and has the waits of a retry" {
       expect receive("box") == ""
       wait(3s)
       expect_started(number, "hdr")
-      drop_test(number)
+      crash_tv(number)
     }
 
-    expect retests_of("acme") == ["RETEST 6 {acme_view} hdr open"]
+    expect lines_of("acme", "RETEST") == ["RETEST 6 {acme_view} hdr open"]
   })
 }
 
 test "a retest's void tries are counted afresh once it's replaced, or after a restart" {
   with_relay(() => {
-    drop_three_retests()
+    crash_in_three_retests()
     var number = 10
     if each(true, false) {
       ready_and_wait()
@@ -958,8 +946,8 @@ test "a retest's void tries are counted afresh once it's replaced, or after a re
     dial_in("cam", "core", "1 source {all_features}")
     expect send("cam", "READY") == "OK"
     for _ in 0..2 {
-      begin_test(number, "box", "tv", "hdr")
-      drop_test(number)
+      begin_test(number, "hdr")
+      crash_tv(number)
       number += 1
     }
 
@@ -972,10 +960,9 @@ test "a failure that's repeated with one partner is still tried first with anoth
   with_relay(() => {
     fail_on_hdr()
     expect ask("acme", "RETEST 6") == "OK"
-    begin_test(7, "box", "tv", "hdr")
-    finish_test(7, "fail")
+    run_test(7, "hdr", "fail")
     dial_in("cam", "core", "1 source {all_features}")
-    begin_test(8, "cam", "tv", "hdr")
+    begin_test(8, "hdr", source: "cam")
   })
 }
 
@@ -986,7 +973,7 @@ test "a retest that can't be saved is refused, and isn't opened" {
     set_disk_fault(:full)
     expect ask("acme", "RETEST 6") == "ERR try_later"
     set_disk_fault(:ok)
-    expect retests_of("acme") == [] and receive("box") == ""
+    expect lines_of("acme", "RETEST") == [] and receive("box") == ""
   })
 }
 
@@ -1020,14 +1007,13 @@ test "new firmware retests what failed, until it lacks the feature or the role" 
     fix_tv_and_restart()
     flash_box("1.0")
     expect send("cam", "READY") == "OK"
-    begin_test(7, "box", "tv", "hdr")
-    finish_test(7, "fail")
-    expect retests_of("acme") == ["RETEST 6 {acme_view} hdr failed test=7"]
+    run_test(7, "hdr", "fail")
+    expect lines_of("acme", "RETEST") == ["RETEST 6 {acme_view} hdr failed test=7"]
 
     flash_tv("3.4")
-    expect retests_of("acme") == ["RETEST 7 {acme_view} hdr open"]
+    expect lines_of("acme", "RETEST") == ["RETEST 7 {acme_view} hdr open"]
     redial("tv", "bolt", each("3.5 sink arc,cec", "3.5 source hdr,arc,cec"))
-    expect ["acme", "bolt", "core"].flat_map(retests_of) == []
+    expect ["acme", "bolt", "core"].flat_map(maker => lines_of(maker, "RETEST")) == []
   })
 }
 
@@ -1035,7 +1021,7 @@ test "a pass on earlier firmware doesn't close a retest" {
   with_relay(() => {
     fail_on_hdr()
     expect ask("acme", "RETEST 6") == "OK"
-    begin_test(7, "box", "tv", "hdr")
+    begin_test(7, "hdr")
     expect send("tv", "VERDICT 7 pass") == "OK"
     sign_in("new-tv", "bolt")
     simulate(only: [], () => {
@@ -1046,7 +1032,7 @@ test "a pass on earlier firmware doesn't close a retest" {
     })
 
     // If the pass was saved first, it disproved test 6. A restart reuses its number if not.
-    lines = retests_of("acme")
+    lines = lines_of("acme", "RETEST")
     power_loss()
     start([])
     flash_box("1.0")
@@ -1071,9 +1057,8 @@ fn retest_on_new_firmware(verdict: Str) {
   fail_on_hdr()
   flash_tv("3.3")
   expect report_of("bolt")[2..] == ["RETEST 6 {bolt_view} hdr open was=3.2"]
-  begin_test(7, "box", "tv", "hdr")
-  finish_test(7, verdict)
-  expect retests_of("bolt") == ["RETEST 6 {bolt_view} hdr {verdict}ed test=7 was=3.2"]
+  run_test(7, "hdr", verdict)
+  expect lines_of("bolt", "RETEST") == ["RETEST 6 {bolt_view} hdr {verdict}ed test=7 was=3.2"]
 }
 
 test "a retest says which firmware failed, even after a crash" {
@@ -1091,7 +1076,7 @@ test "the version that failed stays through further firmware, even if it comes b
     fail_on_hdr()
     for firmware in ["3.3", "3.4", "3.2"] {
       flash_tv(firmware)
-      expect retests_of("bolt") == ["RETEST 6 {bolt_view} hdr open was=3.2"]
+      expect lines_of("bolt", "RETEST") == ["RETEST 6 {bolt_view} hdr open was=3.2"]
     }
   })
 }
@@ -1100,7 +1085,7 @@ test "a retest that replaces another goes by its own failure" {
   with_relay(() => {
     retest_on_new_firmware("fail")
     flash_tv("3.4")
-    expect retests_of("bolt") == ["RETEST 7 {bolt_view} hdr open was=3.3"]
+    expect lines_of("bolt", "RETEST") == ["RETEST 7 {bolt_view} hdr open was=3.3"]
   })
 }
 
@@ -1108,9 +1093,9 @@ test "a retest of a current failure gives no version" {
   with_relay(() => {
     retest_on_new_firmware("fail")
     expect ask("bolt", "RETEST 7") == "OK"
-    expect retests_of("bolt") == ["RETEST 7 {bolt_view} hdr open"]
+    expect lines_of("bolt", "RETEST") == ["RETEST 7 {bolt_view} hdr open"]
     flash_tv("3.3")
-    expect retests_of("bolt") == ["RETEST 7 {bolt_view} hdr open"]
+    expect lines_of("bolt", "RETEST") == ["RETEST 7 {bolt_view} hdr open"]
   })
 }
 
@@ -1131,16 +1116,16 @@ test "a maker is told its own device's version, and never the partner's" {
     if each(true, false) {
       flash_box("1.1")
       expect report_of("acme").last() == "RETEST 6 {acme_view} hdr open was=1.0"
-      expect retests_of("bolt") == ["RETEST 6 {bolt_view} hdr open"]
+      expect lines_of("bolt", "RETEST") == ["RETEST 6 {bolt_view} hdr open"]
       flash_tv("3.3")
     } else {
       flash_tv("3.3")
-      expect retests_of("acme") == ["RETEST 6 {acme_view} hdr open"]
+      expect lines_of("acme", "RETEST") == ["RETEST 6 {acme_view} hdr open"]
       flash_box("1.1")
     }
 
-    expect retests_of("acme") == ["RETEST 6 {acme_view} hdr open was=1.0"]
-    expect retests_of("bolt") == ["RETEST 6 {bolt_view} hdr open was=3.2"]
+    expect lines_of("acme", "RETEST") == ["RETEST 6 {acme_view} hdr open was=1.0"]
+    expect lines_of("bolt", "RETEST") == ["RETEST 6 {bolt_view} hdr open was=3.2"]
   })
 }
 
@@ -1148,7 +1133,7 @@ test "a failure that races with both devices' new firmware is given the versions
   with_relay(() => {
     fail_on_hdr()
     flash_tv("3.3")
-    begin_test(7, "box", "tv", "hdr")
+    begin_test(7, "hdr")
     expect send("tv", "VERDICT 7 fail") == "OK"
     sign_in("new-box", "acme")
     sign_in("new-tv", "bolt")
@@ -1176,8 +1161,8 @@ test "a failure that races with both devices' new firmware is given the versions
     }
 
     expect started == "OK\nTEST {failure + 1} sink hdr"
-    expect retests_of("acme") == ["RETEST {failure} {acme_view} hdr open was=1.0"]
-    expect retests_of("bolt") == ["RETEST {failure} {bolt_view} hdr open was={version}"]
+    expect lines_of("acme", "RETEST") == ["RETEST {failure} {acme_view} hdr open was=1.0"]
+    expect lines_of("bolt", "RETEST") == ["RETEST {failure} {bolt_view} hdr open was={version}"]
   })
 }
 
@@ -1189,25 +1174,24 @@ const old_current: [(Str, [u8])] = embed "old_data/current/"
 
 test "a retest whose failure an older relay cleared never gets a version" {
   with_relay(extra: ["DATA=."], files: old_cleared, () => {
-    expect retests_of("bolt") == ["RETEST 6 {bolt_view} hdr open"]
+    expect lines_of("bolt", "RETEST") == ["RETEST 6 {bolt_view} hdr open"]
     dial_in("tv", "bolt", "3.4 sink {all_features}")
-    expect retests_of("bolt") == ["RETEST 6 {bolt_view} hdr open"]
+    expect lines_of("bolt", "RETEST") == ["RETEST 6 {bolt_view} hdr open"]
     dial_in("box", "acme", "1.1 source {all_features}")
-    expect retests_of("acme") == ["RETEST 6 {acme_view} hdr open"]
+    expect lines_of("acme", "RETEST") == ["RETEST 6 {acme_view} hdr open"]
 
-    begin_test(7, "box", "tv", "hdr")
-    finish_test(7, "fail")
-    expect retests_of("bolt") == ["RETEST 6 {bolt_view} hdr failed test=7"]
+    run_test(7, "hdr", "fail")
+    expect lines_of("bolt", "RETEST") == ["RETEST 6 {bolt_view} hdr failed test=7"]
     flash_tv("3.5")
-    expect retests_of("bolt") == ["RETEST 7 {bolt_view} hdr open was=3.4"]
+    expect lines_of("bolt", "RETEST") == ["RETEST 7 {bolt_view} hdr open was=3.4"]
   })
 }
 
 test "a failure that an older relay left current gets its version" {
   with_relay(extra: ["DATA=."], files: old_current, () => {
-    expect retests_of("bolt") == ["RETEST 1 {bolt_view} hdr,arc,cec open"]
+    expect lines_of("bolt", "RETEST") == ["RETEST 1 {bolt_view} hdr,arc,cec open"]
     dial_in("tv", "bolt", "3.3 sink {all_features}")
-    expect retests_of("bolt")
+    expect lines_of("bolt", "RETEST")
       == ["RETEST 1 {bolt_view} hdr,arc,cec open was=3.2", "RETEST 6 {bolt_view} hdr open was=3.2"]
   })
 }
@@ -1236,7 +1220,7 @@ test "a device waits for its retest's partner only if it asks to" {
     expect send("box", "READY") == "OK\nTEST 7 source hdr"
     expect receive("tv") == "TEST 7 sink hdr"
     finish_test(7, "pass")
-    expect retests_of("acme") == ["RETEST 6 {acme_view} hdr passed test=7"]
+    expect lines_of("acme", "RETEST") == ["RETEST 6 {acme_view} hdr passed test=7"]
     expect send("tv", "READY retest").starts_with("OK\nTEST 8 sink ")
   })
 }
@@ -1254,7 +1238,7 @@ test "a hold ends when the partner leaves, even if it comes straight back, or dr
     expect write_bytes("tv", "", 2s).bytes() == "TEST 7 sink {all_features}\n"
     expect scenarios.checkpoint().at - since.at < 2_000
     expect receive("cam") == "TEST 7 source {all_features}"
-    expect retests_of("acme") == ["RETEST 6 {acme_view} hdr open"].first_items(retests_left)
+    expect lines_of("acme", "RETEST") == ["RETEST 6 {acme_view} hdr open"].first_items(retests_left)
   })
 }
 
@@ -1262,7 +1246,7 @@ test "a hold ends when its retest is removed, even if the partner's old connecti
   with_relay(() => {
     prepare_to_hold()
     dial_in("panel", "core", "1 sink -")
-    begin_test(7, "box", "panel", "-")
+    begin_test(7, "-", sink: "panel")
     for _ in 0..3 { expect send("panel", "SEND 7 {"x".repeat(60_000)}") == "OK" }
     expect send("tv", "READY retest") == "OK"
     sign_in("new-box", "acme")
@@ -1286,7 +1270,7 @@ test "a hold ends after the test timeout" {
   with_relay(extra: ["--test-timeout", "3s"], () => {
     dial_in("box", "acme", "1 source hdr")
     dial_in("tv", "bolt", "1 sink hdr")
-    run_test(1, "box", "tv", "hdr", "fail")
+    run_test(1, "hdr", "fail", source_says: "fail")
     redial("tv", "bolt", "2 sink hdr")
     dial_in("cam", "core", "1 source hdr")
     expect send("cam", "READY") == "OK"
@@ -1297,7 +1281,7 @@ test "a hold ends after the test timeout" {
     expect write_bytes("tv", "", 10s).bytes() == "TEST 2 sink hdr\n"
     expect 3_100 <= scenarios.checkpoint().at - since.at <= 5_000  // A read takes 100 ms.
     expect receive("cam") == "TEST 2 source hdr"
-    expect retests_of("acme") == ["RETEST 1 {acme_view} hdr open"]
+    expect lines_of("acme", "RETEST") == ["RETEST 1 {acme_view} hdr open"]
   })
 }
 
@@ -1307,7 +1291,7 @@ test "holds that end together, as another device gets ready, give each device on
     dial_in("box", "acme", "1 source -")
     for at, sink in sinks {
       dial_in(sink, "bolt", "1 sink -")
-      run_test(at + 1, "box", sink, "-", "fail")
+      run_test(at + 1, "-", "fail", sink: sink, source_says: "fail")
     }
 
     redial("box", "acme", "2 source -")
@@ -1330,7 +1314,7 @@ test "nobody is held for a partner that isn't connected" {
     fix_tv_and_restart()
     expect send("cam", "READY") == "OK"
     expect send("tv", "READY retest") == "OK\nTEST 7 sink {all_features}"
-    expect retests_of("acme") == ["RETEST 6 {acme_view} hdr open"]
+    expect lines_of("acme", "RETEST") == ["RETEST 6 {acme_view} hdr open"]
   })
 }
 
@@ -1339,11 +1323,11 @@ test "nobody is held for a retest that has been void twice" {
     fix_tv_and_restart()
     flash_box("1.0")
     for number in [7, 8] {
-      begin_test(number, "box", "tv", "hdr")
-      drop_test(number, firmware: "3.3")
+      begin_test(number, "hdr")
+      crash_tv(number, firmware: "3.3")
     }
 
-    expect retests_of("acme") == ["RETEST 6 {acme_view} hdr open"]
+    expect lines_of("acme", "RETEST") == ["RETEST 6 {acme_view} hdr open"]
     for name in ["box", "cam"] { expect send(name, "READY") == "OK" }
     expect send("tv", "READY retest") == "OK\nTEST 9 sink {all_features}"
     expect receive("cam") == "TEST 9 source {all_features}"
@@ -1367,18 +1351,18 @@ test "a hold that races with its partner's leaving doesn't last" {
 fn fail_on_hdr_and_meet_amp() {
   fail_on_hdr()
   dial_in("amp", "dyne", "1 sink {all_features}")
-  run_test(7, "box", "amp", "hdr", "fail")
+  run_test(7, "hdr", "fail", sink: "amp", source_says: "fail")
 }
 
 test "a tie isn't broken by a partner that fails everything" {
   with_relay(() => {
     fail_on_hdr_and_meet_amp()
-    run_test(8, "box", "amp", "-", "fail")
-    expect findings_of("acme") == [
+    run_test(8, "-", "fail", sink: "amp", source_says: "fail")
+    expect lines_of("acme", "FINDING") == [
       "FINDING isolated peer#2/sink/- failures=2 tests=7,8",
       "FINDING tied box/source/hdr|peer#1/sink/hdr failures=2 tests=1,6",
     ]
-    expect findings_of("bolt")
+    expect lines_of("bolt", "FINDING")
       == ["FINDING tied peer#1/source/hdr|tv/sink/hdr failures=2 tests=1,6"]
   })
 }
@@ -1386,9 +1370,9 @@ test "a tie isn't broken by a partner that fails everything" {
 test "a tie is broken by a second partner that fails the same feature" {
   with_relay(() => {
     fail_on_hdr_and_meet_amp()
-    run_test(8, "box", "amp", "-", "pass")
-    run_test(9, "box", "amp", "arc,cec", "pass")
-    expect findings_of("acme") == ["FINDING likely box/source/hdr failures=3 tests=1,6,7"]
+    run_test(8, "-", "pass", sink: "amp")
+    run_test(9, "arc,cec", "pass", sink: "amp")
+    expect lines_of("acme", "FINDING") == ["FINDING likely box/source/hdr failures=3 tests=1,6,7"]
   })
 }
 
@@ -1399,7 +1383,7 @@ test "a weak finding keeps its feature when other devices' faults are isolated" 
     dial_in("cam", "core", "1 source {all_features}")
     dial_in("amp", "dyne", "1 sink {all_features}")
     _ = tasks.map(["box", "tv", "cam", "amp"], name => play(name, none))
-    expect findings_of("bolt") == expected
+    expect lines_of("bolt", "FINDING") == expected
 
     for (sink, maker, broken) in [("bar", "echo", "arc"), ("panel", "flux", "cec")] {
       dial_in(sink, maker, "1 sink {all_features}")
@@ -1407,32 +1391,28 @@ test "a weak finding keeps its feature when other devices' faults are isolated" 
         if name == sink { play(name, broken) } else { play(name, none, is_waiting: true) }
       })
 
-      expect findings_of(maker) is [own]
+      expect lines_of(maker, "FINDING") is [own]
         and own.starts_with("FINDING isolated {sink}/sink/{broken} ")
-      expect findings_of("bolt") == expected
+      expect lines_of("bolt", "FINDING") == expected
     }
   })
 }
 
 // ## Flukes
 
-// Box and tv run these tests, numbered from `first`, and tv gives each its verdict.
-fn run_tests(first: Int, tests: [(Str, Str)]) {
-  for at, (features, verdict) in tests {
-    begin_test(first + at, "box", "tv", features)
-    finish_test(first + at, verdict)
-  }
-}
-
 // Tv always fails hdr, and fails test 2 by accident.
 fn disprove_a_fluke() {
   dial_in_box_and_tv()
-  run_tests(1, [(all_features, "fail"), ("-", "fail")])
+  run_test(1, all_features, "fail")
+  run_test(2, "-", "fail")
   ready_and_wait()
   expect ask("bolt", "RETEST 2") == "OK"
   expect_started(3, "-")
   finish_test(3, "pass")
-  run_tests(4, [("cec", "pass"), ("hdr", "fail"), ("arc", "pass"), ("arc,cec", "pass")])
+  run_test(4, "cec", "pass")
+  run_test(5, "hdr", "fail")
+  run_test(6, "arc", "pass")
+  run_test(7, "arc,cec", "pass")
 }
 
 test "a fluke whose retest has passed doesn't hide a real fault" {
@@ -1450,7 +1430,7 @@ test "new firmware retests both a fluke whose retest has passed and the real fau
   with_relay(() => {
     disprove_a_fluke()
     flash_tv("3.3")
-    expect retests_of("bolt")
+    expect lines_of("bolt", "RETEST")
       == ["RETEST 2 {bolt_view} - open was=3.2", "RETEST 5 {bolt_view} hdr open was=3.2"]
   })
 }
@@ -1459,8 +1439,10 @@ test "a fluke on one feature doesn't hide a fault in a pair with it" {
   with_relay(() => {
     fail_on_hdr()
     expect ask("bolt", "RETEST 6") == "OK"
-    run_tests(7, [("hdr", "pass"), ("hdr,arc", "fail"), ("hdr,cec", "pass")])
-    expect findings_of("acme") == [
+    run_test(7, "hdr", "pass")
+    run_test(8, "hdr,arc", "fail")
+    run_test(9, "hdr,cec", "pass")
+    expect lines_of("acme", "FINDING") == [
       "FINDING tied box/source/hdr,arc|peer#1/sink/hdr,arc failures=2 tests=1,8",
       "FINDING weak box/source/hdr|peer#1/sink/hdr failures=1 tests=6",
     ]
@@ -1475,11 +1457,14 @@ test "a device that crashes in two open retests still has its other features tes
     expect ask("bolt", "RETEST 1") == "OK"
     flash_tv("3.3")
     for at, features in [all_features, all_features, "hdr", "hdr"] {
-      begin_test(7 + at, "box", "tv", features)
-      drop_test(7 + at, "3.3")
+      begin_test(7 + at, features)
+      crash_tv(7 + at, firmware: "3.3")
     }
 
-    run_tests(11, [("-", "pass"), ("arc", "pass"), ("cec", "pass"), ("arc,cec", "pass")])
+    run_test(11, "-", "pass")
+    run_test(12, "arc", "pass")
+    run_test(13, "cec", "pass")
+    run_test(14, "arc,cec", "pass")
     expect report_of("bolt")[1..] == [
       "COVERAGE tv/sink features=3 features_tried=2 features_passed=2 pairs=3 pairs_tried=1 pairs_passed=1",
       "PAIRING peer#1/source tv/sink passed=4 failed=0",
