@@ -4,59 +4,14 @@ import server/scenarios {
   close, power_loss, send_sigterm, set_disk_fault, start, wait, write_bytes,
 }
 import ./drawn_event { Naming, Steps }
+import ./scenes/helpers {
+  acme_view, all_features, ask, begin_test, bolt_view, crash_tv, dial_in, dial_in_box_and_tv,
+  expect_started, fail_on_hdr, finish_test, fix_tv_and_restart, flash_box, flash_tv,
+  is_first_test_repeated, lines_of, pass_first_test, play, ready_and_wait, receive, redial,
+  report_of, run_test, send, sign_in, start_first_test, with_relay,
+}
 
 with scenarios
-
-const makers: [Str] = ["acme", "bolt", "core", "dyne", "echo", "flux"]
-const all_features = "hdr,arc,cec"
-
-fn arguments_for(features: Str) -> List<Text> {
-  ["--listen", "127.0.0.1:8090", "--features", features]
-}
-
-// `extra` has any further variables and arguments, and `files` is what the disk starts with.
-fn with_relay(
-  features: Str = all_features,
-  extra: [Str] = [],
-  files: [(Str, [u8])] = [],
-  scene: fn(),
-) {
-  tokens = makers.map(maker => "{maker}:token-of-maker-{maker}").join(",")
-  usual = arguments_for(features) + ["MAKERS={tokens}"]
-  scenarios.run(main, settings: usual.map(setting => setting[..]) + extra, files: files, scene)
-}
-
-// Sends a line on the named connection, which stays open, and returns the lines that arrive.
-fn send(connection: Str, line: Str) -> Text {
-  write_bytes(connection, "{line}\n", 1s).bytes().utf8_lossy().trim_end()
-}
-
-fn receive(connection: Str) -> Text {
-  write_bytes(connection, "", 1s).bytes().utf8_lossy().trim_end()
-}
-
-fn sign_in(connection: Str, maker: Str) {
-  expect send(connection, "LOGIN token-of-maker-{maker}") == "OK {maker}"
-}
-
-// The device is named after its connection.
-fn dial_in(connection: Str, maker: Str, firmware_and_abilities: Str) {
-  sign_in(connection, maker)
-  expect send(connection, "DEVICE {connection} {firmware_and_abilities}") == "OK"
-}
-
-// Most scenes are about these two, on these versions until they're flashed.
-fn dial_in_box_and_tv() {
-  dial_in("box", "acme", "1.0 source {all_features}")
-  dial_in("tv", "bolt", "3.2 sink {all_features}")
-}
-
-// Starts test 1, on hdr, between acme's box and bolt's tv.
-fn start_first_test() {
-  dial_in("box", "acme", "1.0 source hdr,arc")
-  dial_in("tv", "bolt", "1.0 sink hdr,cec")
-  begin_test(1, "hdr")
-}
 
 // ## Dialing in
 
@@ -201,24 +156,6 @@ test "a sender is refused while its partner is behind, and nothing that was acce
 }
 
 // ## Verdicts
-
-fn pass_first_test() {
-  start_first_test()
-  finish_test(1, "pass")
-}
-
-// Dials in the first test's devices on new connections, and returns whether they get a test.
-fn is_first_test_repeated(tv_firmware: Str = "1.0") -> Bool {
-  (box, tv) = ("box for {tv_firmware}", "tv on {tv_firmware}")
-  sign_in(box, "acme")
-  sign_in(tv, "bolt")
-  expect send(box, "DEVICE box 1.0 source hdr,arc") == "OK"
-  expect send(tv, "DEVICE tv {tv_firmware} sink hdr,cec") == "OK"
-  expect send(box, "READY") == "OK"
-  reply = send(tv, "READY")
-  expect reply == "OK" or (reply.starts_with("OK\nTEST ") and reply.ends_with(" sink hdr"))
-  reply != "OK"
-}
 
 test "a test passes only when both sides say so" {
   with_relay(() => {
@@ -412,34 +349,6 @@ test "whatever fails, a result that was announced is kept" {
 
 // ## Reports
 
-fn report_of(maker: Str) -> List<Text> {
-  lines = ask(maker, "REPORT").lines().map(line => "{line}")
-  expect lines[0] == "OK {lines.size - 1}"
-  copy lines[1..]
-}
-
-// Plays a device until it has waited a while for a test, and returns all that it was sent. It
-// reports a failure whenever the feature `broken` is on.
-fn play(name: Str, broken: Str?, is_waiting: Bool = false) -> Text {
-  var heard = "", request = if is_waiting { "" } else { "READY\n" }
-  loop {
-    arrived = write_bytes(name, request, 5s).bytes().utf8_lossy()
-    if arrived == "" { return heard }
-    heard.add(arrived)
-    request = ""
-    for line in arrived.lines() {
-      match line.words().list() {
-        ["TEST", number, _, enabled] => {
-          has_fault = broken is some(feature) and enabled.split(',').has(feature)
-          request.add("VERDICT {number} {if has_fault { "fail" } else { "pass" }}\n")
-        }
-        ["END", _, _] => request.add("READY\n")
-        else => expect line == "OK"
-      }
-    }
-  }
-}
-
 test "a whole event finds the broken feature, tells no names, and reads the same after a restart" {
   with_relay(() => {
     dial_in("tv", "acme", "tv-1.0 sink hdr,arc,cec")
@@ -476,42 +385,6 @@ test "a whole event finds the broken feature, tells no names, and reads the same
 }
 
 // ## Failures that could be either device's
-
-fn begin_test(number: Int, features: Str, source: Str = "box", sink: Str = "tv") {
-  expect send(source, "READY") == "OK"
-  expect send(sink, "READY") == "OK\nTEST {number} sink {features}"
-  expect receive(source) == "TEST {number} source {features}"
-}
-
-// The sink speaks last, and the test has to end as it says.
-fn finish_test(
-  number: Int,
-  sink_says: Str,
-  source: Str = "box",
-  sink: Str = "tv",
-  source_says: Str = "pass",
-) {
-  expect send(source, "VERDICT {number} {source_says}") == "OK"
-  expect send(sink, "VERDICT {number} {sink_says}") == "OK\nEND {number} {sink_says}ed"
-  expect receive(source) == "END {number} {sink_says}ed"
-}
-
-fn run_test(
-  number: Int,
-  features: Str,
-  sink_says: Str,
-  source: Str = "box",
-  sink: Str = "tv",
-  source_says: Str = "pass",
-) {
-  begin_test(number, features, source, sink)
-  finish_test(number, sink_says, source, sink, source_says)
-}
-
-// Returns the lines of a maker's report that begin with this word.
-fn lines_of(maker: Str, word: Str) -> List<Text> {
-  report_of(maker).filter(line => line.starts_with(word))
-}
 
 fn expect_box_and_tv_named() {
   expect lines_of("acme", "FINDING")
@@ -552,13 +425,6 @@ test "a weak finding names both devices, unless one is chosen with a second part
 fn next_test_of_box() -> List<Text> {
   expect send("tv", "READY") == "OK"
   send("box", "READY").trim_prefix("OK").words().map(word => "{word}")
-}
-
-// Tv hangs up in this test, and dials in again with this firmware and these features.
-fn crash_tv(number: Int, source: Str = "box", firmware: Str = "3.2", features: Str = all_features) {
-  close("tv")
-  expect receive(source) == "END {number} void"
-  dial_in("tv", "bolt", "{firmware} sink {features}")
 }
 
 test "a device that crashes on one feature still has its others tested" {
@@ -741,25 +607,6 @@ test "tests that run out of time stall too, until a restart" {
 
 // ## Retests
 
-// Box and tv run all of their tests, and those with hdr fail.
-fn fail_on_hdr() {
-  dial_in_box_and_tv()
-  for at, features in [all_features, "-", "arc", "cec", "arc,cec", "hdr"] {
-    run_test(at + 1, features, if features.contains("hdr") { "fail" } else { "pass" })
-  }
-}
-
-fn ask(maker: Str, request: Str) -> Text {
-  sign_in("desk", maker)
-  reply = send("desk", request)
-  close("desk")
-  reply
-}
-
-// How each of the two makers' reports names the pairing of box and tv.
-const acme_view = "box/source peer#1/sink"
-const bolt_view = "peer#1/source tv/sink"
-
 test "only a current failure of one's own can be retested" {
   with_relay(() => {
     fail_on_hdr()
@@ -791,15 +638,6 @@ test "both makers' reports list their retests by failure number, even after a po
     expect lines_of("bolt", "RETEST")
       == ["RETEST 1 {bolt_view} hdr,arc,cec open", "RETEST 6 {bolt_view} hdr open"]
   })
-}
-
-fn ready_and_wait() {
-  for name in ["box", "tv"] { expect send(name, "READY") == "OK" }
-}
-
-fn expect_started(number: Int, features: Str) {
-  expect receive("box") == "TEST {number} source {features}"
-  expect receive("tv") == "TEST {number} sink {features}"
 }
 
 test "a retest starts at once, and a pass lets what the failure held back be tested" {
@@ -977,31 +815,6 @@ test "a retest that can't be saved is refused, and isn't opened" {
   })
 }
 
-fn redial(name: Str, maker: Str, firmware_and_abilities: Str) {
-  close(name)
-  dial_in(name, maker, firmware_and_abilities)
-}
-
-// Tv gets firmware 3.3, which opens the retest of test 6, and then the relay is restarted.
-fn fix_tv_and_restart() {
-  fail_on_hdr()
-  ready_and_wait()
-  flash_tv("3.3")
-  expected: List<Text> = [
-    "DEVICE box 1.0 source hdr,arc,cec",
-    "COVERAGE box/source features=3 features_tried=0 features_passed=0 pairs=3 pairs_tried=0 pairs_passed=0",
-    "RETEST 6 {acme_view} hdr open",
-  ]
-
-  expect report_of("acme") == expected
-  expect ask("acme", "RETEST 6") == "ERR no_such_failure"
-  power_loss()
-  start([])
-  expect report_of("acme") == expected
-  flash_tv("3.3")
-  dial_in("cam", "core", "1 source {all_features}")
-}
-
 test "new firmware retests what failed, until it lacks the feature or the role" {
   with_relay(() => {
     fix_tv_and_restart()
@@ -1048,9 +861,6 @@ test "a pass on earlier firmware doesn't close a retest" {
 }
 
 // ## The firmware that a retest's failure was on
-
-fn flash_tv(firmware: Str) { redial("tv", "bolt", "{firmware} sink {all_features}") }
-fn flash_box(firmware: Str) { redial("box", "acme", "{firmware} source {all_features}") }
 
 // Tv fails tests 1 and 6 on firmware 3.2, and then runs the retest on 3.3.
 fn retest_on_new_firmware(verdict: Str) {
