@@ -13,148 +13,6 @@ import ./scenes/helpers {
 
 with scenarios
 
-// ## Dialing in
-
-test "nothing is done for a client that hasn't signed in" {
-  with_relay(() => {
-    (line, expected) = each(
-      ("LOGIN token-of-maker-zeta", "ERR bad_token\n"),
-      ("DEVICE tv 1.0 sink hdr", "ERR out_of_order\n"),
-      ("REPORT", "ERR out_of_order\n"),
-      ("RETEST 1", "ERR out_of_order\n"),
-      ("hello", "ERR bad_request\n"),
-    )
-    reply = write_bytes("stranger", "{line}\nLOGIN token-of-maker-acme\n", 1s)
-    expect reply.bytes() == expected and reply.is_closed()
-  })
-}
-
-test "a device is remembered through a power failure" {
-  with_relay(() => {
-    sign_in("before", "acme")
-    expect send("before", "DEVICE tv 1.0 sink hdr,vrr") == "ERR unknown_feature"
-    expect send("before", "DEVICE tv 1.0 sink hdr") == "OK"
-
-    power_loss()
-    start([])
-    sign_in("after", "acme")
-    expect send("after", "DEVICE tv 1.0 sink arc") == "ERR same_firmware"
-    expect send("after", "DEVICE tv 1.0 sink hdr") == "OK"
-  })
-}
-
-test "a device that can't be saved is told to try later" {
-  with_relay(() => {
-    sign_in("tv", "acme")
-    set_disk_fault(:full)
-    expect send("tv", "DEVICE tv 1.0 sink hdr") == "ERR try_later"
-    set_disk_fault(:ok)
-    expect send("tv", "DEVICE tv 1.0 sink arc") == "OK"
-  })
-}
-
-// ## Pairing
-
-test "devices from one maker, or with the same role, aren't paired" {
-  with_relay(() => {
-    dial_in("box", "acme", "1.0 source hdr")
-    dial_in("screen", "acme", "1.0 sink hdr")
-    for name in ["box", "screen"] { expect send(name, "READY") == "OK" }
-    close("screen")
-
-    dial_in("player", "bolt", "1.0 source hdr")
-    expect send("player", "READY") == "OK"
-
-    // It's the turn of the one that has waited longer.
-    dial_in("tv", "core", "1.0 source,sink arc")
-    expect send("tv", "READY") == "OK\nTEST 1 sink -"
-    expect receive("box") == "TEST 1 source -"
-    expect receive("player") == ""
-  })
-}
-
-test "a device gets the partner with whom it has the most to try" {
-  with_relay(() => {
-    dial_in("plain", "acme", "1.0 source hdr")
-    dial_in("rich", "acme", "1.0 source hdr,arc,cec")
-    dial_in("tv", "bolt", "1.0 sink hdr,arc,cec")
-    for name in ["plain", "rich"] { expect send(name, "READY") == "OK" }
-    expect send("tv", "READY") == "OK\nTEST 1 sink hdr,arc,cec"
-    expect receive("rich") == "TEST 1 source hdr,arc,cec"
-    for name in ["plain", "tv"] { expect send(name, "READY") == "ERR out_of_order" }
-  })
-}
-
-test "when several devices are ready at once, only one gets the free partner" {
-  with_relay(() => {
-    dial_in("tv", "bolt", "1.0 sink hdr")
-    expect send("tv", "READY") == "OK"
-    for i in 0..3 { dial_in("box{i}", "acme", "1.0 source hdr") }
-    replies = simulate(only: [], () => tasks.map_index(3, i => send("box{i}", "READY")))
-    expect replies.sorted() == ["OK", "OK", "OK\nTEST 1 source hdr"]
-    expect receive("tv") == "TEST 1 sink hdr"
-  })
-}
-
-test "a device that dials in again takes over from its old connection" {
-  with_relay(() => {
-    start_first_test()
-    sign_in("again", "bolt")
-    expect send("again", "DEVICE tv 1.0 sink hdr,cec") == "OK"
-    last_words = write_bytes("tv", "", 1s)
-    expect last_words.bytes() == "END 1 void\nBYE replaced\n" and last_words.is_closed()
-
-    expect receive("box") == "END 1 void"
-    expect send("box", "READY") == "OK"
-    expect send("again", "READY") == "OK\nTEST 2 sink hdr"
-  })
-}
-
-// ## Traffic
-
-test "traffic reaches only the partner, unchanged and in order, until the test ends" {
-  with_relay(() => {
-    start_first_test()
-    dial_in("spy", "core", "1.0 sink hdr")
-    expect send("spy", "SEND 1 noise") == "ERR not_in_test"
-    expect send("box", "SEND 1  two  spaces \nSEND 1 \nSEND 1 END 1 passed") == "OK\nOK\nOK"
-    expect receive("tv") == "DATA 1  two  spaces \nDATA 1 \nDATA 1 END 1 passed"
-
-    // A device that has given its verdict may still have to answer its partner.
-    expect send("tv", "VERDICT 1 pass\nSEND 1 ack") == "OK\nOK"
-    expect receive("box") == "DATA 1 ack"
-    expect send("box", "VERDICT 1 pass") == "OK\nEND 1 passed"
-    expect send("box", "SEND 1 late") == "ERR not_in_test"
-    expect receive("tv") == "END 1 passed"
-    expect receive("spy") == ""
-  })
-}
-
-test "traffic that crosses keeps its order in each direction" {
-  with_relay(() => {
-    start_first_test()
-    heard = simulate(only: [], () => {
-      tasks.map(["box", "tv"], name => send(name, "SEND 1 {name} a\nSEND 1 {name} b"))
-    })
-
-    expect heard.map(text => text.lines().filter(line => line != "OK").join(";"))
-      == ["DATA 1 tv a;DATA 1 tv b", "DATA 1 box a;DATA 1 box b"]
-  })
-}
-
-test "a sender is refused while its partner is behind, and nothing that was accepted is lost" {
-  with_relay(() => {
-    start_first_test()
-    filler = "x".repeat(60_000)
-    replies = List.filled_by(9, i => send("box", "SEND 1 {i}{filler}"))
-    accepted = replies.count(reply => reply == "OK")
-    expect 4 <= accepted < 9 and replies[accepted..].all(reply => reply == "ERR partner_behind")
-
-    expect receive("tv") == List.filled_by(accepted, i => "DATA 1 {i}{filler}").join("\n")
-    expect send("box", "SEND 1 {filler}") == "OK"
-  })
-}
-
 // ## Verdicts
 
 test "a test passes only when both sides say so" {
@@ -219,21 +77,6 @@ test "a device that's too far behind in its reading to be told of a test frees i
     expect send("box", "READY") == "OK\nTEST 1 source hdr"
     wait(1m)
     expect receive("box") == "END 1 void"
-  })
-}
-
-test "settling a failure comes before trying more features" {
-  with_relay(() => {
-    start_first_test()
-    expect send("box", "VERDICT 1 fail") == "OK"
-    expect send("tv", "VERDICT 1 pass") == "OK\nEND 1 failed"
-    expect receive("box") == "END 1 failed"
-
-    dial_in("fresh", "acme", "1.0 source hdr,arc,cec")
-    for name in ["fresh", "box"] { expect send(name, "READY") == "OK" }
-    dial_in("screen", "core", "1.0 sink hdr,arc,cec")
-    expect send("screen", "READY") == "OK\nTEST 2 sink hdr,arc"
-    expect receive("box") == "TEST 2 source hdr,arc"
   })
 }
 
