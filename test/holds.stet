@@ -1,53 +1,22 @@
 // Lets 256 holds run out together on the built relay, where choosing their tests takes seconds. A
 // simulation can't show this, since work takes no time there.
-import exec
 import net
-import settings
 import tasks
 import server/listener { Connection }
+import ./built_relay { feature_list, sign_in, with_relay }
 
 const hold_count = 256
 const timeout = 5s
 
+// With this many to each, no maker has both sources and sinks.
 const devices_per_maker = 64
-
-const sink_makers: Literal =
-  "maker0:token-of-maker-0,maker1:token-of-maker-1,maker2:token-of-maker-2,maker3:token-of-maker-3"
-
-const source_makers: Literal =
-  "maker4:token-of-maker-4,maker5:token-of-maker-5,maker6:token-of-maker-6,maker7:token-of-maker-7"
-
-const box_maker: Literal = "maker8:token-of-maker-8"
 
 // A line may be read this long after it was sent, which makes its test look shorter than it was.
 const reading_delay = 250ms
 
 fn main() {
-  program = Env.get("PROGRAM") else panic("PROGRAM isn't set")
-  port = settings.port("PORT") else panic("PORT isn't set")
-  arguments = [
-    "--listen",
-    "127.0.0.1:{port}",
-    "--features",
-    all_features(),
-    "--test-timeout",
-    "{timeout}",
-  ]
-  start = exec.Start {
-    output: :pipe,
-    error: :inherit,
-    settings: [exec.EnvVar { name: "MAKERS", value: "{sink_makers},{source_makers},{box_maker}" }],
-  }
-
-  :started(relay) =
-    exec.start(exec.any_program(program, arguments), start) else panic("the relay didn't start")
-  if Exec.stream(relay, :output)?.next() is none { panic("the relay didn't start") }
-
-  run_out_holds(port)
-  if exec.stop(relay, :term, 10s) is not :exited(0) { panic("the relay didn't stop cleanly") }
+  with_relay(["--test-timeout", "{timeout}"], port => run_out_holds(port))
 }
-
-fn all_features() -> Text { List.filled_by(64, i => "f{i}").join(",") }
 
 // The socket is kept so that it stays open. The times are those of its last test.
 type Client {
@@ -59,11 +28,9 @@ type Client {
 
 fn dial_in(port: net.Port, device: Int, role: Str, firmware: Str = "1") -> Client {
   socket = net.connect("127.0.0.1", port)
-  var connection = listener.wrap_outgoing(socket.id(), 120s)
-  connection.send("LOGIN token-of-maker-{device / devices_per_maker}\n")
-  connection.send("DEVICE d{device} {firmware} {role} {all_features()}\n")
+  connection = sign_in(socket, device / devices_per_maker, patience: 120s)
   var client = Client { socket, connection }
-  for _ in 0..2 { _ = client.next("OK") }
+  client.ask("DEVICE d{device} {firmware} {role} {feature_list(64)}")
   client
 }
 

@@ -1,33 +1,18 @@
 // Runs whole events against the built relay, for what a simulation can't show: real sockets, many
 // devices at once, and the largest line and feature list.
-import exec
 import net
-import settings
 import tasks
 import server/listener { Connection }
+import ./built_relay { feature_list, sign_in, with_relay }
 
 const maker_count = 4
 
-const makers: Literal =
-  "maker0:token-of-maker-0,maker1:token-of-maker-1,maker2:token-of-maker-2,maker3:token-of-maker-3"
-
 const max_line_size = 64 << 10
 
-fn main() {
-  program = Env.get("PROGRAM") else panic("PROGRAM isn't set")
-  port = settings.port("PORT") else panic("PORT isn't set")
-  arguments = ["--listen", "127.0.0.1:{port}", "--features", feature_list(64)]
-  start = exec.Start {
-    output: :pipe,
-    error: :inherit,
-    settings: [exec.EnvVar { name: "MAKERS", value: "{makers}" }],
-  }
+fn main() { with_relay(port => run_events(port)) }
 
-  :started(relay) =
-    exec.start(exec.any_program(program, arguments), start) else panic("the relay didn't start")
-  if Exec.stream(relay, :output)?.next() is none { panic("the relay didn't start") }
-
-  // Each event gives the same devices new firmware, which has to clear the last one's findings.
+// Each event gives the same devices new firmware, which has to clear the last one's findings.
+fn run_events(port: net.Port) {
   run_event(port, Event { firmware: "crowd", devices: 64, features: 6, broken: "f3", payload: 40 })
   run_event(port, Event { firmware: "mended", devices: 64, features: 6, broken: none, payload: 40 })
   run_event(port, Event { firmware: "rich", devices: 4, features: 64, broken: "f63", payload: 40 })
@@ -38,25 +23,14 @@ fn main() {
     broken: "f1",
     payload: max_line_size - 16,
   })
-
-  if exec.stop(relay, :term, 10s) is not :exited(0) { panic("the relay didn't stop cleanly") }
 }
 
 // Every device has the first `features` features. Only device 0 has a fault, in `broken` as a sink.
 // With none, the last event's fault has been mended, and the devices ask to be held for retests.
 data Event { firmware: Text, devices: Size, features: Size, broken: Text?, payload: Size }
 
-fn feature_list(count: Size) -> Text { List.filled_by(count, i => "f{i}").join(",") }
-
 fn read_reply(edit connection: Connection) -> Text {
   connection.read_line(max_line_size).utf8_lossy()
-}
-
-fn sign_in(socket: net.Conn, maker: Int) -> Connection {
-  var connection = listener.wrap_outgoing(socket.id(), 60s)
-  connection.send("LOGIN token-of-maker-{maker}\n")
-  if read_reply(edit connection) != "OK maker{maker}" { panic("a maker couldn't sign in") }
-  connection
 }
 
 fn run_event(port: net.Port, event: Event) {
@@ -75,7 +49,7 @@ fn run_event(port: net.Port, event: Event) {
 // In each test, a device sends one message, and gives its verdict once it has its partner's.
 fn play(port: net.Port, event: Event, device: Int) {
   socket = net.connect("127.0.0.1", port)
-  var connection = sign_in(socket, device % maker_count), verdict = ""
+  var connection = sign_in(socket, device % maker_count, patience: 60s), verdict = ""
   features = feature_list(event.features)
   ready = if event.broken is none { "READY retest\n" } else { "READY\n" }
   connection.send("DEVICE d{device} {event.firmware} source,sink {features}\n{ready}")
@@ -101,7 +75,7 @@ fn play(port: net.Port, event: Event, device: Int) {
 
 fn wait_for_report(port: net.Port, event: Event) {
   socket = net.connect("127.0.0.1", port)
-  var connection = sign_in(socket, 0)
+  var connection = sign_in(socket, 0, patience: 60s)
   for _ in 0..1_200 {
     if tasks.sleep(100ms) is not :woke { break }
     connection.send("REPORT\n")
