@@ -2,8 +2,8 @@
 import server/scenarios { power_loss, send_sigterm, set_disk_fault, start }
 import ./drawn_event { Naming, Steps }
 import ./scenes/helpers {
-  dial_in, is_first_test_repeated, pass_first_test, receive, report_of, send, start_first_test,
-  with_relay,
+  all_features, arguments_for, dial_in, is_first_test_repeated, pass_first_test, receive, report_of,
+  send, sign_in, start_first_test, with_relay,
 }
 
 with scenarios
@@ -72,4 +72,34 @@ test "reports can be read after a restart on a full disk" {
     start([])
     expect report_of("acme") == expected
   })
+}
+
+test "a feature that's dropped at a restart stays in the event, and new ones come after it" {
+  with_relay(features: "hdr,arc", () => {
+    dial_in("tv", "bolt", "3.2 sink hdr,arc")
+    start(arguments_for("cec,arc"))
+    expect report_of("bolt")[0] == "DEVICE tv 3.2 sink hdr,arc"
+
+    sign_in("again", "bolt")
+    expect send("again", "DEVICE tv 3.2 sink hdr,arc,cec") == "ERR same_firmware"
+    expect send("again", "DEVICE tv 3.3 sink cec,arc,hdr") == "OK"
+    expect report_of("bolt")[0] == "DEVICE tv 3.3 sink hdr,arc,cec"
+  })
+}
+
+test "a bad setting stops the relay before it listens" {
+  arguments = each(
+    arguments_for(all_features) + ["--test-timeout", "500ms"],
+    arguments_for("hdr,a:b"),
+    arguments_for(List.filled_by(65, i => "f{i}").join(",")),
+  )
+  scenarios.run(main, autostart: false, settings: ["MAKERS=acme:token-of-maker-acme"], () => {
+    ended = scenarios.run_command(arguments.join(" "))
+    expect ended.exit_code == 2 and not (ended.stdout + ended.stderr).contains("listening")
+    expect ended.stderr.contains(arguments[arguments.size - 2])  // It names the bad setting.
+  })
+}
+
+test "the shortest test timeout is a second" {
+  with_relay(extra: ["--test-timeout", "1s"], () => sign_in("desk", "acme"))
 }

@@ -182,3 +182,23 @@ test "a fluke on one feature doesn't hide a fault in a pair with it" {
     ]
   })
 }
+
+test "a pass disproves a failure that comes after it" {
+  with_relay(() => {
+    fail_on_hdr()
+    for (number, verdict) in [(7, "pass"), (8, "fail")] {
+      expect ask("bolt", "RETEST 6") == "OK"
+      run_test(number, "hdr", verdict)
+    }
+
+    expect report_of("bolt")[3..] == [
+      "FINDING tied peer#1/source/hdr,arc|peer#1/source/hdr,cec|tv/sink/hdr,arc|tv/sink/hdr,cec failures=1 tests=1",
+      "FINDING weak peer#1/source/hdr|tv/sink/hdr failures=2 tests=6,8",
+      "RETEST 6 {bolt_view} hdr failed test=8",
+    ]
+
+    flash_tv("3.3")
+    expect lines_of("bolt", "RETEST")
+      == ["RETEST 1 {bolt_view} hdr,arc,cec open was=3.2", "RETEST 8 {bolt_view} hdr open was=3.2"]
+  })
+}

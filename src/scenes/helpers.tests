@@ -8,7 +8,7 @@ import ../main
 const makers: [Str] = ["acme", "bolt", "core", "dyne", "echo", "flux"]
 pub const all_features = "hdr,arc,cec"
 
-fn arguments_for(features: Str) -> List<Text> {
+pub fn arguments_for(features: Str) -> List<Text> {
   ["--listen", "127.0.0.1:8090", "--features", features]
 }
 

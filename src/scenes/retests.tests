@@ -202,3 +202,23 @@ test "a pass on earlier firmware doesn't close a retest" {
     }
   })
 }
+
+test "a build that fails everything loses an earlier fault's retest, and more tests find the fault" {
+  with_relay(() => {
+    fail_on_hdr()
+    flash_tv("3.3")
+    run_test(7, "hdr", "fail")
+    run_test(8, "-", "fail")
+    flash_tv("3.4")
+    run_test(9, "-", "pass")
+    expect lines_of("bolt", "FINDING") == []
+    expect lines_of("bolt", "RETEST") == ["RETEST 8 {bolt_view} - passed test=9 was=3.3"]
+
+    for at, features in [all_features, "cec", "hdr", "arc", "arc,cec"] {
+      run_test(10 + at, features, if features.contains("hdr") { "fail" } else { "pass" })
+    }
+
+    expect lines_of("bolt", "FINDING")
+      == ["FINDING tied peer#1/source/hdr|tv/sink/hdr failures=2 tests=10,12"]
+  })
+}

@@ -1,7 +1,10 @@
-// Scenes in which two devices send each other test traffic.
+// Scenes in which two devices send each other test traffic, and the limits on any line.
 import tasks
-import server/scenarios
-import ./helpers { dial_in, receive, send, start_first_test, with_relay }
+import server/scenarios { wait, write_bytes }
+import ./helpers {
+  all_features, begin_test, dial_in, dial_in_box_and_tv, receive, send, sign_in, start_first_test,
+  with_relay,
+}
 
 with scenarios
 
@@ -45,5 +48,48 @@ test "a sender is refused while its partner is behind, and nothing that was acce
 
     expect receive("tv") == List.filled_by(accepted, i => "DATA 1 {i}{filler}").join("\n")
     expect send("box", "SEND 1 {filler}") == "OK"
+  })
+}
+
+// ## Long lines and silence
+
+// Returns the last lines that the named connection was sent, once it has been closed.
+fn last_words(connection: Str, request: Str = "") -> Text {
+  reply = write_bytes(connection, request, 1s)
+  expect reply.is_closed()
+  reply.bytes().utf8_lossy().trim_end()
+}
+
+test "a line may have 65,536 bytes, and one more disconnects its sender" {
+  with_relay(() => {
+    dial_in_box_and_tv()
+    begin_test(1, all_features)
+    payload = "x".repeat(65_536 - "SEND 1 ".size)
+    expect send("box", "SEND 1 {payload}") == "OK"
+    expect receive("tv") == "DATA 1 {payload}"
+
+    expect last_words("box", "SEND 1 {payload}x\n") == "BYE too_long"
+    expect receive("tv") == "END 1 void"
+  })
+}
+
+test "a line has 30 s to arrive once it has begun" {
+  with_relay(() => {
+    dial_in_box_and_tv()
+    begin_test(1, all_features)
+    expect write_bytes("box", "SEND 1 half a li", 29.5s).bytes() == ""
+    expect last_words("box") == "BYE idle"
+    expect receive("tv") == "END 1 void"
+  })
+}
+
+test "a minute's silence closes a connection, unless it has dialed in a device" {
+  with_relay(() => {
+    dial_in("cam", "core", "1 source {all_features}")
+    sign_in("desk", "acme")
+    expect write_bytes("desk", "", 59.5s).bytes() == ""
+    expect last_words("desk") == "BYE idle"
+    wait(5s)
+    expect send("cam", "READY") == "OK"
   })
 }
