@@ -2,7 +2,7 @@
 // a restart is a disconnection like any other.
 import shared_state { Queue, SharedState, Table, Tx, Visitor }
 import tasks
-import ./couples { Assignment, Couple, Pairing }
+import ./couples { Couple, Pairing }
 import ./devices { Device, DeviceId, Role }
 import ./planner { Plan }
 import ./protocol { Notice, Outcome }
@@ -10,7 +10,7 @@ import ./referee { Test }
 import ./refusal { Refusal }
 import ./results { Result, TestNumber, Verdict }
 import ./state { State }
-import ./voids { Setbacks, SetbackTable, Voids }
+import ./voids { VoidTable }
 
 // How many bytes of traffic may wait for one device. A message counts for more than its payload, so
 // that empty ones can't pile up.
@@ -65,7 +65,7 @@ data Running { bench: Bench, trial: Test, told_at: List<MonotonicTime> = [] }
 pub type Lobby {
   seats: Table<SeatId, Seat> = Table(),
   running: Table<TestNumber, Running> = Table(),
-  pub readonly setbacks: SetbackTable = Table(),
+  pub readonly voids: VoidTable = VoidTable(),
   last_seat: Size = 0,
   last_turn: Size = 0,
   last_test: TestNumber,
@@ -79,7 +79,7 @@ pub fn new(last_test: TestNumber) -> SharedState<Lobby> {
 fn Lobby.visit_tables(edit self, edit visitor: Visitor) {
   @seats.visit_with_rows(edit visitor, Seat.visit_tables)
   @running.visit(edit visitor)
-  @setbacks.visit(edit visitor)
+  @voids.visit(edit visitor)
 }
 
 fn Seat.visit_tables(edit self, edit visitor: Visitor) { @outbox.visit(edit visitor) }
@@ -205,7 +205,7 @@ pub fn Lobby.retry_if_due(edit self, edit tx: Tx, id: SeatId, state: State, now:
   if now - wait.since < first_pause * (1 << wait.pauses) { return }
   @seats.at_to_edit(id).activity = :waiting(Wait { ..wait, pauses: wait.pauses + 1 })
 
-  benches = @benches_for(id).filter(bench => @has_setbacks(bench))
+  benches = @benches_for(id).filter(bench => @has_had_voids(bench))
   if @best_test(benches, state) is some((bench, plan)) { @start_test(edit tx, bench, plan) }
 }
 
@@ -288,7 +288,7 @@ fn Lobby.plan_for(self, bench: Bench, state: State) -> Plan? {
   }
 
   couple = try Couple.of(@seats.at(bench.source).device, @seats.at(bench.sink).device)
-  voids = @voids_of(couple)
+  voids = @voids.get(couple)
   retest = planner.plan_retest(couple, state.open_retests(couple.pairing()), voids)
   if retest?.worth.purpose == :retest { return retest }
   if @is_held(bench.source) or @is_held(bench.sink) { return none }
@@ -303,33 +303,9 @@ fn Lobby.pauses_of(self, id: SeatId) -> Size {
   if @seats.at(id).activity is :waiting(wait) { wait.pauses } else { 0 }
 }
 
-fn Lobby.has_setbacks(self, bench: Bench) -> Bool {
+fn Lobby.has_had_voids(self, bench: Bench) -> Bool {
   (source, sink) = (@seats.at(bench.source).device.id, @seats.at(bench.sink).device.id)
-  @setbacks.has(Pairing { source, sink })
-}
-
-fn Lobby.voids_of(self, couple: Couple) -> Voids {
-  if @setbacks.get(couple.pairing()) is some(known) and known.couple == couple {
-    known.voids
-  } else {
-    Voids()
-  }
-}
-
-fn Lobby.note_void(edit self, assignment: Assignment) {
-  var voids = @voids_of(assignment.couple)
-  voids.add(assignment.features)
-  @setbacks.put(
-    assignment.couple.pairing(),
-    Frozen.of(Setbacks { couple: assignment.couple, voids }),
-  )
-}
-
-// A result closes any retest with its features, so the next one's count starts afresh.
-fn Lobby.note_result(edit self, assignment: Assignment) {
-  if @voids_of(assignment.couple).tries_of(assignment.features) == 0 { return }
-  @setbacks.at_to_edit(assignment.couple.pairing())
-    .edit_value(known => { known.voids.forget_tries(assignment.features) })
+  @voids.by_pairing.has(Pairing { source, sink })
 }
 
 pub fn Lobby.waiting_in_order(self) -> List<SeatId> {
@@ -377,7 +353,7 @@ fn Lobby.awaits_partner(self, id: SeatId, connected: Map<DeviceId, SeatId>, stat
     source = connected.get(pairing.source) else return false
     sink = connected.get(pairing.sink) else return false
     couple = Couple.of(@seats.at(source).device, @seats.at(sink).device) else return false
-    planner.plan_retest(couple, state.open_retests(pairing), @voids_of(couple))?.worth.purpose
+    planner.plan_retest(couple, state.open_retests(pairing), @voids.get(couple))?.worth.purpose
       == :retest
   })
 }
@@ -556,7 +532,7 @@ pub fn Lobby.end_overdue_tests(edit self, edit tx: Tx, now: MonotonicTime, timeo
 fn Lobby.cut_short(edit self, edit tx: Tx, number: TestNumber) {
   trial = @running.at(number).trial
   if trial.to_result() is not none { return }
-  @note_void(trial.assignment)
+  @voids.note_void(trial.assignment)
   @end_test(edit tx, number, :void)
 }
 
@@ -565,7 +541,7 @@ pub fn Lobby.end_test(edit self, edit tx: Tx, number: TestNumber, outcome: Outco
   claim @has_no_new_hold(old self)
 
   bench = @running.get(number)?.bench else return
-  if outcome is :passed | :failed { @note_result(@running.at(number).trial.assignment) }
+  if outcome is :passed | :failed { @voids.note_result(@running.at(number).trial.assignment) }
   @running.remove(number)
   tx.wake_all(test_ended)
   for id in [bench.source, bench.sink] {

@@ -163,7 +163,7 @@ fn World.first_of_the_best(self, options: [(Gadget, Gadget)]) -> (Gadget, Gadget
     if @is_either_held(source, sink) { return none }
     couple = couple_of(devices[Int(source)], devices[Int(sink)])
     evidence = @state.evidence(couple.pairing())
-    plan = planner.plan(couple, evidence, @expected.size, @hall.voids_of(couple))
+    plan = planner.plan(couple, evidence, @expected.size, @hall.voids.get(couple))
     if plan?.worth is some(worth) and worth.pauses() == 0 { return ((source, sink), worth.rank()) }
     if @due_retests(source, sink).is_empty() { return none }
     ((source, sink), planner.Worth { purpose: :retry, value: 0 }.rank())
@@ -445,7 +445,7 @@ fn World.check_stalls(self) {
   event = PlainEvent { ..@event, voids: @void_tests() }
   for client in @clients {
     device = @hall.seats.at(client.seat).device
-    found = stalls.find(@state, @hall.setbacks, device.maker)
+    found = stalls.find(@state, @hall.voids, device.maker)
     for role in client.gadget.roles {
       by_combo = found.get(tallies.Side { device: device.id, role }) else Map()
       for bits in parts_of(client.gadget.bits) {

@@ -9,14 +9,14 @@ import ./refusal { Refusal }
 import ./report
 import ./results { Result, TestNumber }
 import ./state { agree_on_names_of, differ_only_in_names, State }
-import ./voids { SetbackTable }
+import ./voids { VoidTable }
 
 // A report is the same line for line, so its order and its `peer#` numbers give nothing away.
 // The void tests are the lobby's, which is the same in both events.
-pub proof fn report_ignores_other_names(a: State, b: State, setbacks: SetbackTable, reader: Str) {
+pub proof fn report_ignores_other_names(a: State, b: State, voids: VoidTable, reader: Str) {
   require differ_only_in_names(a, b), agree_on_names_of(a, b, reader)
-  claim if report.lines_for(a, setbacks, reader) returns in_a {
-    if report.lines_for(b, setbacks, reader) returns in_b { in_a == in_b }
+  claim if report.lines_for(a, voids, reader) returns in_a {
+    if report.lines_for(b, voids, reader) returns in_b { in_a == in_b }
   }
 
   if a.find_maker(reader) is some(maker) { state.own_devices_agree(a, b, maker) }

@@ -10,26 +10,26 @@ import ./retests { Retest }
 import ./stalls
 import ./state { Registration, State }
 import ./tallies { Side }
-import ./voids { SetbackTable }
+import ./voids { VoidTable }
 
 const max_tests_listed = 10
 
 // The maker that the report is for, and the only names that it may show.
 data Reader { maker: MakerId, own_names: Map<DeviceId, Name> }
 
-pub fn lines_for(state: State, setbacks: SetbackTable, maker_name: Str) -> List<Text> {
+pub fn lines_for(state: State, voids: VoidTable, maker_name: Str) -> List<Text> {
   maker = state.find_maker(maker_name) else return []
   own = state.registrations_of(maker)
 
   // These two read no names from the state, which is what privacy.stet's proof rests on.
-  result_lines(state, maker, own) + stalled_lines(state, setbacks, maker, own)
+  result_lines(state, maker, own) + stalled_lines(state, voids, maker, own)
 }
 
 // Whichever tests were void, a report is the same up to its STALLED lines.
 pub proof fn voids_change_only_stalled_lines(
   state: State,
-  a: SetbackTable,
-  b: SetbackTable,
+  a: VoidTable,
+  b: VoidTable,
   maker_name: Str,
 ) {
   claim if lines_for(state, a, maker_name) returns in_a {
@@ -173,13 +173,13 @@ fn failed_version(own: Registration, pairing: Pairing, retest: Retest) -> Name? 
 // These name no partner, since one that has had only void tests has no alias.
 fn stalled_lines(
   state: State,
-  setbacks: SetbackTable,
+  voids: VoidTable,
   maker: MakerId,
   own: [(Name, Registration)],
 ) -> List<Text> {
   claim every line in result { line.starts_with("STALLED ") }
 
-  stalled = stalls.find(state, setbacks, maker)
+  stalled = stalls.find(state, voids, maker)
   var lines = List<Text>()
   for (name, known) in own {
     abilities = state.device(known.id).abilities

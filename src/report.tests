@@ -1,11 +1,10 @@
-import shared_state { Table }
+import ./couples { Assignment }
 import ./devices { Abilities, Device }
 import ./features { Catalog }
 import ./fixtures { couple_of, either_role, failing, passing }
 import ./model { PlainTest }
 import ./plain_report { feature_names, PlainDevice, PlainRelay }
 import ./results { Result, Verdict }
-import ./voids { Setbacks, Voids }
 
 fn save(edit state: State, source: Device, sink: Device, finished: Result) {
   number = TestNumber(Int(state.last_test) + 1)
@@ -30,7 +29,7 @@ fn sample_event(names: [Name; 7]) -> State {
 const usual_names: [Name; 7] = ["acme", "bolt", "core", "box", "player", "2.0", "3.0"]
 
 test "a report shows a maker's coverage, pairings and findings" {
-  expect lines_for(sample_event(usual_names), Table(), "acme") == [
+  expect lines_for(sample_event(usual_names), VoidTable(), "acme") == [
     "DEVICE tv 1.0 sink hdr,arc",
     "COVERAGE tv/sink features=2 features_tried=2 features_passed=1 pairs=1 pairs_tried=1 pairs_passed=0",
     "PAIRING peer#1/source tv/sink passed=0 failed=2",
@@ -41,32 +40,32 @@ test "a report shows a maker's coverage, pairings and findings" {
 
 test "a partner's fault is reported under an alias, and only to those who met it" {
   state = sample_event(usual_names)
-  expect lines_for(state, Table(), "bolt").last()
+  expect lines_for(state, VoidTable(), "bolt").last()
     == "FINDING isolated peer#1/sink/hdr failures=2 tests=1,4"
-  expect lines_for(state, Table(), "core").filter(line => line.contains("peer#")) == [
+  expect lines_for(state, VoidTable(), "core").filter(line => line.contains("peer#")) == [
     "PAIRING peer#1/source player/sink passed=1 failed=0",
     "PAIRING player/source peer#2/sink passed=1 failed=0",
   ]
-  expect lines_for(state, Table(), "newcomer") == []
+  expect lines_for(state, VoidTable(), "newcomer") == []
 }
 
 test "a report is the same whatever the other makers and their devices are called" {
   renamed: [Name; 7] = ["acme", "zeta", "able", "tv", "a", "1.0", "x"]
-  expect lines_for(sample_event(renamed), Table(), "acme")
-    == lines_for(sample_event(usual_names), Table(), "acme")
+  expect lines_for(sample_event(renamed), VoidTable(), "acme")
+    == lines_for(sample_event(usual_names), VoidTable(), "acme")
 }
 
 test "a partner's new firmware takes its results out of the report, but keeps its alias" {
   var state = sample_event(usual_names)
   box = state.register("bolt", "box", "2.1", either_role(0b11))
-  expect lines_for(state, Table(), "acme")[1..] == [
+  expect lines_for(state, VoidTable(), "acme")[1..] == [
     "COVERAGE tv/sink features=2 features_tried=1 features_passed=1 pairs=1 pairs_tried=0 pairs_passed=0",
     "PAIRING peer#2/source tv/sink passed=1 failed=0",
     "RETEST 4 peer#1/source tv/sink hdr open",
   ]
 
   save(edit state, box, state.device(DeviceId(3)), failing(0))
-  expect lines_for(state, Table(), "acme").last_items(2) == [
+  expect lines_for(state, VoidTable(), "acme").last_items(2) == [
     "FINDING isolated peer#1/source/- failures=1 tests=5",
     "RETEST 4 peer#1/source tv/sink hdr open",
   ]
@@ -110,7 +109,7 @@ type Steps = List<Step> where it.size <= 16
 type World {
   state: State,
   plain: PlainRelay,
-  setbacks: SetbackTable = Table(),
+  voids: VoidTable = VoidTable(),
   used_numbers: List<Int> = [0],
 }
 
@@ -184,7 +183,6 @@ fn World.retest(edit self, maker: Str, nth_latest: u8, outcome: Verdict?) {
   @finish(at, failure.bits, if verdict is :passed { [] } else { Role.all })
 }
 
-// Like the lobby, this keeps an old firmware's counts until the pairing's next void test.
 fn World.cut_short(edit self, at: PairingIndex, wanted: Bits) {
   (source, sink) = pairings[at]
   bits = wanted & @plain.devices[Int(source)].bits & @plain.devices[Int(sink)].bits
@@ -197,13 +195,7 @@ fn World.cut_short(edit self, at: PairingIndex, wanted: Bits) {
   })
 
   couple = couple_of(@dial_in(source), @dial_in(sink))
-  var voids = Voids()
-  if @setbacks.get(couple.pairing()) is some(known) and known.couple == couple {
-    voids = known.voids
-  }
-
-  voids.add(FeatureSet { bits })
-  @setbacks.put(couple.pairing(), Frozen.of(Setbacks { couple, voids }))
+  @voids.note_void(Assignment(couple, FeatureSet { bits }))
 }
 
 // Every other number is skipped, so that a late test can take one. A pairing's own are in order.
@@ -238,14 +230,14 @@ fn compare_reports(steps: [Step]) -> List<Text> {
       }
       :restart => {
         world.state.recount()
-        world.setbacks = Table()
+        world.voids = VoidTable()
         world.plain.event.voids.clear()
       }
     }
   }
 
   ["acme", "bolt", "core"].flat_map(reader => {
-    lines = lines_for(world.state, world.setbacks, reader)
+    lines = lines_for(world.state, world.voids, reader)
     expect lines == world.plain.report(reader)
     lines
   })

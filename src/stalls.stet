@@ -3,7 +3,7 @@ import ./devices { MakerId }
 import ./features { Combo }
 import ./state { State }
 import ./tallies { Side, Tallies }
-import ./voids { Setbacks, SetbackTable }
+import ./voids { CoupleVoids, VoidTable }
 
 const voids_before_stall = 3
 
@@ -11,9 +11,9 @@ const voids_before_stall = 3
 pub data Stall { partners: Int = 0, voids: Int = 0 }
 
 // Returns what's stalled for each side of a maker's devices.
-pub fn find(state: State, setbacks: SetbackTable, maker: MakerId) -> Map<Side, Map<Combo, Stall>> {
+pub fn find(state: State, voids: VoidTable, maker: MakerId) -> Map<Side, Map<Combo, Stall>> {
   var stalls = Map<Side, Map<Combo, Stall>>()
-  setbacks.each((pairing, known) => {
+  voids.by_pairing.each((pairing, known) => {
     [source, sink] = pairing.sides()
     if known.couple.source.maker != maker and known.couple.sink.maker != maker { return }
     own = if known.couple.source.maker == maker { source } else { sink }
@@ -27,7 +27,7 @@ pub fn find(state: State, setbacks: SetbackTable, maker: MakerId) -> Map<Side, M
   stalls
 }
 
-fn stalled_in(state: State, known: Setbacks) -> List<Combo> {
+fn stalled_in(state: State, known: CoupleVoids) -> List<Combo> {
   // The lobby keeps an old firmware's counts until that pairing next has a void test.
   if not (state.is_current(known.couple.source) and state.is_current(known.couple.sink)) {
     return []

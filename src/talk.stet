@@ -116,10 +116,10 @@ fn answer_maker(maker: Str, request: Request) -> Answer fails Refusal {
 
 // A large event's report takes a while, so other connections are served meanwhile.
 fn report_for(maker: Str) -> Text fails Refusal {
-  setbacks = shared_state.read(lobby.Shared, hall => hall.setbacks)
+  voids = shared_state.read(lobby.Shared, hall => hall.voids)
   state = database.state()
   cores.compute(() => {
-    lines = report.lines_for(state, setbacks, maker)
+    lines = report.lines_for(state, voids, maker)
     "OK {lines.size}\n" + lines.map(line => "{line}\n").join("")
   }) else fail Refusal.try_later
 }

@@ -1,11 +1,13 @@
-// Counts the tests of one pairing that were cut short. They prove nothing, so they aren't saved.
+// Counts the tests of each pairing that were cut short. They prove nothing, so they aren't saved.
 // They only change how the planner goes about what's left to try, and show what has stalled.
-import shared_state { Table }
-import ./couples { Couple, Pairing }
+import shared_state { Table, Visitor }
+import ./couples { Assignment, Couple, Pairing }
 import ./features { Combo, FeatureSet }
 
 // One void test may be an accident, so it changes nothing.
 const voids_before_retry = 2
+
+// ## One pairing
 
 pub type Voids {
   by_combo: Map<Combo, Int> = Map(),
@@ -18,15 +20,9 @@ pub type Voids {
   tries: Map<FeatureSet, Int> = Map(),
 }
 
-// A pairing's void tests. They're ignored once new firmware has made it a different couple.
-pub data Setbacks { couple: Couple, voids: Voids }
-
-// A test that's void while a report is reading this table has it copied, so its rows are shared.
-pub type SetbackTable = Table<Pairing, Frozen<Setbacks>>
-
 pub fn Voids.new() -> Voids { Voids {} }
 
-pub fn Voids.add(edit self, features: FeatureSet) {
+fn Voids.add(edit self, features: FeatureSet) {
   // A void test adds nothing to the count of a retry with other features, and a new retry has none.
   claim every other: FeatureSet {
     if other != features {
@@ -61,12 +57,44 @@ pub fn Voids.of_retried_retest(self, features: FeatureSet) -> Int? {
 
 pub fn Voids.tries_of(self, features: FeatureSet) -> Int { @tries.get(features) else 0 }
 
-pub fn Voids.forget_tries(edit self, features: FeatureSet) { _ = @tries.swap_remove(features) }
-
 // Returns how many of the tests included this combo.
 pub fn Voids.count(self, combo: Combo) -> Int { @by_combo.get(combo) else 0 }
 
 // Returns the combos that at least this many of the tests included.
 pub fn Voids.part_of_at_least(self, tests: Int) -> List<Combo> {
   @by_combo.keys().filter(combo => @count(combo) >= tests)
+}
+
+// ## Every pairing
+
+// A pairing's void tests. They're ignored once new firmware has made it a different couple.
+pub data CoupleVoids { couple: Couple, voids: Voids }
+
+// A test that's void while a report is reading this table has it copied, so its rows are shared.
+pub type VoidTable { pub readonly by_pairing: Table<Pairing, Frozen<CoupleVoids>> = Table() }
+
+pub fn VoidTable.new() -> VoidTable { VoidTable {} }
+
+pub fn VoidTable.visit(edit self, edit visitor: Visitor) { @by_pairing.visit(edit visitor) }
+
+pub fn VoidTable.get(self, couple: Couple) -> Voids {
+  if @by_pairing.get(couple.pairing()) is some(known) and known.couple == couple {
+    known.voids
+  } else {
+    Voids()
+  }
+}
+
+pub fn VoidTable.note_void(edit self, assignment: Assignment) {
+  couple = assignment.couple
+  var voids = @get(couple)
+  voids.add(assignment.features)
+  @by_pairing.put(couple.pairing(), Frozen.of(CoupleVoids { couple, voids }))
+}
+
+// A result closes any retest with its features, so the next one's count starts afresh.
+pub fn VoidTable.note_result(edit self, assignment: Assignment) {
+  if @get(assignment.couple).tries_of(assignment.features) == 0 { return }
+  @by_pairing.at_to_edit(assignment.couple.pairing())
+    .edit_value(known => { _ = known.voids.tries.swap_remove(assignment.features) })
 }
