@@ -1,9 +1,10 @@
 // The devices that are connected now, and the tests that they're running. None of this is saved, so
 // a restart is a disconnection like any other.
-import shared_state { Queue, SharedState, Table, Tx, Visitor }
+import shared_state { SharedState, Table, Tx, Visitor }
 import tasks
 import ./couples { Couple, Pairing }
 import ./devices { Device, DeviceId, Role }
+import ./outbox { Outbox }
 import ./planner { Plan }
 import ./protocol { Notice, Outcome }
 import ./referee { Test }
@@ -11,11 +12,6 @@ import ./refusal { Refusal }
 import ./results { Result, TestNumber, Verdict }
 import ./state { State }
 import ./voids { VoidTable }
-
-// How many bytes of traffic may wait for one device. A message counts for more than its payload, so
-// that empty ones can't pile up.
-const max_backlog = 256 << 10
-const message_overhead = 64
 
 // A waiting device's first pause ends after this long, and each later one doubles its wait.
 const first_pause = 10s
@@ -49,12 +45,7 @@ type Activity =
   | testing(number: TestNumber, role: Role)
   | replaced  // The device has dialed in again, so this connection is about to be closed.
 
-type Seat {
-  device: Device,
-  activity: Activity = :idle,
-  outbox: Queue<Notice> = Queue(),
-  backlog: Size = 0,
-}
+type Seat { device: Device, activity: Activity = :idle, outbox: Outbox = Outbox() }
 
 // The seats that a test is run between.
 data Bench { source: SeatId, sink: SeatId }
@@ -478,9 +469,7 @@ pub fn Lobby.pass_on(edit self, edit tx: Tx, id: SeatId, number: TestNumber, pay
   partner = @running.at(number).bench.seat(role.opposite())
   if @role_in(partner, number) is none { fail Refusal.not_in_test }  // The result is being saved.
 
-  backlog = @seats.at(partner).backlog + payload.size + message_overhead
-  if backlog > max_backlog { fail Refusal.partner_behind }
-  @seats.at_to_edit(partner).backlog = backlog
+  if not @seats.at(partner).outbox.has_room_for(payload) { fail Refusal.partner_behind }
   @tell(edit tx, partner, :traffic(number, payload))
 }
 
@@ -562,17 +551,14 @@ spec fn announces_result(notice: Notice) -> Bool {
 pub fn doorbell(id: SeatId) -> tasks.Notify { notice_added.derive(Int(id)) }
 
 fn Lobby.tell(edit self, edit tx: Tx, id: SeatId, take notice: Notice) {
-  @seats.at_to_edit(id).outbox.push_back(notice)
+  @seats.at_to_edit(id).outbox.push(notice)
   tx.wake_all(doorbell(id))
 }
 
 pub fn Lobby.has_notices(self, id: SeatId) -> Bool { not @seats.at(id).outbox.is_empty() }
 
 pub fn Lobby.take_notices(edit self, id: SeatId) -> List<Notice> {
-  edit seat = @seats.at_to_edit(id)
-  seat.backlog = 0
-  var notices = List<Notice>()
-  while seat.outbox.pop_front() is some(notice) { notices.push(notice) }
+  notices = @seats.at_to_edit(id).outbox.take_all()
 
   // A test's time starts here, so none of it goes on choosing that test or any other.
   for notice in notices {
