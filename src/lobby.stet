@@ -50,8 +50,11 @@ type Seat { device: Device, activity: Activity = :idle, outbox: Outbox = Outbox(
 // The seats that a test is run between.
 data Bench { source: SeatId, sink: SeatId }
 
-// `told_at` has the time at which each seat's connection took its `TEST`.
-data Running { bench: Bench, trial: Test, told_at: List<MonotonicTime> = [] }
+// A test's time starts once both of its `TEST`s have been sent, so none of it goes on choosing that
+// test or any other.
+type Countdown = none_sent | one_sent | started(at: MonotonicTime)
+
+data Running { bench: Bench, trial: Test, countdown: Countdown = :none_sent }
 
 pub type Lobby {
   seats: Table<SeatId, Seat> = Table(),
@@ -499,6 +502,21 @@ pub fn Lobby.give_verdict(
   (trial.assignment.couple, try trial.to_result())
 }
 
+// Call this with the notices that a connection has taken, as it sends them.
+pub fn Lobby.start_countdowns(edit self, notices: [Notice], now: MonotonicTime) {
+  for notice in notices {
+    :test(number, _, _) = notice else continue
+    if edit @running.get_to_edit(number) is some(running) { running.countdown.note_sent(now) }
+  }
+}
+
+fn Countdown.note_sent(edit self, now: MonotonicTime) {
+  // The first `TEST` never starts the time, and it never starts before the last.
+  claim if self is :started(at) { old self is not :none_sent and at == now }
+
+  self = if self is :none_sent { :one_sent } else { :started(now) }
+}
+
 // A device that hangs mustn't keep its partner for good. One that's too far behind in its reading
 // to be told of the test is disconnected instead.
 pub fn Lobby.end_overdue_tests(edit self, edit tx: Tx, now: MonotonicTime, timeout: Duration) {
@@ -506,14 +524,12 @@ pub fn Lobby.end_overdue_tests(edit self, edit tx: Tx, now: MonotonicTime, timeo
 
   // A test runs out of time only once both seats have had the whole timeout.
   claim before Lobby.cut_short(hall, _, number) {
-    hall.running.get(number)?.told_at is some(times)
-      and times.size == 2
-      and every told in times { now - told >= timeout }
+    hall.running.get(number)?.countdown is some(:started(at)) and now - at >= timeout
   }
 
   for number in @running.keys() {
-    [first, second] = @running.at(number).told_at else continue
-    if now - max(first, second) >= timeout { @cut_short(edit tx, number) }
+    :started(at) = @running.at(number).countdown else continue
+    if now - at >= timeout { @cut_short(edit tx, number) }
   }
 }
 
@@ -558,15 +574,5 @@ fn Lobby.tell(edit self, edit tx: Tx, id: SeatId, take notice: Notice) {
 pub fn Lobby.has_notices(self, id: SeatId) -> Bool { not @seats.at(id).outbox.is_empty() }
 
 pub fn Lobby.take_notices(edit self, id: SeatId) -> List<Notice> {
-  notices = @seats.at_to_edit(id).outbox.take_all()
-
-  // A test's time starts here, so none of it goes on choosing that test or any other.
-  for notice in notices {
-    :test(number, _, _) = notice else continue
-    if edit @running.get_to_edit(number) is some(running) {
-      running.told_at.push(Clock.monotonic())
-    }
-  }
-
-  notices
+  @seats.at_to_edit(id).outbox.take_all()
 }

@@ -402,7 +402,9 @@ fn World.finish_saving(edit self) {
 fn World.read_notices(edit self) -> PlainTest? {
   var started = List<(Gadget, Role, TestNumber, u64)>()
   for edit client in @clients {
-    for notice in @hall.take_notices(client.seat) {
+    notices = @hall.take_notices(client.seat)
+    @hall.start_countdowns(notices, @now)
+    for notice in notices {
       if notice is :test(number, role, features) {
         expect client.is_waiting and client.gadget.roles.has(role)
         expect (features.bits & ~client.gadget.bits) == 0
@@ -684,7 +686,9 @@ test "however long it takes to choose a test and to send it, both devices get th
   for at, seat in seats {
     _ = tasks.sleep(sending[at])
     world.hall.end_overdue_tests(edit world.tx, Clock.monotonic(), timeout)
-    expect world.hall.take_notices(seat) is [:test(_, _, _)]
+    notices = world.hall.take_notices(seat)
+    expect notices is [:test(_, _, _)]
+    world.hall.start_countdowns(notices, Clock.monotonic())
   }
 
   deadline = Clock.monotonic() + timeout

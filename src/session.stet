@@ -38,7 +38,12 @@ pub fn serve(edit connection: listener.Connection, device: Device, catalog: Cata
   connection.idle_timeout = forever  // A device may wait all day. TCP keepalive drops a dead one.
   connection.send("OK\n")
   loop {
-    notices = shared_state.change(Shared, (hall, _) => hall.take_notices(presence.seat))
+    notices = shared_state.change(Shared, (hall, _) => {
+      taken = hall.take_notices(presence.seat)
+      hall.start_countdowns(taken, Clock.monotonic())
+      taken
+    })
+
     connection.send(protocol.notice_lines(notices, catalog))
     if notices.has(:replaced) { return }
 
