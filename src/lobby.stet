@@ -25,19 +25,13 @@ pub shared port Shared = SharedState<Lobby>
 // Each connection that has dialed in a device has one seat, until it closes.
 pub type SeatId = distinct Int
 
+// A hold goes through these in order, though one that runs out of time doesn't lapse first.
 type Hold =
-  | free
-  | held    // The device is given only retests.
-  | lapsed  // It has no partner left to wait for, and is about to be released.
+  | held      // The device is given only retests.
+  | lapsed    // It still is, but has no partner left to wait for.
+  | released  // Its hold has ended, and it hasn't yet had its turn to choose a partner.
 
-// A device is *released* from when its hold ends until it has had its turn to choose a partner.
-data Wait {
-  turn: Int,
-  since: MonotonicTime,
-  pauses: Size = 0,
-  hold: Hold = :free,
-  is_released: Bool = false,
-}
+data Wait { turn: Int, since: MonotonicTime, pauses: Size = 0, hold: Hold? = none }
 
 type Activity =
   | idle
@@ -153,40 +147,38 @@ pub fn Lobby.mark_ready(
 
   if @seats.at(id).activity is not :idle { fail Refusal.out_of_order }
   is_held = asks_for_hold and @awaits_partner(id, @connected(), state)
-  @pair_or_wait(edit tx, id, state, now, if is_held { :held } else { :free })
+  if not @begin_wait(edit tx, id, state, now, is_held) { return }
+  @start_best_test(edit tx, benches_for(id, @waiting_in_order()), state)
 }
 
-fn Lobby.pair_or_wait(
+// Puts a device last among those that are waiting. Returns false if it's dismissed instead.
+fn Lobby.begin_wait(
   edit self,
   edit tx: Tx,
   id: SeatId,
   state: State,
   now: MonotonicTime,
-  hold: Hold,
-) {
+  is_held: Bool,
+) -> Bool {
   claim every seat: SeatId {
     @held_since(seat) is none
       or if seat == id {
-        hold is not :free and @held_since(seat) == now
+        is_held and @held_since(seat) == now
       } else {
         @held_since(seat) == (old self).held_since(seat)
       }
   }
 
   // Another connection may have saved new firmware for this device, and ended before it joined.
-  if not state.is_current(@seats.at(id).device) { return @dismiss(edit tx, id) }
-
-  was_released = @is_released(id)
-  @last_turn += 1
-  @seats.at_to_edit(id).activity = :waiting(Wait { turn: @last_turn, since: now, hold })
-
-  // Devices that are released together choose as if each had sent `READY` in turn.
-  var benches = @benches_for(id)
-  if was_released {
-    benches.retain(bench => not (@is_released(bench.source) or @is_released(bench.sink)))
+  if not state.is_current(@seats.at(id).device) {
+    @dismiss(edit tx, id)
+    return false
   }
 
-  if @best_test(benches, state) is some((bench, plan)) { @start_test(edit tx, bench, plan) }
+  @last_turn += 1
+  hold: Hold? = if is_held { :held } else { none }
+  @seats.at_to_edit(id).activity = :waiting(Wait { turn: @last_turn, since: now, hold })
+  true
 }
 
 // A retry may be void for ever, so it's repeated only by devices that have had nothing else to do
@@ -199,8 +191,8 @@ pub fn Lobby.retry_if_due(edit self, edit tx: Tx, id: SeatId, state: State, now:
   if now - wait.since < first_pause * (1 << wait.pauses) { return }
   @seats.at_to_edit(id).activity = :waiting(Wait { ..wait, pauses: wait.pauses + 1 })
 
-  benches = @benches_for(id).filter(bench => @has_had_voids(bench))
-  if @best_test(benches, state) is some((bench, plan)) { @start_test(edit tx, bench, plan) }
+  benches = benches_for(id, @waiting_in_order()).filter(bench => @has_had_voids(bench))
+  @start_best_test(edit tx, benches, state)
 }
 
 // Starts a retest that has just been opened, if both of its devices are waiting.
@@ -222,10 +214,16 @@ fn Lobby.waiting_seat_of(self, device: DeviceId) -> SeatId? {
   @seats.keys_where((_, seat) => seat.device.id == device and seat.activity is :waiting(_)).first()
 }
 
-// Returns the ways to seat this device with one that's waiting, longest wait first.
-fn Lobby.benches_for(self, id: SeatId) -> List<Bench> {
-  @waiting_in_order()
-    .flat_map(partner => [Bench { source: partner, sink: id }, Bench { source: id, sink: partner }])
+// Returns the ways to seat this device with one of these partners, in their order.
+fn benches_for(id: SeatId, partners: [SeatId]) -> List<Bench> {
+  partners.flat_map(partner => [
+    Bench { source: partner, sink: id },
+    Bench { source: id, sink: partner },
+  ])
+}
+
+fn Lobby.start_best_test(edit self, edit tx: Tx, benches: [Bench], state: State) {
+  if @best_test(benches, state) is some((bench, plan)) { @start_test(edit tx, bench, plan) }
 }
 
 fn Lobby.best_test(self, benches: [Bench], state: State) -> (Bench, Plan)? {
@@ -314,11 +312,11 @@ pub fn Lobby.waiting_in_order(self) -> List<SeatId> {
 // ## Holds
 
 fn Lobby.is_held(self, id: SeatId) -> Bool {
-  @seats.get(id)?.activity is some(:waiting(wait)) and wait.hold is not :free
+  @seats.get(id)?.activity is some(:waiting(wait)) and wait.hold is some(:held | :lapsed)
 }
 
 spec fn Lobby.held_since(self, id: SeatId) -> MonotonicTime? {
-  if @seats.get(id)?.activity is some(:waiting(wait)) and wait.hold is not :free {
+  if @seats.get(id)?.activity is some(:waiting(wait)) and wait.hold is some(:held | :lapsed) {
     wait.since
   } else {
     none
@@ -386,15 +384,14 @@ fn Lobby.end_hold_if_due(
   claim if @held_since(id) is some(since) { now - since < timeout }
 
   :waiting(wait) = @seats.at(id).activity else return
-  if wait.hold is :lapsed or (wait.hold is :held and now - wait.since >= timeout) {
-    @seats.at_to_edit(id).activity =
-      :waiting(Wait { turn: wait.turn, since: now, is_released: true })
+  if wait.hold == :lapsed or (wait.hold == :held and now - wait.since >= timeout) {
+    @seats.at_to_edit(id).activity = :waiting(Wait { turn: wait.turn, since: now, hold: :released })
     tx.wake_all(hold_ended)
   }
 }
 
 fn Lobby.is_released(self, id: SeatId) -> Bool {
-  @seats.get(id)?.activity is some(:waiting(wait)) and wait.is_released
+  @seats.get(id)?.activity is some(:waiting(wait)) and wait.hold == :released
 }
 
 pub fn Lobby.has_released(self) -> Bool { @seats.any((id, _) => @is_released(id)) }
@@ -410,7 +407,12 @@ pub fn Lobby.pair_if_released(
   claim before Lobby.tell(_, _, _, notice) { not announces_result(notice) }
   claim @has_no_new_hold(old self)
 
-  if @is_released(id) { @pair_or_wait(edit tx, id, state, now, :free) }
+  if not @is_released(id) { return }
+  if not @begin_wait(edit tx, id, state, now, is_held: false) { return }
+
+  // Devices that are released together choose in turn, so the rest of them aren't ready yet.
+  partners = @waiting_in_order().filter(other => not @is_released(other))
+  @start_best_test(edit tx, benches_for(id, partners), state)
 }
 
 // ## Tests
