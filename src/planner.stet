@@ -1,15 +1,17 @@
 // Chooses the next test for two devices.
 //
 // A pairing is finished once each combo of its shared features has passed there, or includes one
-// that has failed there alone. Until then, untried combos are packed together into tests, and the
-// combos of a test that fails are tried again one at a time, smallest first.
+// that has failed there alone and has never passed there. Until then, untried combos are packed
+// together into tests, and the combos of a test that fails are separated one at a time, smallest
+// first.
 //
 // A combo that has only ever failed on one side is suspect in that side's other pairings too. The
-// first retry changes just the partner, which tells the two devices apart. If it fails again, the
-// combo is tried alone, which tells the features apart.
+// first separating test changes just the partner, which tells the two devices apart. If that fails
+// too, the combo is tried alone, which tells the features apart.
 //
-// A combo whose tests keep being cut short may be making a device crash. It's tried alone and last,
-// or else it would stay untried, and so be part of every test from then on.
+// A combo whose tests keep being cut short may be making a device crash. It becomes a *retry*,
+// which is tried alone and last, or else it would stay untried, and so be part of every test from
+// then on.
 //
 // A retest isn't chosen but asked for, so it's planned apart from all of those.
 import ./couples { Assignment, Couple }
@@ -106,7 +108,8 @@ pub fn plan_retest(couple: Couple, open: [Retest], voids: Voids) -> Plan? {
 
   // No retest is passed over for a later one, or put off before it has had two void tries.
   claim every retest in open {
-    if retest.features.is_within(couple.shared_features()) and voids.tries_of(retest.features) < 2 {
+    if retest.features.is_within(couple.shared_features())
+        and voids.tries_of_retest(retest.features) < 2 {
       result is some(chosen) and chosen.worth.purpose is :retest and any picked in open {
         picked.features == chosen.assignment.features and picked.failure <= retest.failure
       }
@@ -124,7 +127,7 @@ pub fn plan_retest(couple: Couple, open: [Retest], voids: Voids) -> Plan? {
     }
 
     invariant every earlier in open[..done] {
-      if earlier.features.is_within(shared) and voids.tries_of(earlier.features) < 2 {
+      if earlier.features.is_within(shared) and voids.tries_of_retest(earlier.features) < 2 {
         best is some(leader)
           and leader.worth.purpose is :retest
           and leader.worth.value >= -Int(earlier.failure)
@@ -132,7 +135,7 @@ pub fn plan_retest(couple: Couple, open: [Retest], voids: Voids) -> Plan? {
     }
 
     if not retest.features.is_within(shared) { continue }  // New firmware is replacing this couple.
-    worth = voids.of_retried_retest(retest.features).map(as_retry)
+    worth = voids.tries_of_retest_as_retry(retest.features).map(as_retry)
       else Worth { purpose: :retest, value: -Int(retest.failure) }
     best = better_of(best, Plan { assignment: Assignment(couple, retest.features), worth })
   }
@@ -185,7 +188,7 @@ fn find_needs(combos: [Combo], evidence: Evidence, voids: Voids) -> Map<Combo, N
         evidence.pairing.get(combo),
         evidence.source.get(combo),
         evidence.sink.get(combo),
-        voids.of_retried_combo(combo),
+        voids.tries_of_combo_as_retry(combo),
       )
     }
 
@@ -216,8 +219,8 @@ fn need_of(here: Tally, source: Tally, sink: Tally, retry_voids: Int?) -> Need {
   }
 
   worth = Worth { purpose, value: 1 + value_to(source, sink) + value_to(sink, source) }
-  is_second_retry = sides.any(side => side.has_only_failed() and side.failed >= 2)
-  if here.failed > 0 or is_second_retry { :alone(worth) } else { :together(worth) }
+  keeps_failing = sides.any(side => side.has_only_failed() and side.failed >= 2)
+  if here.failed > 0 or keeps_failing { :alone(worth) } else { :together(worth) }
 }
 
 // The retry with the fewest voids goes first, so that each gets its turn.

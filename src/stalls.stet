@@ -20,7 +20,7 @@ pub fn find(state: State, voids: VoidTable, maker: MakerId) -> Map<Side, Map<Com
     for combo in stalled_in(state, known) {
       edit stall = stalls.get_or_insert(own, Map()).get_or_insert(combo, Stall {})
       stall.partners += 1
-      stall.voids += known.voids.count(combo)
+      stall.voids += known.voids.tests_including(combo)
     }
   })
 
@@ -33,7 +33,7 @@ fn stalled_in(state: State, known: CoupleVoids) -> List<Combo> {
     return []
   }
 
-  repeated = known.voids.part_of_at_least(voids_before_stall)
+  repeated = known.voids.combos_in_at_least(voids_before_stall)
   if repeated.is_empty() { return [] }
   here = Tallies.of(state.results(known.couple.pairing()))
   repeated.filter(combo => here.get(combo).passed == 0 and here.get(combo).failed_alone == 0)

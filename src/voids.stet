@@ -1,5 +1,10 @@
 // Counts the tests of each pairing that were cut short. They prove nothing, so they aren't saved.
 // They only change how the planner goes about what's left to try, and show what has stalled.
+//
+// There are two ways to count. A void test *includes* every combo of its features, but is a *try*
+// only of the combo or retest that has exactly those. A combo becomes a *retry* once two void tests
+// have included it, and a retest once it has had two tries. A retry's turn then goes by its tries
+// since.
 import shared_state { Table, Visitor }
 import ./couples { Assignment, Couple, Pairing }
 import ./features { Combo, FeatureSet }
@@ -10,14 +15,12 @@ const voids_before_retry = 2
 // ## One pairing
 
 pub type Voids {
-  by_combo: Map<Combo, Int> = Map(),
+  including_combo: Map<Combo, Int> = Map(),
+  combo_tries_as_retry: Map<Combo, Int> = Map(),  // A combo is here only once it's a retry.
 
-  // The combos that have become retries, and the void tests with exactly their features since then.
-  retries: Map<Combo, Int> = Map(),
-
-  // The void tests with exactly these features, since the last result that had them. A failure's
-  // features are only repeated while their retest is open, so these are that retest's tries.
-  tries: Map<FeatureSet, Int> = Map(),
+  // These run from the last result with the same features. A failure's features are only repeated
+  // while their retest is open, so they're all that retest's tries.
+  retest_tries: Map<FeatureSet, Int> = Map(),
 }
 
 pub fn Voids.new() -> Voids { Voids {} }
@@ -26,43 +29,49 @@ fn Voids.add(edit self, features: FeatureSet) {
   // A void test adds nothing to the count of a retry with other features, and a new retry has none.
   claim every other: FeatureSet {
     if other != features {
-      @of_retried_retest(other) == (old self).of_retried_retest(other)
-        and (@of_retried_combo(other) else 0) == ((old self).of_retried_combo(other) else 0)
+      @tries_of_retest_as_retry(other) == (old self).tries_of_retest_as_retry(other)
+        and (@tries_of_combo_as_retry(other) else 0)
+          == ((old self).tries_of_combo_as_retry(other) else 0)
     }
   }
 
   // It adds one to the count of a retry with exactly its features.
-  claim if (old self).of_retried_combo(features) is some(count) {
-    @of_retried_combo(features) == count + 1
+  claim if (old self).tries_of_combo_as_retry(features) is some(count) {
+    @tries_of_combo_as_retry(features) == count + 1
   }
 
-  claim @tries_of(features) == (old self).tries_of(features) + 1
+  claim @tries_of_retest(features) == (old self).tries_of_retest(features) + 1
 
-  if @retries.has(features) { @retries[features] += 1 }
+  if @combo_tries_as_retry.has(features) { @combo_tries_as_retry[features] += 1 }
   for combo in features.combos() {
-    @by_combo.increment(combo)
-    if @count(combo) >= voids_before_retry and not @retries.has(combo) { @retries[combo] = 0 }
+    @including_combo.increment(combo)
+    if @tests_including(combo) >= voids_before_retry and not @combo_tries_as_retry.has(combo) {
+      @combo_tries_as_retry[combo] = 0
+    }
   }
 
-  @tries.get_or_insert(features, 0) += 1
+  @retest_tries.get_or_insert(features, 0) += 1
 }
 
-// These two return how often a retry has been void since it became one, or none if it isn't one.
-pub fn Voids.of_retried_combo(self, combo: Combo) -> Int? { @retries.get(combo) }
-
-pub fn Voids.of_retried_retest(self, features: FeatureSet) -> Int? {
-  tries = @tries_of(features)
-  if tries < voids_before_retry { none } else { tries - voids_before_retry }
-}
-
-pub fn Voids.tries_of(self, features: FeatureSet) -> Int { @tries.get(features) else 0 }
-
-// Returns how many of the tests included this combo.
-pub fn Voids.count(self, combo: Combo) -> Int { @by_combo.get(combo) else 0 }
+pub fn Voids.tests_including(self, combo: Combo) -> Int { @including_combo.get(combo) else 0 }
 
 // Returns the combos that at least this many of the tests included.
-pub fn Voids.part_of_at_least(self, tests: Int) -> List<Combo> {
-  @by_combo.keys().filter(combo => @count(combo) >= tests)
+pub fn Voids.combos_in_at_least(self, tests: Int) -> List<Combo> {
+  @including_combo.keys().filter(combo => @tests_including(combo) >= tests)
+}
+
+pub fn Voids.tries_of_retest(self, features: FeatureSet) -> Int {
+  @retest_tries.get(features) else 0
+}
+
+// These two return none for what isn't a retry.
+pub fn Voids.tries_of_combo_as_retry(self, combo: Combo) -> Int? {
+  @combo_tries_as_retry.get(combo)
+}
+
+pub fn Voids.tries_of_retest_as_retry(self, features: FeatureSet) -> Int? {
+  tries = @tries_of_retest(features)
+  if tries < voids_before_retry { none } else { tries - voids_before_retry }
 }
 
 // ## Every pairing
@@ -94,7 +103,8 @@ pub fn VoidTable.note_void(edit self, assignment: Assignment) {
 
 // A result closes any retest with its features, so the next one's count starts afresh.
 pub fn VoidTable.note_result(edit self, assignment: Assignment) {
-  if @get(assignment.couple).tries_of(assignment.features) == 0 { return }
-  @by_pairing.at_to_edit(assignment.couple.pairing())
-    .edit_value(known => { _ = known.voids.tries.swap_remove(assignment.features) })
+  if @get(assignment.couple).tries_of_retest(assignment.features) == 0 { return }
+  @by_pairing.at_to_edit(assignment.couple.pairing()).edit_value(known => {
+    _ = known.voids.retest_tries.swap_remove(assignment.features)
+  })
 }
