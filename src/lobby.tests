@@ -166,7 +166,7 @@ fn World.first_of_the_best(self, options: [(Gadget, Gadget)]) -> (Gadget, Gadget
     plan = planner.plan(couple, evidence, @expected.size, @hall.voids.get(couple))
     if plan?.worth is some(worth) and worth.pauses() == 0 { return ((source, sink), worth.rank()) }
     if @due_retests(source, sink).is_empty() { return none }
-    ((source, sink), planner.Worth { purpose: :retry, value: 0 }.rank())
+    ((source, sink), planner.Worth.retry(0).rank())
   })
 
   ranked.first_where(((_, rank)) => ranked.all(((_, rival)) => rival <= rank))?.0

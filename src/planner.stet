@@ -16,6 +16,7 @@
 // A retest isn't chosen but asked for, so it's planned apart from all of those.
 import ./couples { Assignment, Couple }
 import ./features { Combo, FeatureSet }
+import ./results { TestNumber }
 import ./retests { Retest }
 import ./tallies { Tallies, Tally }
 import ./voids { Voids }
@@ -25,52 +26,81 @@ const max_features_per_test = 4
 
 // A combo that's only new to a pairing is worth 1, and a full test has 11 combos. One that a side
 // has never tried is worth more than all of those.
-const untried_value = 12
+const untried_usefulness = 12
 
 // What's known of the pairing, and of its two sides in all of their pairings.
 pub data Evidence { pairing: Tallies, source: Frozen<Tallies>, sink: Frozen<Tallies> }
 
-// Why a test is worth running, from least to most urgent.
+// Why the planner would choose a test, from least to most urgent.
 pub type Purpose =
-  | retry     // It keeps being cut short, but might finish this time.
   | recheck   // It's expected to fail, but this partner might do better.
   | cover     // It tries something new.
   | separate  // It should rule out some explanations for a failure.
-  | retest    // It repeats a failed test, for a maker or after new firmware.
 
-// `value` compares tests that have the same purpose.
-pub data Worth { purpose: Purpose, value: Int }
+// `usefulness` compares tests that have the same purpose.
+pub data Gain { purpose: Purpose, usefulness: Int }
 
-pub fn Worth.rank(self) -> (Int, Int) { (Int(@purpose), @value) }
+// Why a test is worth running, from least to most urgent.
+pub type Worth =
+  | retry(tries: Int)            // It keeps being cut short, and has had these tries as a retry.
+  | gain(Gain)                   // It should show something that isn't known yet.
+  | retest(failure: TestNumber)  // It repeats a failed test, for a maker or after new firmware.
 
-// How many pauses both devices have to wait out first: one for each time that a retry was void.
+// The higher rank goes first. Among retries that's the one with the fewest tries, so that each gets
+// its turn, and among retests the one with the earliest failure.
+pub fn Worth.rank(self) -> (Int, Int) {
+  match self {
+    :retry(tries) => (0, -tries)
+    :gain(gain) => (1 + Int(gain.purpose), gain.usefulness)
+    :retest(failure) => (1 + Purpose.all.size, -Int(failure))
+  }
+}
+
+// How many pauses both devices have to wait out first.
 pub fn Worth.pauses(self) -> Int {
-  if @purpose is :retry { -@value } else { 0 }
+  if self is :retry(tries) { tries } else { 0 }
 }
 
 // README.md's order of tests: retest, then separate, then cover, then recheck, then retry.
-spec fn is_more_urgent(a: Purpose, b: Purpose) -> Bool {
-  match a {
-    :retest => b is not :retest
-    :separate => b is :cover | :recheck | :retry
-    :cover => b is :recheck | :retry
-    :recheck => b is :retry
-    :retry => false
+spec fn is_more_urgent(a: Worth, b: Worth) -> Bool {
+  match (a, b) {
+    (:retest(_), :gain(_) | :retry(_)) => true
+    (:gain(first), :gain(second)) => match first.purpose {
+      :separate => second.purpose is :cover | :recheck
+      :cover => second.purpose is :recheck
+      :recheck => false
+    }
+    (:gain(_), :retry(_)) => true
+    else => false
   }
 }
 
 pub spec fn Worth.beats(self, other: Worth) -> Bool {
-  is_more_urgent(@purpose, other.purpose) or (@purpose == other.purpose and @value > other.value)
+  is_more_urgent(self, other) or match (self, other) {
+    (:retest(failure), :retest(rival)) => failure < rival
+    (:gain(gain), :gain(rival)) =>
+      gain.purpose == rival.purpose and gain.usefulness > rival.usefulness
+    (:retry(tries), :retry(rival)) => tries < rival
+    else => false
+  }
 }
 
 pub data Plan { assignment: Assignment, worth: Worth }
 
 // What a pairing still needs for one combo.
 type Need =
-  | nothing          // It has passed here.
-  | together(Worth)  // It can share a test with other combos.
-  | alone(Worth)     // It needs a test of its own.
-  | left_out         // It has failed here alone, or a part of it has to pass first.
+  | nothing         // It has passed here.
+  | together(Gain)  // It can share a test with other combos.
+  | alone(Worth)    // It needs a test of its own.
+  | left_out        // It has failed here alone, or a part of it has to pass first.
+
+fn Need.worth(self) -> Worth? {
+  match self {
+    :together(gain) => :gain(gain)
+    :alone(worth) => worth
+    :nothing | :left_out => none
+  }
+}
 
 // Returns none if the pairing is finished. `seed` chooses among equally good tests.
 pub fn plan(couple: Couple, evidence: Evidence, seed: Size, voids: Voids = Voids()) -> Plan? {
@@ -79,8 +109,10 @@ pub fn plan(couple: Couple, evidence: Evidence, seed: Size, voids: Voids = Voids
   // Whatever the pairing still needs, it gets a test that's at least as urgent.
   claim if find_needs(couple.shared_features().combos(), evidence, voids) returns needed {
     every combo in couple.shared_features().combos() {
-      if needed.get(combo) is some(:together(worth) | :alone(worth)) {
-        result is some(chosen) and not is_more_urgent(worth.purpose, chosen.worth.purpose)
+      match needed.get(combo) {
+        some(:together(gain)) => is_as_urgent(result, :gain(gain))
+        some(:alone(worth)) => is_as_urgent(result, worth)
+        else => true
       }
     }
   }
@@ -88,14 +120,17 @@ pub fn plan(couple: Couple, evidence: Evidence, seed: Size, voids: Voids = Voids
   shared = couple.shared_features()
   combos = shared.combos()
   needs = find_needs(combos, evidence, voids)
-  (first, first_worth) = try most_useful(combos, needs, seed)
-  if needs[first] is :alone(_) {
-    return Plan { assignment: Assignment(couple, first), worth: first_worth }
-  }
+  (first, worth) = try most_useful(combos, needs, seed)
+  :together(gain) = needs[first] else return Plan { assignment: Assignment(couple, first), worth }
 
   features = pack(first, shared, needs, seed)
-  value = value_of(features, needs) else panic("a pack has only combos that can share a test")
-  Plan { assignment: Assignment(couple, features), worth: Worth { ..first_worth, value } }
+  usefulness =
+    usefulness_of(features, needs) else panic("a pack has only combos that can share a test")
+  Plan { assignment: Assignment(couple, features), worth: :gain(Gain { ..gain, usefulness }) }
+}
+
+spec fn is_as_urgent(chosen: Plan?, needed: Worth) -> Bool {
+  chosen?.worth is some(worth) and not is_more_urgent(needed, worth)
 }
 
 // Returns the most urgent of a pairing's open retests. One that keeps being cut short is a retry.
@@ -110,7 +145,7 @@ pub fn plan_retest(couple: Couple, open: [Retest], voids: Voids) -> Plan? {
   claim every retest in open {
     if retest.features.is_within(couple.shared_features())
         and voids.tries_of_retest(retest.features) < 2 {
-      result is some(chosen) and chosen.worth.purpose is :retest and any picked in open {
+      result is some(chosen) and chosen.worth is :retest(_) and any picked in open {
         picked.features == chosen.assignment.features and picked.failure <= retest.failure
       }
     }
@@ -122,21 +157,19 @@ pub fn plan_retest(couple: Couple, open: [Retest], voids: Voids) -> Plan? {
     invariant if best is some(leader) {
       leader.assignment.couple == couple and any picked in open {
         picked.features == leader.assignment.features
-          and (leader.worth.purpose is not :retest or leader.worth.value == -Int(picked.failure))
+          and (leader.worth is not :retest(_) or leader.worth == :retest(picked.failure))
       }
     }
 
     invariant every earlier in open[..done] {
       if earlier.features.is_within(shared) and voids.tries_of_retest(earlier.features) < 2 {
-        best is some(leader)
-          and leader.worth.purpose is :retest
-          and leader.worth.value >= -Int(earlier.failure)
+        best?.worth is some(:retest(failure)) and failure <= earlier.failure
       }
     }
 
     if not retest.features.is_within(shared) { continue }  // New firmware is replacing this couple.
-    worth = voids.tries_of_retest_as_retry(retest.features).map(as_retry)
-      else Worth { purpose: :retest, value: -Int(retest.failure) }
+    tries = voids.tries_of_retest_as_retry(retest.features)
+    worth: Worth = if tries is some(count) { :retry(count) } else { :retest(retest.failure) }
     best = better_of(best, Plan { assignment: Assignment(couple, retest.features), worth })
   }
 
@@ -151,6 +184,7 @@ pub fn better_of(take first: Plan?, take second: Plan?) -> Plan? {
 
 fn most_useful(combos: [Combo], needs: Map<Combo, Need>, seed: Size) -> (Combo, Worth)? {
   claim every combo in combos { is_as_useful(result, needs.get(combo)) }
+  claim if result is some((combo, worth)) { needs.get(combo)?.worth() == worth }
 
   var best: (Combo, Worth)? = none
   for offset in 0..combos.size {
@@ -161,7 +195,7 @@ fn most_useful(combos: [Combo], needs: Map<Combo, Need>, seed: Size) -> (Combo, 
     }
 
     combo = rotated(combos, seed, offset)
-    :together(worth) | :alone(worth) = needs[combo] else continue
+    worth = needs[combo].worth() else continue
     if best is some((_, best_worth)) and worth.rank() <= best_worth.rank() { continue }
     best = (combo, worth)
   }
@@ -170,10 +204,10 @@ fn most_useful(combos: [Combo], needs: Map<Combo, Need>, seed: Size) -> (Combo, 
 }
 
 spec fn is_as_useful(chosen: (Combo, Worth)?, need: Need?) -> Bool {
-  if need is some(:together(rival) | :alone(rival)) {
-    chosen is some((_, worth)) and not rival.beats(worth)
-  } else {
-    true
+  match need {
+    some(:together(gain)) => chosen is some((_, worth)) and not Worth.gain(gain).beats(worth)
+    some(:alone(rival)) => chosen is some((_, worth)) and not rival.beats(worth)
+    else => true
   }
 }
 
@@ -200,14 +234,14 @@ fn find_needs(combos: [Combo], evidence: Evidence, voids: Voids) -> Map<Combo, N
 }
 
 // Takes one combo's tallies in the pairing, and for each of its sides.
-fn need_of(here: Tally, source: Tally, sink: Tally, retry_voids: Int?) -> Need {
+fn need_of(here: Tally, source: Tally, sink: Tally, tries_as_retry: Int?) -> Need {
   // Only a result settles a combo, however many of its tests were void.
   claim (result is :nothing | :left_out) == (here.passed > 0 or here.failed_alone > 0)
 
   if here.passed > 0 { return :nothing }
   if here.failed_alone > 0 { return :left_out }
 
-  if retry_voids is some(void_count) { return :alone(as_retry(void_count)) }
+  if tries_as_retry is some(tries) { return :alone(:retry(tries)) }
 
   sides = [source, sink]
   purpose: Purpose = if sides.any(is_known_to_fail) {
@@ -218,38 +252,38 @@ fn need_of(here: Tally, source: Tally, sink: Tally, retry_voids: Int?) -> Need {
     :cover
   }
 
-  worth = Worth { purpose, value: 1 + value_to(source, sink) + value_to(sink, source) }
+  gain = Gain { purpose, usefulness: 1 + usefulness_to(source, sink) + usefulness_to(sink, source) }
   keeps_failing = sides.any(side => side.has_only_failed() and side.failed >= 2)
-  if here.failed > 0 or keeps_failing { :alone(worth) } else { :together(worth) }
+  if here.failed > 0 or keeps_failing { :alone(:gain(gain)) } else { :together(gain) }
 }
-
-// The retry with the fewest voids goes first, so that each gets its turn.
-fn as_retry(void_count: Int) -> Worth { Worth { purpose: :retry, value: -void_count } }
 
 // It has failed alone with two partners, and has never passed.
 fn is_known_to_fail(side: Tally) -> Bool { side.has_only_failed() and side.failed_alone >= 2 }
 
 // What a side has never tried with anyone comes before what's only new to this partner. A suspect
 // learns the most from a partner that's known to work, since a failure is then its own.
-fn value_to(side: Tally, partner: Tally) -> Int {
+fn usefulness_to(side: Tally, partner: Tally) -> Int {
   if side.passed > 0 { return 0 }
-  if not side.is_tried() { return untried_value }
-  untried_value * if partner.passed > 0 { 8 } else { 4 }
+  if not side.is_tried() { return untried_usefulness }
+  untried_usefulness * if partner.passed > 0 { 8 } else { 4 }
 }
 
-// Adds to `first` whichever feature adds the most value, until the test is full or none adds any.
+// Adds to `first` whichever feature is the most useful, until the test is full or none is of any
+// use.
 fn pack(first: Combo, shared: FeatureSet, needs: Map<Combo, Need>, seed: Size) -> FeatureSet {
   claim if first.is_within(shared) { result.is_within(shared) }
 
   singles = shared.singles()
-  var features = first, value = value_of(first, needs) else panic("`first` can share a test")
+  var features = first
+  var usefulness = usefulness_of(first, needs) else panic("`first` can share a test")
   while features.size() < max_features_per_test {
     earlier = features
     for offset in 0..singles.size {
       larger = earlier.union(rotated(singles, seed, offset))
-      if value_of(larger, needs) is some(larger_value) and larger_value > value {
+      if usefulness_of(larger, needs) is some(larger_usefulness)
+          and larger_usefulness > usefulness {
         features = larger
-        value = larger_value
+        usefulness = larger_usefulness
       }
     }
 
@@ -260,17 +294,17 @@ fn pack(first: Combo, shared: FeatureSet, needs: Map<Combo, Need>, seed: Size) -
 }
 
 // Returns none if the features include a combo that mustn't share a test.
-fn value_of(features: FeatureSet, needs: Map<Combo, Need>) -> Int? {
-  var value = 0
+fn usefulness_of(features: FeatureSet, needs: Map<Combo, Need>) -> Int? {
+  var usefulness = 0
   for combo in features.combos() {
     match needs[combo] {
       :nothing => {}
-      :together(worth) => value += worth.value
+      :together(gain) => usefulness += gain.usefulness
       :alone(_) | :left_out => return none
     }
   }
 
-  value
+  usefulness
 }
 
 fn rotated(sets: [FeatureSet], seed: Size, offset: Size) -> FeatureSet {

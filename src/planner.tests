@@ -71,7 +71,8 @@ test "one feature that a device has never tried is worth more than a full test o
 // Returns the features and the purpose of a new pairing's first test.
 fn first_test(source: [Result], sink: [Result]) -> (u64, Purpose) {
   next = plan(couple_with(0xff, 0xff), evidence_of([], source, sink), 0) else panic("it's new")
-  (next.assignment.features.bits, next.worth.purpose)
+  :gain(gain) = next.worth else panic("nothing has been void")
+  (next.assignment.features.bits, gain.purpose)
 }
 
 test "a failure is first tried again with another partner, and then with fewer features" {
@@ -86,7 +87,8 @@ test "a feature that's known to fail is kept out of other tests, and rechecked l
 
   couple = couple_with(0b11, 0b11)
   last = plan(couple, evidence_of([passing(0b10)], broken), 0) else panic("one test is left")
-  expect last.assignment.features.bits == 0b1 and last.worth.purpose is :recheck
+  expect last.assignment.features.bits == 0b1
+    and last.worth is :gain(Gain { purpose: :recheck, .. })
 }
 
 test "a partner that's known to work is the better judge of a suspect" {

@@ -43,8 +43,8 @@ fn Lobby.awaits_partner(self, id: SeatId, connected: Map<DeviceId, SeatId>, stat
     source = connected.get(pairing.source) else return false
     sink = connected.get(pairing.sink) else return false
     couple = Couple.of(@seats.at(source).device, @seats.at(sink).device) else return false
-    planner.plan_retest(couple, state.open_retests(pairing), @voids.get(couple))?.worth.purpose
-      == :retest
+    retest = planner.plan_retest(couple, state.open_retests(pairing), @voids.get(couple))
+    retest?.worth is some(:retest(_))
   })
 }
 

@@ -87,7 +87,7 @@ pub fn Lobby.start_retest(edit self, edit tx: Tx, pairing: Pairing, state: State
     sink: @waiting_seat_of(pairing.sink) else return,
   }
 
-  if @plan_for(bench, state) is some(plan) and plan.worth.purpose is :retest {
+  if @plan_for(bench, state) is some(plan) and plan.worth is :retest(_) {
     @start_test(edit tx, bench, plan)
   }
 }
@@ -158,13 +158,13 @@ fn Lobby.plan_for(self, bench: Bench, state: State) -> Plan? {
 
   // A held device is given only retests.
   claim if result is some(plan) and (@is_held(bench.source) or @is_held(bench.sink)) {
-    plan.worth.purpose is :retest
+    plan.worth is :retest(_)
   }
 
   couple = try Couple.of(@seats.at(bench.source).device, @seats.at(bench.sink).device)
   voids = @voids.get(couple)
   retest = planner.plan_retest(couple, state.open_retests(couple.pairing()), voids)
-  if retest?.worth.purpose == :retest { return retest }
+  if retest?.worth is some(:retest(_)) { return retest }
   if @is_held(bench.source) or @is_held(bench.sink) { return none }
 
   evidence = state.evidence(couple.pairing())
