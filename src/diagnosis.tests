@@ -26,7 +26,7 @@ fn explained_as(certainty: Certainty, suspects: List<Suspect>) -> List<Explanati
   [Explanation { certainty, suspects }]
 }
 
-test "an explanation firms up as rivals are cleared" {
+test "an explanation firms up as its rivals pass" {
   var (state, all) = event_of(4, 0b11)
   (box, tv) = (all[0], all[1])
   couple = couple_of(box, tv)
@@ -44,7 +44,7 @@ test "an explanation firms up as rivals are cleared" {
   expect state.record(couple_of(all[2], all[3]), passing(0b10))
   expect explain_failure(state, couple, 0b11) == explained_as(:isolated, [suspect(tv, :sink, 0b10)])
 
-  // The pass that cleared the rival goes with its device's firmware.
+  // The rival's pass goes with its device's firmware.
   _ = state.register("maker3", "tv", "1.1", either_role(0b11))
   expect explain_failure(state, couple, 0b11) == explained_as(:likely, [suspect(tv, :sink, 0b10)])
 }

@@ -5,15 +5,14 @@ proof fn is_transitive(a: Candidate, b: Candidate, c: Candidate) {
   require not explains_better(a, b), not explains_better(b, c)
   claim not explains_better(a, c)
 
-  (x, y, z) = (a.tally, b.tally, c.tally)
-  if x.passed > 0 and y.passed > 0 and z.passed > 0 {
+  if a.passes > 0 and b.passes > 0 and c.passes > 0 {
     fractions_are_ordered(
-      x.failed * x.failed,
-      x.failed + x.passed,
-      y.failed * y.failed,
-      y.failed + y.passed,
-      z.failed * z.failed,
-      z.failed + z.passed,
+      a.failures * a.failures,
+      a.failures + a.passes,
+      b.failures * b.failures,
+      b.failures + b.passes,
+      c.failures * c.failures,
+      c.failures + c.passes,
     )
   }
 }
