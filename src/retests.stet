@@ -2,7 +2,7 @@
 // results and isn't kept beside them, so the two can't disagree, even after a crash.
 import ./devices { Role }
 import ./features { FeatureSet }
-import ./results { Result, stand_ins, TestNumber }
+import ./results { Result, TestNumber }
 
 // The builds of a pairing's devices. These stand for firmware versions, which are names, and so are
 // kept only with their own device's registration.
@@ -55,69 +55,3 @@ pub fn open(edit all: List<Retest>, failure: Result, results: [Result]) {
     results_before: results.size,
   })
 }
-
-// Returns a pairing's retests once new firmware has cleared its results, which were on the builds
-// in `ran_on`. `supported` has the features of that firmware.
-pub fn after_new_firmware(
-  all: [Retest],
-  cleared: [Result],
-  ran_on: Builds,
-  supported: FeatureSet,
-) -> List<Retest> {
-  claim every retest in result { has_builds_of_failure(retest, all, cleared, ran_on) }
-
-  var renewed =
-    all.filter(each => each.is_open(cleared)).map(each => Retest { ..each, results_before: 0 })
-  failures = cleared.filter(each => not each.has_passed())
-  standing = stand_ins(cleared)
-  for failure in reverse failures {  // Of those with equal features, the first to be opened stays.
-    invariant every retest in renewed {
-      is_among_failures(retest, cleared) or is_carried_over(retest, all)
-    }
-
-    if not standing.any(part => is_smaller(part, failure.features)) {
-      open(edit renewed, failure, [])
-    }
-  }
-
-  for at, edit retest in renewed {
-    invariant every i in 0..renewed.size {
-      if i < at {
-        has_builds_of_failure(renewed[i], all, cleared, ran_on)
-      } else {
-        is_among_failures(renewed[i], cleared) or is_carried_over(renewed[i], all)
-      }
-    }
-
-    if failures.any(each => each.number == retest.failure) { retest.failed_on = ran_on }
-  }
-
-  renewed.filter(each => each.features.is_within(supported))
-}
-
-// A retest whose failure has just been cleared has the builds that this ran on. Any other has what
-// it had before.
-pub spec fn has_builds_of_failure(
-  retest: Retest,
-  before: [Retest],
-  cleared: [Result],
-  ran_on: Builds,
-) -> Bool {
-  if is_among_failures(retest, cleared) {
-    retest.failed_on == ran_on
-  } else {
-    is_carried_over(retest, before)
-  }
-}
-
-spec fn is_among_failures(retest: Retest, results: [Result]) -> Bool {
-  any each in results { each.number == retest.failure and not each.has_passed() }
-}
-
-spec fn is_carried_over(retest: Retest, before: [Retest]) -> Bool {
-  any earlier in before {
-    earlier.failure == retest.failure and earlier.failed_on == retest.failed_on
-  }
-}
-
-fn is_smaller(a: FeatureSet, b: FeatureSet) -> Bool { a != b and a.is_within(b) }

@@ -1,14 +1,14 @@
 // The saved data, and the rules that every change to it has to follow.
-part proofs/state
+part firmware, proofs/state
 
 import server/saved_state
 import server/store
 import ./couples { Couple, Pairing }
 import ./devices { Abilities, Device, DeviceId, MakerId, Name }
-import ./features { Catalog }
+import ./features { Catalog, FeatureSet }
 import ./planner { Evidence }
 import ./refusal { Refusal }
-import ./results { Result, TestNumber }
+import ./results { Result, stand_ins, TestNumber }
 import ./retests { Builds, Retest }
 import ./tallies { Side, Tallies }
 
@@ -38,13 +38,13 @@ RetestIndexes is store.Indexes<Pairing, Retests> {
 
 pub type State {
   pub catalog: Catalog = Catalog {},
-  pub readonly devices: store.Table<DeviceId, Device> = store.Table(),
-  pub readonly histories: store.Table<Pairing, History> = store.Table(),
+  pub readonly devices: Devices = store.Table(),
+  pub readonly histories: Histories = store.Table(),
   pub readonly last_test: TestNumber = TestNumber(0),
   retests: RetestTable = store.Table(),
 
   // Each side's tallies over all of its pairings. They're worked out from `histories`.
-  side_tallies: store.Table<(DeviceId, Text), Frozen<Tallies>, store.Unsaved> = store.Table(),
+  side_tallies: SideTallies = store.Table(),
 
   // Each maker numbers other makers' devices in the order that it met them, so one maker's numbers
   // mean nothing to another.
@@ -274,29 +274,6 @@ fn State.add_device(
   device
 }
 
-fn State.install_firmware(edit self, id: DeviceId, abilities: Abilities) -> Device {
-  // A retest is only ever given the builds that its devices had while its failure was current.
-  claim every pairing: Pairing {
-    spec before = (old self).retests_of(pairing)
-    every retest in @retests_of(pairing) {
-      before.has(retest)
-        or ((old @devices).row(pairing.source) is some(source)
-          and (old @devices).row(pairing.sink) is some(sink)
-          and retests.has_builds_of_failure(retest, before, (old self).results(pairing), Builds {
-            source: source.build,
-            sink: sink.build,
-          }))
-    }
-  }
-
-  earlier = @device(id)
-  device = Device { ..earlier, build: earlier.build + 1, abilities }
-  renew_retests(edit @retests, @histories, @devices, device)
-  @devices.put(id, device)
-  clear_results(edit @histories, edit @side_tallies, id)
-  device
-}
-
 // ## Names
 
 pub fn State.find_maker(self, name: Str) -> MakerId? { @makers.get(name)?.id }
@@ -373,24 +350,6 @@ pub fn State.record(edit self, couple: Couple, new_result: Result) -> Bool {
   true
 }
 
-fn clear_results(edit histories: Histories, edit side_tallies: SideTallies, id: DeviceId) {
-  claim every pairing: Pairing {
-    histories.row(pairing)
-      == if pairing.source == id or pairing.sink == id {
-        none
-      } else {
-        (old histories).row(pairing)
-      }
-  }
-
-  for pairing in histories.all().keys() {
-    if pairing.source != id and pairing.sink != id { continue }
-    cleared = histories.get(pairing)?.results else []
-    histories.remove(pairing)
-    edit_tallies(edit side_tallies, pairing, tallies => tallies.remove_pairing(cleared))
-  }
-}
-
 // ## Retests
 
 pub fn State.retests_of(self, pairing: Pairing) -> List<Retest> {
@@ -407,14 +366,6 @@ pub fn State.open_retests(self, pairing: Pairing) -> List<Retest> {
 // Returns the device's pairings, in either role, that have a retest.
 pub fn State.retested_pairings(self, id: DeviceId) -> List<Pairing> {
   @retests.all_with_key(it => it.device, id).keys()
-}
-
-// Returns the builds that the device had in its retests' cleared failures.
-fn failed_builds(saved: RetestTable, id: DeviceId) -> Set<Int> {
-  Set.of(saved.all_with_key(it => it.device, id).keys().flat_map(pairing => {
-    all = saved.get(pairing)?.all else []
-    all.filter_map(retest => retest.failed_build(pairing.role_of(id)))
-  }))
 }
 
 // Opens the retest of one of a maker's current failures, and returns its pairing.
@@ -452,31 +403,6 @@ fn State.find_failure(self, maker: MakerId, number: TestNumber) -> (Pairing, Res
   }
 
   none
-}
-
-// Call this with a device's new firmware, before that's saved and its results are cleared.
-fn renew_retests(edit saved: RetestTable, histories: Histories, devices: Devices, device: Device) {
-  var pairings = Set.of(saved.all_with_key(it => it.device, device.id).keys())
-  pairings.extend(
-    histories.all().keys().filter(each => each.source == device.id or each.sink == device.id)
-  )
-  for pairing in pairings {
-    all = retests.after_new_firmware(
-      saved.get(pairing)?.all else [],
-      histories.get(pairing)?.results else [],
-      Builds { source: build_of(devices, pairing.source), sink: build_of(devices, pairing.sink) },
-      device.abilities.features,
-    )
-    if all.is_empty() or not device.abilities.roles.has(pairing.role_of(device.id)) {
-      saved.remove(pairing)
-    } else {
-      saved.put(pairing, Retests { all })
-    }
-  }
-}
-
-fn build_of(devices: Devices, id: DeviceId) -> Int {
-  devices.get(id)?.build else panic("a device is never removed")
 }
 
 // ## Tallies
