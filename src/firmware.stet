@@ -2,6 +2,22 @@
 // their failures, and keeps the version that failed for `was=`.
 part of state
 
+// Takes a known device's registration, and the new firmware that it has dialed in with.
+fn State.change_firmware(
+  edit self,
+  key: (MakerId, Name),
+  known: Registration,
+  firmware: Name,
+  abilities: Abilities,
+) -> Device {
+  replaced = PastFirmware { build: @device(known.id).build, version: known.firmware }
+  device = @install_firmware(known.id, abilities)
+  past = still_needed(known.past + [replaced], @retests, known.id)
+  @registrations.put(key, Registration { ..known, firmware, past })
+  device
+}
+
+// This is the part of the change that involves no names.
 fn State.install_firmware(edit self, id: DeviceId, abilities: Abilities) -> Device {
   // A retest is only ever given the builds that its devices had while its failure was current.
   claim every pairing: Pairing {
@@ -80,30 +96,24 @@ fn renewed_retests(
 ) -> List<Retest> {
   claim every retest in result { has_builds_of_failure(retest, all, cleared, ran_on) }
 
-  var renewed =
-    all.filter(each => each.is_open(cleared)).map(each => Retest { ..each, results_before: 0 })
   failures = cleared.filter(each => not each.has_passed())
+  var renewed = all.filter(each => each.is_open(cleared)).map(each => Retest {
+    ..each,
+    results_before: 0,
+    failed_on: if failures.any(failure => failure.number == each.failure) {
+      ran_on
+    } else {
+      each.failed_on
+    },
+  })
+
   standing = stand_ins(cleared)
-  for failure in reverse failures {  // Of those with equal features, the first to be opened stays.
-    invariant every retest in renewed {
-      is_among_failures(retest, cleared) or is_carried_over(retest, all)
-    }
+  for Result { number, features, .. } in reverse failures {  // Of equal ones, the latest is opened.
+    invariant every retest in renewed { has_builds_of_failure(retest, all, cleared, ran_on) }
 
-    if not standing.any(part => is_smaller(part, failure.features)) {
-      retests.open(edit renewed, failure, [])
-    }
-  }
-
-  for at, edit retest in renewed {
-    invariant every i in 0..renewed.size {
-      if i < at {
-        has_builds_of_failure(renewed[i], all, cleared, ran_on)
-      } else {
-        is_among_failures(renewed[i], cleared) or is_carried_over(renewed[i], all)
-      }
-    }
-
-    if failures.any(each => each.number == retest.failure) { retest.failed_on = ran_on }
+    if standing.any(part => is_smaller(part, features)) { continue }
+    if renewed.any(each => each.features == features) { continue }
+    renewed.push(Retest { failure: number, features, results_before: 0, failed_on: ran_on })
   }
 
   renewed.filter(each => each.features.is_within(supported))
@@ -137,6 +147,12 @@ spec fn is_carried_over(retest: Retest, before: [Retest]) -> Bool {
 }
 
 // ## Earlier versions
+
+// A device's earlier version is kept for just as long as a retest's failure was on it.
+fn still_needed(past: [PastFirmware], saved: RetestTable, id: DeviceId) -> List<PastFirmware> {
+  needed = failed_builds(saved, id)
+  past.filter(each => needed.has(each.build))
+}
 
 // Returns the builds that the device had in its retests' cleared failures.
 fn failed_builds(saved: RetestTable, id: DeviceId) -> Set<Int> {

@@ -239,17 +239,12 @@ pub fn State.register(
   known =
     @registrations.get((maker, name)) else return @add_device(maker, name, firmware, abilities)
 
-  if known.firmware == firmware {
-    device = @device(known.id)
-    if device.abilities != abilities { fail Refusal.same_firmware }
-    return device
+  if known.firmware != firmware {
+    return @change_firmware((maker, name), known, firmware, abilities)
   }
 
-  replaced = PastFirmware { build: @device(known.id).build, version: known.firmware }
-  device = @install_firmware(known.id, abilities)
-  needed = failed_builds(@retests, known.id)
-  past = (known.past + [replaced]).filter(each => needed.has(each.build))
-  @registrations.put((maker, name), Registration { ..known, firmware, past })
+  device = @device(known.id)
+  if device.abilities != abilities { fail Refusal.same_firmware }
   device
 }
 
