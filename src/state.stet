@@ -38,8 +38,8 @@ RetestIndexes is store.Indexes<Pairing, Retests> {
 
 pub type State {
   pub catalog: Catalog = Catalog {},
-  pub readonly devices: Devices = store.Table(),
-  pub readonly histories: Histories = store.Table(),
+  pub readonly devices: store.Table<DeviceId, Device> = store.Table(),
+  pub readonly histories: store.Table<Pairing, History> = store.Table(),
   pub readonly last_test: TestNumber = TestNumber(0),
   retests: RetestTable = store.Table(),
 
