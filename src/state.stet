@@ -1,5 +1,5 @@
 // The saved data, and the rules that every change to it has to follow.
-part firmware, proofs/state
+part firmware, proofs/register, proofs/state
 
 import server/saved_state
 import server/store
@@ -12,6 +12,7 @@ import ./results { Result, stand_ins, TestNumber }
 import ./retests { Builds, Retest }
 import ./tallies { Side, Tallies }
 
+// A device is never removed, so without a quota one maker could grow the saved data for ever.
 const max_devices_per_maker = 64
 
 data Maker { id: MakerId }
@@ -158,82 +159,36 @@ pub fn State.register(
   firmware: Name,
   abilities: Abilities,
 ) -> Device fails Refusal {
-  // The device has the roles and features that it declared.
+  spec owner = (old self).id_for_maker(maker_name)
+  spec was = (old @registrations).row((owner, name))
+  spec reflashed = if was?.firmware == firmware { none } else { was?.id }
+
+  // The device is the named maker's, and is saved as it was declared. No other names change.
+  claim @makers.row(maker_name)?.id == owner
   claim if succeeds { result.abilities == abilities }
-
-  // It's the named maker's, and is saved under that maker with its name and firmware.
-  claim if succeeds and (old self).is_valid() {
-    @makers.row(maker_name)?.id == result.maker
-      and @registrations.row((result.maker, name)) is some(saved)
-      and saved.id == result.id
-      and saved.firmware == firmware
-      and @devices.row(result.id) == result
-  }
-
-  // No other maker's or device's name or firmware changes.
-  claim every other: Text {
-    other == maker_name or @makers.row(other) == (old @makers).row(other)
-  }
-
-  claim @makers.row(maker_name) is some(owner) and every key: (MakerId, Name) {
-    key == (owner.id, name) or @registrations.row(key) == (old @registrations).row(key)
-  }
+  claim if succeeds and (old self).is_valid() { @has_filed(result, (owner, name), firmware) }
+  claim @has_same_names_except(old self, maker_name, (owner, name))
 
   // It's refused only for these two reasons, and each depends on just that maker's devices.
-  claim @makers.row(maker_name) is some(owner)
-    and match (old @registrations).row((owner.id, name)) {
-      some(was)
-        if was.firmware == firmware and (old @devices).row(was.id)?.abilities != abilities =>
-          fails :same_firmware
-      none if (old @registrations).count_in(:under(owner.id)) >= 64 => fails :too_many_devices
-      else => succeeds
-    }
-
-  // New firmware clears every result that the device had, in either role, and no other. Dialing in
-  // for the first time, or with the same firmware, clears nothing.
-  claim @makers.row(maker_name) is some(owner) and every pairing: Pairing {
-    is_cleared = (old @registrations).row((owner.id, name)) is some(was)
-      and was.firmware != firmware
-      and (pairing.source == was.id or pairing.sink == was.id)
-    @histories.row(pairing) == if is_cleared { none } else { (old @histories).row(pairing) }
+  claim match was {
+    some(saved) if reflashed is none and (old @devices).row(saved.id)?.abilities != abilities =>
+      fails :same_firmware
+    none if (old @registrations).count_in(:under(owner)) >= promised_quota =>
+      fails :too_many_devices
+    else => succeeds
   }
 
-  // It also moves that device, and no other, to a new build, so `record` refuses its late results.
-  claim @makers.row(maker_name) is some(owner) and every id: DeviceId {
-    is_reflashed = (old @registrations).row((owner.id, name)) is some(was)
-      and was.firmware != firmware
-      and was.id == id
-    if (old @devices).row(id) is some(before) {
-      @devices.row(id)?.build == before.build + if is_reflashed { 1 } else { 0 }
-    }
-  }
+  // Only new firmware clears results, or moves a device to a build that refuses its late ones.
+  claim @has_cleared_just(reflashed, old self) and @has_new_build_for_just(reflashed, old self)
 
-  // An earlier version is only ever kept with the device that had it, under the build that it was.
-  claim if succeeds {
-    @makers.row(maker_name) is some(owner)
-      and @registrations.row((owner.id, name)) is some(saved)
-      and every kept in saved.past {
-        (old @registrations).row((owner.id, name)) is some(was)
-          and (was.past.has(kept)
-            or (was.firmware != firmware
-              and kept.version == was.firmware
-              and (old @devices).row(was.id)?.build == kept.build))
-      }
-  }
+  // Two claims describe `past`. This one rules out the harm, a `was=` with the wrong version.
+  claim if succeeds { @keeps_only_own_versions((owner, name), firmware, old self) }
 
-  // Which of them are kept depends only on the retests, which hold no names.
-  claim @makers.row(maker_name) is some(owner)
-    and if (old @registrations).row((owner.id, name)) is some(was)
-        and (old @devices).row(was.id) is some(before) {
-          spec had = was.past + [PastFirmware { build: before.build, version: was.firmware }]
-          spec in_use = failed_builds(@retests, was.id)
-          @registrations.row((owner.id, name))?.past
-            == if was.firmware == firmware {
-              was.past
-            } else {
-              had.filter(each => in_use.has(each.build))
-            }
-        }
+  // Keeping none would meet that. So this one says which are kept, going only by the retests, which
+  // hold no names. It has to trust `failed_builds`, which the first doesn't.
+  claim if was is some(saved) {
+    @keeps_versions_in(failed_builds(@retests, saved.id), (owner, name), firmware, old self)
+  }
 
   maker = @find_or_add_maker(maker_name)
   known =

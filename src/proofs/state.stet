@@ -34,7 +34,7 @@ pub spec fn State.meaning_of(
   name: Name,
   firmware: Name,
 ) -> (MakerId, Int, DeviceId?, Bool) {
-  maker = @makers.row(maker_name)?.id else MakerId(@makers.size() + 1)
+  maker = @id_for_maker(maker_name)
   known = @registrations.row((maker, name))
   (maker, @registrations.count_in(:under(maker)), known?.id, known?.firmware == firmware)
 }
