@@ -214,6 +214,7 @@ spec fn is_as_useful(chosen: (Combo, Worth)?, need: Need?) -> Bool {
 // `combos` has to be smallest first.
 fn find_needs(combos: [Combo], evidence: Evidence, voids: Voids) -> Map<Combo, Need> {
   var needs = Map<Combo, Need>(), held_back = List<Combo>()
+  needs.reserve(combos.size)
   for combo in combos {
     need: Need = if held_back.any(part => part.is_within(combo)) {
       :left_out
