@@ -145,137 +145,34 @@ gone. The next build can pass that one retest and still have the earlier fault.
 To see whether a failure was a fluke, either maker sends `RETEST` and its number, on a connection with
 no device and with no change of firmware.
 
-## What's proved
+## What's proved, and what's only tested
 
-The proofs take the libraries' word for how the store works and whose a token is. They don't rule out
-a panic, and those about saved data suppose that only the relay has written it.
+Each proof covers one step inside the relay. It's only tested that requests are read and acted on, and
+that the right lines are written and delivered. Many of the tests play generated events, and compare
+the relay with a *plain version*, which is a slow, simple copy of its rules.
 
-Each proof covers one step inside the relay. It's only tested that a request is read correctly from its
-line, that a valid `READY`, `SEND`, `VERDICT` or `RETEST` is accepted and acted on, and that the right
-lines are written and delivered. Nothing is proved about how long anything takes.
+| Subject | This is proved | This is only tested |
+|-|-|-|
+| Pairing | A device belongs to the maker who signed in. Any test that's chosen is between different makers' devices, in opposite roles, on features that both support. | The chosen test does start. |
+| Verdicts | A result needs both verdicts, and is a pass exactly when both said so. It's announced only once it's saved. Leaving and running out of time record nothing. | A disconnection does end its test. Results and retests survive a crash. |
+| New firmware | It removes all of that device's results, and no others. | Coverage stops counting them. The right retests are opened and removed. |
+| Privacy | Your report is the same whatever other makers, their devices and their firmware are called. So are the steps that dial in a device, choose a test and open a retest. | Every line that you're sent in a whole event is the same too. |
+| Traffic | A `SEND` that's accepted is addressed once, unchanged, to your partner in that test. | It arrives, and in order. |
+| Choosing tests | Of the tests that are on offer, the highest ranked is chosen. A void test adds nothing to the count of a retry with other features. | The right tests are on offer, and they cover the pairs and isolate planted faults. Retries get their turns and waits. |
+| Retests | Only a later result with exactly its features closes a retest, which says `passed` only if that's a pass. `RETEST` is accepted only for your own current failures, and changes no result. | A retest has its failure's devices and features, and goes ahead of other tests. |
+| `was=` | An earlier version is kept only with the device that had it. | The right version is on the right line. |
+| Holds and timeouts | Only a device's own `READY retest` holds it, and only retests are planned for it meanwhile. A test runs out of time only a whole timeout after its noted start. | That start is when both `TEST`s have been sent. Holds end on time. |
+| Findings | Given a failure's suspects and their counts, exactly those that no rival beats are picked. Given which are isolated, a failure that's isolated to others is never picked to count against yours. A `weak` explanation names both devices, unless its suspect was counted with two or more partners. | The suspects and their counts are right, and findings name planted faults. |
+| Void tests | Given the same results, their counts change no line of a report but its `STALLED` lines. | The counts and those lines are right. |
 
-**Pairing.** These are proved:
+It isn't proved that a finding names the real fault, that the relay never panics, or how long anything
+takes. Nothing checks whether a reply's timing gives a name away. The proofs take the libraries' word
+for how the store works and whose a token is, and suppose that only the relay has written its data.
 
-- Dialing in gives a device that belongs to the maker who signed in, with the roles and features in
-  its request. Unless saving fails, a valid request is refused only for changing those on the same
-  firmware, or for being a maker's 65th device.
-- No two makers share an id, and a maker's id never changes.
-- Any test that the planner picks for two connections is between different makers' devices, one able
-  to be the source and the other the sink, on features that both support.
-- Starting a test tells only those two connections, each with its own role and those features.
+Two rules are checked on every save, and aren't proved for the store as a whole: a result is for an
+allowed pairing on shared features, and only new firmware changes or removes one.
 
-That the chosen test does start is only tested.
-
-**Verdicts, disconnections and firmware.** These are proved:
-
-- A test has no result until each side has given a verdict, which it can do only once. The result is
-  a pass exactly when both said so.
-- A result is recorded only in answer to the `VERDICT` that completes it. Leaving, dialing in again
-  and running out of time record nothing, and can end a test only as `void`.
-- A test runs out of time only once the whole timeout has passed since each of the two times noted
-  for it. That those are when its `TEST`s are sent is only tested.
-- The code that saves a result announces `passed` or `failed` only once the save has succeeded, and
-  as the two verdicts say.
-- Dialing in with new firmware removes all of that device's results and no others. Dialing in with
-  the same firmware removes none.
-- Recording a result adds just that result, and does so exactly when neither device has had new
-  firmware since it dialed in.
-
-That a disconnection does end its test, so that no later verdict counts, and that announced results
-survive a crash, are only tested. Generated events check both on the whole server. Coverage comes from
-running counts of the results, and that new firmware takes its results out of those is only tested.
-
-**Privacy.** Take two events that differ only in other makers' names, device names and firmware.
-src/privacy.stet proves that:
-
-- Your report is the same in both, line for line, and so in its order, its `peer#` numbers and its
-  `RETEST` and `STALLED` lines, `was=` included.
-- Dialing in gives the same device or refusal, and `RETEST` the same retest or refusal. `READY` gives
-  the same test, notices or refusal, and so do a retry that comes due, a retest that has just been
-  opened and the end of a hold.
-- Dialing in, opening a retest, recording a result and recounting at a restart leave them differing
-  only in names.
-
-The compiler checks that a connection reaches the saved data only through the six short functions that
-take those steps. That whole events agree, in every line that's sent, is only tested, on generated
-events under two sets of names. Nothing checks whether a reply's timing gives a name away.
-
-**Traffic.** It's proved that passing on a `SEND` addresses its payload once, unchanged, to the
-partner in that test, or to nobody if it's refused. That it's then queued and arrives, in order, is
-only tested.
-
-**The order of tests.** The planner finds what a pairing still needs, and ranks its next test by the
-order in "How tests are chosen". These are proved:
-
-- If it finds a need, it plans a test, and ranks that as high as the pairing's most urgent need.
-- Of the tests that are on offer with waiting partners, the highest ranked is chosen. A tie goes to the
-  one that the planner values most, and then to the partner that's listed first.
-- A void test adds one to the count of a retry with exactly its features, and nothing to any other's.
-  That a retry's turn and wait go by its count is only tested.
-
-Finding the needs, giving a test the features that meet them, when a retry is on offer, and listing
-partners by how long they've waited are only tested. The tests play generated events, and compare the
-relay with a *plain version*, which is a slow, simple copy of its rules. Covering every pair, even when
-devices crash, and isolating planted faults are only tested too. Which of two separating tests comes
-first is tested only by examples.
-
-**Retests.** These are proved:
-
-- A retest is closed only by a result with exactly its features, and says `passed` only if that result
-  is a pass. A result from earlier firmware can't close it, nor can one from before the `RETEST` that
-  opened it.
-- `RETEST` is accepted only for a current failure of one of that maker's devices, and changes nothing
-  that's saved except retests.
-- Given a pairing's open retests, the planner picks the lowest failure number among those that both
-  devices can run and that have had fewer than two void tries, and gives it exactly its features.
-- Of the two kinds of `READY`, only `READY retest` can hold a device, and only the one that sent it.
-  Leaving, starting or ending a test, and the clock's checks of retries and holds never begin a hold
-  or make one longer. Checking a device's hold ends it if it has lasted for the timeout.
-- Only retests are planned for a held device.
-
-These are only tested, against plain versions:
-
-- A retest has the same devices and features as its failure, and their very next such result closes it.
-- New firmware opens and removes the right retests.
-- Open retests are found, and go ahead of the pairing's other tests until they've had two void tries.
-- A device is held only while it has a partner to wait for.
-
-That retests survive a crash, and that a hold ends on time, are only tested on the whole server. So is
-that no `TEST` waits for others to be chosen, with 256 holds that end together.
-
-**The version in `was=`.** The relay gives each firmware that a device has had a number of its own.
-These steps are proved:
-
-- When new firmware clears a failure, its retest notes the numbers of the firmware that both devices
-  failed on. Later firmware doesn't change them.
-- An earlier version is kept only with the device that had it, under the right number.
-- Looking up a retest's version gives the one that's kept under that number, or none if there isn't one.
-
-That they add up to the right field on the right line, whenever one is due, is only tested, against a
-plain version on generated events. So is surviving a crash. Older data is tested with two folders that
-the previous relay wrote.
-
-**Reports.** It's proved that ranking a failure's suspects picks exactly those that no rival beats:
-first by never having passed, then by following the failures more closely, and then by having fewer
-features. It's also proved that a `weak` explanation names the same features on both devices, except
-for a suspect that has been counted with two or more partners.
-
-Given a failure's suspects, their passes and which are isolated, it's proved that exactly those that
-could still explain it are picked for it to count against. So one that's isolated to other suspects is
-never picked to count against yours. It's also proved that the failures that are listed as able to stand
-in for larger ones are exactly those that aren't disproved. Narrowing suspects and opening retests from
-that list are only tested.
-
-It isn't proved that a finding names the real fault. Finding the suspects, counting their tests and
-partners, and turning the ranking into findings are only tested, against a plain version and with
-planted faults and flukes.
-
-Given the same saved results, it's proved that the counts of void tests change no line of a report
-but its `STALLED` lines. Counting those tests, and what the `STALLED` lines say, are only tested,
-against the plain version.
-
-**Checked on every save,** and not proved for the store as a whole: a result is for an allowed pairing
-on shared features, and only new firmware changes or removes one.
+`stet prove --list-claims` gives the exact words of every claim.
 
 ## Settings
 
