@@ -18,20 +18,20 @@
    exactly those features since it was opened.
 10. A retest never changes or removes a result.
 11. My device is held only after its own `READY retest`, and never past the test timeout and two
-    seconds, however many holds end together.
+    seconds, however many holds end together. README.md gives the one exception, a flood of `READY`s.
 12. A test never runs out of time until it has had the whole timeout since it started.
 13. `was=` only ever gives a version on which that numbered test really failed.
 14. A failure that's isolated to other suspects never counts against mine.
-15. Void tests of one thing never keep a retry of another from its turn, except that a retry waits for
-    its own parts: a pair's for its features to pass, and a feature's for the basic function.
+15. Void tests of one thing never keep a retry of another from its turn, except that a pair's retry
+    waits for its features to pass, and a feature's for the basic function.
 
 ## Other rules that a user would notice
 - A device is known by its maker and its name, and is never removed.
 - A device's two roles are covered and blamed separately.
 - New firmware also deletes what the device's results showed about its partners, and going back to
   an earlier version doesn't restore that.
-- A device that dials in again replaces its earlier connection, and any test there is void unless it
-  has both verdicts. Then the reply to `DEVICE` waits until that result is saved.
+- When a device dials in again, any test on its earlier connection is void unless it has both verdicts.
+  Then the reply to `DEVICE` waits until that result is saved.
 - If two versions of a device's firmware dial in together, the one that's saved last stays connected.
 - Devices with no feature in common still get one test, with none on.
 - Unless it's held, a ready device doesn't wait for a better partner who's busy. Among equally useful
@@ -46,12 +46,9 @@
 - Devices whose holds end together choose their partners in the order that they asked to be held.
 - A hold that has ended doesn't resume if the partner comes back. A partner that replaces its
   connection stays connected.
-- A pass disproves a failure whether it came before or after it.
 - A device isn't told who its partner is, or the partner's verdict.
 - Up to 256 KB of traffic may wait in the relay for a device. One that accepts no waiting data for a
   minute is disconnected, which also ends a test that it was too far behind to be told of.
-- A connection with no device is closed after a minute of silence. A device may be silent for good.
-- A test number that's too large for 64 bits is malformed.
 - A partner keeps its `peer#` number through changes of firmware.
 - After a restart, the number of a test that wasn't saved may be used again.
 - A feature that's dropped from `--features` stays part of the event, and features keep the order in

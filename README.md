@@ -192,9 +192,10 @@ A bad setting makes the relay exit with code 2, before it listens.
 
 ## The protocol
 
-A request is one line of at most 64 KB. Each gets one reply, in order: `OK`, or `ERR` and a word that
-src/refusal.stet explains. A name or a firmware version is up to 64 letters, digits, `.`, `_` and
-`-`. A list has commas between its items, and is `-` if it's empty.
+A request is one line of at most 65,536 bytes, not counting the line's end. A line has 30 s to arrive
+once it has begun. Each request gets one reply, in order: `OK`, or `ERR` and one of the words below. A
+name or a firmware version is up to 64 letters, digits, `.`, `_` and `-`. A list has commas between its
+items, and is `-` if it's empty.
 
 | Request | When | Meaning |
 |-|-|-|
@@ -207,6 +208,20 @@ src/refusal.stet explains. A name or a firmware version is up to 64 letters, dig
 | `SEND test payload` | In a test | Sends the rest of the line to the partner. It has to be printable ASCII, so encode binary data, as with base64. It's refused with `partner_behind` if the partner has too much left to read. A later `SEND` can be accepted after one is refused, so wait for each `OK` if a gap would matter |
 | `VERDICT test pass`, `VERDICT test fail` | Once in a test | Stay connected until `END`. A test that's cut short is void, whatever one side had said, but two verdicts that have both arrived stand |
 
+| `ERR` word | Meaning |
+|-|-|
+| `bad_request` | The line isn't a request, or a part of it is malformed, such as a name, a payload or a number that's too large for 64 bits |
+| `bad_token` | No maker has that token |
+| `out_of_order` | The request isn't allowed at this point, as with `REPORT` after `DEVICE`, or `READY` from a device that's already waiting or in a test |
+| `unknown_feature` | The event has no such feature |
+| `same_firmware` | The roles or features have changed, but the firmware version hasn't. Give a new version if you mean it, which clears the device's results |
+| `too_many_devices` | You already have 64 devices, and this is a new one |
+| `no_such_failure` | That test isn't a current failure of one of your devices |
+| `not_in_test` | The device isn't in that test, which may just have ended |
+| `already_given` | The device has already given its verdict on that test |
+| `partner_behind` | The partner has too much traffic left to read, so the payload wasn't passed on. Send it again later |
+| `try_later` | The relay can't do this just now, as when it's too busy or can't save. Send it again later |
+
 These can arrive before or after any reply:
 
 | Notice | Meaning |
@@ -214,7 +229,15 @@ These can arrive before or after any reply:
 | `TEST test role features` | Take this role, with just these features on |
 | `DATA test payload` | The partner sent this |
 | `END test outcome` | `passed` or `failed`, and saved. `void` if a disconnection or the timeout cut it short. `unsaved` if saving failed, so that it may not count |
-| `BYE reason` | The connection is closing: `replaced`, `shutdown`, `idle`, `too_long` or `full` |
+| `BYE reason` | The connection is closing, for one of the reasons below |
+
+| `BYE` reason | Meaning |
+|-|-|
+| `replaced` | The device has dialed in on another connection |
+| `shutdown` | The relay is stopping |
+| `idle` | A line took more than 30 s to arrive, or a connection with no device was silent for a minute. A device may be silent between lines for good |
+| `too_long` | A line had more than 65,536 bytes |
+| `full` | The relay has no room for the connection |
 
 Traffic isn't altered, so a device has to keep its own name, and its maker's, out of it. The relay
 hides only names and firmware versions. Test numbers show how busy the event is, a report shows when
@@ -246,9 +269,9 @@ A retest repeats a failed test: the same two devices, in the same roles, with ex
 features. If both devices are waiting when a maker sends `RETEST`, it starts at once.
 
 A failure is *disproved* once its features have all been on in a current test that passed between those
-two devices, in those roles. It then no longer stands in for their larger failures: it neither narrows
-their suspects nor keeps new firmware from opening their retests. It's still a failure, with its own
-finding and retest.
+two devices, in those roles, whether that came before or after it. It then no longer stands in for their
+larger failures: it neither narrows their suspects nor keeps new firmware from opening their retests.
+It's still a failure, with its own finding and retest.
 
 - **Opening.** New firmware opens a retest for each failure that it clears, except one that includes
   all the features of a smaller failure in that pairing which isn't disproved. Of equal ones, it takes
@@ -264,7 +287,8 @@ finding and retest.
   with a connected partner, and for the test timeout at most. Within two seconds of that its hold ends,
   however many end together, and it's treated as if it had just sent `READY`. Choosing their tests may
   then take as long as for that many `READY`s (see "Size"), and each `TEST` is sent as soon as it's
-  chosen. With no such retest, the request is a plain `READY`.
+  chosen. Hundreds of `READY`s together can delay the end of a hold, as they can a timeout. With no such
+  retest, the request is a plain `READY`.
 
 ## Reading a report
 
@@ -329,8 +353,8 @@ counts as a disconnection does. `partners` counts the partners with which it's s
 lines, then fewest features first, and then the event's order of features.
 
 The line blames nobody: both sides get it, whichever one left, and it names no partner. A pairing's
-counts start again when the relay restarts, or as soon as either device dials in with new firmware.
-They outlast a mere disconnection.
+counts of void tests, for these lines and for its retries, start again when the relay restarts, or as
+soon as either device dials in with new firmware. They outlast a mere disconnection.
 
 ## Size
 
@@ -338,8 +362,8 @@ A maker may have 64 devices. On one core, 100 simulated devices with 12 features
 135,000 tests in 34 seconds. A `READY` looks at every waiting device, and holds up other traffic
 meanwhile: about 3 ms with 180 waiting and 16 features, and 130 ms with 1,000 waiting that all
 share 64. Those times add up when many devices are ready at once, and the relay's clock waits its turn
-too, so hundreds of `READY`s that arrive together can delay a timeout by seconds. With 16,000 stalled
-pairings, a report takes about 12 ms, and with 56,000 failures about 0.2 s.
+too, so hundreds of `READY`s that arrive together can delay a timeout or the end of a hold by seconds.
+With 16,000 stalled pairings, a report takes about 12 ms, and with 56,000 failures about 0.2 s.
 
 With 150,000 pairings, `RETEST` takes about 50 ms to look for its failure. If each has a retest, new
 firmware takes about 20 ms. Checking 960 held devices takes 4 ms, each second. A pairing that retests
@@ -353,12 +377,16 @@ Meanwhile those devices are no longer held, and any other that's ready may be pa
 ## The code
 
 - **main, talk, session** and **protocol** start the server and handle its connections.
-- **lobby** holds who's connected, waiting and testing, and **referee** one test's verdicts.
+- **lobby** holds who's connected, with an **outbox** for each. Its parts in src/lobby/ have pairing,
+  holds and running tests, and **referee** has one test's verdicts.
 - **planner** chooses tests from the counts in **tallies** and **voids**, and **couples** says which
   are allowed.
 - **diagnosis** explains failures, **stalls** finds what keeps being cut short, and **report** writes
   them up for one maker.
-- **state** is what's saved, using the types in **devices, features, results** and **retests**.
-- **privacy** and src/proofs/ hold only proofs.
+- **state** is what's saved, using the types in **devices, features, results** and **retests**. Its part
+  **firmware** has all that new firmware does to it.
+- **privacy** and src/proofs/ hold only proofs and the terms of claims.
+- src/scenes/ and src/main.tests run the whole server on a simulated machine, and the scripts in test/
+  run the built one. src/old_data/ has an older relay's data, for the scenes.
 - **model, plain_planner** and **plain_report** are the tests' plain versions, and **drawn_event**
-  plays generated steps against the whole server. src/old_data/ has an older relay's data, for tests.
+  plays generated steps against the whole server.

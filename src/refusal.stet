@@ -1,4 +1,5 @@
-// Why a request was refused. The client gets "ERR" and the case's name.
+// Why a request was refused. The client gets "ERR" and the case's name, which README.md
+// explains too.
 pub type Refusal =
   | bad_request       // The line isn't a command, or an argument is malformed.
   | bad_token         // No maker has that token.
