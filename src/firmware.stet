@@ -68,7 +68,7 @@ fn renew_retests(edit saved: RetestTable, histories: Histories, devices: Devices
     histories.all().keys().filter(each => each.source == device.id or each.sink == device.id)
   )
   for pairing in pairings {
-    all = renewed_retests(
+    all = after_new_firmware(
       saved.get(pairing)?.all else [],
       histories.get(pairing)?.results else [],
       Builds { source: build_of(devices, pairing.source), sink: build_of(devices, pairing.sink) },
@@ -88,7 +88,7 @@ fn build_of(devices: Devices, id: DeviceId) -> Int {
 
 // Returns a pairing's retests once new firmware has cleared its results, which were on the builds
 // in `ran_on`. `supported` has the features of that firmware.
-fn renewed_retests(
+fn after_new_firmware(
   all: [Retest],
   cleared: [Result],
   ran_on: Builds,
@@ -148,7 +148,7 @@ spec fn is_carried_over(retest: Retest, before: [Retest]) -> Bool {
 
 // ## Earlier versions
 
-// A device's earlier version is kept for just as long as a retest's failure was on it.
+// Returns those of a device's earlier versions that a retest's failure was on.
 fn still_needed(past: [PastFirmware], saved: RetestTable, id: DeviceId) -> List<PastFirmware> {
   needed = failed_builds(saved, id)
   past.filter(each => needed.has(each.build))
