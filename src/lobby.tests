@@ -403,7 +403,7 @@ fn World.read_notices(edit self) -> PlainTest? {
   var started = List<(Gadget, Role, TestNumber, u64)>()
   for edit client in @clients {
     notices = @hall.take_notices(client.seat)
-    @hall.start_countdowns(notices, @now)
+    @hall.start_countdowns(notices)
     for notice in notices {
       if notice is :test(number, role, features) {
         expect client.is_waiting and client.gadget.roles.has(role)
@@ -688,7 +688,7 @@ test "however long it takes to choose a test and to send it, both devices get th
     world.hall.end_overdue_tests(edit world.tx, Clock.monotonic(), timeout)
     notices = world.hall.take_notices(seat)
     expect notices is [:test(_, _, _)]
-    world.hall.start_countdowns(notices, Clock.monotonic())
+    world.hall.start_countdowns(notices)
   }
 
   deadline = Clock.monotonic() + timeout

@@ -40,7 +40,7 @@ pub fn serve(edit connection: listener.Connection, device: Device, catalog: Cata
   loop {
     notices = shared_state.change(Shared, (hall, _) => {
       taken = hall.take_notices(presence.seat)
-      hall.start_countdowns(taken, Clock.monotonic())
+      hall.start_countdowns(taken)
       taken
     })
 

@@ -106,11 +106,14 @@ pub fn Lobby.give_verdict(
   (trial.assignment.couple, try trial.to_result())
 }
 
-// Call this with the notices that a connection has taken, as it sends them.
-pub fn Lobby.start_countdowns(edit self, notices: [Notice], now: MonotonicTime) {
+// Call this with the notices that a connection has taken, as it sends them. That happens for every
+// request, so the clock is read only for a `TEST`.
+pub fn Lobby.start_countdowns(edit self, notices: [Notice]) {
   for notice in notices {
     :test(number, _, _) = notice else continue
-    if edit @running.get_to_edit(number) is some(running) { running.countdown.note_sent(now) }
+    if edit @running.get_to_edit(number) is some(running) {
+      running.countdown.note_sent(Clock.monotonic())
+    }
   }
 }
 
